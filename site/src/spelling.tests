@@ -1,0 +1,37 @@
+test "case, spaces and punctuation don't count" {
+  expect spell(" Emån ") == "EMÅN"
+  expect spell("t-shirt") == "TSHIRT"
+  expect spell("Rinner i\u{a0}Småland!") == spell("rinner i småland")
+  expect spell("1+1") != spell("11")
+  expect spell(" ?! ") == ""
+}
+
+test "å, ä and ö are letters of their own" {
+  expect ["har", "hår", "här", "hor", "hör"].map(word => spell(word))
+    == ["HAR", "HÅR", "HÄR", "HOR", "HÖR"]
+  expect spell("idé") != spell("ide")
+}
+
+test "a letter that was saved as two characters is still that letter" {
+  expect spell("a\u{30a}a\u{308}o\u{308}") == "ÅÄÖ"
+  expect spell("\u{212b}R") == "ÅR"
+}
+
+test "a Swedish letter never matches a plain one, whatever surrounds it" (
+  before: Text,
+  after: Text,
+) {
+  spellings = ["a", "å", "ä", "o", "ö"].map(letter => spell("{before}{letter}-{after}"))
+  expect Set.of(spellings).size == 5
+}
+
+test "words sort in Swedish order" {
+  words: List<Text> = ["ÖL", "ÄRA", "ÅR", "ZON", "IDOL", "IDÉ", "OS", "AL"]
+  expect words.sorted_by(word => sort_key(word))
+    == ["AL", "IDÉ", "IDOL", "OS", "ZON", "ÅR", "ÄRA", "ÖL"]
+}
+
+test "words look alike if only their rings and dots differ" {
+  expect look_alike("RÅD", "RAD") and look_alike("HÅR", "HÄR") and look_alike("ORT", "ÖRT")
+  expect not look_alike("RAD", "RAD") and not look_alike("RÅD", "RÖD")
+}

@@ -1,0 +1,78 @@
+// Everything that the magazine has printed, and what's drafted for its coming issues.
+import ./lexicon { Lexicon }
+import ./spelling { spell }
+
+// The charts have a column for each issue, so one archive can't span more than this.
+pub const max_issues = 600
+
+// This many coming issues can be planned, even if they have no drafts yet.
+const issues_ahead = 4
+
+// An issue's running number. It doesn't start over each year, so a difference is a count of issues.
+pub type Issue = Int where 1 <= it <= 1_000_000
+
+// One answer in one puzzle. It has a written clue, a picture or both, and the other is empty.
+pub data Entry {
+  issue: Issue,
+  setter: Text,
+  puzzle: Text,
+  answer: Text,
+  clue: Text = "",
+  picture: Text = "",
+  is_draft: Bool = false,
+}
+
+// The things that can be reused.
+pub table Kind | label: Str | noun: Str {
+  answer       | "Answers"  | "answer"
+  clue         | "Clues"    | "clue"
+  picture      | "Pictures" | "picture"
+}
+
+pub type Archive {
+  pub readonly entries: List<Entry>,
+  pub readonly lexicon: Lexicon,
+  pub readonly first_issue: Issue,
+  pub readonly last_published: Issue,
+}
+  claim @entries.is_sorted_by(entry => entry.issue)
+  claim every entry in @entries { entry.is_draft == (entry.issue > @last_published) }
+
+pub type Problem = nothing_published | early_draft(draft: Int, published: Int) | too_long
+
+// The entries may come in any order. Those of one issue keep theirs, as the order of its pages.
+pub fn Archive.new(entries: [Entry], take lexicon: Lexicon) -> Archive {
+  claim if succeeds { is_permutation(result.entries, entries) }
+
+  sorted = entries.sorted_by(entry => entry.issue)
+  latest = sorted.last_where(entry => not entry.is_draft) else fail Problem.nothing_published
+  last_published = latest.issue
+  if sorted.first_where(entry => entry.is_draft and entry.issue <= last_published) is some(draft) {
+    fail Problem.early_draft(draft.issue, last_published)
+  }
+
+  first_issue = sorted[0].issue
+  if sorted[sorted.size - 1].issue - first_issue >= max_issues { fail Problem.too_long }
+  Archive { entries: sorted, lexicon, first_issue, last_published }
+}
+
+// The last issue that can be planned.
+pub fn Archive.last_issue(self) -> Int {
+  max(@last_published + issues_ahead, @entries.last()?.issue else 0)
+}
+
+pub fn Archive.coming_issues(self) -> List<Int> {
+  List.filled_by(@last_issue() - @last_published, ahead => @last_published + 1 + ahead)
+}
+
+// Returns what `entry` counts as a use of. That's empty if it has no clue, or no picture.
+pub fn Archive.subject(self, kind: Kind, entry: Entry) -> Text {
+  match kind {
+    :answer => @lexicon.word_of(spell(entry.answer))
+    :clue => spell(entry.clue)
+    :picture => spell(entry.picture)
+  }
+}
+
+// All the forms of a word have that word's length, so that they stay together in every chart.
+pub fn Archive.word_length(self, entry: Entry) -> Int { @subject(:answer, entry).char_count() }

@@ -1,0 +1,35 @@
+fn entry(issue: Issue, answer: Str, is_draft: Bool = false) -> Entry {
+  Entry { issue, setter: "Maja", puzzle: "Mini", answer, is_draft }
+}
+
+test "entries are put in order of issue, and keep their order within one" {
+  archive = Archive([entry(9, "C"), entry(7, "B"), entry(9, "A"), entry(11, "D", true)], Lexicon())
+  expect archive.entries.map(it => it.answer) == ["B", "C", "A", "D"]
+  expect (archive.first_issue, archive.last_published) == (7, 9)
+}
+
+test "four issues can be planned, or as many as have drafts" {
+  expect Archive([entry(9, "A")], Lexicon()).coming_issues() == [10, 11, 12, 13]
+  expect Archive([entry(9, "A"), entry(15, "B", true)], Lexicon()).coming_issues()
+    == [10, 11, 12, 13, 14, 15]
+}
+
+test "an archive needs a published issue, and has its drafts after the last one" {
+  expect Archive([], Lexicon()) fails :nothing_published
+  expect Archive([entry(3, "A", true)], Lexicon()) fails :nothing_published
+  expect Archive([entry(3, "A", true), entry(3, "B")], Lexicon()) fails :early_draft(3, 3)
+}
+
+test "an archive spans at most 600 issues" {
+  expect Archive([entry(1, "A"), entry(600, "B")], Lexicon()).last_published == 600
+  expect Archive([entry(1, "A"), entry(601, "B")], Lexicon()) fails :too_long
+}
+
+test "a listed form counts as its word, and has that word's length" {
+  var lexicon = Lexicon()
+  lexicon.list("ÅRET", "ÅR")
+  archive = Archive([entry(1, "året")], lexicon)
+  expect archive.subject(:answer, archive.entries[0]) == "ÅR"
+  expect archive.word_length(archive.entries[0]) == 2
+  expect archive.subject(:picture, archive.entries[0]) == ""
+}

@@ -1,6 +1,6 @@
 // How long something has to rest before it's used again. Every figure is a number of whole issues.
 import json { Json }
-import ./archive { max_issues }
+import ./archive { Kind, max_issues }
 
 // Nothing may come back in the same issue or in the next one, whatever the house rules say.
 pub const least_rest = 2
@@ -20,8 +20,18 @@ pub HouseRules is Json
 
 pub type Gap = Int where 0 <= it < max_issues
 
+pub fn HouseRules.rest(self, kind: Kind, usual: Gap?) -> Int {
+  claim result >= 2
+
+  match kind {
+    :answer => @answer_rest(usual)
+    :clue => @clue_rest
+    :picture => @picture_rest
+  }
+}
+
 // `usual` is none if no other word of the answer's length has ever come back.
-pub fn HouseRules.answer_rest(self, usual: Gap?) -> Int {
+fn HouseRules.answer_rest(self, usual: Gap?) -> Int {
   claim every gap: Int {
     (gap < result) == (gap < 2 or gap * 100 < (usual else 0) * @answer_percent)
   }

@@ -1,0 +1,129 @@
+// Measures the gaps between the uses of each answer, clue and picture subject. This always sees the
+// whole magazine. Filters come later, and can only choose among the uses that are measured here.
+import ./archive { Archive, Entry, Kind }
+import ./rest { Gap, HouseRules }
+
+// The use just before another, by any setter and in any puzzle.
+pub data Previous { issue: Int, setter: Text }
+
+pub data Use { entry: Entry, word_length: Int, previous: Previous?, is_too_soon: Bool }
+
+// This is 0 in the same issue, and 1 in the next. A first use has none.
+pub fn Use.gap(self) -> Int? {
+  claim if @previous is some(it) { result == @entry.issue - it.issue } else { result is none }
+
+  @entry.issue - (try @previous).issue
+}
+
+pub fn Use.follows_own(self) -> Bool { @previous is some(it) and it.setter == @entry.setter }
+
+// Every use of one subject, drafts included, with the oldest first. `usual` is the gap that other
+// words of its length have, and is only known for an answer.
+pub type History {
+  pub readonly kind: Kind,
+  pub readonly subject: Text,
+  pub readonly uses: List<Use>,
+  pub readonly usual: Gap?,
+  pub readonly rest: Int,
+}
+  claim not @uses.is_empty() and @uses[0].previous is none
+  claim @uses.is_sorted_by(use => use.entry.issue)
+  claim every at in 1..@uses.size {
+    @uses[at].previous is some(it)
+      and it.issue == @uses[at - 1].entry.issue
+      and it.setter == @uses[at - 1].entry.setter
+  }
+  // A use is too soon exactly if anyone at all used the subject less than its rest before.
+  claim every at, use in @uses {
+    use.is_too_soon == any earlier in 0..at { use.entry.issue - @uses[earlier].entry.issue < @rest }
+  }
+
+// Returns a history for each subject of this kind that the archive has.
+pub fn measure(archive: Archive, kind: Kind, rules: HouseRules) -> List<History> {
+  claim every history in result { is_complete(history, archive, kind) and history.rest >= 2 }
+  claim every entry in archive.entries {
+    archive.subject(kind, entry).is_empty()
+      or result.any(history => history.subject == archive.subject(kind, entry))
+  }
+
+  groups = archive.entries.group_by(entry => archive.subject(kind, entry))
+  peers = if kind == :answer { gaps_by_length(groups) } else { Map() }
+  var histories = List<History>()
+  for subject, entries in groups {
+    invariant every history in histories {
+      is_complete(history, archive, kind) and history.rest >= 2
+    }
+
+    invariant every done, _ in groups {
+      _rest.has(done) or done.is_empty() or histories.any(history => history.subject == done)
+    }
+
+    if subject.is_empty() { continue }
+    usual = usual_for(subject, entries, peers)
+    histories.push(History(archive, kind, subject, entries, usual, rules.rest(kind, usual)))
+  }
+
+  histories
+}
+
+// Whether a history has all of its subject's entries, and no others.
+spec fn is_complete(history: History, archive: Archive, kind: Kind) -> Bool {
+  history.uses.map(use => use.entry)
+    == archive.entries.filter(entry => archive.subject(kind, entry) == history.subject)
+}
+
+fn History.new(
+  archive: Archive,
+  kind: Kind,
+  subject: Str,
+  entries: [Entry],
+  usual: Gap?,
+  needed: Int,
+) -> History {
+  require not entries.is_empty() and entries.is_sorted_by(entry => entry.issue)
+  claim result.uses.map(use => use.entry) == entries
+  claim result.subject == subject and result.rest == needed
+
+  uses = List.filled_by(entries.size, at => {
+    entry = entries[at]
+    previous = entries.get(at - 1).map(it => Previous { issue: it.issue, setter: it.setter })
+    is_too_soon = previous is some(it) and entry.issue - it.issue < needed
+    Use { entry, word_length: archive.word_length(entry), previous, is_too_soon }
+  })
+
+  History { kind, subject, uses, usual, rest: needed }
+}
+
+fn usual_for(word: Str, entries: [Entry], peers: Map<Int, List<Gap>>) -> Gap? {
+  rest.usual_gap(try peers.get(word.char_count()), published_gaps(entries))
+}
+
+// Returns the sorted gaps of all the words of each length.
+fn gaps_by_length(words: Map<Text, List<Entry>>) -> Map<Int, List<Gap>> {
+  var gaps = Map<Int, List<Gap>>()
+  for word, entries in words {
+    gaps.get_or_insert(word.char_count(), []).append(published_gaps(entries))
+  }
+
+  for _, edit of_one_length in gaps { of_one_length.sort() }
+  gaps
+}
+
+// Drafts are left out of what's usual, since they're about to be judged by it.
+fn published_gaps(entries: [Entry]) -> List<Gap> {
+  issues = entries.filter(entry => not entry.is_draft).map(entry => entry.issue)
+  List.filled_by(max(0, issues.size - 1), at => issues[at + 1] - issues[at])
+}
+
+pub fn History.published(self) -> List<Use> { @uses.filter(use => not use.entry.is_draft) }
+
+pub fn History.published_gaps(self) -> List<Int> { @published().filter_map(use => use.gap()) }
+
+// The subject as people read it. A clue or a picture is shown as it was first written.
+pub fn History.title(self) -> Str {
+  match @kind {
+    :answer => @subject
+    :clue => @uses[0].entry.clue
+    :picture => @uses[0].entry.picture
+  }
+}

@@ -15,6 +15,9 @@ pub fn Use.gap(self) -> Int? {
   @entry.issue - (try @previous).issue
 }
 
+// A repeat is a use that came too soon, and was printed.
+pub fn Use.is_repeat(self) -> Bool { @is_too_soon and not @entry.is_draft }
+
 pub fn Use.follows_own(self) -> Bool { @previous is some(it) and it.setter == @entry.setter }
 
 // Every use of one subject, drafts included, with the oldest first. `usual` is the gap that other

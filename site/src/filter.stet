@@ -1,0 +1,74 @@
+// Chooses which repeats are counted and listed. A filter looks only at the later use of a pair, and
+// never takes a use out of a history, so the earlier one stays in view whoever set it.
+import ./history { History, Use }
+import ./spelling
+
+// Words of this many letters or more share one bar of the length chart.
+pub const longest_band = 8
+
+pub data Span { first: Int, last: Int }
+
+// An empty list lets everything through.
+pub data Filter {
+  setters: List<Text> = [],
+  puzzles: List<Text> = [],
+  lengths: List<Int> = [],
+  issues: Span? = none,
+}
+
+pub fn length_band(use: Use) -> Int { min(use.word_length, longest_band) }
+
+pub fn Filter.admits(self, use: Use) -> Bool {
+  (@setters.is_empty() or @setters.has(use.entry.setter))
+    and (@puzzles.is_empty() or @puzzles.has(use.entry.puzzle))
+    and (@lengths.is_empty() or @lengths.has(length_band(use)))
+    and (@issues is not some(span) or span.first <= use.entry.issue <= span.last)
+}
+
+pub fn Filter.counts(self, use: Use) -> Bool { use.is_repeat() and @admits(use) }
+
+// Adds `choice` to one of a filter's lists, or takes it out if it's there.
+pub fn toggle<T: Equal + Copy + Owned>(edit chosen: List<T>, choice: T) {
+  if chosen.has(choice) { chosen.retain(other => other != choice) } else { chosen.push(choice) }
+}
+
+// A line of the timeline. `repeats` is how many of its uses the filter counts.
+pub data Line { history: History, repeats: Int }
+
+// Returns a line for each history that has a repeat to count, with the most repeated first.
+pub fn Filter.timeline(self, histories: [History]) -> List<Line> {
+  claim every line in result {
+    histories.has(line.history)
+      and line.repeats > 0
+      and line.repeats == line.history.uses.count(use => @counts(use))
+  }
+
+  claim every history in histories {
+    if history.uses.any(use => @counts(use)) { result.any(line => line.history == history) }
+  }
+
+  var lines = List<Line>()
+  for history in histories {
+    repeats = history.uses.count(use => @counts(use))
+    if repeats > 0 { lines.push(Line { history, repeats }) }
+  }
+
+  lines.sort_by(line => (-line.repeats, spelling.sort_key(line.history.subject)))
+  lines
+}
+
+// Looking at one setter never hides another's recent use: if anyone used the subject too shortly
+// before them, their use is counted.
+pub proof fn another_setter_is_never_hidden(history: History, earlier: Size, later: Size) {
+  require earlier < later < history.uses.size
+  require not history.uses[later].entry.is_draft
+  require history.uses[later].entry.issue - history.uses[earlier].entry.issue < history.rest
+  claim every filter: Filter {
+    if filter.setters == [history.uses[later].entry.setter]
+        and filter.puzzles.is_empty()
+        and filter.lengths.is_empty()
+        and filter.issues is none {
+      filter.counts(history.uses[later])
+    }
+  }
+}

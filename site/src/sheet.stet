@@ -1,0 +1,122 @@
+// Reads and writes an archive as a spreadsheet's CSV, with a row for each entry. A row that has no
+// issue, setter or puzzle only adds to the word list.
+import csv
+import unicode
+import ./archive { Archive, Entry, Issue }
+import ./lexicon { Lexicon }
+import ./spelling { spell }
+
+const required: List<Text> = ["issue", "setter", "puzzle", "answer"]
+const optional: List<Text> = ["clue", "picture", "draft", "form_of", "meaning"]
+
+// What's wrong with a file, as a sentence for the person who chose it.
+pub data Unreadable { reason: Text }
+
+// `names` has each setter and puzzle type as it was first written, so that "maja" is still Maja.
+type Reading {
+  entries: List<Entry> = [],
+  lexicon: Lexicon = Lexicon(),
+  names: Map<Text, Text> = Map(),
+}
+
+pub fn parse(text: Str) -> Archive fails Unreadable {
+  reading = read_rows(text) catch csv.ParseError(problem) {
+    fail Unreadable { reason: "That isn't a CSV file that can be read ({problem})." }
+  }
+
+  Archive(reading.entries, reading.lexicon) catch problem {
+    fail Unreadable { reason: explain(problem) }
+  }
+}
+
+fn read_rows(text: Str) -> Reading {
+  var rows = csv.named_reader(text, csv.guess_separator(text))
+  rows.rename_columns(name => unicode.name_key(name))
+  if required.first_where(name => not rows.names.has(name)) is some(missing) {
+    fail Unreadable { reason: "The first row has to name a column “{missing}”." }
+  }
+
+  var reading = Reading {}
+  while rows.next() {
+    if rows.row.all(it => it.is_blank()) { continue }
+    reading.add(rows) catch problem {
+      fail Unreadable { reason: "Row {rows.row_number}: {problem.reason}" }
+    }
+  }
+
+  reading
+}
+
+fn cell(row: csv.Reader, column: Str) -> Text { unicode.trim(row.get(column) else "") }
+
+fn Reading.add(edit self, row: csv.Reader) {
+  answer = cell(row, "answer")
+  if spell(answer).is_empty() { fail Unreadable { reason: "it has no answer." } }
+  @list_word(spell(answer), spell(cell(row, "form_of")), cell(row, "meaning"))
+  if ["issue", "setter", "puzzle"].all(column => cell(row, column).is_empty()) { return }
+
+  issue = Issue.of(cell(row, "issue").to_int() else 0)
+    else fail Unreadable { reason: "its issue has to be a running number, such as 148." }
+  is_draft = read_draft(unicode.name_key(cell(row, "draft")))
+    else fail Unreadable { reason: "its draft has to be yes, no or blank." }
+  setter = @name_in(row, "setter")
+  puzzle = @name_in(row, "puzzle")
+  (clue, picture) = (cell(row, "clue"), cell(row, "picture"))
+  @entries.push(Entry { issue, setter, puzzle, answer, clue, picture, is_draft })
+}
+
+fn Reading.list_word(edit self, form: Str, form_of: Str, meaning: Str) {
+  if not form_of.is_empty() {
+    @lexicon.list(form, form_of) catch listed {
+      fail Unreadable { reason: "{listed.form} is already listed under {listed.word}." }
+    }
+  }
+
+  if not meaning.is_empty() { @lexicon.meanings[@lexicon.word_of(form)] = meaning }
+}
+
+fn Reading.name_in(edit self, row: csv.Reader, column: Str) -> Text {
+  name = cell(row, column)
+  if name.is_empty() { fail Unreadable { reason: "it has no {column}." } }
+  @names.get_or_insert("{column} {unicode.name_key(name)}", name)
+}
+
+table read_draft(text: Str) -> Bool? {
+  "yes" or "ja"       => true
+  "no" or "nej" or "" => false
+  else                => none
+}
+
+fn explain(problem: archive.Problem) -> Text {
+  match problem {
+    :nothing_published => "It needs at least one row from a published issue."
+    :early_draft(draft, published) => "Issue {draft} has a draft, but issue {published} is published. Drafts have to come after that."
+    :too_long => "It spans more than {archive.max_issues} issues. Number them 1, 2, 3 and so on, and not by date."
+  }
+}
+
+pub fn write(source: Archive) -> Text {
+  var out = csv.Writer.for_people(',')
+  out.write_row(required + optional)
+  for it in source.entries {
+    draft = if it.is_draft { "yes" } else { "" }
+    out.write_row([
+      "{it.issue}",
+      it.setter,
+      it.puzzle,
+      it.answer,
+      it.clue,
+      it.picture,
+      draft,
+      "",
+      "",
+    ])
+  }
+
+  for form, word in source.lexicon.words {
+    out.write_row(["", "", "", form, "", "", "", word, source.lexicon.meaning_of(form)])
+  }
+
+  // Without this mark, Excel takes the file for another encoding and garbles å, ä and ö.
+  "\u{feff}{out.take_text()}"
+}

@@ -1,0 +1,30 @@
+// What the editor has open: an archive and the house rules, and all that's measured from them.
+import json { Json }
+import storage
+import ./archive { Archive }
+import ./history
+import ./rest { HouseRules }
+import ./sample/magazine
+import ./sheet
+
+// The editor's own file is kept as its text, so that a later version of the page reads it afresh.
+data OwnFile { name: Text = "", text: Text = "" }
+OwnFile is Json
+
+live own_file = storage.slot("archive", OwnFile {})
+live own_archive = read_saved(@own_file.value.text)
+
+pub live is_made_up = @own_archive is none
+pub live name: Text = if @is_made_up { magazine.name } else { @own_file.value.name }
+pub live archive = @own_archive else magazine.archive()
+
+pub live rules = HouseRules {}
+
+pub live answers = history.measure(@archive, :answer, @rules)
+pub live clues = history.measure(@archive, :clue, @rules)
+pub live pictures = history.measure(@archive, :picture, @rules)
+
+fn read_saved(text: Str) -> Archive? {
+  // Only a file that could be read is ever saved, so this fails when there's none.
+  sheet.parse(text) catch _ { return none }
+}

@@ -1,0 +1,52 @@
+// A small archive for the page tests, whose figures are worked out by hand.
+//
+// Its four-letter words have these published gaps: EMÅN 1, 2, 1 and 7, ORRE 1 and 2, FIKA, TORG and
+// RUNA 8, and SAGA and KUST 10. So the usual gap is 8 for EMÅN and ORRE, which have to rest for 4
+// issues, and every other word has to rest for 2. That makes seven repeats:
+//
+//     EMÅN  in 2 by Olle, in 4 by Siv and in 5 by Maja
+//     ORRE  in 4 and in 6, both by Olle after his own use
+//     ÅR    in 7 by Maja, as ÅRET
+//     ÖL    in 8 by Siv, in the same issue as Olle's
+import json
+import test_tabs { BrowserTab, open_blank_tab }
+
+pub const small_archive = """
+  issue,setter,puzzle,answer,clue,picture,draft,form_of,meaning
+  1,Maja,Picture,Emån,Liten flod,,,,a small river
+  2,Olle,Classic,Emån,Å i Småland,,,,
+  4,Siv,Picture,Emån,,,,,
+  5,Maja,Picture,Emån,liten flod!,,,,
+  12,Olle,Classic,Emån,,,,,
+  3,Olle,Classic,Orre,Skogshöns,,,,
+  4,Olle,Classic,Orre,Skogshöns,,,,
+  6,Olle,Picture,Orre,,,,,
+  1,Siv,Classic,Fika,,,,,
+  9,Siv,Classic,Fika,,,,,
+  2,Siv,Picture,Saga,,Älg,,,
+  12,Siv,Picture,Saga,,Älg,,,
+  1,Maja,Picture,Kust,,,,,
+  11,Maja,Picture,Kust,,Älg,,,
+  2,Maja,Classic,Torg,,,,,
+  10,Maja,Classic,Torg,,,,,
+  1,Siv,Classic,Runa,,,,,
+  9,Siv,Classic,Runa,,,,,
+  6,Siv,Mini,År,,,,,
+  7,Maja,Mini,Året,,,,År,
+  7,Olle,Mini,Ar,,,,,
+  8,Olle,Classic,Öl,,,,,
+  8,Siv,Mini,Öl,,,,,
+  13,Maja,Picture,Emån,Liten flod,,yes,,
+  13,Maja,Picture,År,,Älg,yes,,
+  13,Siv,Mini,Året,,,yes,,
+  14,Olle,Classic,Torg,,,yes,,
+  """
+
+pub fn open_with(text: Str) -> BrowserTab {
+  tab = open_blank_tab()
+  tab.store(:local, "archive", `{"name":"small.csv","text":` + json.encode(Text(text)) + "}")
+  tab.visit("/")
+  tab
+}
+
+pub fn open_small() -> BrowserTab { open_with(small_archive) }

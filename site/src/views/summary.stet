@@ -1,0 +1,45 @@
+// The top of the dashboard, which names the worst repeat and says who is behind them all.
+import ../dashboard
+import ../tally
+import ../wording
+import ./subject { Subject }
+
+pub view Summary() {
+  <section class="summary" aria-label="Summary">
+    <Headline/>
+    <Shares/>
+  </section>
+}
+
+view Headline() {
+  <div class="headline">
+    <p class="eyebrow">"Most reused {dashboard.kind.noun}"</p>
+    if dashboard.lines.first() is some(worst) {
+      <h2>
+        <Subject history={worst.history}/>
+        <span>" came back too soon " <em>{wording.times(worst.repeats)}</em></span>
+      </h2>
+      <p class="verdict">{wording.verdict(worst.history)}</p>
+    } else {
+      <h2>"Nothing came back too soon"</h2>
+    }
+  </div>
+}
+
+view Shares() {
+  live shares = tally.shares(dashboard.lines)
+
+  <div class="shares">
+    <p class="eyebrow">"Who is behind {@shares.total().with_noun("repeat", "repeats")}"</p>
+    <div class="meter" aria-hidden="true">
+      <span data-blame="team" style.flex-grow={@shares.team}></span>
+      <span data-blame="one-setter" style.flex-grow={@shares.one_setter}></span>
+      <span data-blame="one-off" style.flex-grow={@shares.one_off}></span>
+    </div>
+    <dl>
+      <div data-blame="team"><dt>"The team's habits"</dt><dd>{@shares.team}</dd></div>
+      <div data-blame="one-setter"><dt>"One setter's habits"</dt><dd>{@shares.one_setter}</dd></div>
+      <div data-blame="one-off"><dt>"One-offs"</dt><dd>{@shares.one_off}</dd></div>
+    </dl>
+  </div>
+}

@@ -31,6 +31,18 @@ body { background: var(--paper) }
 [data-blame="one-setter"] { --blame: light-dark(#26231e, #e9e4d8) }
 [data-blame="one-off"] { --blame: light-dark(#b9b09c, #6b665b) }
 
+/* None of these is red, which is kept for what came too soon. */
+[data-color="0"] { --setter: light-dark(#2563c9, #6ea8ff) }
+[data-color="1"] { --setter: light-dark(#d08a00, #f2b93b) }
+[data-color="2"] { --setter: light-dark(#0b8f83, #3fd0c0) }
+[data-color="3"] { --setter: light-dark(#8a4fd0, #c197ff) }
+[data-color="4"] { --setter: light-dark(#5c7a12, #a9cc4e) }
+[data-color="5"] { --setter: light-dark(#c2509b, #f291cf) }
+[data-color="6"] { --setter: light-dark(#7c5636, #c9a27e) }
+[data-color="7"] { --setter: light-dark(#4b5b6b, #a9b8c6) }
+
+.swatch { display: inline-block; flex: none; width: 0.7em; height: 0.7em; border-radius: 50%; background: var(--setter) }
+
 @media (max-width: 640px) {
   .page { padding: 1rem 1rem 3rem }
   .masthead h1 { font-size: 1.4rem }
@@ -38,4 +50,18 @@ body { background: var(--paper) }
 
 @media (prefers-reduced-motion: reduce) {
   * { transition: none !important }
+}
+
+/* The issue chart and the timeline's rows share these columns, so that their issues line up. */
+.along-issues {
+  display: grid;
+  grid-template-columns: 12rem minmax(0, 1fr) 8.6rem;
+  align-items: center;
+  column-gap: 0.75rem;
+  padding-inline: 1rem;
+}
+
+@media (max-width: 760px) {
+  .along-issues { grid-template-columns: minmax(0, 1fr) auto; padding: 0.4rem 0.75rem 0 }
+  .along-issues > :nth-child(2) { grid-area: 2 / 1 / auto / -1 }
 }

@@ -1,4 +1,5 @@
 import site
+import widgets/tooltips
 import ./desk
 import ./views/repeats { Repeats }
 
@@ -20,5 +21,6 @@ view Page() {
       </hgroup>
     </header>
     <main><Repeats/></main>
+    <tooltips.Tooltips delay={80ms}/>
   </div>
 }

@@ -2,10 +2,12 @@
 import json { Json }
 import storage
 import ./archive { Archive }
+import ./axis { Axis }
 import ./history
 import ./rest { HouseRules }
 import ./sample/magazine
 import ./sheet
+import ./spelling
 
 // The editor's own file is kept as its text, so that a later version of the page reads it afresh.
 data OwnFile { name: Text = "", text: Text = "" }
@@ -17,6 +19,9 @@ live own_archive = read_saved(@own_file.value.text)
 pub live is_made_up = @own_archive is none
 pub live name: Text = if @is_made_up { magazine.name } else { @own_file.value.name }
 pub live archive = @own_archive else magazine.archive()
+
+pub live axis = Axis.of(@archive)
+pub live setters = spelling.sorted_names(@archive.entries.map(entry => entry.setter))
 
 pub live rules = HouseRules {}
 

@@ -55,6 +55,11 @@ pub fn sort_key(word: Str) -> Text {
   word.replace("Å", "\u{c3}").replace("É", "E")
 }
 
+// Returns each of `names` once, in Swedish order.
+pub fn sorted_names(names: [Text]) -> List<Text> {
+  Set.of(names).keys().sorted_by(name => sort_key(spell(name)))
+}
+
 // Whether two spelled words differ, but only by their rings and dots, as RÅD and RAD do. This is
 // only for telling the editor that they're counted apart.
 pub fn look_alike(one: Str, other: Str) -> Bool {

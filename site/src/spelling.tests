@@ -29,6 +29,7 @@ test "words sort in Swedish order" {
   words: List<Text> = ["ÖL", "ÄRA", "ÅR", "ZON", "IDOL", "IDÉ", "OS", "AL"]
   expect words.sorted_by(word => sort_key(word))
     == ["AL", "IDÉ", "IDOL", "OS", "ZON", "ÅR", "ÄRA", "ÖL"]
+  expect sorted_names(["Örjan", "Åsa", "ulla", "Åsa", "Anna"]) == ["Anna", "ulla", "Åsa", "Örjan"]
 }
 
 test "words look alike if only their rings and dots differ" {

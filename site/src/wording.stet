@@ -1,6 +1,6 @@
 // Phrases that several parts of the page share.
 import ./blame { blame }
-import ./history { History }
+import ./history { History, Use }
 
 pub fn issues(count: Int) -> Text { count.with_noun("issue", "issues") }
 
@@ -20,5 +20,20 @@ pub fn verdict(history: History) -> Text {
     }
     :team =>
       "It's the team's habit: {Set.of(setters).size} setters share its {setters.size} repeats."
+  }
+}
+
+// Says how long after the one before it a use came, as in "2 issues after Olle".
+pub fn since(use: Use) -> Text {
+  previous = use.previous else return "first use"
+  gap = use.entry.issue - previous.issue
+  if use.follows_own() {
+    if gap == 0 { "twice in one issue" } else { "{issues(gap)} after their own" }
+  } else {
+    if gap == 0 {
+      "same issue as {previous.setter}"
+    } else {
+      "{issues(gap)} after {previous.setter}"
+    }
   }
 }

@@ -2,6 +2,7 @@
 import ../archive { Kind }
 import ../dashboard
 import ./summary { Summary }
+import ./timeline { Timeline }
 
 pub view Repeats() {
   <div class="repeats">
@@ -13,5 +14,6 @@ pub view Repeats() {
       }
     </div>
     <Summary/>
+    <Timeline/>
   </div>
 }

@@ -1,0 +1,65 @@
+// One subject's uses along the issues. Every use is drawn whatever the filter says, and those that
+// have no part in a counted repeat are only fainter.
+import ../axis { Axis }
+import ../desk
+import ../filter { Filter }
+import ../history { History, Use }
+import ../wording
+import ./setter { color_of }
+
+const height = 46
+const baseline = 28
+
+pub view Track(history: History, filter: Filter) {
+  live axis = desk.axis
+
+  <svg class="track" height={height} role="img" aria-label={describe(history)}>
+    <rect class="coming" x="{@axis.left(@axis.last_published + 1)}%" width="100%" height={height}/>
+    for tick in @axis.ticks() {
+      <line class="tick" x1="{@axis.middle(tick)}%" x2="{@axis.middle(tick)}%" y1="0" y2={height}/>
+    }
+    <line class="rail" x1="0" x2="100%" y1={baseline} y2={baseline}/>
+    // A path can't be given in percent, so the arcs are in a drawing that's stretched to fit.
+    <svg viewBox="0 0 100 {height}" preserveAspectRatio="none">
+      for at, use in history.uses if use.is_too_soon key at {
+        <path class="arc" class.faint={not filter.counts(use)} d={arc(@axis, use)}/>
+      }
+    </svg>
+    for at, use in history.uses key at {
+      <circle
+        class.draft={use.entry.is_draft}
+        class.faint={not is_in_focus(history, at, filter)}
+        cx="{@axis.middle(use.entry.issue)}%"
+        cy={if use.gap() == 0 { baseline + 10 } else { baseline }}
+        r="4.5"
+        data-color={color_of(use.entry.setter, desk.setters)}
+        data-tip={tip(use)}
+      />
+    }
+  </svg>
+}
+
+// The earlier use of a counted repeat is in focus too, even if the filter wouldn't let it through.
+fn is_in_focus(history: History, at: Int, filter: Filter) -> Bool {
+  filter.admits(history.uses[at])
+    or (history.uses.get(at + 1) is some(next) and filter.counts(next))
+}
+
+fn arc(axis: Axis, use: Use) -> Text {
+  gap = use.gap() else panic("a first use is never too soon")
+  (from, to) = (axis.middle(use.entry.issue - gap), axis.middle(use.entry.issue))
+  (start, end) = (from.to_fixed(2), to.to_fixed(2))
+  if gap == 0 { return "M{start} {baseline + 10}V{baseline - 14}" }
+  top = baseline - min(18 + 3 * gap, 32)
+  "M{start} {baseline}C{start} {top} {end} {top} {end} {baseline}"
+}
+
+fn tip(use: Use) -> Text {
+  entry = use.entry
+  place = if entry.is_draft { "Draft of issue" } else { "Issue" }
+  "{place} {entry.issue}: {entry.answer} by {entry.setter}, {wording.since(use)}"
+}
+
+fn describe(history: History) -> Text {
+  "Used in issues {history.uses.map(use => "{use.entry.issue}").join(", ")}"
+}

@@ -9,16 +9,21 @@
   --paper: light-dark(#f8f4ea, #171614);
   --grid: light-dark(#26231e, #9d978a);
   --marker: light-dark(#ffe483, #5a4a12);
+  --bar: light-dark(#4a453c, #cfc8b8);
   --soon: light-dark(#c22f1e, #ff8672);
   --rested: light-dark(#1d7044, #6fd19a);
 }
 
 body { background: var(--paper) }
+h1, h2, h3, p { margin: 0 }
+h2 { font-family: var(--font-heading) }
 
 .page { max-width: 84rem; margin: 0 auto; padding: 1.25rem 2rem 4rem }
 
-.masthead { display: flex; flex-wrap: wrap; align-items: center; gap: 0.75rem 1rem }
+.masthead { display: flex; flex-wrap: wrap; align-items: center; gap: 0.75rem 1rem; margin-bottom: 1.25rem }
 .masthead h1 { font-size: 1.75rem; font-weight: 700; letter-spacing: -0.01em }
+
+.sheet { border: 1px solid var(--border); border-radius: var(--radius); background: var(--card) }
 
 .eyebrow {
   color: var(--muted-foreground);
@@ -34,12 +39,12 @@ body { background: var(--paper) }
 /* None of these is red, which is kept for what came too soon. */
 [data-color="0"] { --setter: light-dark(#2563c9, #6ea8ff) }
 [data-color="1"] { --setter: light-dark(#d08a00, #f2b93b) }
-[data-color="2"] { --setter: light-dark(#0b8f83, #3fd0c0) }
-[data-color="3"] { --setter: light-dark(#8a4fd0, #c197ff) }
-[data-color="4"] { --setter: light-dark(#5c7a12, #a9cc4e) }
-[data-color="5"] { --setter: light-dark(#c2509b, #f291cf) }
-[data-color="6"] { --setter: light-dark(#7c5636, #c9a27e) }
-[data-color="7"] { --setter: light-dark(#4b5b6b, #a9b8c6) }
+[data-color="2"] { --setter: light-dark(#12945f, #45d19a) }
+[data-color="3"] { --setter: light-dark(#d457ae, #f291d6) }
+[data-color="4"] { --setter: light-dark(#5b3d24, #e3d3bd) }
+[data-color="5"] { --setter: light-dark(#1aa5c4, #6fdcf2) }
+[data-color="6"] { --setter: light-dark(#7a3fc9, #b78cff) }
+[data-color="7"] { --setter: light-dark(#7f8a14, #bcc94a) }
 
 .swatch { display: inline-block; flex: none; width: 0.7em; height: 0.7em; border-radius: 50%; background: var(--setter) }
 

@@ -3,6 +3,7 @@ import json { Json }
 import storage
 import ./archive { Archive }
 import ./axis { Axis }
+import ./filter { length_band }
 import ./history
 import ./rest { HouseRules }
 import ./sample/magazine
@@ -22,6 +23,8 @@ pub live archive = @own_archive else magazine.archive()
 
 pub live axis = Axis.of(@archive)
 pub live setters = spelling.sorted_names(@archive.entries.map(entry => entry.setter))
+pub live puzzles = spelling.sorted_names(@archive.entries.map(entry => entry.puzzle))
+pub live lengths = Set.of(@answers.map(word => length_band(word.uses[0]))).keys().sorted()
 
 pub live rules = HouseRules {}
 

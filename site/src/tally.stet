@@ -1,6 +1,7 @@
 // Adds up repeats for the summary and the charts.
 import ./blame { blame }
-import ./filter { Line }
+import ./filter { Filter, Line, length_band }
+import ./history { History, Use }
 
 // The repeats in a timeline, by who is behind each one's subject.
 pub data Shares { one_setter: Int = 0, team: Int = 0, one_off: Int = 0 }
@@ -16,6 +17,48 @@ pub fn shares(lines: [Line]) -> Shares {
       :one_setter(_) => found.one_setter += line.repeats
       :team => found.team += line.repeats
       :one_off(_) | :nobody => found.one_off += line.repeats
+    }
+  }
+
+  found
+}
+
+// One bar of a chart. Its repeats are split by whose use they follow.
+pub data Bar { uses: Int = 0, after_own: Int = 0, after_colleague: Int = 0 }
+
+pub fn Bar.repeats(self) -> Int { @after_own + @after_colleague }
+
+// The share of the uses that were repeats, to the nearest percent.
+pub fn Bar.percent(self) -> Int {
+  if @uses == 0 { 0 } else { (200 * @repeats() + @uses) / (2 * @uses) }
+}
+
+pub data Charts {
+  setters: Map<Text, Bar>,
+  puzzles: Map<Text, Bar>,
+  lengths: Map<Int, Bar>,
+  issues: Map<Int, Bar>,
+}
+
+// A chart ignores its own part of the filter, so that it still shows what else could be chosen.
+pub fn charts(histories: [History], filter: Filter) -> Charts {
+  uses = histories.flat_map(history => history.published())
+  Charts {
+    setters: bars(uses, Filter { ..filter, setters: [] }, use => use.entry.setter),
+    puzzles: bars(uses, Filter { ..filter, puzzles: [] }, use => use.entry.puzzle),
+    lengths: bars(uses, Filter { ..filter, lengths: [] }, use => length_band(use)),
+    issues: bars(uses, Filter { ..filter, issues: none }, use => Int(use.entry.issue)),
+  }
+}
+
+// Every group that has a use gets a bar, even if the filter leaves it empty.
+fn bars<K: Key + Copy + Owned>(uses: [Use], filter: Filter, group_of: fn(Use) -> K) -> Map<K, Bar> {
+  var found = Map<K, Bar>()
+  for use in uses {
+    edit bar = found.get_or_insert(group_of(use), Bar {})
+    if filter.admits(use) { bar.uses += 1 }
+    if filter.counts(use) {
+      if use.follows_own() { bar.after_own += 1 } else { bar.after_colleague += 1 }
     }
   }
 

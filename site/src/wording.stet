@@ -1,8 +1,12 @@
 // Phrases that several parts of the page share.
 import ./blame { blame }
+import ./filter { Filter, longest_band }
 import ./history { History, Use }
+import ./tally { Bar }
 
 pub fn issues(count: Int) -> Text { count.with_noun("issue", "issues") }
+
+pub fn repeats(count: Int) -> Text { count.with_noun("repeat", "repeats") }
 
 pub fn times(count: Int) -> Text {
   if count == 1 { "once" } else if count == 2 { "twice" } else { "{count} times" }
@@ -36,4 +40,25 @@ pub fn since(use: Use) -> Text {
       "{issues(gap)} after {previous.setter}"
     }
   }
+}
+
+pub fn length_band(band: Int) -> Text {
+  if band == longest_band { "{band}+ letters" } else { band.with_noun("letter", "letters") }
+}
+
+pub fn bar(it: Bar) -> Text {
+  whole = "{repeats(it.repeats())} in {it.uses.with_noun("use", "uses")}"
+  if it.repeats() == 0 { whole } else { "{whole}, {it.after_own} after the setter's own" }
+}
+
+pub fn filter(it: Filter) -> Text {
+  span = match it.issues {
+    none => ""
+    some(one) if one.first == one.last => "issue {one.first}"
+    some(several) => "issues {several.first}–{several.last}"
+  }
+
+  lengths = it.lengths.sorted().map(band => length_band(band))
+  parts: List<Text> = [it.setters.join(" or "), lengths.join(" or "), it.puzzles.join(" or "), span]
+  parts.filter(part => not part.is_empty()).join(" · ")
 }

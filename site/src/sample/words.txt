@@ -65,7 +65,7 @@ SÄL SÄLAR | seal | Kobbliggare; Kutens mamma; Vikare | 🐟 Fisk
 SAL | hall | Stort rum; Plats för bal; Finns på sjukhus | 🏰 Slott
 ÄGG ÄGGET | egg | Värps; Påskmat; Har gula | 🐔 Höna
 UDD | point | Spets; Skärpa; Främst på pilen
-ÅRE | Åre, a ski resort | Skidort; Jämtländsk fjällby; Ligger under Skutan | 🎿 Skidor
+ÅRE | a ski resort | Skidort; Jämtländsk fjällby; Ligger under Skutan | 🎿 Skidor
 INN | the river Inn | Alpflod; Rinner genom Tyrolen; Biflod till Donau
 ESS | ace | Högt kort; Toppspelare; Sänkt ton | 🃏 Spelkort
 TON TONER | note | Tusen kilo; Klang; Ska vara god | 🎻 Fiol
@@ -74,7 +74,7 @@ LAX LAXAR | salmon | Gravas; Tusenlapp; Hoppar i forsen | 🐟 Fisk
 BOK BOKEN | book | Har rygg och blad; Skånskt träd; Lånas på bibblan | 📚 Böcker
 GÅS GÄSS | goose | Mårtensmat; Akka till exempel; Bar Nils
 GAS | gas | Ges med pedal; Flyktigt ämne; Fyller ballongen | 🎈 Ballong
-EMÅN | Emån, a small river | Liten flod i Småland; Malens hemvatten; Rinner förbi Vetlanda; Mynnar i Kalmarsund
+EMÅN | a small river | Liten flod i Småland; Malens hemvatten; Rinner förbi Vetlanda; Mynnar i Kalmarsund
 AARE | the river Aare | Schweizisk flod; Rinner genom Bern; Biflod till Rhen
 ISAR | the river Isar | Flod i Bayern; Rinner genom München; Känns kallt
 ARIA ARIOR | aria | Operasolo; Divans nummer; Sjungs av sopran | 🎭 Masker
@@ -106,7 +106,7 @@ KÖRA | to drive | Ratta; Missa tentan; Sitta vid tömmarna | 🚗 Bil
 KORA | to elect | Utse; Välja vinnare; Kröna | 🏆 Pokal
 NORR | north | Uppåt på kartan; Dit nålen pekar; Kall riktning | 🧭 Kompass
 ODEN | Odin | Enögd gud; Sleipners ryttare; Har två korpar
-IDUN | Idun, a goddess | Äppelgudinna; Brages maka; Höll asarna unga | 🍎 Äpple
+IDUN | a Norse goddess | Äppelgudinna; Brages maka; Höll asarna unga | 🍎 Äpple
 ASAR | the Norse gods | Nordiska gudar; Bor i Asgård; Tor och Balder
 ÅSAR | ridges | Höjdryggar; Istidsminnen; Bär upp taket
 ÅSNA ÅSNOR | donkey | Ior; Envist djur; Står mellan hötappar
@@ -126,7 +126,7 @@ KUNG KUNGAR | king | Monark; Sätts i schack; Bär krona | 👑 Krona
 LÄRA | to learn | Doktrin; Plugga in; Undervisa
 UTAN | without | I avsaknad av; Inte med; Minus
 ENAR | junipers | Stickiga buskar; Förlikar; Smörknivsvirke
-ÄTRAN | the river Ätran | Halländsk å; Rinner genom Falkenberg; Laxvatten i väst
+ÄTRAN | a river | Halländsk å; Rinner genom Falkenberg; Laxvatten i väst
 OPERA OPEROR | opera | Tosca till exempel; Sjunget drama; Verk av Verdi | 🎭 Masker
 ARENA ARENOR | arena | Tävlingsplats; Stadion; Skådeplats | ⚽ Fotboll
 STUGA STUGOR | cottage | Röd med vita knutar; Sommarbostad; Torp | 🏡 Stuga

@@ -13,13 +13,19 @@ pub view Summary() {
 
 view Headline() {
   <div class="headline">
-    <p class="eyebrow">"Most reused {dashboard.kind.noun}"</p>
+    <p class="eyebrow">
+      "Most reused {dashboard.kind.noun}"
+      if dashboard.is_filtered { " · {wording.filter(dashboard.filter)}" }
+    </p>
     if dashboard.lines.first() is some(worst) {
       <h2>
         <Subject history={worst.history}/>
         <span>" came back too soon " <em>{wording.times(worst.repeats)}</em></span>
       </h2>
-      <p class="verdict">{wording.verdict(worst.history)}</p>
+      <p class="verdict">
+        if dashboard.is_filtered { <span class="muted">"Without the filters: "</span> }
+        {wording.verdict(worst.history)}
+      </p>
     } else {
       <h2>"Nothing came back too soon"</h2>
     }
@@ -30,7 +36,7 @@ view Shares() {
   live shares = tally.shares(dashboard.lines)
 
   <div class="shares">
-    <p class="eyebrow">"Who is behind {@shares.total().with_noun("repeat", "repeats")}"</p>
+    <p class="eyebrow">"Who is behind {wording.repeats(@shares.total())}"</p>
     <div class="meter" aria-hidden="true">
       <span data-blame="team" style.flex-grow={@shares.team}></span>
       <span data-blame="one-setter" style.flex-grow={@shares.one_setter}></span>

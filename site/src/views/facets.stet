@@ -1,0 +1,76 @@
+// The charts of setter, word length and puzzle type. Pressing a bar filters by it.
+import ../dashboard
+import ../desk
+import ../tally { Bar }
+import ../wording
+import ./setter { color_of }
+
+pub view Facets() {
+  live charts = dashboard.charts
+  live filter = dashboard.filter
+
+  <div class="facets">
+    <Chart title="Setter" has_choice={not @filter.setters.is_empty()}>
+      for setter in desk.setters {
+        <BarButton
+          label={setter}
+          bar={@charts.setters.get(setter) else Bar {}}
+          among={@charts.setters.values()}
+          aria-pressed={@filter.setters.has(setter)}
+          data-color={color_of(setter, desk.setters)}
+          on.click={dashboard.toggle_setter(setter)}
+        />
+      }
+    </Chart>
+    <Chart title="Word length" has_choice={not @filter.lengths.is_empty()}>
+      for length in desk.lengths {
+        <BarButton
+          label={wording.length_band(length)}
+          bar={@charts.lengths.get(length) else Bar {}}
+          among={@charts.lengths.values()}
+          aria-pressed={@filter.lengths.has(length)}
+          on.click={dashboard.toggle_length(length)}
+        />
+      }
+    </Chart>
+    <Chart title="Puzzle type" has_choice={not @filter.puzzles.is_empty()}>
+      for puzzle in desk.puzzles {
+        <BarButton
+          label={puzzle}
+          bar={@charts.puzzles.get(puzzle) else Bar {}}
+          among={@charts.puzzles.values()}
+          aria-pressed={@filter.puzzles.has(puzzle)}
+          on.click={dashboard.toggle_puzzle(puzzle)}
+        />
+      }
+    </Chart>
+    <p class="key">
+      <span><i class="own"></i>"After their own use"</span>
+      <span><i class="colleague"></i>"After a colleague's"</span>
+    </p>
+  </div>
+}
+
+view Chart(title: Str, has_choice: Bool, children: view()) {
+  <section class="chart" class.has-choice={has_choice} aria-label={title}>
+    <header>
+      <h3 class="eyebrow">{title}</h3>
+      <small>"Repeats · of uses"</small>
+    </header>
+    children()
+  </section>
+}
+
+view BarButton(label: Str, bar: Bar, among: [Bar], ...button) {
+  live longest = F64(max(1, among.map(it => it.repeats()).max() else 0))
+
+  <button class="plain bar" data-tip={wording.bar(bar)} ...>
+    <span class="label">{label}</span>
+    <span class="fill">
+      <i class="own" style.width="{100.0 * F64(bar.after_own) / @longest}%"></i>
+      <i class="colleague" style.width="{100.0 * F64(bar.after_colleague) / @longest}%"></i>
+    </span>
+    <b>{bar.repeats()}</b>
+    <small>"{bar.percent()}%"</small>
+  </button>
+}

@@ -1,0 +1,20 @@
+.issue-chart { align-items: start; padding-block: 1rem 0.4rem }
+
+header p { margin-top: 0.2rem; color: var(--muted-foreground); font-size: 0.8rem; line-height: 1.35 }
+
+.bars { display: flex; height: 4.5rem; border-bottom: 1px solid var(--grid) }
+
+.column { display: flex; flex: none; flex-direction: column; align-items: center; justify-content: end; gap: 0; min-width: 0; height: 100%; min-height: 0; padding: 0; border: 0; border-radius: 0 }
+.column:hover { background: var(--accent) }
+.column[aria-pressed="true"] { background: var(--marker) }
+
+i { width: 76%; background: var(--bar); transition: height 0.25s }
+i.colleague { opacity: 0.42 }
+.outside { opacity: 0.35 }
+
+.ticks { position: relative; height: 1.2rem; color: var(--muted-foreground); font-size: 0.72rem }
+.ticks span { position: absolute; translate: -50% }
+
+/* A thumb's inner edge points at its issue, so the slider reaches a little beyond the bars. */
+.slider { box-sizing: content-box; margin-inline: -10px; padding-right: 20px }
+.slider > :global(*) { width: calc(100% + 20px) }

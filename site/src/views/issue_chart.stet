@@ -1,0 +1,47 @@
+// The chart of repeats in each issue, which is also the timeline's axis.
+import ../dashboard { IssueSlider }
+import ../desk
+import ../tally { Bar }
+import ../wording
+
+pub view IssueChart() {
+  live axis = desk.axis
+  live bars = dashboard.charts.issues
+  live tallest = max(1, @bars.values().map(bar => bar.repeats()).max() else 0)
+
+  <section class="issue-chart along-issues" aria-label="Issue">
+    <header>
+      <h3 class="eyebrow">"Issue"</h3>
+      <p>"Repeats in each issue. Press a bar, or drag the handles."</p>
+    </header>
+    <div>
+      <div class="bars">
+        for issue in @axis.first..=@axis.last_published {
+          <Column issue={issue} bar={@bars.get(issue) else Bar {}} tallest={@tallest}/>
+        }
+      </div>
+      <div class="ticks" aria-hidden="true">
+        for tick in @axis.ticks() { <span style.left="{@axis.middle(tick)}%">{tick}</span> }
+      </div>
+      <div class="slider" style.width="{@axis.left(@axis.last_published + 1)}%"><IssueSlider/></div>
+    </div>
+  </section>
+}
+
+view Column(issue: Int, bar: Bar, tallest: Int) {
+  live span = dashboard.filter.issues
+  live is_chosen = @span is some(it) and it.first <= issue <= it.last
+
+  <button
+    class="plain column"
+    class.outside={@span is not none and not @is_chosen}
+    style.width="{100.0 / F64(desk.axis.columns())}%"
+    aria-label="Issue {issue}: {wording.repeats(bar.repeats())}"
+    aria-pressed={@is_chosen}
+    data-tip="Issue {issue}: {wording.bar(bar)}"
+    on.click={dashboard.toggle_issue(issue)}
+  >
+    <i class="colleague" style.height="{100.0 * F64(bar.after_colleague) / F64(tallest)}%"></i>
+    <i style.height="{100.0 * F64(bar.after_own) / F64(tallest)}%"></i>
+  </button>
+}

@@ -1,0 +1,82 @@
+// What the editor needs to know about a coming issue. The other drafts count as uses too, so that
+// two coming issues don't both go for the same word.
+import ./history { History, Use }
+import ./spelling
+
+// A use in a draft that comes too soon.
+pub data Warning { history: History, use: Use }
+
+// Returns the warnings for one issue, with the shortest gap first.
+pub fn warnings(histories: [History], issue: Int) -> List<Warning> {
+  claim every it in result { it.use.entry.issue == issue and it.use.is_too_soon }
+  claim every history in histories {
+    every use in history.uses {
+      if use.entry.issue == issue and use.is_too_soon { result.any(it => it.use == use) }
+    }
+  }
+
+  var found = List<Warning>()
+  for history in histories {
+    for use in history.uses {
+      if use.entry.issue == issue and use.is_too_soon { found.push(Warning { history, use }) }
+    }
+  }
+
+  found.sort_by(it => (it.use.gap() else 0, spelling.sort_key(it.history.subject)))
+  found
+}
+
+// Whether the subject could go in `issue`, without that or any later use coming too soon.
+pub fn is_rested(history: History, issue: Int) -> Bool {
+  history.uses.all(use => (use.entry.issue - issue).abs() >= history.rest)
+}
+
+pub fn is_in_issue(history: History, issue: Int) -> Bool {
+  history.uses.any(use => use.entry.issue == issue)
+}
+
+pub fn last_use_before(history: History, issue: Int) -> Use? {
+  history.uses.last_where(use => use.entry.issue < issue)
+}
+
+// Returns the first issue from `earliest` on that the subject could go in.
+pub fn next_free_issue(history: History, earliest: Int) -> Int {
+  claim result >= earliest and is_rested(history, result)
+  claim every issue in earliest..result { not is_rested(history, issue) }
+
+  var issue = earliest
+  while not is_rested(history, issue) { issue += 1 }
+  issue
+}
+
+// Returns the favorites that are ready for `issue`, with the one that has been away longest first.
+pub fn rested_favorites(answers: [History], favorites: [Text], issue: Int) -> List<History> {
+  claim is_permutation(
+    result,
+    answers.filter(it => favorites.has(it.subject) and is_rested(it, issue)),
+  )
+
+  // Taking a suggestion never puts a word too near another use of it, whether printed or drafted.
+  claim every suggested in result {
+    every use in suggested.uses {
+      use.entry.issue + suggested.rest <= issue or issue + suggested.rest <= use.entry.issue
+    }
+  }
+
+  answers
+    .filter(it => favorites.has(it.subject) and is_rested(it, issue))
+    .sorted_by(it => last_use_before(it, issue)?.entry.issue else 0)
+}
+
+pub fn resting_favorites(answers: [History], favorites: [Text], issue: Int) -> List<History> {
+  answers
+    .filter(it => favorites.has(it.subject) and not is_rested(it, issue))
+    .sorted_by(it => next_free_issue(it, issue))
+}
+
+// Returns the subjects that aren't in the issue's draft, and that shouldn't be added to it.
+pub fn keep_out(histories: [History], issue: Int) -> List<History> {
+  histories
+    .filter(it => not is_rested(it, issue) and not is_in_issue(it, issue))
+    .sorted_by(it => spelling.sort_key(it.subject))
+}

@@ -1,6 +1,9 @@
 import site
+import widgets/tabs
 import widgets/tooltips
 import ./desk
+import ./navigation { Screen }
+import ./views/coming { Coming }
 import ./views/repeats { Repeats }
 
 const config = site.Config { base: "./" }
@@ -20,7 +23,24 @@ view Page() {
         </p>
       </hgroup>
     </header>
-    <main><Repeats/></main>
+    <tabs.Tabs
+      id="screens"
+      class="screens"
+      aria-label="Screen"
+      items={Screen.all}
+      selected={navigation.screen}
+      on.select={navigation.go_to(value)}
+    >
+      view label(screen) { {screen.label} }
+    </tabs.Tabs>
+    <main>
+      <tabs.Panel id="screens">
+        match navigation.screen {
+          :repeats => <Repeats/>
+          :coming => <Coming/>
+        }
+      </tabs.Panel>
+    </main>
     <tooltips.Tooltips delay={80ms}/>
   </div>
 }

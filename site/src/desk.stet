@@ -14,6 +14,9 @@ import ./spelling
 data OwnFile { name: Text = "", text: Text = "" }
 OwnFile is Json
 
+data Favorites { words: List<Text> = [] }
+Favorites is Json
+
 live own_file = storage.slot("archive", OwnFile {})
 live own_archive = read_saved(@own_file.value.text)
 
@@ -22,6 +25,7 @@ pub live name: Text = if @is_made_up { magazine.name } else { @own_file.value.na
 pub live archive = @own_archive else magazine.archive()
 
 pub live axis = Axis.of(@archive)
+pub live coming_issues = @archive.coming_issues()
 pub live setters = spelling.sorted_names(@archive.entries.map(entry => entry.setter))
 pub live puzzles = spelling.sorted_names(@archive.entries.map(entry => entry.puzzle))
 pub live lengths = Set.of(@answers.map(word => length_band(word.uses[0]))).keys().sorted()
@@ -31,6 +35,9 @@ pub live rules = HouseRules {}
 pub live answers = history.measure(@archive, :answer, @rules)
 pub live clues = history.measure(@archive, :clue, @rules)
 pub live pictures = history.measure(@archive, :picture, @rules)
+
+live starred = storage.slot("favorites", Favorites { words: magazine.favorites })
+pub live favorites = @starred.value.words
 
 fn read_saved(text: Str) -> Archive? {
   // Only a file that could be read is ever saved, so this fails when there's none.

@@ -18,3 +18,9 @@ i.colleague { opacity: 0.42 }
 /* A thumb's inner edge points at its issue, so the slider reaches a little beyond the bars. */
 .slider { box-sizing: content-box; margin-inline: -10px; padding-right: 20px }
 .slider > :global(*) { width: calc(100% + 20px) }
+
+.coming { background: color-mix(in srgb, var(--marker) 22%, transparent) }
+.coming i { background: repeating-linear-gradient(135deg, var(--soon) 0 1.5px, transparent 1.5px 4px); box-shadow: inset 0 0 0 1px var(--soon) }
+
+.ahead { display: grid; justify-items: start; color: var(--muted-foreground); font-size: 0.8rem }
+.ahead button { font-size: inherit }

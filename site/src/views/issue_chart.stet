@@ -1,13 +1,19 @@
 // The chart of repeats in each issue, which is also the timeline's axis.
 import ../dashboard { IssueSlider }
 import ../desk
+import ../filter { Filter }
+import ../history { History }
+import ../navigation
+import ../plan
 import ../tally { Bar }
 import ../wording
 
 pub view IssueChart() {
   live axis = desk.axis
   live bars = dashboard.charts.issues
-  live tallest = max(1, @bars.values().map(bar => bar.repeats()).max() else 0)
+  live drafted =
+    desk.coming_issues.map(issue => too_soon_in(issue, dashboard.histories, dashboard.filter))
+  live tallest = (@bars.values().map(bar => bar.repeats()) + @drafted + [1]).max() else 1
 
   <section class="issue-chart along-issues" aria-label="Issue">
     <header>
@@ -19,12 +25,21 @@ pub view IssueChart() {
         for issue in @axis.first..=@axis.last_published {
           <Column issue={issue} bar={@bars.get(issue) else Bar {}} tallest={@tallest}/>
         }
+        for at, issue in desk.coming_issues key issue {
+          <ComingColumn issue={issue} count={@drafted[at]} tallest={@tallest}/>
+        }
       </div>
       <div class="ticks" aria-hidden="true">
         for tick in @axis.ticks() { <span style.left="{@axis.middle(tick)}%">{tick}</span> }
       </div>
       <div class="slider" style.width="{@axis.left(@axis.last_published + 1)}%"><IssueSlider/></div>
     </div>
+    <p class="ahead">
+      "Striped bars are drafts."
+      <button class="link" on.click={navigation.plan_issue(@axis.last_published + 1)}>
+        "Plan issue {@axis.last_published + 1}"
+      </button>
+    </p>
   </section>
 }
 
@@ -44,4 +59,23 @@ view Column(issue: Int, bar: Bar, tallest: Int) {
     <i class="colleague" style.height="{100.0 * F64(bar.after_colleague) / F64(tallest)}%"></i>
     <i style.height="{100.0 * F64(bar.after_own) / F64(tallest)}%"></i>
   </button>
+}
+
+view ComingColumn(issue: Int, count: Int, tallest: Int) {
+  live label = "Plan issue {issue}: {count} too soon in its draft"
+
+  <button
+    class="plain column coming"
+    style.width="{100.0 / F64(desk.axis.columns())}%"
+    aria-label={@label}
+    data-tip={@label}
+    on.click={navigation.plan_issue(issue)}
+  >
+    <i style.height="{100.0 * F64(count) / F64(tallest)}%"></i>
+  </button>
+}
+
+fn too_soon_in(issue: Int, histories: [History], filter: Filter) -> Int {
+  any_issue = Filter { ..filter, issues: none }
+  plan.warnings(histories, issue).count(warning => any_issue.admits(warning.use))
 }

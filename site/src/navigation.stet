@@ -1,0 +1,22 @@
+// Where in the page the editor is.
+import ./desk
+
+pub table Screen | label: Str {
+  repeats        | "Repeats so far"
+  coming         | "Coming issues"
+}
+
+pub var screen = Screen.repeats
+
+var chosen_issue = 0
+
+// The next issue stands in until one is chosen, or if another archive doesn't have the chosen one.
+pub live coming_issue = if desk.coming_issues.has(@chosen_issue) {
+  @chosen_issue
+} else {
+  desk.archive.last_published + 1
+}
+
+pub fn go_to(next: Screen) { @screen = next }
+
+pub fn plan_issue(issue: Int) { (@screen, @chosen_issue) = (:coming, issue) }

@@ -1,0 +1,17 @@
+// The frame and the rows of the lists about a coming issue.
+import ../history { History }
+import ./subject { Subject }
+
+pub view Checklist(title: Str, count: Int, is_good: Bool, children: view()) {
+  <section class="checklist sheet" aria-label={title}>
+    <h2>{title} <span class="count" class.good={is_good}>{count}</span></h2>
+    children()
+  </section>
+}
+
+pub view Item(history: History, aside: Str, children: view()) {
+  <li>
+    <div class="top"><Subject history={history}/> <small>{aside}</small></div>
+    <div class="note">children()</div>
+  </li>
+}

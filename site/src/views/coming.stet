@@ -1,0 +1,51 @@
+// The screen for planning a coming issue.
+import widgets/tabs
+import ../desk
+import ../navigation
+import ../plan
+import ./favorites { Favorites }
+import ./warnings { Warnings }
+
+pub view Coming() {
+  live issue = navigation.coming_issue
+
+  <tabs.Tabs
+    id="issues"
+    class="covers"
+    aria-label="Coming issue"
+    items={desk.coming_issues}
+    selected={@issue}
+    on.select={navigation.plan_issue(value)}
+  >
+    view label(number) { <Cover issue={number}/> }
+  </tabs.Tabs>
+  <tabs.Panel id="issues">
+    <div class="lists">
+      <div class="pile"><Warnings kind={:answer} histories={desk.answers} issue={@issue}/></div>
+      <div class="pile">
+        <Warnings kind={:clue} histories={desk.clues} issue={@issue}/>
+        <Warnings kind={:picture} histories={desk.pictures} issue={@issue}/>
+      </div>
+      <div class="pile"><Favorites issue={@issue}/></div>
+    </div>
+  </tabs.Panel>
+}
+
+view Cover(issue: Int) {
+  live drafted = desk.archive.entries.count(entry => entry.issue == issue)
+  live to_fix = plan.warnings(desk.answers, issue).size
+    + plan.warnings(desk.clues, issue).size
+    + plan.warnings(desk.pictures, issue).size
+
+  <div class="cover">
+    <div class="number">"Issue {issue}"</div>
+    if @drafted == 0 {
+      <div class="muted">"No draft yet"</div>
+    } else {
+      <div class="muted">
+        "{@drafted.with_noun("answer", "answers")} drafted · "
+        <b class.clear={@to_fix == 0}>"{@to_fix} to change"</b>
+      </div>
+    }
+  </div>
+}

@@ -1,0 +1,67 @@
+import test_tabs { BrowserTab, css }
+import ./fixture { open_small }
+
+with test_tabs
+
+fn items(tab: BrowserTab, list: Str) -> List<Text> { tab.texts(css("[aria-label='{list}'] li")) }
+
+fn choose(tab: BrowserTab, issue: Int) { tab.click(css(".cover .number", text: "Issue {issue}")) }
+
+test "each coming issue says how much of its draft should change" {
+  tab = open_small()
+  tab.click("Coming issues")
+  expect tab.texts(css(".cover")) == [
+    "Issue 13 3 answers drafted · 4 to change",
+    "Issue 14 1 answer drafted · 0 to change",
+    "Issue 15 No draft yet",
+    "Issue 16 No draft yet",
+  ]
+}
+
+test "a coming issue lists its tired answers, recycled clues and returning pictures" {
+  tab = open_small()
+  tab.click("Coming issues")
+  expect items(tab, "Tired answers") == [
+    "ÅR Året in Mini Siv, same issue as Maja rested 0 of 2",
+    "EMÅN Emån in Picture Maja, 1 issue after Olle rested 1 of 4",
+  ]
+  expect items(tab, "Recycled clues")
+    == ["Liten flod Emån in Picture Maja, 8 issues after their own rested 8 of 12"]
+  expect items(tab, "Returning pictures")
+    == ["Älg År in Picture Maja, 1 issue after Siv rested 1 of 6"]
+
+  choose(tab, 14)
+  expect items(tab, "Tired answers") == []
+  expect tab.is_visible("No answer drafted for this issue comes too soon.")
+}
+
+test "an issue with no draft says what to keep out of it" {
+  tab = open_small()
+  tab.click("Coming issues")
+  choose(tab, 15)
+  tab.click("Keep out: 2 answers used in nearby issues")
+  expect tab.texts(css(".chip")) == ["EMÅN", "TORG"]
+}
+
+test "favorites are offered once they've rested, and not just before another draft has them" {
+  tab = open_small()
+  tab.store(:local, "favorites", `{"words":["SAGA","FIKA","TORG","EMÅN","KUST"]}`)
+  tab.click("Coming issues")
+  expect tab.texts(css(".ready li"))
+    == ["FIKA Rested 4 issues since 9, and needs 2", "KUST Rested 2 issues since 11, and needs 2"]
+  expect tab.texts(css(".resting li")) == [
+    "SAGA Used in 12, so it's free from 14",
+    "TORG Drafted for 14, so it's free from 16",
+    "EMÅN a small river Already in this draft",
+  ]
+
+  choose(tab, 14)
+  expect tab.texts(css(".ready .squares")) == ["FIKA", "KUST", "SAGA"]
+}
+
+test "the issue chart leads to a coming issue" {
+  tab = open_small()
+  expect tab.is_visible("Plan issue 13: 2 too soon in its draft")
+  tab.click("Plan issue 14: 0 too soon in its draft")
+  expect tab.texts(css("[aria-selected=true] .number")) == ["Issue 14"]
+}

@@ -1,0 +1,2 @@
+.ready { --square-fill: var(--success-soft) }
+.resting { color: var(--muted-foreground) }

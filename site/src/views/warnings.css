@@ -1,0 +1,10 @@
+.rested { display: inline-flex; align-items: center; gap: 0.4rem; color: var(--muted-foreground); font-size: 0.78rem }
+
+.gauge { width: 2.6rem; height: 0.4rem; background: var(--accent) }
+.gauge i { display: block; height: 100%; background: var(--soon) }
+
+.keep-out { padding: 0.65rem 1rem; border-top: 1px solid var(--border); font-size: 0.85rem }
+.keep-out > button { font-size: inherit; text-align: start; white-space: normal }
+
+.chips { display: flex; flex-wrap: wrap; gap: 0.25rem; margin-top: 0.6rem }
+.chip { padding: 0.1rem 0.4rem; border-radius: 2px; background: var(--secondary); font-size: 0.8rem }

@@ -4,6 +4,7 @@ import widgets/tooltips
 import ./desk
 import ./navigation { Screen }
 import ./views/coming { Coming }
+import ./views/details { Details }
 import ./views/repeats { Repeats }
 
 const config = site.Config { base: "./" }
@@ -41,6 +42,7 @@ view Page() {
         }
       </tabs.Panel>
     </main>
+    if navigation.opened_history is some(history) { <Details history={history}/> }
     <tooltips.Tooltips delay={80ms}/>
   </div>
 }

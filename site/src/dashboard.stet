@@ -27,12 +27,7 @@ pub live filter = Filter {
 
 pub live is_filtered = @filter != Filter {}
 
-pub live histories = match @kind {
-  :answer => desk.answers
-  :clue => desk.clues
-  :picture => desk.pictures
-}
-
+pub live histories = desk.histories(@kind)
 pub live lines = @filter.timeline(@histories)
 pub live charts = tally.charts(@histories, @filter)
 

@@ -1,10 +1,10 @@
 // What the editor has open: an archive and the house rules, and all that's measured from them.
 import json { Json }
 import storage
-import ./archive { Archive }
+import ./archive { Archive, Kind }
 import ./axis { Axis }
-import ./filter { length_band }
-import ./history
+import ./filter { length_band, toggle }
+import ./history { History }
 import ./rest { HouseRules }
 import ./sample/magazine
 import ./sheet
@@ -38,6 +38,16 @@ pub live pictures = history.measure(@archive, :picture, @rules)
 
 live starred = storage.slot("favorites", Favorites { words: magazine.favorites })
 pub live favorites = @starred.value.words
+
+pub fn histories(kind: Kind) -> List<History> {
+  match kind {
+    :answer => @answers
+    :clue => @clues
+    :picture => @pictures
+  }
+}
+
+pub fn toggle_favorite(word: Text) { @starred.change(it => toggle(edit it.words, word)) }
 
 fn read_saved(text: Str) -> Archive? {
   // Only a file that could be read is ever saved, so this fails when there's none.

@@ -1,4 +1,5 @@
 // Where in the page the editor is.
+import ./archive { Kind }
 import ./desk
 
 pub table Screen | label: Str {
@@ -16,6 +17,19 @@ pub live coming_issue = if desk.coming_issues.has(@chosen_issue) {
 } else {
   desk.archive.last_published + 1
 }
+
+// This is the subject whose sheet is open. Its history is looked up, so that it follows the rules.
+var opened: (Kind, Text)? = none
+
+pub live opened_history = if @opened is some((kind, subject)) {
+  desk.histories(kind).first_where(history => history.subject == subject)
+} else {
+  none
+}
+
+pub fn open(kind: Kind, subject: Text) { @opened = (kind, subject) }
+
+pub fn close() { @opened = none }
 
 pub fn go_to(next: Screen) { @screen = next }
 

@@ -1,6 +1,6 @@
 // The frame and the rows of the lists about a coming issue.
 import ../history { History }
-import ./subject { Subject }
+import ./subject { SubjectLink }
 
 pub view Checklist(title: Str, count: Int, is_good: Bool, children: view()) {
   <section class="checklist sheet" aria-label={title}>
@@ -11,7 +11,7 @@ pub view Checklist(title: Str, count: Int, is_good: Bool, children: view()) {
 
 pub view Item(history: History, aside: Str, children: view()) {
   <li>
-    <div class="top"><Subject history={history}/> <small>{aside}</small></div>
+    <div class="top"><SubjectLink history={history}/> <small>{aside}</small></div>
     <div class="note">children()</div>
   </li>
 }

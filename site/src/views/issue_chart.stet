@@ -29,9 +29,7 @@ pub view IssueChart() {
           <ComingColumn issue={issue} count={@drafted[at]} tallest={@tallest}/>
         }
       </div>
-      <div class="ticks" aria-hidden="true">
-        for tick in @axis.ticks() { <span style.left="{@axis.middle(tick)}%">{tick}</span> }
-      </div>
+      <Ticks/>
       <div class="slider" style.width="{@axis.left(@axis.last_published + 1)}%"><IssueSlider/></div>
     </div>
     <p class="ahead">
@@ -41,6 +39,12 @@ pub view IssueChart() {
       </button>
     </p>
   </section>
+}
+
+pub view Ticks() {
+  <div class="ticks" aria-hidden="true">
+    for tick in desk.axis.ticks() { <span style.left="{desk.axis.middle(tick)}%">{tick}</span> }
+  </div>
 }
 
 view Column(issue: Int, bar: Bar, tallest: Int) {

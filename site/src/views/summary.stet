@@ -2,7 +2,7 @@
 import ../dashboard
 import ../tally
 import ../wording
-import ./subject { Subject }
+import ./subject { SubjectLink }
 
 pub view Summary() {
   <section class="summary" aria-label="Summary">
@@ -19,7 +19,7 @@ view Headline() {
     </p>
     if dashboard.lines.first() is some(worst) {
       <h2>
-        <Subject history={worst.history}/>
+        <SubjectLink history={worst.history}/>
         <span>" came back too soon " <em>{wording.times(worst.repeats)}</em></span>
       </h2>
       <p class="verdict">

@@ -3,7 +3,7 @@ import ../dashboard
 import ../desk
 import ../filter { Line }
 import ./setter { Culprit }
-import ./subject { Subject }
+import ./subject { SubjectLink }
 import ./track { Track }
 
 const lines_at_a_time = 15
@@ -38,7 +38,7 @@ view Row(line: Line) {
 
   <li class="along-issues">
     <div class="name">
-      <Subject history={@history}/>
+      <SubjectLink history={@history}/>
       if @history.kind == :answer {
         <small>{desk.archive.lexicon.meaning_of(@history.subject)}</small>
       }

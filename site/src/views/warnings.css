@@ -7,4 +7,5 @@
 .keep-out > button { font-size: inherit; text-align: start; white-space: normal }
 
 .chips { display: flex; flex-wrap: wrap; gap: 0.25rem; margin-top: 0.6rem }
-.chip { padding: 0.1rem 0.4rem; border-radius: 2px; background: var(--secondary); font-size: 0.8rem }
+.chip:hover { background: var(--marker) }
+.chip { width: auto; min-height: 0; padding: 0.1rem 0.4rem; border-radius: 2px; background: var(--secondary); font-size: 0.8rem }

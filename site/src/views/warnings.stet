@@ -1,6 +1,7 @@
 // What comes too soon in a coming issue's draft, and what else should stay out of it.
 import ../archive { Kind }
 import ../history { History }
+import ../navigation
 import ../plan { Warning }
 import ../wording
 import ./checklist { Checklist, Item }
@@ -53,7 +54,9 @@ view KeepOut(kind: Kind, histories: List<History>) {
       if @is_open {
         <div class="chips" lang="sv">
           for history in histories key history.subject {
-            <span class="chip">{history.title()}</span>
+            <button class="plain chip" on.click={navigation.open(kind, history.subject)}>
+              {history.title()}
+            </button>
           }
         </div>
       }

@@ -1,0 +1,3 @@
+div { line-height: 1.3; white-space: normal }
+small { display: block; color: var(--muted-foreground); font-size: 0.78rem }
+.soon, .soon small { color: var(--soon) }

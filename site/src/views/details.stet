@@ -8,6 +8,7 @@ import ../navigation
 import ../plan
 import ../spelling
 import ../wording
+import ./gap_chart { GapChart }
 import ./issue_chart { Ticks }
 import ./subject { Subject, SubjectLink }
 import ./track { Track }
@@ -28,6 +29,7 @@ pub view Details(history: History) {
         <p class="outlook">{outlook(history, desk.archive.last_published + 1)}</p>
         <div><Track history={history} filter={Filter {}}/> <Ticks/></div>
       </section>
+      <GapChart history={history}/>
       <section>
         <h3 class="eyebrow">"Every use"</h3>
         <UsesTable history={history}/>

@@ -1,5 +1,5 @@
 import test_tabs { BrowserTab, css }
-import ./fixture { open_small }
+import ./fixture { open_small, open_with }
 
 with test_tabs
 
@@ -65,4 +65,34 @@ test "a clue has a sheet too, with no star" {
   tab.click("Clues")
   open_details(tab, "Skogshöns")
   expect tab.count(css("dialog tbody tr")) == 2 and not tab.is_visible("Favorite")
+}
+
+// Returns the tips of the columns that aren't empty.
+fn gaps(tab: BrowserTab, side: Str) -> List<Text> {
+  List
+    .filled_by(25, at => tab.attribute(css(".{side} > :nth-child({at + 1})"), "data-tip") else "")
+    .filter(tip => not tip.starts_with("0 gaps"))
+}
+
+test "a word's printed gaps are set against those of other words of its length" {
+  tab = open_small()
+  open_details(tab, "EMÅN")
+  expect gaps(tab, "own") == ["2 gaps of 1 issue", "1 gap of 2 issues", "1 gap of 7 issues"]
+  expect gaps(tab, "peers")
+    == ["1 gap of 1 issue", "1 gap of 2 issues", "3 gaps of 8 issues", "2 gaps of 10 issues"]
+  expect tab.texts(css(".rule")) == [
+    "Other words of 4 letters usually come back after 8 issues. This one has to rest for 4, which is 50% of that, rounded up.",
+  ]
+  expect tab.texts(css(".usual")) == ["8"] and tab.count(css(".own .soon")) == 4
+}
+
+test "the sheet says when a rest doesn't come from the usual gap" {
+  tab = open_small()
+  open_details(tab, "ÖL")
+  expect tab.has_text(css(".rule"), "rest for 2, which is the least that any word does.")
+
+  alone = open_with("issue,setter,puzzle,answer\n1,Siv,Mini,OS\n2,Siv,Mini,OS\n90,Siv,Mini,OS")
+  open_details(alone, "OS")
+  expect alone.has_text(css(".rule"), "No other word of its length has come back")
+  expect gaps(alone, "own") == ["1 gap of 1 issue", "1 gap of 24 issues or more"]
 }

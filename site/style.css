@@ -21,6 +21,7 @@ h2 { font-family: var(--font-heading) }
 .page { max-width: 84rem; margin: 0 auto; padding: 1.25rem 2rem 4rem }
 
 .masthead { display: flex; flex-wrap: wrap; align-items: center; gap: 0.75rem 1rem; margin-bottom: 0.5rem }
+.masthead hgroup { flex: 1 1 28rem; min-width: 0; overflow-wrap: anywhere }
 .masthead h1 { font-size: 1.75rem; font-weight: 700; letter-spacing: -0.01em }
 
 .screens { margin-bottom: 1.25rem }

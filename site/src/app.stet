@@ -5,6 +5,7 @@ import ./desk
 import ./navigation { Screen }
 import ./views/coming { Coming }
 import ./views/details { Details }
+import ./views/lookup { Lookup }
 import ./views/repeats { Repeats }
 
 const config = site.Config { base: "./" }
@@ -23,6 +24,7 @@ view Page() {
           " · issues {desk.archive.first_issue}–{desk.archive.last_published}"
         </p>
       </hgroup>
+      <Lookup/>
     </header>
     <tabs.Tabs
       id="screens"

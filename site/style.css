@@ -20,13 +20,13 @@ h2 { font-family: var(--font-heading) }
 
 .page { max-width: 84rem; margin: 0 auto; padding: 1.25rem 2rem 4rem }
 
-.masthead { display: flex; flex-wrap: wrap; align-items: center; gap: 0.75rem 1rem; margin-bottom: 0.5rem }
-.masthead hgroup { flex: 1 1 28rem; min-width: 0; overflow-wrap: anywhere }
-.masthead h1 { font-size: 1.75rem; font-weight: 700; letter-spacing: -0.01em }
-
 .screens { margin-bottom: 1.25rem }
 
 .sheet { border: 1px solid var(--border); border-radius: var(--radius); background: var(--card) }
+
+.panel { width: min(34rem, calc(100vw - 2rem)); max-width: none }
+.panel h2 { font-size: 1.4rem }
+:root:has(:modal) { overflow: hidden; scrollbar-gutter: stable }
 
 .eyebrow {
   color: var(--muted-foreground);
@@ -53,7 +53,6 @@ h2 { font-family: var(--font-heading) }
 
 @media (max-width: 640px) {
   .page { padding: 1rem 1rem 3rem }
-  .masthead h1 { font-size: 1.4rem }
 }
 
 @media (prefers-reduced-motion: reduce) {

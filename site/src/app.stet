@@ -1,31 +1,17 @@
 import site
 import widgets/tabs
 import widgets/tooltips
-import ./desk
 import ./navigation { Screen }
 import ./views/coming { Coming }
 import ./views/details { Details }
-import ./views/lookup { Lookup }
+import ./views/masthead { Masthead }
 import ./views/repeats { Repeats }
 
 const config = site.Config { base: "./" }
 
 view Page() {
   <div class="page">
-    <header class="masthead">
-      <hgroup>
-        <h1>"Words We Keep Reusing"</h1>
-        <p>
-          if desk.is_made_up {
-            "{desk.name}, a made-up Swedish crossword magazine"
-          } else {
-            {desk.name}
-          }
-          " · issues {desk.archive.first_issue}–{desk.archive.last_published}"
-        </p>
-      </hgroup>
-      <Lookup/>
-    </header>
+    <Masthead/>
     <tabs.Tabs
       id="screens"
       class="screens"

@@ -30,7 +30,8 @@ pub live setters = spelling.sorted_names(@archive.entries.map(entry => entry.set
 pub live puzzles = spelling.sorted_names(@archive.entries.map(entry => entry.puzzle))
 pub live lengths = Set.of(@answers.map(word => length_band(word.uses[0]))).keys().sorted()
 
-pub live rules = HouseRules {}
+live saved_rules = storage.slot("rules", HouseRules {})
+pub live rules = @saved_rules.value
 
 pub live answers = history.measure(@archive, :answer, @rules)
 pub live clues = history.measure(@archive, :clue, @rules)
@@ -46,6 +47,8 @@ pub fn histories(kind: Kind) -> List<History> {
     :picture => @pictures
   }
 }
+
+pub fn set_rules(chosen: HouseRules) { @saved_rules.set(chosen) }
 
 pub fn toggle_favorite(word: Text) { @starred.change(it => toggle(edit it.words, word)) }
 

@@ -1,0 +1,7 @@
+.setting { display: grid; gap: 0.3rem; padding-top: 0.8rem; border-top: 1px solid var(--border) }
+.setting p { display: flex; justify-content: space-between; gap: 1rem }
+
+b { font-weight: 600 }
+output { color: var(--soon); font-variant-numeric: tabular-nums; white-space: nowrap }
+input { width: 100% }
+small { color: var(--muted-foreground) }

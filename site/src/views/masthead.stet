@@ -1,0 +1,28 @@
+import icons { Icon }
+import ../desk
+import ./house_rules { HouseRulesDialog }
+import ./lookup { Lookup }
+
+pub view Masthead() {
+  var shows_rules = false
+
+  <header class="masthead">
+    <hgroup>
+      <h1>"Words We Keep Reusing"</h1>
+      <p>
+        if desk.is_made_up {
+          "{desk.name}, a made-up Swedish crossword magazine"
+        } else {
+          {desk.name}
+        }
+        " · issues {desk.archive.first_issue}–{desk.archive.last_published}"
+      </p>
+    </hgroup>
+    <Lookup/>
+    <button aria-label="House rules" on.click={@shows_rules = true}>
+      <Icon name={icons.sliders_horizontal}/>
+      <span class="wide-only">"House rules"</span>
+    </button>
+  </header>
+  if @shows_rules { <HouseRulesDialog on.close={@shows_rules = false}/> }
+}

@@ -1,5 +1,6 @@
 import site
 import widgets/tabs
+import widgets/toasts
 import widgets/tooltips
 import ./navigation { Screen }
 import ./views/coming { Coming }
@@ -31,6 +32,7 @@ view Page() {
       </tabs.Panel>
     </main>
     if navigation.opened_history is some(history) { <Details history={history}/> }
+    <toasts.ToastList/>
     <tooltips.Tooltips delay={80ms}/>
   </div>
 }

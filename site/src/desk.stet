@@ -37,8 +37,10 @@ pub live answers = history.measure(@archive, :answer, @rules)
 pub live clues = history.measure(@archive, :clue, @rules)
 pub live pictures = history.measure(@archive, :picture, @rules)
 
-live starred = storage.slot("favorites", Favorites { words: magazine.favorites })
-pub live favorites = @starred.value.words
+// The made-up editor's favorites don't follow anyone into their own archive.
+live made_up_stars = storage.slot("made-up favorites", Favorites { words: magazine.favorites })
+live own_stars = storage.slot("favorites", Favorites {})
+pub live favorites = if @is_made_up { @made_up_stars.value.words } else { @own_stars.value.words }
 
 pub fn histories(kind: Kind) -> List<History> {
   match kind {
@@ -50,7 +52,21 @@ pub fn histories(kind: Kind) -> List<History> {
 
 pub fn set_rules(chosen: HouseRules) { @saved_rules.set(chosen) }
 
-pub fn toggle_favorite(word: Text) { @starred.change(it => toggle(edit it.words, word)) }
+pub fn toggle_favorite(word: Text) {
+  if @is_made_up {
+    @made_up_stars.change(it => toggle(edit it.words, word))
+  } else {
+    @own_stars.change(it => toggle(edit it.words, word))
+  }
+}
+
+// Fails, and leaves the open archive alone, if the text can't be read.
+pub fn open_file(file_name: Str, text: Str) {
+  _ = sheet.parse(text)
+  @own_file.set(OwnFile { name: file_name, text })
+}
+
+pub fn close_file() { @own_file.set(OwnFile {}) }
 
 fn read_saved(text: Str) -> Archive? {
   // Only a file that could be read is ever saved, so this fails when there's none.

@@ -31,6 +31,12 @@ pub fn open(kind: Kind, subject: Text) { @opened = (kind, subject) }
 
 pub fn close() { @opened = none }
 
+task follow_archive {
+  restart on desk.archive
+
+  close()
+}
+
 pub fn go_to(next: Screen) { @screen = next }
 
 pub fn plan_issue(issue: Int) { (@screen, @chosen_issue) = (:coming, issue) }

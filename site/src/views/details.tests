@@ -52,12 +52,13 @@ test "a star makes a favorite, which outlasts a reload, and a second press takes
   tab.click("Favorite")
   tab.reload()
   tab.click("Coming issues")
-  expect tab.texts(css(".ready .squares")) == ["ORRE", "FIKA"]
+  expect tab.texts(css(".ready .squares")) == ["ORRE"]
 
   tab.click("About ORRE")
   tab.click("Favorite")
   tab.click("Close")
-  expect tab.texts(css(".ready .squares")) == ["FIKA"]
+  expect tab.texts(css(".ready .squares")) == []
+  expect tab.has_text(css("[aria-label='Rested favorites']"), "You have no favorites yet.")
 }
 
 test "a clue has a sheet too, with no star" {

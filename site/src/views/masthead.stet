@@ -1,10 +1,12 @@
 import icons { Icon }
 import ../desk
+import ./archive_dialog { ArchiveDialog }
 import ./house_rules { HouseRulesDialog }
 import ./lookup { Lookup }
 
 pub view Masthead() {
   var shows_rules = false
+  var shows_archive = false
 
   <header class="masthead">
     <hgroup>
@@ -23,6 +25,11 @@ pub view Masthead() {
       <Icon name={icons.sliders_horizontal}/>
       <span class="wide-only">"House rules"</span>
     </button>
+    <button aria-label="Archive" on.click={@shows_archive = true}>
+      <Icon name={icons.folder_open}/>
+      <span class="wide-only">"Archive"</span>
+    </button>
   </header>
+  if @shows_archive { <ArchiveDialog on.close={@shows_archive = false}/> }
   if @shows_rules { <HouseRulesDialog on.close={@shows_rules = false}/> }
 }

@@ -1,0 +1,70 @@
+import test_tabs { BrowserTab, css, open_tab, role }
+import ../sample/magazine
+import ./fixture { open_small, small_archive }
+
+with test_tabs
+
+fn drop(tab: BrowserTab, name: Str, bytes: [u8]) {
+  tab.add_file(name, "text/csv", bytes)
+  tab.drop_files(css(".drop"), [name])
+}
+
+test "an archive of one's own replaces the made-up one, and outlasts a reload" {
+  tab = open_tab("/")
+  tab.click(css(".bar .label", text: "Bengt"))
+  tab.click("Archive")
+  drop(tab, "ours.csv", small_archive)
+  expect tab.is_visible("Opened ours.csv, with 27 answers.") and tab.count(css("dialog")) == 0
+
+  // Bengt doesn't work here, so a filter that was left on would hide everything.
+  expect tab.is_visible("Who is behind 7 repeats")
+  tab.reload()
+  expect tab.is_visible("ours.csv · issues 1–12")
+
+  tab.click("Archive")
+  tab.click("Back to the made-up archive")
+  expect tab.has_text(css("hgroup"), "Krysslyktan") and not tab.is_visible("Clear filters")
+}
+
+test "a bad file is explained and changes nothing, and the mended one then opens" {
+  tab = open_small()
+  tab.click("Archive")
+  drop(tab, "new.csv", "issue,setter,puzzle,answer\n1,,Mini,OS")
+  expect tab.texts(role(:alert)) == ["new.csv wasn't opened. Row 2: it has no setter."]
+  drop(tab, "old.csv", [0xc5, 'R'])
+  expect tab.has_text(role(:alert), "old.csv isn't UTF-8 text.")
+  expect tab.is_visible("small.csv · issues 1–12")
+
+  drop(tab, "new.csv", "issue,setter,puzzle,answer\n1,Siv,Mini,OS")
+  expect tab.is_visible("new.csv · issues 1–1")
+}
+
+test "a file that can't be saved is still shown" {
+  tab = open_tab("/")
+  tab.set_storage_full(true)
+  tab.click("Archive")
+  drop(tab, "ours.csv", small_archive)
+  expect tab.is_visible("ours.csv · issues 1–12")
+}
+
+test "another tab follows, and lets go of an issue and a word that have gone" {
+  first = open_tab("/")
+  second = open_tab("/")
+  second.click("Plan issue 149")
+  second.click("About IDUN")
+  first.click("Archive")
+  drop(first, "ours.csv", small_archive)
+  expect second.texts(css("[aria-selected=true] .number")) == ["Issue 13"]
+  expect second.count(css("dialog")) == 0
+
+  first.click("Archive")
+  first.click("Back to the made-up archive")
+  expect second.count(css("dialog")) == 0
+}
+
+test "the example that's downloaded is the made-up archive" {
+  tab = open_tab("/")
+  tab.click("Archive")
+  tab.click("Download the example")
+  expect sheet.parse(tab.downloads()[0].body.utf8_lossy()) == magazine.archive()
+}

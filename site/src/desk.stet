@@ -5,6 +5,7 @@ import ./archive { Archive, Kind }
 import ./axis { Axis }
 import ./filter { length_band, toggle }
 import ./history { History }
+import ./plan { Warning }
 import ./rest { HouseRules }
 import ./sample/magazine
 import ./sheet
@@ -48,6 +49,11 @@ pub fn histories(kind: Kind) -> List<History> {
     :clue => @clues
     :picture => @pictures
   }
+}
+
+// Returns an issue's warnings of all three kinds.
+pub fn warnings(issue: Int) -> List<Warning> {
+  plan.warnings(@answers, issue) + plan.warnings(@clues, issue) + plan.warnings(@pictures, issue)
 }
 
 pub fn set_rules(chosen: HouseRules) { @saved_rules.set(chosen) }

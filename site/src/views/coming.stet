@@ -2,8 +2,8 @@
 import widgets/tabs
 import ../desk
 import ../navigation
-import ../plan
 import ./favorites { Favorites }
+import ./notes { Notes }
 import ./warnings { Warnings }
 
 pub view Coming() {
@@ -20,6 +20,7 @@ pub view Coming() {
     view label(number) { <Cover issue={number}/> }
   </tabs.Tabs>
   <tabs.Panel id="issues">
+    <Notes issue={@issue}/>
     <div class="lists">
       <div class="pile"><Warnings kind={:answer} histories={desk.answers} issue={@issue}/></div>
       <div class="pile">
@@ -33,9 +34,7 @@ pub view Coming() {
 
 view Cover(issue: Int) {
   live drafted = desk.archive.entries.count(entry => entry.issue == issue)
-  live to_fix = plan.warnings(desk.answers, issue).size
-    + plan.warnings(desk.clues, issue).size
-    + plan.warnings(desk.pictures, issue).size
+  live to_fix = desk.warnings(issue).size
 
   <div class="cover">
     <div class="number">"Issue {issue}"</div>

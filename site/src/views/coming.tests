@@ -65,3 +65,24 @@ test "the issue chart leads to a coming issue" {
   tab.click("Plan issue 14: 0 too soon in its draft")
   expect tab.texts(css("[aria-selected=true] .number")) == ["Issue 14"]
 }
+
+test "a setter's note has their own warnings, including those that a colleague's use causes" {
+  tab = open_small()
+  tab.click("Coming issues")
+  expect tab.texts(css(".notes button")) == ["Maja", "Siv"]
+  tab.click("Copy a note for Maja")
+  expect tab.copied() == """
+    Maja, could you change these in issue 13?
+    - Picture: the answer Emån. It's in issue 12, and has to rest for 4 issues.
+    - Picture: the clue “Liten flod” for Emån. It's in issue 5, and has to rest for 12 issues.
+    - Picture: the picture “Älg” for År. It's in issue 12, and has to rest for 6 issues.
+    """
+  tab.click("Copy a note for Siv")
+  expect tab.copied() == """
+    Siv, could you change these in issue 13?
+    - Mini: the answer Året. It's in this issue too, and has to rest for 2 issues.
+    """
+
+  choose(tab, 14)
+  expect tab.count(css(".notes")) == 0
+}

@@ -16,6 +16,10 @@ dd { margin: 0.15rem 0 0 }
 .verdict { font: 600 1.2rem / 1.3 var(--font-heading) }
 .outlook { margin-bottom: 0.3rem; color: var(--muted-foreground) }
 
+.setters { display: flex; flex-wrap: wrap; gap: 0.2rem 1.1rem; margin: 0; padding: 0; font-size: 0.86rem; list-style: none }
+.setters li { margin: 0 }
+.setters small { color: var(--muted-foreground) }
+
 @media (max-width: 640px) {
   h2 { font-size: 1.3rem; --square: 1.7rem }
 }

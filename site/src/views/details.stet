@@ -1,6 +1,7 @@
 // The sheet that has everything about one answer, clue or picture subject.
 import icons { Icon }
 import widgets/dialog
+import ../blame
 import ../desk
 import ../filter { Filter }
 import ../history { History }
@@ -10,6 +11,7 @@ import ../spelling
 import ../wording
 import ./gap_chart { GapChart }
 import ./issue_chart { Ticks }
+import ./setter { Setter }
 import ./subject { Subject, SubjectLink }
 import ./track { Track }
 import ./uses_table { UsesTable }
@@ -28,6 +30,7 @@ pub view Details(history: History) {
         <p class="verdict">{wording.verdict(history)}</p>
         <p class="outlook">{outlook(history, desk.archive.last_published + 1)}</p>
         <div><Track history={history} filter={Filter {}}/> <Ticks/></div>
+        <Setters history={history}/>
       </section>
       <GapChart history={history}/>
       <section>
@@ -78,6 +81,21 @@ view Forms(word: Str) {
       </div>
     }
   </dl>
+}
+
+// This is the key to the track's colors, with each setter's share of the repeats.
+view Setters(history: History) {
+  live repeaters = blame.repeaters(history)
+
+  <ul class="setters">
+    for name in desk.setters if history.uses.any(use => use.entry.setter == name) {
+      <li>
+        <Setter name={name}/> <small>
+          " {wording.repeats(@repeaters.count(it => it == name))}"
+        </small>
+      </li>
+    }
+  </ul>
 }
 
 fn outlook(history: History, next_issue: Int) -> Text {

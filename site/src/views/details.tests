@@ -20,6 +20,7 @@ test "a word's sheet lists every use by everyone, even under a filter" {
     "1 Maja Picture Emån Liten flod first use",
   ]
   expect tab.is_visible("It's drafted for 13. The first issue that it can be added to is 17.")
+  expect tab.texts(css(".setters li")) == ["Maja 1 repeat", "Olle 1 repeat", "Siv 1 repeat"]
 
   tab.click("Close")
   expect tab.count(css("dialog")) == 0
@@ -35,6 +36,7 @@ test "one setter's habit is named" {
     "It's Olle's habit: 2 of its 2 repeats are theirs.",
     "The first issue that it can be added to is 13.",
   ]
+  expect tab.texts(css(".setters li")) == ["Olle 2 repeats"]
 }
 
 test "ÅR is counted with ÅRET and apart from AR" {

@@ -26,7 +26,7 @@ h2 { font-family: var(--font-heading) }
 
 .panel { width: min(34rem, calc(100vw - 2rem)); max-width: none }
 .panel h2 { font-size: 1.4rem }
-:root:has(:modal) { overflow: hidden; scrollbar-gutter: stable }
+.panel > p { margin-block: 0.5rem 1rem }
 
 .eyebrow {
   color: var(--muted-foreground);

@@ -20,6 +20,10 @@ pub fn verdict(history: History) -> Text {
     :one_off(setter) => "It's a one-off, by {setter}."
     :one_setter(setter) => {
       theirs = setters.count(it => it == setter)
+      if theirs == setters.size {
+        return "It's {setter}'s habit: nobody else has brought it back too soon."
+      }
+
       "It's {setter}'s habit: {theirs} of its {setters.size} repeats are theirs."
     }
     :team =>

@@ -1,4 +1,4 @@
-.details { width: min(44rem, 100vw); max-width: 100vw; background: var(--card) }
+.details { width: min(44rem, 100%); max-width: 100%; background: var(--card); overscroll-behavior: contain }
 
 .body { display: grid; grid-template-columns: minmax(0, 1fr); gap: 1.5rem; align-content: start }
 section { display: grid; grid-template-columns: minmax(0, 1fr); gap: 0.4rem; margin: 0; padding: 0; border: 0 }
@@ -10,6 +10,7 @@ h2 { flex: 1; min-width: 0; font-size: 1.7rem; outline: none; --square: 2.5rem; 
 .star[aria-pressed="true"] :global(svg) { fill: currentColor }
 
 .forms { display: flex; flex-wrap: wrap; gap: 0.6rem 2.25rem; margin: -0.5rem 0 0 }
+.forms:empty { display: none }
 .forms div { display: block }
 dd { margin: 0.15rem 0 0 }
 
@@ -21,5 +22,6 @@ dd { margin: 0.15rem 0 0 }
 .setters small { color: var(--muted-foreground) }
 
 @media (max-width: 640px) {
+  .details { padding-inline: 1rem }
   h2 { font-size: 1.3rem; --square: 1.7rem }
 }

@@ -71,10 +71,12 @@ view Forms(word: Str) {
     if not @meaning.is_empty() {
       <div><dt class="eyebrow">"Means"</dt><dd>{@meaning}</dd></div>
     }
-    <div><dt class="eyebrow">"Counted together"</dt><dd lang="sv">{@forms.join(", ")}</dd></div>
+    if @forms.size > 1 {
+      <div><dt class="eyebrow">"Counted with"</dt><dd lang="sv">{@forms[1..].join(", ")}</dd></div>
+    }
     if not @look_alikes.is_empty() {
       <div>
-        <dt class="eyebrow">"Counted apart"</dt>
+        <dt class="eyebrow">"Counted apart from"</dt>
         <dd class="row">
           for other in @look_alikes key other.subject { <SubjectLink history={other}/> }
         </dd>

@@ -12,11 +12,11 @@ test "a word's sheet lists every use by everyone, even under a filter" {
   tab.click(css(".bar .label", text: "Maja"))
   open_details(tab, "EMÅN")
   expect tab.texts(css("dialog tbody tr")) == [
-    "13 draft Maja Picture Emån Liten flod 1 issue after Olle too soon",
-    "12 Olle Classic Emån 7 issues after Maja",
-    "5 Maja Picture Emån liten flod! 1 issue after Siv too soon",
-    "4 Siv Picture Emån 2 issues after Olle too soon",
-    "2 Olle Classic Emån Å i Småland 1 issue after Maja too soon",
+    "13 draft Maja Picture Emån Liten flod 1 issue too soon",
+    "12 Olle Classic Emån 7 issues",
+    "5 Maja Picture Emån liten flod! 1 issue too soon",
+    "4 Siv Picture Emån 2 issues too soon",
+    "2 Olle Classic Emån Å i Småland 1 issue too soon",
     "1 Maja Picture Emån Liten flod first use",
   ]
   expect tab.is_visible("It's drafted for 13. The first issue that it can be added to is 17.")
@@ -33,16 +33,21 @@ test "one setter's habit is named" {
   tab = open_small()
   open_details(tab, "ORRE")
   expect tab.texts(css("dialog [aria-label=Verdict] p")) == [
-    "It's Olle's habit: 2 of its 2 repeats are theirs.",
+    "It's Olle's habit: nobody else has brought it back too soon.",
     "The first issue that it can be added to is 13.",
   ]
   expect tab.texts(css(".setters li")) == ["Olle 2 repeats"]
+
+  shared = open_with("issue,setter,puzzle,answer\n1,Siv,A,OS\n2,Siv,A,OS\n3,Bo,A,OS\n4,Siv,A,OS")
+  open_details(shared, "OS")
+  expect shared.texts(css("dialog .verdict"))
+    == ["It's Siv's habit: 2 of its 3 repeats are theirs."]
 }
 
 test "ÅR is counted with ÅRET and apart from AR" {
   tab = open_small()
   open_details(tab, "ÅR")
-  expect tab.texts(css(".forms > div")) == ["Counted together ÅR, ÅRET", "Counted apart AR"]
+  expect tab.texts(css(".forms > div")) == ["Counted with ÅRET", "Counted apart from AR"]
   tab.click("About AR")
   expect tab.texts(css("dialog tbody tr")) == ["7 Olle Mini Ar first use"]
   expect tab.is_visible("It has never come back too soon.")

@@ -1,4 +1,4 @@
-.facets { display: grid; grid-template-columns: repeat(auto-fit, minmax(15rem, 1fr)); gap: 1.1rem 2rem; align-items: start }
+.charts { display: grid; grid-template-columns: repeat(auto-fit, minmax(15rem, 1fr)); gap: 1.1rem 2rem; align-items: start }
 
 header { display: flex; justify-content: space-between; align-items: baseline; padding-bottom: 0.25rem; border-bottom: 1px solid var(--grid); margin-bottom: 0.25rem }
 small { color: var(--muted-foreground); font-size: 0.74rem }
@@ -27,9 +27,15 @@ small { color: var(--muted-foreground); font-size: 0.74rem }
 i { background: var(--setter, var(--bar)); transition: width 0.25s }
 i.colleague { opacity: 0.42 }
 
-.key { grid-column: 1 / -1; display: flex; flex-wrap: wrap; gap: 0 0.8rem; margin-top: -0.4rem; color: var(--muted-foreground); font-size: 0.74rem }
+.key { display: flex; flex-wrap: wrap; gap: 0 0.8rem; margin-top: 0.7rem; color: var(--muted-foreground); font-size: 0.74rem }
 .key i { display: inline-block; width: 0.6rem; height: 0.6rem; margin-right: 0.3rem }
 
 @media (pointer: coarse) {
   .bar { min-height: 2.2rem }
+}
+
+/* Side by side, the charts leave the timeline within reach of a thumb. */
+@media (max-width: 640px) {
+  .charts { display: flex; overflow-x: auto; gap: 1.25rem; margin-inline: -1rem; padding-inline: 1rem }
+  .chart { flex: 0 0 16.5rem }
 }

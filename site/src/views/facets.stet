@@ -9,7 +9,7 @@ pub view Facets() {
   live charts = dashboard.charts
   live filter = dashboard.filter
 
-  <div class="facets">
+  <div class="charts">
     <Chart title="Setter" has_choice={not @filter.setters.is_empty()}>
       for setter in desk.setters {
         <BarButton
@@ -44,11 +44,11 @@ pub view Facets() {
         />
       }
     </Chart>
-    <p class="key">
-      <span><i class="own"></i>"After their own use"</span>
-      <span><i class="colleague"></i>"After a colleague's"</span>
-    </p>
   </div>
+  <p class="key">
+    <span><i class="own"></i>"After their own use"</span>
+    <span><i class="colleague"></i>"After a colleague's"</span>
+  </p>
 }
 
 view Chart(title: Str, has_choice: Bool, children: view()) {

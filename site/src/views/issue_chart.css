@@ -1,4 +1,4 @@
-.issue-chart { align-items: start; padding-block: 1rem 0.4rem }
+.issue-chart { align-items: start; row-gap: 0.6rem; padding-block: 1rem 0.4rem }
 
 header p { margin-top: 0.2rem; color: var(--muted-foreground); font-size: 0.8rem; line-height: 1.35 }
 
@@ -6,7 +6,7 @@ header p { margin-top: 0.2rem; color: var(--muted-foreground); font-size: 0.8rem
 
 .column { display: flex; flex: none; flex-direction: column; align-items: center; justify-content: end; gap: 0; min-width: 0; height: 100%; min-height: 0; padding: 0; border: 0; border-radius: 0 }
 .column:hover { background: var(--accent) }
-.column[aria-pressed="true"] { background: var(--marker) }
+.column[aria-pressed="true"] { background: color-mix(in srgb, var(--ring) 18%, transparent) }
 
 i { width: 76%; background: var(--bar); transition: height 0.25s }
 i.colleague { opacity: 0.42 }

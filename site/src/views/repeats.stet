@@ -32,7 +32,9 @@ view Toolbar() {
       }
     </div>
     if not dashboard.is_filtered {
-      <p class="scope muted">"The whole magazine. Press a bar in any chart to narrow it down."</p>
+      <p class="scope muted">
+        "Each dot is a use, and each red arc a repeat that came too soon. Press any bar to filter."
+      </p>
     } else {
       <p class="scope">
         <mark>{wording.filter(dashboard.filter)}</mark>

@@ -1,4 +1,4 @@
-.setter { display: inline-flex; align-items: center; gap: 0.4em }
+.setter { display: inline-flex; align-items: baseline; gap: 0.4em }
 
 .culprit {
   overflow: hidden;

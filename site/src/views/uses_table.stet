@@ -14,7 +14,6 @@ data Row {
   answer: Text,
   clue: Text,
   gap: Int?,
-  since: Text,
   is_too_soon: Bool,
 }
 
@@ -24,7 +23,7 @@ Row is fields.Fields
 const columns: List<data_table.Column> = [
   data_table.column("issue", "Issue"),
   data_table.column("setter", "Setter", sortable: false),
-  data_table.column("answer", "Answer and clue", sortable: false),
+  data_table.column("answer", "Answer", sortable: false),
   data_table.column("gap", "Gap"),
 ]
 
@@ -41,7 +40,7 @@ pub view UsesTable(history: History) {
         "setter" => <div><Setter name={use.setter}/> <small>{use.puzzle}</small></div>
         "answer" => <div lang="sv">{use.answer} <small>{use.clue}</small></div>
         else => <div class.soon={use.is_too_soon}>
-          {use.since} if use.is_too_soon { <small>"too soon"</small> }
+          {gap_text(use.gap)} if use.is_too_soon { <small>"too soon"</small> }
         </div>
       }
     }
@@ -60,7 +59,14 @@ fn row(order: Int, use: Use) -> Row {
     answer: entry.answer,
     clue: [entry.picture, entry.clue].filter(it => not it.is_empty()).join(" · "),
     gap: use.gap(),
-    since: wording.since(use),
     is_too_soon: use.is_too_soon,
+  }
+}
+
+fn gap_text(gap: Int?) -> Text {
+  match gap {
+    none => "first use"
+    some(0) => "same issue"
+    some(count) => wording.issues(count)
   }
 }

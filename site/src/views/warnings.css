@@ -9,3 +9,7 @@
 .chips { display: flex; flex-wrap: wrap; gap: 0.25rem; margin-top: 0.6rem }
 .chip:hover { background: var(--marker) }
 .chip { width: auto; min-height: 0; padding: 0.1rem 0.4rem; border-radius: 2px; background: var(--secondary); font-size: 0.8rem }
+
+@media (max-width: 420px) {
+  .gauge { display: none }
+}

@@ -40,6 +40,13 @@ test "two uses in one issue are both drawn" {
   expect tab.attribute(second, "cy") == "38"
 }
 
+test "three uses in one issue don't cover each other" {
+  tab = open_with("issue,setter,puzzle,answer\n1,Siv,A,OS\n1,Bo,B,OS\n1,Ulf,C,OS\n2,Bo,A,OS")
+  expect [1, 2, 3, 4].map(
+    nth => tab.attribute(css(".track circle:nth-of-type({nth})"), "cy") else ""
+  ) == ["28", "34", "41", "28"]
+}
+
 test "a long timeline is shown fifteen lines at a time" {
   tab = open_tab("/")
   expect tab.count(css(".timeline li")) == 15

@@ -30,7 +30,7 @@ pub view Track(history: History, filter: Filter) {
         class.draft={use.entry.is_draft}
         class.faint={not is_in_focus(history, at, filter)}
         cx="{@axis.middle(use.entry.issue)}%"
-        cy={if use.gap() == 0 { baseline + 10 } else { baseline }}
+        cy={baseline + drop(history, at)}
         r="4.5"
         data-color={color_of(use.entry.setter, desk.setters)}
         data-tip={tip(use)}
@@ -43,6 +43,14 @@ pub view Track(history: History, filter: Filter) {
 fn is_in_focus(history: History, at: Int, filter: Filter) -> Bool {
   filter.admits(history.uses[at])
     or (history.uses.get(at + 1) is some(next) and filter.counts(next))
+}
+
+// Uses that share an issue hang one below another, and closer together if there are many.
+fn drop(history: History, at: Int) -> Int {
+  issue = history.uses[at].entry.issue
+  first = history.uses.partition_point(use => use.entry.issue < issue)
+  last = history.uses.partition_point(use => use.entry.issue <= issue) - 1
+  if at == first { 0 } else { min(10 * (at - first), 13 * (at - first) / (last - first)) }
 }
 
 fn arc(axis: Axis, use: Use) -> Text {

@@ -29,7 +29,7 @@ fn decide(setters: [Text]) -> Blame {
 
   if setters.is_empty() { return :nobody }
   if setters.size == 1 { return :one_off(setters[0]) }
-  for setter in setters {
+  for setter in Set.of(setters) {
     if 3 * setters.count(it => it == setter) >= 2 * setters.size { return :one_setter(setter) }
   }
 

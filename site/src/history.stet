@@ -98,11 +98,15 @@ fn History.new(
 }
 
 fn usual_for(word: Str, entries: [Entry], peers: Map<Int, List<Gap>>) -> Gap? {
+  proved require every _, gaps in peers { gaps.is_sorted() }
+
   rest.usual_gap(try peers.get(word.char_count()), published_gaps(entries))
 }
 
 // Returns the sorted gaps of all the words of each length.
 fn gaps_by_length(words: Map<Text, List<Entry>>) -> Map<Int, List<Gap>> {
+  claim every _, of_one_length in result { of_one_length.is_sorted() }
+
   var gaps = Map<Int, List<Gap>>()
   for word, entries in words {
     gaps.get_or_insert(word.char_count(), []).append(published_gaps(entries))

@@ -43,7 +43,7 @@ fn HouseRules.answer_rest(self, usual: Gap?) -> Int {
 // ones. `all` has the gaps of every word of that length, and `own` has this word's. Those are left
 // out, so that an overused word can't make itself look normal.
 pub fn usual_gap(all: [Gap], own: [Gap]) -> Gap? {
-  require all.is_sorted()
+  proved require all.is_sorted()
   claim (result is none) == (all.size <= own.size)
   claim if result is some(median) {
     2 * others_up_to(median, all, own) >= all.size - own.size

@@ -1,5 +1,5 @@
 import test_tabs { css, open_tab }
-import ./views/fixture { open_small }
+import ./views/fixture { open_small, open_with }
 
 with test_tabs
 
@@ -23,4 +23,20 @@ test "the summary names the worst repeat of each kind, and who is behind them al
   tab.click("Pictures")
   expect tab.texts(css(".headline > *"))
     == ["Most reused picture", "Älg came back too soon once", "It's a one-off, by Siv."]
+}
+
+test "both screens and a word's sheet fit a phone, even with long words and names" {
+  row = "Anna-Karin Lindqvist,Stora bildkrysset,MIDSOMMARNATTSDRÖMMARNA"
+  tab = open_with("issue,setter,puzzle,answer,draft\n1,{row},\n2,{row},\n3,{row},yes")
+  tab.resize(360, 740)
+  expect not tab.overflows_horizontally(css("html"))
+  tab.click("Coming issues")
+  expect not tab.overflows_horizontally(css("html"))
+  tab.click("About MIDSOMMARNATTSDRÖMMARNA")
+  expect not tab.overflows_horizontally(css("dialog"))
+}
+
+test "clicking and typing at random breaks nothing" {
+  set_time_limit(2m)
+  open_small().run_random_steps(120)
 }

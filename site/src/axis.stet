@@ -11,7 +11,7 @@ pub fn Axis.of(archive: Archive) -> Axis {
   }
 }
 
-pub fn Axis.columns(self) -> Int { @last - @first + 1 }
+fn Axis.columns(self) -> Int { @last - @first + 1 }
 
 pub fn Axis.left(self, issue: Int) -> F64 { 100.0 * F64(issue - @first) / F64(@columns()) }
 

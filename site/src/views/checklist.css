@@ -7,7 +7,7 @@ h2 { display: flex; align-items: center; justify-content: space-between; padding
 .checklist > :global(p) { color: var(--muted-foreground); font-size: 0.9rem }
 .checklist > :global(h3) { padding-block: 0.4rem; background: var(--muted) }
 
-li { display: grid; gap: 0.35rem; --square: 1.55rem }
+li { display: grid; grid-template-columns: minmax(0, 1fr); gap: 0.35rem; --square: 1.55rem }
 .top, .note { display: flex; flex-wrap: wrap; align-items: center; justify-content: space-between; gap: 0.15rem 0.75rem }
 .top small { color: var(--muted-foreground); font-size: 0.8rem }
 .note { font-size: 0.85rem }

@@ -5,7 +5,7 @@ small { color: var(--muted-foreground); font-size: 0.74rem }
 
 .bar {
   display: grid;
-  grid-template-columns: 4.7rem minmax(0, 1fr) 1.9rem 2.1rem;
+  grid-template-columns: 5.2rem minmax(0, 1fr) 2.1rem 2.1rem;
   align-items: center;
   gap: 0.3rem;
   width: calc(100% + 0.8rem);
@@ -21,7 +21,7 @@ small { color: var(--muted-foreground); font-size: 0.74rem }
 .bar[aria-pressed="true"] { background: var(--marker); color: var(--foreground) }
 .has-choice .bar[aria-pressed="false"] .fill { opacity: 0.3 }
 
-.label { overflow: hidden; text-align: start; text-overflow: ellipsis; white-space: nowrap }
+.label { padding-block: 0.15rem; line-height: 1.15; text-align: start; white-space: normal; overflow-wrap: anywhere }
 .fill { display: flex; height: 0.8rem; transition: opacity 0.2s }
 
 i { background: var(--setter, var(--bar)); transition: width 0.25s }

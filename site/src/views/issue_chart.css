@@ -2,9 +2,9 @@
 
 header p { margin-top: 0.2rem; color: var(--muted-foreground); font-size: 0.8rem; line-height: 1.35 }
 
-.bars { display: flex; height: 4.5rem; border-bottom: 1px solid var(--grid) }
+.bars { display: grid; grid-auto-flow: column; grid-auto-columns: minmax(0, 1fr); height: 4.5rem; border-bottom: 1px solid var(--grid) }
 
-.column { display: flex; flex: none; flex-direction: column; align-items: center; justify-content: end; gap: 0; min-width: 0; height: 100%; min-height: 0; padding: 0; border: 0; border-radius: 0 }
+.column { display: flex; flex-direction: column; align-items: center; justify-content: end; gap: 0; min-width: 0; height: 100%; min-height: 0; padding: 0; border: 0; border-radius: 0 }
 .column:hover { background: var(--accent) }
 .column[aria-pressed="true"] { background: color-mix(in srgb, var(--ring) 18%, transparent) }
 

@@ -54,7 +54,6 @@ view Column(issue: Int, bar: Bar, tallest: Int) {
   <button
     class="plain column"
     class.outside={@span is not none and not @is_chosen}
-    style.width="{100.0 / F64(desk.axis.columns())}%"
     aria-label="Issue {issue}: {wording.repeats(bar.repeats())}"
     aria-pressed={@is_chosen}
     data-tip="Issue {issue}: {wording.bar(bar)}"
@@ -70,7 +69,6 @@ view ComingColumn(issue: Int, count: Int, tallest: Int) {
 
   <button
     class="plain column coming"
-    style.width="{100.0 / F64(desk.axis.columns())}%"
     aria-label={@label}
     data-tip={@label}
     on.click={navigation.plan_issue(issue)}

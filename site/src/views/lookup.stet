@@ -41,7 +41,9 @@ pub view Lookup() {
         :known(it) => <div class="option">
           <div lang="sv">{it.title}</div><small>"{it.kind.noun}, last in {it.last_issue}"</small>
         </div>
-        :unused(spelled) => <div class="option">"{spelled} has never been used"</div>
+        :unused(spelled) => <div class="option">
+          "{spelled} has never been {if @matches.is_empty() { "used" } else { "an answer" }}"
+        </div>
       }
     }
   </combobox.Combobox>

@@ -1,7 +1,7 @@
 .squares {
   position: relative;
   display: inline-flex;
-  flex-wrap: wrap;
+  max-width: 100%;
   padding: 0 0 var(--rule, 1px) var(--rule, 1px);
   vertical-align: middle;
 }
@@ -10,6 +10,7 @@
   display: grid;
   place-items: center;
   width: var(--square, 1.3rem);
+  min-width: 0;
   height: var(--square, 1.3rem);
   margin: 0 0 calc(-1 * var(--rule, 1px)) calc(-1 * var(--rule, 1px));
   border: var(--rule, 1px) solid var(--grid);
@@ -23,6 +24,6 @@
 .phrase { font-family: var(--font-heading); font-weight: 600; overflow-wrap: anywhere }
 .clue { font-style: italic }
 
-.subject { display: inline-block; width: auto; min-height: 0; padding: 0; border-radius: 0; background: none; font-size: inherit; text-align: start; white-space: normal }
+.subject { display: inline-block; width: auto; max-width: 100%; min-height: 0; padding: 0; border-radius: 0; background: none; font-size: inherit; text-align: start; white-space: normal }
 .subject:hover { --square-fill: var(--marker) }
 .subject:hover .phrase { background: var(--marker) }

@@ -43,9 +43,11 @@ view Shares() {
       <span data-blame="one-off" style.flex-grow={@shares.one_off}></span>
     </div>
     <dl>
-      <div data-blame="team"><dt>"The team's habits"</dt><dd>{@shares.team}</dd></div>
-      <div data-blame="one-setter"><dt>"One setter's habits"</dt><dd>{@shares.one_setter}</dd></div>
-      <div data-blame="one-off"><dt>"One-offs"</dt><dd>{@shares.one_off}</dd></div>
+      <div data-blame="team"><dt>"The team's habits"</dt><dd>{@shares.team.with_commas()}</dd></div>
+      <div data-blame="one-setter">
+        <dt>"One setter's habits"</dt><dd>{@shares.one_setter.with_commas()}</dd>
+      </div>
+      <div data-blame="one-off"><dt>"One-offs"</dt><dd>{@shares.one_off.with_commas()}</dd></div>
     </dl>
   </div>
 }

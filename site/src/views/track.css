@@ -1,4 +1,4 @@
-.track { display: block; width: 100% }
+.track { display: block; width: 100%; overflow: visible }
 
 .coming { fill: var(--marker); opacity: 0.22 }
 .tick { stroke: var(--border); opacity: 0.6 }

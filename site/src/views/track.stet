@@ -12,9 +12,10 @@ const baseline = 28
 
 pub view Track(history: History, filter: Filter) {
   live axis = desk.axis
+  live coming = @axis.left(@axis.last_published + 1)
 
   <svg class="track" height={height} role="img" aria-label={describe(history)}>
-    <rect class="coming" x="{@axis.left(@axis.last_published + 1)}%" width="100%" height={height}/>
+    <rect class="coming" x="{@coming}%" width="{100.0 - @coming}%" height={height}/>
     for tick in @axis.ticks() {
       <line class="tick" x1="{@axis.middle(tick)}%" x2="{@axis.middle(tick)}%" y1="0" y2={height}/>
     }

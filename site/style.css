@@ -49,7 +49,14 @@ h2 { font-family: var(--font-heading) }
 [data-color="6"] { --setter: light-dark(#7a3fc9, #b78cff) }
 [data-color="7"] { --setter: light-dark(#7f8a14, #bcc94a) }
 
-.swatch { display: inline-block; flex: none; width: 0.7em; height: 0.7em; border-radius: 50%; background: var(--setter) }
+.swatch {
+  display: inline-block;
+  flex: none;
+  width: 0.7em;
+  height: 0.7em;
+  border-radius: 50%;
+  background: var(--setter);
+}
 
 @media (max-width: 640px) {
   .page { padding: 1rem 1rem 3rem }

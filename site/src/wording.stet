@@ -16,7 +16,7 @@ pub fn times(count: Int) -> Text {
 pub fn verdict(history: History) -> Text {
   setters = blame.repeaters(history)
   match blame(history) {
-    :nobody => "It has never come back too soon."
+    :nobody => "It has never been printed too soon."
     :one_off(setter) => "It's a one-off, by {setter}."
     :one_setter(setter) => {
       theirs = setters.count(it => it == setter)

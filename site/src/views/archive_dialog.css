@@ -1,4 +1,10 @@
-dl { display: grid; grid-template-columns: auto minmax(0, 1fr); gap: 0.3rem 1rem; font-size: 0.86rem }
+dl {
+  display: grid;
+  grid-template-columns: auto minmax(0, 1fr);
+  gap: 0.3rem 1rem;
+  font-size: 0.86rem;
+}
+
 dt, dd { margin: 0 }
 dd { color: var(--muted-foreground) }
 

@@ -1,4 +1,12 @@
-.covers { display: flex; gap: 1rem; overflow-x: auto; margin: 0 0 1.25rem; padding: 3px 0; border: 0; box-shadow: none }
+.covers {
+  display: flex;
+  gap: 1rem;
+  overflow-x: auto;
+  margin: 0 0 1.25rem;
+  padding: 3px 0;
+  border: 0;
+  box-shadow: none;
+}
 
 .covers :global([role="tab"]) {
   flex: 1 0 13.5rem;
@@ -22,5 +30,11 @@
 b { color: var(--soon); font-weight: 600 }
 b.clear { color: var(--rested) }
 
-.lists { display: grid; grid-template-columns: repeat(auto-fit, minmax(min(19rem, 100%), 1fr)); gap: 1rem; align-items: start }
+.lists {
+  display: grid;
+  grid-template-columns: repeat(auto-fit, minmax(min(19rem, 100%), 1fr));
+  gap: 1rem;
+  align-items: start;
+}
+
 .pile { display: grid; grid-template-columns: minmax(0, 1fr); gap: 1rem }

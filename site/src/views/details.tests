@@ -50,7 +50,7 @@ test "ÅR is counted with ÅRET and apart from AR" {
   expect tab.texts(css(".forms > div")) == ["Counted with ÅRET", "Counted apart from AR"]
   tab.click("About AR")
   expect tab.texts(css("dialog tbody tr")) == ["7 Olle Mini Ar first use"]
-  expect tab.is_visible("It has never come back too soon.")
+  expect tab.is_visible("It has never been printed too soon.")
 }
 
 test "a star makes a favorite, which outlasts a reload, and a second press takes it back" {

@@ -1,6 +1,19 @@
-.charts { display: grid; grid-template-columns: repeat(auto-fit, minmax(15rem, 1fr)); gap: 1.1rem 2rem; align-items: start }
+.charts {
+  display: grid;
+  grid-template-columns: repeat(auto-fit, minmax(15rem, 1fr));
+  gap: 1.1rem 2rem;
+  align-items: start;
+}
 
-header { display: flex; justify-content: space-between; align-items: baseline; padding-bottom: 0.25rem; border-bottom: 1px solid var(--grid); margin-bottom: 0.25rem }
+header {
+  display: flex;
+  justify-content: space-between;
+  align-items: baseline;
+  padding-bottom: 0.25rem;
+  border-bottom: 1px solid var(--grid);
+  margin-bottom: 0.25rem;
+}
+
 small { color: var(--muted-foreground); font-size: 0.74rem }
 
 .bar {
@@ -21,13 +34,28 @@ small { color: var(--muted-foreground); font-size: 0.74rem }
 .bar[aria-pressed="true"] { background: var(--marker); color: var(--foreground) }
 .has-choice .bar[aria-pressed="false"] .fill { opacity: 0.3 }
 
-.label { padding-block: 0.15rem; line-height: 1.15; text-align: start; white-space: normal; overflow-wrap: anywhere }
+.label {
+  padding-block: 0.15rem;
+  line-height: 1.15;
+  text-align: start;
+  white-space: normal;
+  overflow-wrap: anywhere;
+}
+
 .fill { display: flex; height: 0.8rem; transition: opacity 0.2s }
 
 i { background: var(--setter, var(--bar)); transition: width 0.25s }
 i.colleague { opacity: 0.42 }
 
-.key { display: flex; flex-wrap: wrap; gap: 0 0.8rem; margin-top: 0.7rem; color: var(--muted-foreground); font-size: 0.74rem }
+.key {
+  display: flex;
+  flex-wrap: wrap;
+  gap: 0 0.8rem;
+  margin-top: 0.7rem;
+  color: var(--muted-foreground);
+  font-size: 0.74rem;
+}
+
 .key i { display: inline-block; width: 0.6rem; height: 0.6rem; margin-right: 0.3rem }
 
 @media (pointer: coarse) {
@@ -36,6 +64,13 @@ i.colleague { opacity: 0.42 }
 
 /* Side by side, the charts leave the timeline within reach of a thumb. */
 @media (max-width: 640px) {
-  .charts { display: flex; overflow-x: auto; gap: 1.25rem; margin-inline: -1rem; padding-inline: 1rem }
+  .charts {
+    display: flex;
+    overflow-x: auto;
+    gap: 1.25rem;
+    margin-inline: -1rem;
+    padding-inline: 1rem;
+  }
+
   .chart { flex: 0 0 16.5rem }
 }

@@ -55,7 +55,7 @@ view Chart(title: Str, has_choice: Bool, children: view()) {
   <section class="chart" class.has-choice={has_choice} aria-label={title}>
     <header>
       <h3 class="eyebrow">{title}</h3>
-      <small>"Repeats · of uses"</small>
+      <small>"Repeats · % of uses"</small>
     </header>
     children()
   </section>

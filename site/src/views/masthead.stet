@@ -20,15 +20,17 @@ pub view Masthead() {
         " · issues {desk.archive.first_issue}–{desk.archive.last_published}"
       </p>
     </hgroup>
-    <Lookup/>
-    <button aria-label="House rules" on.click={@shows_rules = true}>
-      <Icon name={icons.sliders_horizontal}/>
-      <span class="wide-only">"House rules"</span>
-    </button>
-    <button aria-label="Archive" on.click={@shows_archive = true}>
-      <Icon name={icons.folder_open}/>
-      <span class="wide-only">"Archive"</span>
-    </button>
+    <div class="tools">
+      <Lookup/>
+      <button aria-label="House rules" on.click={@shows_rules = true}>
+        <Icon name={icons.sliders_horizontal}/>
+        <span class="wide-only">"House rules"</span>
+      </button>
+      <button aria-label="Archive" on.click={@shows_archive = true}>
+        <Icon name={icons.folder_open}/>
+        <span class="wide-only">"Archive"</span>
+      </button>
+    </div>
   </header>
   if @shows_archive { <ArchiveDialog on.close={@shows_archive = false}/> }
   if @shows_rules { <HouseRulesDialog on.close={@shows_rules = false}/> }

@@ -12,4 +12,8 @@
   white-space: nowrap;
 }
 
-.culprit[data-blame="one-off"] { background: none; box-shadow: inset 0 0 0 1px var(--blame); color: var(--muted-foreground) }
+.culprit[data-blame="one-off"] {
+  background: none;
+  box-shadow: inset 0 0 0 1px var(--blame);
+  color: var(--muted-foreground);
+}

@@ -24,6 +24,18 @@
 .phrase { font-family: var(--font-heading); font-weight: 600; overflow-wrap: anywhere }
 .clue { font-style: italic }
 
-.subject { display: inline-block; width: auto; max-width: 100%; min-height: 0; padding: 0; border-radius: 0; background: none; font-size: inherit; text-align: start; white-space: normal }
+.subject {
+  display: inline-block;
+  width: auto;
+  max-width: 100%;
+  min-height: 0;
+  padding: 0;
+  border-radius: 0;
+  background: none;
+  font-size: inherit;
+  text-align: start;
+  white-space: normal;
+}
+
 .subject:hover { --square-fill: var(--marker) }
 .subject:hover .phrase { background: var(--marker) }

@@ -5,7 +5,14 @@
   align-items: start;
 }
 
-.headline { display: grid; grid-template-columns: minmax(0, 1fr); gap: 0.5rem; --square: 3rem; --rule: 2px; --square-fill: var(--marker) }
+.headline {
+  display: grid;
+  grid-template-columns: minmax(0, 1fr);
+  gap: 0.5rem;
+  --square: 3rem;
+  --rule: 2px;
+  --square-fill: var(--marker);
+}
 
 h2 {
   display: flex;

@@ -1,4 +1,10 @@
-.rested { display: inline-flex; align-items: center; gap: 0.4rem; color: var(--muted-foreground); font-size: 0.78rem }
+.rested {
+  display: inline-flex;
+  align-items: center;
+  gap: 0.4rem;
+  color: var(--muted-foreground);
+  font-size: 0.78rem;
+}
 
 .gauge { width: 2.6rem; height: 0.4rem; background: var(--accent) }
 .gauge i { display: block; height: 100%; background: var(--soon) }
@@ -8,7 +14,15 @@
 
 .chips { display: flex; flex-wrap: wrap; gap: 0.25rem; margin-top: 0.6rem }
 .chip:hover { background: var(--marker) }
-.chip { width: auto; min-height: 0; padding: 0.1rem 0.4rem; border-radius: 2px; background: var(--secondary); font-size: 0.8rem }
+
+.chip {
+  width: auto;
+  min-height: 0;
+  padding: 0.1rem 0.4rem;
+  border-radius: 2px;
+  background: var(--secondary);
+  font-size: 0.8rem;
+}
 
 @media (max-width: 420px) {
   .gauge { display: none }

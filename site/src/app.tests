@@ -1,5 +1,5 @@
 import test_tabs { css, open_tab }
-import ./views/fixture { open_small, open_with }
+import ./views/fixture { drawn_size, open_small, open_with }
 
 with test_tabs
 
@@ -19,6 +19,8 @@ test "the summary names the worst repeat of each kind, and who is behind them al
   expect tab.texts(css(".shares dl div"))
     == ["The team's habits 3", "One setter's habits 2", "One-offs 2"]
   expect tab.is_visible("Who is behind 7 repeats")
+  expect ["team", "one-setter", "one-off"].map(it => drawn_size(tab, ".meter [data-blame={it}]"))
+    == [3, 2, 2]
 
   tab.click("Pictures")
   expect tab.texts(css(".headline > *"))

@@ -1,5 +1,5 @@
 import test_tabs { BrowserTab, css }
-import ./fixture { open_small }
+import ./fixture { drawn_size, open_small }
 
 with test_tabs
 
@@ -27,6 +27,7 @@ test "a coming issue lists its tired answers, recycled clues and returning pictu
   ]
   expect items(tab, "Recycled clues")
     == ["Liten flod Emån in Picture Maja, 8 issues after their own rested 8 of 12"]
+  expect drawn_size(tab, "[aria-label='Recycled clues'] .gauge i") == 66
   expect items(tab, "Returning pictures")
     == ["Älg År in Picture Maja, 1 issue after Siv rested 1 of 6"]
 

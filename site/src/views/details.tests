@@ -1,5 +1,5 @@
-import test_tabs { BrowserTab, css }
-import ./fixture { open_small, open_with }
+import test_tabs { BrowserTab, css, open_tab }
+import ./fixture { drawn_size, open_small, open_with }
 
 with test_tabs
 
@@ -68,11 +68,24 @@ test "a star makes a favorite, which outlasts a reload, and a second press takes
   expect tab.has_text(css("[aria-label='Rested favorites']"), "You have no favorites yet.")
 }
 
+test "a star in the made-up archive adds to its editor's favorites" {
+  tab = open_tab("/")
+  open_details(tab, "EMÅN")
+  expect tab.attribute("Favorite", "aria-pressed") == "false"
+  tab.click("Favorite")
+  tab.click("Close")
+  tab.click("Coming issues")
+  favorites = tab.texts(css("[aria-label='Rested favorites'] .squares"))
+  expect favorites.has("EMÅN") and favorites.has("SMULTRON")
+}
+
 test "a clue has a sheet too, with no star" {
   tab = open_small()
   tab.click("Clues")
-  open_details(tab, "Skogshöns")
+  open_details(tab, "Skogsfågel")
   expect tab.count(css("dialog tbody tr")) == 2 and not tab.is_visible("Favorite")
+  expect tab.texts(css(".rule")) == ["By the house rules, a clue rests for 12 issues."]
+  expect gaps(tab, "peers") == ["1 gap of 4 issues"]
 }
 
 // Returns the tips of the columns that aren't empty.
@@ -92,6 +105,7 @@ test "a word's printed gaps are set against those of other words of its length" 
     "Other words of 4 letters usually come back after 8 issues. This one has to rest for 4, which is 50% of that, rounded up.",
   ]
   expect tab.texts(css(".usual")) == ["8"] and tab.count(css(".own .soon")) == 4
+  expect [1, 2, 3].map(gap => drawn_size(tab, ".own > :nth-child({gap + 1}) i")) == [100, 50, 0]
 }
 
 test "the sheet says when a rest doesn't come from the usual gap" {

@@ -9,7 +9,7 @@
 //     ÅR    in 7 by Maja, as ÅRET
 //     ÖL    in 8 by Siv, in the same issue as Olle's
 import json
-import test_tabs { BrowserTab, open_blank_tab }
+import test_tabs { BrowserTab, css, open_blank_tab }
 
 pub const small_archive = """
   issue,setter,puzzle,answer,clue,picture,draft,form_of,meaning
@@ -18,8 +18,8 @@ pub const small_archive = """
   4,Siv,Picture,Emån,,,,,
   5,Maja,Picture,Emån,liten flod!,,,,
   12,Olle,Classic,Emån,,,,,
-  3,Olle,Classic,Orre,Skogshöns,,,,
-  4,Olle,Classic,Orre,Skogshöns,,,,
+  3,Olle,Classic,Orre,Skogsfågel,,,,
+  4,Olle,Classic,Orre,Skogsfågel,,,,
   6,Olle,Picture,Orre,,,,,
   1,Siv,Classic,Fika,,,,,
   9,Siv,Classic,Fika,,,,,
@@ -50,3 +50,10 @@ pub fn open_with(text: Str) -> BrowserTab {
 }
 
 pub fn open_small() -> BrowserTab { open_with(small_archive) }
+
+// Returns the one number in an element's style, such as a bar's height in percent, rounded down.
+pub fn drawn_size(tab: BrowserTab, selector: Str) -> Int {
+  style = tab.attribute(css(selector), "style") else panic("{selector} has no style")
+  number = (style.cut(':').1 else "").replace("%", "").replace(";", "")
+  number.cut('.').0.trim().to_int() else panic("{style} has no number")
+}

@@ -21,7 +21,7 @@ test "a word is found by a form, a part or its meaning, and so are clues and pic
   expect look_up(tab, "river")[0] == "EMÅN answer, last in 13"
   expect look_up(tab, "äl") == ["Älg picture, last in 13", "ÄL has never been an answer"]
   expect look_up(tab, "s") == [
-    "SAGA answer, last in 12", "KUST answer, last in 11", "Skogshöns clue, last in 4",
+    "SAGA answer, last in 12", "KUST answer, last in 11", "Skogsfågel clue, last in 4",
     "Å i Småland clue, last in 2", "S has never been an answer",
   ]
   expect look_up(tab, " ? ") == []

@@ -1,5 +1,5 @@
 import test_tabs { BrowserTab, css }
-import ./fixture { open_small }
+import ./fixture { drawn_size, open_small }
 
 with test_tabs
 
@@ -9,6 +9,11 @@ fn press_bar(tab: BrowserTab, label: Str) { tab.click(css(".bar .label", text: l
 
 fn counts(tab: BrowserTab) -> List<Text> {
   tab.texts(css(".timeline li")).map(line => Text(line.cut_text("×").0))
+}
+
+fn column(tab: BrowserTab, issue: Int) -> (Int, Int) {
+  bar = ".column:nth-child({issue})"
+  (drawn_size(tab, "{bar} .colleague"), drawn_size(tab, "{bar} i:not(.colleague)"))
 }
 
 test "each chart counts the repeats, and their share of the published uses" {
@@ -28,8 +33,12 @@ test "a bar is split by whose use its repeats follow" {
   tab = open_small()
   olle = ".bar[data-color='1']"
   expect tab.attribute(css(olle), "data-tip") == "3 repeats in 7 uses, 2 after the setter's own"
-  expect (tab.attribute(css("{olle} .own"), "style") else "").contains("66.6")
-  expect (tab.attribute(css("{olle} .colleague"), "style") else "").contains("33.3")
+  expect (drawn_size(tab, "{olle} .own"), drawn_size(tab, "{olle} .colleague")) == (66, 33)
+
+  // Issue 4 is the tallest, with one repeat after a colleague's use and one after Olle's own.
+  expect [2, 4, 6].map(issue => column(tab, issue)) == [(50, 0), (50, 50), (0, 50)]
+  expect drawn_size(tab, ".column:nth-child(13) i") == 100
+  expect tab.texts(css(".ticks span"))[1] == "4" and drawn_size(tab, ".ticks :nth-child(2)") == 21
 }
 
 test "filtering to Maja still shows the use by Siv that she followed" {
@@ -42,6 +51,7 @@ test "filtering to Maja still shows the use by Siv that she followed" {
   expect tab.count(css("{river} .arc:not(.faint)")) == 1
   expect tab.count(css("{river} circle[data-color='2']:not(.faint)")) == 1
   expect tab.count(css("{river} circle[data-color='1'].faint")) == 2
+  expect tab.is_visible("Plan issue 13: 1 too soon in its draft")
 
   // It doesn't become her habit just because the others are filtered out.
   expect tab.texts(css("{river} .culprit")) == ["Team habit"]
@@ -61,6 +71,7 @@ test "each chart follows the other charts' filters, and not its own" {
   press_bar(tab, "Siv")
   press_bar(tab, "Picture")
   press_bar(tab, "4 letters")
+  expect tab.texts(css(".bar[aria-pressed=true] .label")) == ["Olle", "Siv", "4 letters", "Picture"]
   expect tab.texts(css("mark")) == ["Olle or Siv · 4 letters · Picture"]
   expect bars(tab, "Setter") == ["Maja 1 25%", "Olle 1 100%", "Siv 1 33%"]
   expect counts(tab) == ["EMÅN a small river 1", "ORRE 1"]

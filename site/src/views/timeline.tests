@@ -13,7 +13,7 @@ test "the timeline lists each repeated answer with its count and its culprit" {
   ]
 
   tab.click("Clues")
-  expect tab.texts(css(".timeline li")) == ["Liten flod 1× One-off", "Skogshöns 1× One-off"]
+  expect tab.texts(css(".timeline li")) == ["Liten flod 1× One-off", "Skogsfågel 1× One-off"]
 }
 
 // The axis has the 16 issues from 1 to 16, so each column is 6.25% wide.

@@ -117,6 +117,12 @@ pub fn write(source: Archive) -> Text {
     out.write_row(["", "", "", form, "", "", "", word, source.lexicon.meaning_of(form)])
   }
 
+  for word, meaning in source.lexicon.meanings {
+    if not source.lexicon.words.has(word) {
+      out.write_row(["", "", "", word, "", "", "", "", meaning])
+    }
+  }
+
   // Without this mark, Excel takes the file for another encoding and garbles å, ä and ö.
   "\u{feff}{out.take_text()}"
 }

@@ -12,6 +12,11 @@ test "the made-up archive reads back as it was written" {
   expect parse(write(made)) == made
 }
 
+test "the meaning of a word that has no listed forms is written too" {
+  opened = parse("issue,setter,puzzle,answer,meaning\n1,Siv,Mini,Emån,a small river")
+  expect parse(write(opened)).lexicon.meaning_of("EMÅN") == "a small river"
+}
+
 test "a Swedish spreadsheet is read, with its semicolons and loose typing" {
   opened = parse(
     "Answer; Issue ;Setter;Puzzle;Draft;Form_of;Meaning\r\n"

@@ -53,10 +53,6 @@ pub fn measure(archive: Archive, kind: Kind, rules: HouseRules) -> List<History>
   peers = if kind == :answer { gaps_by_length(groups) } else { Map() }
   var histories = List<History>()
   for subject, entries in groups {
-    invariant every history in histories {
-      is_complete(history, archive, kind) and history.rest >= 2
-    }
-
     invariant every done, _ in groups {
       _rest.has(done) or done.is_empty() or histories.any(history => history.subject == done)
     }

@@ -31,7 +31,7 @@ The brief left some things open, and these were decided. Rules 4 and 5 have numb
 
 These are proved for every input:
 
-- Changing an å, ä or ö in a text to an a, an o or one of the other two always changes its letters as they're compared. Joining a separately saved ring or dots to its letter, before that, is only tested.
+- Changing an å, ä or ö in a text to an a, an o or one of the other two always changes its letters as they're compared. The steps around that, such as joining a separately saved ring to its letter, are only tested.
 - A form is counted under the word that it's listed under, or else as itself, and a new listing never moves another form.
 - Each subject's history has all of its entries in the archive and no others, in order of issue. Which subject an entry belongs to is only tested, apart from the two steps above.
 - A use is marked too soon exactly if someone used its subject less than its rest before, and a rest is at least two issues.

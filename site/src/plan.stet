@@ -28,6 +28,10 @@ pub fn warnings(histories: [History], issue: Int) -> List<Warning> {
 
 // Whether the subject could go in `issue`, without that or any later use coming too soon.
 pub fn is_rested(history: History, issue: Int) -> Bool {
+  claim result == not any use in history.uses {
+    issue - history.rest < use.entry.issue < issue + history.rest
+  }
+
   history.uses.all(use => (use.entry.issue - issue).abs() >= history.rest)
 }
 

@@ -78,3 +78,25 @@ test "answers are judged as a slow count would judge them" (drawn: List<Drawn>, 
     }
   }
 }
+
+const vowels: List<Text> = ["a", "å", "ä", "o", "ö"]
+
+test "five texts that differ by one vowel are five subjects, of every kind" {
+  for kind in Kind.all {
+    for (before, after) in [("F", "r"), ("", "ra"), ("Två bl", ""), ("", "")] {
+      texts = vowels.map(vowel => "{before}{vowel}{after}")
+      archive = archive_of(texts.map(text => used(text, 1, clue: text, picture: text)))
+      histories = measure(archive, kind, HouseRules {}).filter(it => it.subject != "SISTAORDET")
+      expect histories.map(it => it.uses[0].entry.answer) == texts
+    }
+  }
+}
+
+test "a ring or dots that were saved apart still count, in a subject of every kind" {
+  texts: List<Text> = ["får", "FA\u{30a}R", "far", "fär", "fa\u{308}r", "FÖR", "fo\u{308}r", "for"]
+  archive = archive_of(texts.map(text => used(text, 1, clue: text, picture: text)))
+  for kind in Kind.all {
+    expect measure(archive, kind, HouseRules {})[..5].map(it => (it.subject, it.uses.size))
+      == [("FÅR", 2), ("FAR", 1), ("FÄR", 2), ("FÖR", 2), ("FOR", 1)]
+  }
+}

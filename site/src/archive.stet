@@ -1,6 +1,6 @@
 // Everything that the magazine has printed, and what's drafted for its coming issues.
 import ./lexicon { Lexicon }
-import ./spelling { spell }
+import ./spelling { differ_by_a_vowel, spell }
 
 // The charts have a column for each issue, so one archive can't span more than this.
 pub const max_issues = 600
@@ -67,6 +67,13 @@ pub fn Archive.coming_issues(self) -> List<Int> {
 
 // Returns what `entry` counts as a use of. That's empty if it has no clue, or no picture.
 pub fn Archive.subject(self, kind: Kind, entry: Entry) -> Text {
+  spec spelled = spell(written(kind, entry))
+  claim if kind == :answer and @lexicon.words.has(spelled) {
+    @lexicon.words.get(spelled) == result
+  } else {
+    result == spelled
+  }
+
   match kind {
     :answer => @lexicon.word_of(spell(entry.answer))
     :clue => spell(entry.clue)
@@ -76,3 +83,27 @@ pub fn Archive.subject(self, kind: Kind, entry: Entry) -> Text {
 
 // All the forms of a word have that word's length, so that they stay together in every chart.
 pub fn Archive.word_length(self, entry: Entry) -> Int { @subject(:answer, entry).char_count() }
+
+// An entry's answer, clue or picture subject, as its setter wrote it.
+spec fn written(kind: Kind, entry: Entry) -> Text {
+  match kind {
+    :answer => entry.answer
+    :clue => entry.clue
+    :picture => entry.picture
+  }
+}
+
+// Whether two entries are as "Får" is to "Far". The word list may join two such answers, as it does
+// MAN and MÄN, but nothing can join two clues or two pictures.
+pub spec fn Archive.must_keep_apart(self, kind: Kind, one: Entry, other: Entry) -> Bool {
+  (this, that) = (written(kind, one), written(kind, other))
+  differ_by_a_vowel(this, that)
+    and not (kind == :answer and @lexicon.joins(spell(this), spell(that)))
+}
+
+pub proof fn subjects_stay_apart(archive: Archive, kind: Kind, one: Entry, other: Entry) {
+  require archive.must_keep_apart(kind, one, other)
+  claim archive.subject(kind, one) != archive.subject(kind, other)
+
+  spelling.spellings_stay_apart(written(kind, one), written(kind, other))
+}

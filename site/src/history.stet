@@ -65,6 +65,29 @@ pub fn measure(archive: Archive, kind: Kind, rules: HouseRules) -> List<History>
   histories
 }
 
+// "Får" is never counted as a use of "Far", whether they're answers, clues or pictures.
+pub proof fn no_history_mixes_swedish_letters(
+  source: Archive,
+  kind: Kind,
+  history: History,
+  one: Size,
+  other: Size,
+) {
+  require is_complete(history, source, kind)
+  require every entry in source.entries { source.subject(kind, entry) returns _ }
+  require one < history.uses.size and other < history.uses.size
+  claim not source.must_keep_apart(kind, history.uses[one].entry, history.uses[other].entry)
+
+  (this, that) = (history.uses[one].entry, history.uses[other].entry)
+  prove history.uses.map(use => use.entry)[one] == this
+  prove history.uses.map(use => use.entry)[other] == that
+  prove source.subject(kind, this) == history.subject
+  prove source.subject(kind, that) == history.subject
+  if source.must_keep_apart(kind, this, that) {
+    archive.subjects_stay_apart(source, kind, this, that)
+  }
+}
+
 // Whether a history has all of its subject's entries, and no others.
 spec fn is_complete(history: History, archive: Archive, kind: Kind) -> Bool {
   history.uses.map(use => use.entry)

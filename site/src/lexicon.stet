@@ -21,6 +21,11 @@ pub fn Lexicon.word_of(self, form: Str) -> Text {
   @words.get(form) else form
 }
 
+// Whether both forms are listed, and under the same word.
+pub spec fn Lexicon.joins(self, form: Str, other: Str) -> Bool {
+  @words.has(form) and @words.get(form) == @words.get(other)
+}
+
 pub fn Lexicon.list(edit self, form: Str, word: Str) {
   claim if fails { identical(self, old self) } else { @words.get(form) == word }
 

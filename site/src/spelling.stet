@@ -5,6 +5,8 @@ import unicode
 // Returns `text` as it would stand in a grid: in capitals, without spaces or punctuation. Two
 // answers, clues or picture subjects are the same if they're spelled the same.
 pub fn spell(text: Str) -> Text {
+  claim result.chars.list() == spelled(composed(text))
+
   // NFC makes one letter of an a that's followed by a combining ring, as a Mac may save it.
   Text.from_chars(squares(unicode.nfc(text).chars.list()))
 }
@@ -36,16 +38,51 @@ table capital(c: Char) -> Char {
 }
 
 // Whatever stands around it, an å, ä or ö is never spelled like an a or an o, or like one another.
+pub proof fn spellings_stay_apart(one: Str, other: Str) {
+  require differ_by_a_vowel(one, other)
+  claim spell(one) != spell(other)
+
+  (these, those) = (composed(one), composed(other))
+  prove every at in 0..these.size {
+    if differ_only_at(these, those, at) { spelled(these) != spelled(those) }
+  } by {
+    swedish_letters_stay_apart(these[..at], these[at + 1..], these[at], those[at])
+    prove these == these[..at] + [these[at]] + these[at + 1..]
+    prove those == these[..at] + [those[at]] + these[at + 1..]
+  }
+}
+
 pub proof fn swedish_letters_stay_apart(before: [Char], after: [Char], one: Char, other: Char) {
-  require is_guarded(one) and is_guarded(other)
+  require is_vowel(one) and is_vowel(other)
   require not is_same_letter(one, other)
   claim spelled(before + [one] + after) != spelled(before + [other] + after)
 }
+
+// Whether one text becomes the other by changing an a, å, ä, o or ö to another of those five.
+pub spec fn differ_by_a_vowel(one: Str, other: Str) -> Bool {
+  (these, those) = (composed(one), composed(other))
+  these.size == those.size and any at in 0..these.size { differ_only_at(these, those, at) }
+}
+
+spec fn differ_only_at(these: [Char], those: [Char], at: Int) -> Bool {
+  require 0 <= at < these.size and these.size == those.size
+
+  is_vowel(these[at])
+    and is_vowel(those[at])
+    and not is_same_letter(these[at], those[at])
+    and these[..at] == those[..at]
+    and these[at + 1..] == those[at + 1..]
+}
+
+// The claims have their own list, so that a letter can't drop out of them and the code at once.
+spec fn is_vowel(c: Char) -> Bool { ['a', 'å', 'ä', 'o', 'ö', 'A', 'Å', 'Ä', 'O', 'Ö'].has(c) }
 
 // In Unicode, each of these small letters comes 32 places after its capital.
 spec fn is_same_letter(one: Char, other: Char) -> Bool {
   one == other or (Int(one) - Int(other)).abs() == 32
 }
+
+spec fn composed(text: Str) -> [Char] { unicode.nfc(text).chars.list() }
 
 spec fn spelled(typed: [Char]) -> [Char] { typed.filter(fills_square).map(capital) }
 

@@ -37,12 +37,24 @@ pub type Archive {
 }
   claim @entries.is_sorted_by(entry => entry.issue)
   claim every entry in @entries { entry.is_draft == (entry.issue > @last_published) }
+  claim not @entries.is_empty() and @entries[0].issue == @first_issue
+  claim every entry in @entries { entry.issue - @first_issue < max_issues }
 
 pub type Problem = nothing_published | early_draft(draft: Int, published: Int) | too_long
 
 // The entries may come in any order. Those of one issue keep theirs, as the order of its pages.
 pub fn Archive.new(entries: [Entry], take lexicon: Lexicon) -> Archive {
-  claim if succeeds { is_permutation(result.entries, entries) }
+  claim if succeeds {
+    is_permutation(result.entries, entries) and result.lexicon == old lexicon
+  }
+
+  // The order within an issue decides whose use is the repeat.
+  claim if succeeds {
+    keeps_ties(result.entries, entries, (a, b) => a.issue < b.issue)
+  }
+
+  // No archive is refused without a reason.
+  claim succeeds == can_be_archived(entries)
 
   sorted = entries.sorted_by(entry => entry.issue)
   latest = sorted.last_where(entry => not entry.is_draft) else fail Problem.nothing_published
@@ -54,6 +66,16 @@ pub fn Archive.new(entries: [Entry], take lexicon: Lexicon) -> Archive {
   first_issue = sorted[0].issue
   if sorted[sorted.size - 1].issue - first_issue >= max_issues { fail Problem.too_long }
   Archive { entries: sorted, lexicon, first_issue, last_published }
+}
+
+// Something is published, every draft comes after all that is, and the issues fit the charts.
+spec fn can_be_archived(entries: [Entry]) -> Bool {
+  entries.any(entry => not entry.is_draft) and every one in entries {
+    every other in entries {
+      other.issue - one.issue < 600
+        and if other.is_draft and not one.is_draft { one.issue < other.issue }
+    }
+  }
 }
 
 // The last issue that can be planned.

@@ -29,6 +29,11 @@ pub fn Filter.counts(self, use: Use) -> Bool { use.is_repeat() and @admits(use) 
 
 // Adds `choice` to one of a filter's lists, or takes it out if it's there.
 pub fn toggle<T: Equal + Copy + Owned>(edit chosen: List<T>, choice: T) {
+  claim chosen.has(choice) != (old chosen).has(choice)
+  claim every other: T {
+    other == choice or chosen.has(other) == (old chosen).has(other)
+  }
+
   if chosen.has(choice) { chosen.retain(other => other != choice) } else { chosen.push(choice) }
 }
 
@@ -46,6 +51,13 @@ pub fn Filter.timeline(self, histories: [History]) -> List<Line> {
   claim every history in histories {
     if history.uses.any(use => @counts(use)) { result.any(line => line.history == history) }
   }
+
+  // No line is listed twice, and the headline names the first as the worst.
+  claim is_permutation(
+    result.map(line => line.history),
+    histories.filter(history => history.uses.any(use => @counts(use))),
+  )
+  claim every at in 1..result.size { result[at - 1].repeats >= result[at].repeats }
 
   var lines = List<Line>()
   for history in histories {
@@ -71,4 +83,32 @@ pub proof fn another_setter_is_never_hidden(history: History, earlier: Size, lat
       filter.counts(history.uses[later])
     }
   }
+}
+
+// The same goes for every filter. Nothing about the earlier use has a say but its issue, and a
+// draft, a rested use or one that wasn't chosen is never counted.
+pub proof fn only_the_later_use_is_filtered(filter: Filter, history: History, later: Size) {
+  require later < history.uses.size
+
+  spec use = history.uses[later]
+  spec follows_too_closely = any earlier in 0..later {
+    use.entry.issue - history.uses[earlier].entry.issue < history.rest
+  }
+
+  claim filter.counts(use)
+    == (follows_too_closely and not use.entry.is_draft and is_chosen(use, filter))
+}
+
+spec fn is_chosen(use: Use, filter: Filter) -> Bool {
+  if filter.issues is some(span) and (use.entry.issue < span.first or use.entry.issue > span.last) {
+    return false
+  }
+
+  allows(filter.setters, use.entry.setter)
+    and allows(filter.puzzles, use.entry.puzzle)
+    and allows(filter.lengths, if use.word_length >= 8 { 8 } else { use.word_length })
+}
+
+spec fn allows<T: Exact>(chosen: [T], value: T) -> Bool {
+  chosen.size == 0 or chosen.count_of(value) > 0
 }

@@ -15,6 +15,9 @@ pub fn warnings(histories: [History], issue: Int) -> List<Warning> {
     }
   }
 
+  // Each is listed once, with the history that it's from.
+  claim is_permutation(result, histories.flat_map(history => too_soon_in(history, issue)))
+
   var found = List<Warning>()
   for history in histories {
     for use in history.uses {
@@ -24,6 +27,12 @@ pub fn warnings(histories: [History], issue: Int) -> List<Warning> {
 
   found.sort_by(it => (it.use.gap() else 0, spelling.sort_key(it.history.subject)))
   found
+}
+
+spec fn too_soon_in(history: History, issue: Int) -> List<Warning> {
+  history.uses
+    .filter(use => use.entry.issue == issue and use.is_too_soon)
+    .map(use => Warning { history, use })
 }
 
 // Whether the subject could go in `issue`, without that or any later use coming too soon.
@@ -73,6 +82,11 @@ pub fn rested_favorites(answers: [History], favorites: [Text], issue: Int) -> Li
 }
 
 pub fn resting_favorites(answers: [History], favorites: [Text], issue: Int) -> List<History> {
+  claim is_permutation(
+    result,
+    answers.filter(it => favorites.has(it.subject) and not is_rested(it, issue)),
+  )
+
   answers
     .filter(it => favorites.has(it.subject) and not is_rested(it, issue))
     .sorted_by(it => next_free_issue(it, issue))
@@ -80,6 +94,10 @@ pub fn resting_favorites(answers: [History], favorites: [Text], issue: Int) -> L
 
 // Returns the subjects that aren't in the issue's draft, and that shouldn't be added to it.
 pub fn keep_out(histories: [History], issue: Int) -> List<History> {
+  claim is_permutation(result, histories.filter(it => {
+    not is_rested(it, issue) and it.uses.all(use => use.entry.issue != issue)
+  }))
+
   histories
     .filter(it => not is_rested(it, issue) and not is_in_issue(it, issue))
     .sorted_by(it => spelling.sort_key(it.subject))

@@ -49,6 +49,19 @@ pub fn measure(archive: Archive, kind: Kind, rules: HouseRules) -> List<History>
       or result.any(history => history.subject == archive.subject(kind, entry))
   }
 
+  claim result.all_distinct(history => history.subject)
+  claim every history in result {
+    history.kind == kind
+      and not history.subject.is_empty()
+      and rules.requires(kind, history.usual, history.rest)
+  }
+
+  claim every history in result {
+    every use in history.uses {
+      use.word_length == archive.subject(:answer, use.entry).char_count()
+    }
+  }
+
   groups = archive.entries.group_by(entry => archive.subject(kind, entry))
   peers = if kind == :answer { gaps_by_length(groups) } else { Map() }
   var histories = List<History>()
@@ -56,6 +69,9 @@ pub fn measure(archive: Archive, kind: Kind, rules: HouseRules) -> List<History>
     invariant every done, _ in groups {
       _rest.has(done) or done.is_empty() or histories.any(history => history.subject == done)
     }
+
+    invariant histories.all_distinct(history => history.subject)
+    invariant every history in histories { not _rest.has(history.subject) }
 
     if subject.is_empty() { continue }
     usual = usual_for(subject, entries, peers)
@@ -105,6 +121,10 @@ fn History.new(
   require not entries.is_empty() and entries.is_sorted_by(entry => entry.issue)
   claim result.uses.map(use => use.entry) == entries
   claim result.subject == subject and result.rest == needed
+  claim result.kind == kind and result.usual == usual
+  claim every use in result.uses {
+    use.word_length == archive.subject(:answer, use.entry).char_count()
+  }
 
   uses = List.filled_by(entries.size, at => {
     entry = entries[at]

@@ -21,12 +21,23 @@ pub HouseRules is Json
 pub type Gap = Int where 0 <= it < max_issues
 
 pub fn HouseRules.rest(self, kind: Kind, usual: Gap?) -> Int {
-  claim result >= 2
+  claim result >= 2 and @requires(kind, usual, result)
 
   match kind {
     :answer => @answer_rest(usual)
     :clue => @clue_rest
     :picture => @picture_rest
+  }
+}
+
+// Rule 4: whether `needed` is the rest that these rules ask for. An answer's is the least that's
+// both two issues and the chosen share of the usual gap.
+pub spec fn HouseRules.requires(self, kind: Kind, usual: Gap?, needed: Int) -> Bool {
+  share = (usual else 0) * @answer_percent
+  match kind {
+    :answer => needed >= 2 and 100 * needed >= share and (needed == 2 or 100 * (needed - 1) < share)
+    :clue => needed == @clue_rest
+    :picture => needed == @picture_rest
   }
 }
 

@@ -1,6 +1,7 @@
 // Measures the gaps between the uses of each answer, clue and picture subject. This always sees the
 // whole magazine. Filters come later, and can only choose among the uses that are measured here.
 import ./archive { Archive, Entry, Kind }
+import ./peers { is_median, printed_within }
 import ./rest { Gap, HouseRules }
 
 // The use just before another, by any setter and in any puzzle.
@@ -62,8 +63,17 @@ pub fn measure(archive: Archive, kind: Kind, rules: HouseRules) -> List<History>
     }
   }
 
+  // An answer's usual gap is the median of the printed gaps of the other words of its length.
+  claim if kind == :answer {
+    every word in result {
+      is_median(word.usual, limit => others_within(limit, word, result))
+    }
+  } else {
+    every history in result { history.usual is none }
+  }
+
   groups = archive.entries.group_by(entry => archive.subject(kind, entry))
-  peers = if kind == :answer { gaps_by_length(groups) } else { Map() }
+  gathered = if kind == :answer { peers.gaps_by_length(groups) } else { Map() }
   var histories = List<History>()
   for subject, entries in groups {
     invariant every done, _ in groups {
@@ -72,13 +82,92 @@ pub fn measure(archive: Archive, kind: Kind, rules: HouseRules) -> List<History>
 
     invariant histories.all_distinct(history => history.subject)
     invariant every history in histories { not _rest.has(history.subject) }
+    invariant every history in histories { kind == :answer or history.usual is none }
+    invariant every history in histories { has_usual_from(gathered, history) }
+    invariant every length: Int {
+      every limit: Int {
+        length == 0
+          or all_within(limit, length, histories)
+              + peers.of_length_within(limit, length, _rest.entry_list())
+            == peers.of_length_within(limit, length, groups.entry_list())
+      }
+    }
 
     if subject.is_empty() { continue }
-    usual = usual_for(subject, entries, peers)
+    usual = peers.usual_for(subject, entries, gathered)
     histories.push(History(archive, kind, subject, entries, usual, rules.rest(kind, usual)))
   }
 
+  prove if kind == :answer {
+    every word in histories {
+      is_median(word.usual, limit => others_within(limit, word, histories))
+    }
+  } by {
+    usual_is_of_the_others(histories, gathered)
+  }
+
   histories
+}
+
+// How many printed gaps of at most `limit` the other words of this word's length have.
+spec fn others_within(limit: Int, word: History, words: [History]) -> Int {
+  words.sum(other => {
+    is_peer =
+      other.subject != word.subject and other.subject.char_count() == word.subject.char_count()
+    if is_peer { own_within(limit, other) } else { 0 }
+  })
+}
+
+spec fn all_within(limit: Int, length: Int, words: [History]) -> Int {
+  words.sum(word => if word.subject.char_count() == length { own_within(limit, word) } else { 0 })
+}
+
+spec fn own_within(limit: Int, word: History) -> Int {
+  printed_within(limit, word.uses.map(use => use.entry))
+}
+
+spec fn has_usual_from(gathered: Map<Int, List<Gap>>, word: History) -> Bool {
+  length = word.subject.char_count()
+  is_median(
+    word.usual,
+    limit => peers.gathered_within(limit, length, gathered) - own_within(limit, word),
+  )
+}
+
+// Taking a word's own gaps from all those of its length leaves the other words' gaps.
+proof fn usual_is_of_the_others(words: [History], gathered: Map<Int, List<Gap>>) {
+  require words.all_distinct(word => word.subject)
+  require every word in words {
+    not word.subject.is_empty() and has_usual_from(gathered, word)
+  }
+
+  require every length: Int {
+    every limit: Int {
+      length == 0
+        or peers.gathered_within(limit, length, gathered) == all_within(limit, length, words)
+    }
+  }
+
+  claim every word in words {
+    is_median(word.usual, limit => others_within(limit, word, words))
+  }
+
+  prove every at, word in words {
+    is_median(word.usual, limit => others_within(limit, word, words))
+  } by {
+    prove word.subject.char_count() > 0
+    others_are_all_but_one(words, at, archive.max_issues)
+    if word.usual is some(gap) {
+      others_are_all_but_one(words, at, gap)
+      others_are_all_but_one(words, at, gap - 1)
+    }
+  }
+}
+
+proof fn others_are_all_but_one(words: [History], at: Int, limit: Int) {
+  require words.all_distinct(word => word.subject) and 0 <= at < words.size
+  claim others_within(limit, words[at], words)
+    == all_within(limit, words[at].subject.char_count(), words) - own_within(limit, words[at])
 }
 
 // "Får" is never counted as a use of "Far", whether they're answers, clues or pictures.
@@ -134,31 +223,6 @@ fn History.new(
   })
 
   History { kind, subject, uses, usual, rest: needed }
-}
-
-fn usual_for(word: Str, entries: [Entry], peers: Map<Int, List<Gap>>) -> Gap? {
-  proved require every _, gaps in peers { gaps.is_sorted() }
-
-  rest.usual_gap(try peers.get(word.char_count()), published_gaps(entries))
-}
-
-// Returns the sorted gaps of all the words of each length.
-fn gaps_by_length(words: Map<Text, List<Entry>>) -> Map<Int, List<Gap>> {
-  claim every _, of_one_length in result { of_one_length.is_sorted() }
-
-  var gaps = Map<Int, List<Gap>>()
-  for word, entries in words {
-    gaps.get_or_insert(word.char_count(), []).append(published_gaps(entries))
-  }
-
-  for _, edit of_one_length in gaps { of_one_length.sort() }
-  gaps
-}
-
-// Drafts are left out of what's usual, since they're about to be judged by it.
-fn published_gaps(entries: [Entry]) -> List<Gap> {
-  issues = entries.filter(entry => not entry.is_draft).map(entry => entry.issue)
-  List.filled_by(max(0, issues.size - 1), at => issues[at + 1] - issues[at])
 }
 
 pub fn History.published(self) -> List<Use> { @uses.filter(use => not use.entry.is_draft) }

@@ -10,6 +10,10 @@ pub fn Shares.total(self) -> Int { @one_setter + @team + @one_off }
 
 pub fn shares(lines: [Line]) -> Shares {
   claim result.total() == lines.sum(line => line.repeats)
+  claim result.team
+    == lines.sum(line => if blame(line.history) is :team { line.repeats } else { 0 })
+  claim result.one_setter
+    == lines.sum(line => if blame(line.history) is :one_setter(_) { line.repeats } else { 0 })
 
   var found = Shares {}
   for line in lines {

@@ -19,6 +19,8 @@ pub data Filter {
 pub fn length_band(use: Use) -> Int { min(use.word_length, longest_band) }
 
 pub fn Filter.admits(self, use: Use) -> Bool {
+  claim result == is_chosen(use, self)
+
   (@setters.is_empty() or @setters.has(use.entry.setter))
     and (@puzzles.is_empty() or @puzzles.has(use.entry.puzzle))
     and (@lengths.is_empty() or @lengths.has(length_band(use)))

@@ -11,12 +11,35 @@ pub data Match { kind: Kind, subject: Text, title: Text, last_issue: Int, is_exa
 // An exact match comes first, and then answers before clues and pictures. A word is also found by a
 // listed form, and by its meaning.
 pub fn find(histories: [History], lexicon: Lexicon, typed: Str) -> List<Match> {
+  // Nothing is found but by the very letters that were typed, so an a never finds an å or an ä.
+  claim every it in result {
+    any history in histories {
+      history.kind == it.kind
+        and history.subject == it.subject
+        and is_found_by(spell(typed), history, lexicon)
+    }
+  }
+
+  // The page says that a word has never been used if no match is exact.
+  claim if not spell(typed).is_empty() {
+    result.any(it => it.is_exact)
+      == histories.any(history => is_named_by(spell(typed), history, lexicon))
+  }
+
+  claim spell(typed).is_empty()
+    or result.size
+      == min(8, histories.count(history => is_found_by(spell(typed), history, lexicon)))
+
   wanted = spell(typed)
   if wanted.is_empty() { return [] }
   word = lexicon.word_of(wanted)
 
   var matches = List<Match>()
-  for history in histories {
+  for at, history in histories {
+    invariant matches.any(it => it.is_exact)
+      == histories[..at].any(done => is_named_by(wanted, done, lexicon))
+    invariant matches.size == histories[..at].count(done => is_found_by(wanted, done, lexicon))
+
     (kind, subject) = (history.kind, history.subject)
     is_exact = subject == if kind == :answer { word } else { wanted }
     is_meant = kind == :answer and means(lexicon.meaning_of(subject), wanted)
@@ -41,4 +64,18 @@ pub fn find(histories: [History], lexicon: Lexicon, typed: Str) -> List<Match> {
 // Only whole words of a meaning count, or "ar" would find ÅR by way of "year".
 fn means(meaning: Str, wanted: Str) -> Bool {
   spell(meaning) == wanted or meaning.words().list().any(part => spell(part) == wanted)
+}
+
+spec fn is_named_by(spelled: Str, history: History, lexicon: Lexicon) -> Bool {
+  if history.kind == :answer and lexicon.words.has(spelled) {
+    lexicon.words.get(spelled) == history.subject
+  } else {
+    spelled == history.subject
+  }
+}
+
+spec fn is_found_by(spelled: Str, history: History, lexicon: Lexicon) -> Bool {
+  is_named_by(spelled, history, lexicon)
+    or history.subject.contains(spelled)
+    or (history.kind == :answer and means(lexicon.meaning_of(history.subject), spelled))
 }

@@ -46,7 +46,19 @@ pub data Charts {
 
 // A chart ignores its own part of the filter, so that it still shows what else could be chosen.
 pub fn charts(histories: [History], filter: Filter) -> Charts {
+  spec printed = histories.flat_map(history => history.uses.filter(use => not use.entry.is_draft))
+  claim is_chart(result.setters, printed, Filter { ..filter, setters: [] }, use => use.entry.setter)
+  claim is_chart(result.puzzles, printed, Filter { ..filter, puzzles: [] }, use => use.entry.puzzle)
+  claim is_chart(result.lengths, printed, Filter { ..filter, lengths: [] }, use => length_band(use))
+  claim is_chart(
+    result.issues,
+    printed,
+    Filter { ..filter, issues: none },
+    use => Int(use.entry.issue),
+  )
+
   uses = histories.flat_map(history => history.published())
+  prove identical(uses, printed)
   Charts {
     setters: bars(uses, Filter { ..filter, setters: [] }, use => use.entry.setter),
     puzzles: bars(uses, Filter { ..filter, puzzles: [] }, use => use.entry.puzzle),
@@ -57,8 +69,12 @@ pub fn charts(histories: [History], filter: Filter) -> Charts {
 
 // Every group that has a use gets a bar, even if the filter leaves it empty.
 fn bars<K: Key + Copy + Owned>(uses: [Use], filter: Filter, group_of: fn(Use) -> K) -> Map<K, Bar> {
+  claim is_chart(result, uses, filter, group_of)
+
   var found = Map<K, Bar>()
-  for use in uses {
+  for at, use in uses {
+    invariant is_chart(found, uses[..at], filter, group_of)
+
     edit bar = found.get_or_insert(group_of(use), Bar {})
     if filter.admits(use) { bar.uses += 1 }
     if filter.counts(use) {
@@ -67,4 +83,24 @@ fn bars<K: Key + Copy + Owned>(uses: [Use], filter: Filter, group_of: fn(Use) ->
   }
 
   found
+}
+
+// Whether each group's bar counts just that group's uses. One that has no bar has nothing to count.
+spec fn is_chart<K: Key>(
+  chart: Map<K, Bar>,
+  uses: [Use],
+  filter: Filter,
+  group_of: fn(Use) -> K,
+) -> Bool {
+  opaque
+
+  every group: K {
+    bar = chart.get(group) else Bar {}
+    bar.uses == uses.count(use => group_of(use) == group and filter.admits(use))
+      and bar.after_own
+        == uses.count(use => group_of(use) == group and filter.counts(use) and use.follows_own())
+      and bar.after_colleague == uses.count(
+        use => group_of(use) == group and filter.counts(use) and not use.follows_own()
+      )
+  }
 }

@@ -8,6 +8,7 @@ import ./spelling { spell }
 
 const required: List<Text> = ["issue", "setter", "puzzle", "answer"]
 const optional: List<Text> = ["clue", "picture", "draft", "form_of", "meaning"]
+const separators: List<csv.Separator> = [',', ';', '\t', '|']
 
 // What's wrong with a file, as a sentence for the person who chose it.
 pub data Unreadable { reason: Text }
@@ -30,8 +31,7 @@ pub fn parse(text: Str) -> Archive fails Unreadable {
 }
 
 fn read_rows(text: Str) -> Reading {
-  var rows = csv.named_reader(text, csv.guess_separator(text))
-  rows.rename_columns(name => unicode.name_key(name))
+  var rows = reader(text, separator_of(text))
   if required.first_where(name => not rows.names.has(name)) is some(missing) {
     fail Unreadable { reason: "The first row has to name a column “{missing}”." }
   }
@@ -47,7 +47,28 @@ fn read_rows(text: Str) -> Reading {
   reading
 }
 
-fn cell(row: csv.Reader, column: Str) -> Text { unicode.trim(row.get(column) else "") }
+fn reader(text: Str, separator: csv.Separator) -> csv.Reader {
+  var rows = csv.named_reader(text, separator)
+  rows.rename_columns(name => unicode.name_key(name))
+  rows
+}
+
+// The first row decides if it can, since a guess from the others is misled by what's in the clues.
+fn separator_of(text: Str) -> csv.Separator {
+  for separator in separators {
+    rows = reader(text, separator) catch _ { continue }
+    if required.all(name => rows.names.has(name)) { return separator }
+  }
+
+  csv.guess_separator(text)
+}
+
+fn cell(row: csv.Reader, column: Str) -> Text {
+  text = row.get(column) else ""
+
+  // `write` puts a ' before whatever a spreadsheet would run as a formula, such as "-ändelse".
+  if text.has('\'') { unicode.trim(csv.unescape_formula(text)) } else { unicode.trim(text) }
+}
 
 fn Reading.add(edit self, row: csv.Reader) {
   answer = cell(row, "answer")

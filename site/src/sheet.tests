@@ -1,3 +1,4 @@
+import ./helpers
 import ./sample/magazine
 
 const header = "issue,setter,puzzle,answer,draft,form_of\n"
@@ -50,4 +51,68 @@ test "a file that isn't an archive is refused" {
 
 test "no text makes it panic" (text: Text) {
   expect not refusal(text).is_empty() and not refusal("{header}{text}").is_empty()
+}
+
+// The download puts a ' before such a cell, so that a spreadsheet doesn't run it as a formula.
+test "a clue that starts with a dash or an equals sign reads back as it was" {
+  opened = parse("issue,setter,puzzle,answer,clue,picture\n1,@siv,Mini,NING,-ändelse,=\n")
+  expect write(opened).contains("'-ändelse")
+  expect parse(write(opened)).entries.map(it => (it.setter, it.clue, it.picture))
+    == [("@siv", "-ändelse", "=")]
+}
+
+test "a name is trimmed after its ' is taken off" {
+  expect parse("{header}1,' 1x,Mini,OS,,").entries[0].setter == "1x"
+}
+
+test "the first row decides the separator, whatever is in the clues" {
+  for separator in separators {
+    var out = csv.Writer.for_programs(separator)
+    out.write_row(["issue", "setter", "puzzle", "answer", "clue", "picture", "draft", "meaning"])
+    out.write_row(["20", "Siv", "Mini", "OS", "", "", "", ""])
+    for _ in 0..4 { out.write_row(["1", "x", "x", "x", "\n;", "", "", "\n;"]) }
+    expect parse(out.take_text()).entries.map(it => it.clue) == [";", ";", ";", ";", ""]
+  }
+}
+
+// Each of these means something to a CSV reader or to a spreadsheet, or has to be spelled.
+const pieces: List<Text> = [
+  "å",
+  "A",
+  "o\u{308}",
+  "'",
+  "-",
+  "=",
+  "+",
+  "@",
+  ",",
+  ";",
+  "\"",
+  "\n",
+  "\t",
+  " ",
+  "1",
+  "|",
+]
+
+type Piece = Int where 0 <= it < 16
+type Cell = List<Piece> where it.size <= 5
+data Row { issue: helpers.SmallIssue, setter: Cell, answer: Cell, clue: Cell, picture: Cell }
+
+fn text_of(drawn: Cell) -> Text { drawn.map(at => pieces[at]).join("") }
+
+test "any archive that's downloaded reads back the same" (rows: List<Row>) {
+  var out = csv.Writer.for_programs(',')
+  out.write_row(["issue", "setter", "puzzle", "answer", "clue", "picture", "draft", "meaning"])
+  out.write_row(["20", "Siv", "Mini", "OS", "", "", "", ""])
+  for row in rows {
+    (name, answer) = ("{text_of(row.setter)}x", "{text_of(row.answer)}x")
+    (clue, picture) = (text_of(row.clue), text_of(row.picture))
+    draft = if row.issue > 20 { "ja" } else { "" }
+    out.write_row(["{row.issue}", name, name, answer, clue, picture, draft, clue])
+  }
+
+  opened = parse(out.take_text())
+  expect opened.entries.size == rows.size + 1
+  expect parse(write(opened)) == opened
 }

@@ -28,6 +28,7 @@ pub spec fn Lexicon.joins(self, form: Str, other: Str) -> Bool {
 
 pub fn Lexicon.list(edit self, form: Str, word: Str) {
   claim if fails { identical(self, old self) } else { @words.get(form) == word }
+  claim fails == [form, word].any(it => (old @words).get(it) is some(other) and other != word)
 
   // A listing never moves another form, and brings in no other.
   claim every other, its_word in old @words { @words.get(other) == its_word }
@@ -45,6 +46,9 @@ pub fn Lexicon.list(edit self, form: Str, word: Str) {
 
 // Returns `word` and then its other listed forms.
 pub fn Lexicon.forms_of(self, word: Str) -> List<Text> {
+  claim result.first() == word
+  claim every form: Text { result.has(form) == (form == word or @words.get(form) == word) }
+
   var forms: List<Text> = [word]
   for form, its_word in @words {
     if its_word == word and form != word { forms.push(form) }

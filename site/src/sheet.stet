@@ -14,10 +14,13 @@ const separators: List<csv.Separator> = [',', ';', '\t', '|']
 pub data Unreadable { reason: Text }
 
 // `names` has each setter and puzzle type as it was first written, so that "maja" is still Maja.
+// `meanings` has each form and its meaning, which wait until it's known what word the form is
+// under.
 type Reading {
   entries: List<Entry> = [],
   lexicon: Lexicon = Lexicon(),
   names: Map<Text, Text> = Map(),
+  meanings: List<(Text, Text)> = [],
 }
 
 pub fn parse(text: Str) -> Archive fails Unreadable {
@@ -42,6 +45,10 @@ fn read_rows(text: Str) -> Reading {
     reading.add(rows) catch problem {
       fail Unreadable { reason: "Row {rows.row_number}: {problem.reason}" }
     }
+  }
+
+  for (form, meaning) in reading.meanings {
+    reading.lexicon.meanings[reading.lexicon.word_of(form)] = meaning
   }
 
   reading
@@ -93,7 +100,7 @@ fn Reading.list_word(edit self, form: Str, form_of: Str, meaning: Str) {
     }
   }
 
-  if not meaning.is_empty() { @lexicon.meanings[@lexicon.word_of(form)] = meaning }
+  if not meaning.is_empty() { @meanings.push((form, meaning)) }
 }
 
 fn Reading.name_in(edit self, row: csv.Reader, column: Str) -> Text {

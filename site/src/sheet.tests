@@ -18,6 +18,15 @@ test "the meaning of a word that has no listed forms is written too" {
   expect parse(write(opened)).lexicon.meaning_of("EMÅN") == "a small river"
 }
 
+test "a form's meaning goes to its word, even if the form is only listed in a later row" {
+  rows: List<Text> = ["1,Siv,Mini,Året,,year", "2,Siv,Mini,Året,År,"]
+  for ordered in [rows, rows.reversed()] {
+    opened = parse("issue,setter,puzzle,answer,form_of,meaning\n{ordered.join("\n")}")
+    expect opened.lexicon.meaning_of("ÅR") == "year"
+    expect parse(write(opened)) == opened
+  }
+}
+
 test "a Swedish spreadsheet is read, with its semicolons and loose typing" {
   opened = parse(
     "Answer; Issue ;Setter;Puzzle;Draft;Form_of;Meaning\r\n"
@@ -27,6 +36,21 @@ test "a Swedish spreadsheet is read, with its semicolons and loose typing" {
     == [(7, "Asa", "Mini", false), (8, "Åsa", "Mini", false), (9, "Åsa", "Mini", true)]
   expect opened.lexicon.forms_of("ÅR") == ["ÅR", "ÅRET"]
   expect opened.lexicon.meaning_of("ÅR") == "year"
+}
+
+test "setters, puzzle types and listed forms keep their å, ä and ö" {
+  names: List<Text> = ["Mar", "Mår", "Mär", "Mor", "Mör"]
+  opened = parse(header + names.map(it => "1,{it},{it},{it}en,,{it}").join("\n"))
+  expect opened.entries.map(it => (it.setter, it.puzzle)) == names.map(it => (it, it))
+  expect opened.entries.map(it => opened.subject(:answer, it))
+    == ["MAR", "MÅR", "MÄR", "MOR", "MÖR"]
+}
+
+test "only the word list can join two answers that differ by a vowel" {
+  rows = "{header}1,Siv,Mini,Man,,\n2,Siv,Mini,Män,,\n3,Siv,Mini,Mån,,\n"
+  (unlisted, listed) = (parse(rows), parse("{rows},,,män,,man"))
+  expect unlisted.entries.map(it => unlisted.subject(:answer, it)) == ["MAN", "MÄN", "MÅN"]
+  expect listed.entries.map(it => listed.subject(:answer, it)) == ["MAN", "MAN", "MÅN"]
 }
 
 test "a bad row is refused, with its number" {

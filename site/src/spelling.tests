@@ -36,3 +36,13 @@ test "words look alike if only their rings and dots differ" {
   expect look_alike("RÅD", "RAD") and look_alike("HÅR", "HÄR") and look_alike("ORT", "ÖRT")
   expect not look_alike("RAD", "RAD") and not look_alike("RÅD", "RÖD")
 }
+
+// The proof takes the other characters' capitals from Unicode's tables, so this goes through them.
+test "no other character is spelled as an a, å, ä, o or ö" {
+  five: List<Text> = ["A", "Å", "Ä", "O", "Ö"]
+  lookalikes = List
+    .filled_by(0x110000, code => code)
+    .filter_map(code => Char.of(code))
+    .filter(c => five.has(spell("{c}")))
+  expect Text.from_chars(lookalikes) == "AOaoÄÅÖäåö\u{212b}"
+}

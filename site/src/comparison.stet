@@ -10,6 +10,12 @@ pub data Comparison { own: List<Int>, peers: List<Int> }
 
 // A word's peers are the other words of its length. A clue's or a picture's are all the others.
 pub fn compare(history: History, among: [History]) -> Comparison {
+  claim is_histogram(result.own, [history])
+  claim is_histogram(result.peers, among.filter(other => is_peer(other, history)))
+
+  // The last column would otherwise mix gaps that are too short with ones that aren't.
+  claim result.own.size == result.peers.size and history.rest < result.own.size
+
   reach = max(least_reach, max(history.rest, history.usual else 0) + 4)
   peers = among.filter(other => {
     other.subject != history.subject
@@ -20,10 +26,35 @@ pub fn compare(history: History, among: [History]) -> Comparison {
 }
 
 fn count_gaps(histories: [History], reach: Int) -> List<Int> {
+  claim result.size == reach + 1 and is_histogram(result, histories)
+
   var counts = List.filled(reach + 1, 0)
-  for history in histories {
-    for gap in history.published_gaps() { counts[min(gap, reach)] += 1 }
+  for at, history in histories {
+    invariant counts.size == reach + 1 and is_histogram(counts, histories[..at])
+
+    spec before = counts
+    gaps = history.published_gaps()
+    for done, gap in gaps {
+      invariant counts.size == reach + 1 and every column, count in counts {
+        count == before[column] + gaps[..done].count(it => min(it, reach) == column)
+      }
+
+      counts[min(gap, reach)] += 1
+    }
   }
 
   counts
+}
+
+spec fn is_peer(other: History, history: History) -> Bool {
+  if other.subject == history.subject { return false }
+  history.kind is :clue | :picture or other.subject.char_count() == history.subject.char_count()
+}
+
+spec fn is_histogram(counts: [Int], histories: [History]) -> Bool {
+  every column, count in counts {
+    count == histories.sum(
+      history => history.published_gaps().count(gap => min(gap, counts.size - 1) == column)
+    )
+  }
 }

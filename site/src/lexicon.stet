@@ -47,7 +47,9 @@ pub fn Lexicon.list(edit self, form: Str, word: Str) {
 // Returns `word` and then its other listed forms.
 pub fn Lexicon.forms_of(self, word: Str) -> List<Text> {
   claim result.first() == word
-  claim every form: Text { result.has(form) == (form == word or @words.get(form) == word) }
+  claim every form: Text {
+    result.has(form) == (form == word or @words.get(form) == word)
+  }
 
   var forms: List<Text> = [word]
   for form, its_word in @words {

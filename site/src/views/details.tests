@@ -108,6 +108,22 @@ test "a word's printed gaps are set against those of other words of its length" 
   expect [1, 2, 3].map(gap => drawn_size(tab, ".own > :nth-child({gap + 1}) i")) == [100, 50, 0]
 }
 
+test "a clue's or a picture's gaps are set against all the others, whatever their length" {
+  tab = open_with("""
+    issue,setter,puzzle,answer,clue,picture
+    1,Siv,Mini,OS,Ko,Ko
+    2,Siv,Mini,AL,Ko,Ko
+    1,Siv,Mini,EK,Fjällräv,Fjällräv
+    8,Siv,Mini,BO,Fjällräv,Fjällräv
+    """)
+  for kind in ["Clues", "Pictures"] {
+    tab.click(kind)
+    open_details(tab, "Ko")
+    expect gaps(tab, "own") == ["1 gap of 1 issue"] and gaps(tab, "peers") == ["1 gap of 7 issues"]
+    tab.click("Close")
+  }
+}
+
 test "the sheet says when a rest doesn't come from the usual gap" {
   tab = open_small()
   open_details(tab, "ÖL")

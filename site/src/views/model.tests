@@ -74,8 +74,7 @@ pub fn Model.csv(self) -> Text {
 
 pub fn Model.subjects(self, kind: Kind) -> List<Text> {
   known = if kind == :answer { words } else { phrases }
-  Set
-    .of(known.map(it => it.1))
+  Set.of(known.map(it => it.1))
     .keys()
     .filter(it => not it.is_empty() and @rows.any(row => row.subject(kind) == it))
 }

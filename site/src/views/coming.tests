@@ -1,5 +1,5 @@
 import test_tabs { BrowserTab, css }
-import ./fixture { drawn_size, open_small }
+import ./fixture { drawn_size, open_small, open_with }
 
 with test_tabs
 
@@ -58,6 +58,19 @@ test "favorites are offered once they've rested, and not just before another dra
 
   choose(tab, 14)
   expect tab.texts(css(".ready .squares")) == ["FIKA", "KUST", "SAGA"]
+}
+
+test "a favorite that's only in a distant draft comes first, and a resting one isn't offered" {
+  tab = open_with(
+    "issue,setter,puzzle,answer,draft\n1,Siv,Mini,OS,\n9,Siv,Mini,EK,\n13,Siv,Mini,ÖL,yes"
+  )
+  tab.store(:local, "favorites", `{"words":["OS","ÖL"]}`)
+  tab.click("Coming issues")
+  expect tab.texts(css(".ready li"))
+    == ["ÖL Not used before", "OS Rested 9 issues since 1, and needs 2"]
+
+  tab.store(:local, "favorites", `{"words":["EK"]}`)
+  expect tab.is_visible("None of your favorites has rested long enough.")
 }
 
 test "the issue chart leads to a coming issue" {

@@ -44,6 +44,17 @@ test "one setter's habit is named" {
     == ["It's Siv's habit: 2 of its 3 repeats are theirs."]
 }
 
+test "the team's verdict counts each setter once, and a second use in one issue is too soon" {
+  tab = open_with(
+    "issue,setter,puzzle,answer\n1,Ulf,A,OS\n2,Siv,A,OS\n2,Bo,B,OS\n3,Siv,A,OS\n4,Bo,A,OS"
+  )
+  open_details(tab, "OS")
+  expect tab.texts(css("dialog .verdict"))
+    == ["It's the team's habit: 2 setters share its 4 repeats."]
+  expect tab.texts(css(".setters li")) == ["Bo 2 repeats", "Siv 2 repeats", "Ulf 0 repeats"]
+  expect tab.texts(css("dialog tbody tr"))[2] == "2 Bo B OS same issue too soon"
+}
+
 test "ÅR is counted with ÅRET and apart from AR" {
   tab = open_small()
   open_details(tab, "ÅR")
@@ -77,6 +88,17 @@ test "a star in the made-up archive adds to its editor's favorites" {
   tab.click("Coming issues")
   favorites = tab.texts(css("[aria-label='Rested favorites'] .squares"))
   expect favorites.has("EMÅN") and favorites.has("SMULTRON")
+}
+
+test "a star in one's own archive isn't carried to the made-up one" {
+  tab = open_small()
+  open_details(tab, "EMÅN")
+  tab.click("Favorite")
+  tab.click("Close")
+  tab.click("Archive")
+  tab.click("Back to the made-up archive")
+  open_details(tab, "EMÅN")
+  expect tab.attribute("Favorite", "aria-pressed") == "false"
 }
 
 test "a clue has a sheet too, with no star" {

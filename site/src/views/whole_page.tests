@@ -56,7 +56,32 @@ fn expect_timeline(tab: BrowserTab, slow: Model, kind: Kind, choice: Choice) {
   expect tab.texts(css(".shares dd")) == shares
 }
 
-test "under any filter, the timeline has the slow count's repeats and every use" {
+// Each chart follows all of the choice but its own part.
+fn expect_charts(tab: BrowserTab, slow: Model, kind: Kind, choice: Choice) {
+  too_soon = slow.subjects(kind).flat_map(subject => slow.too_soon(kind, subject)).map(it => it.0)
+  for chart, title in ["Setter", "Puzzle type", "Word length"] {
+    var others = choice
+    others.bars[chart] = []
+    repeats = too_soon.filter(row => others.has(row)).map(row => labels(row)[chart])
+    shown = tab.texts(css("[aria-label='{title}'] .label"))
+    expect Set.of(shown) == Set.of(slow.rows.map(row => labels(row)[chart]))
+    expect tab.texts(css("[aria-label='{title}'] .bar b"))
+      == shown.map(label => "{repeats.count(it => it == label)}")
+  }
+
+  for issue in 1..=last_issue {
+    count = too_soon.count(row => Choice { ..choice, first: issue, last: issue }.has(row))
+    label = tab.attribute(css(".column:nth-child({issue})"), "aria-label") else ""
+    expect label
+      == if issue > last_published {
+        "Plan issue {issue}: {count} too soon in its draft"
+      } else {
+        "Issue {issue}: {count.with_noun("repeat", "repeats")}"
+      }
+  }
+}
+
+test "under any filter, the timeline and charts have the slow count's repeats and every use" {
   set_time_limit(2m)
   seed = u64(each(0..archives))
   slow = Model.drawn(seed)
@@ -67,6 +92,10 @@ test "under any filter, the timeline has the slow count's repeats and every use"
       tab.click(kind.label)
       expect_timeline(tab, slow, kind, choice)
     }
+
+    kind = Kind.all[rng.below(3)]
+    tab.click(kind.label)
+    expect_charts(tab, slow, kind, choice)
 
     chart = rng.below(4)
     if chart == 3 {

@@ -84,6 +84,8 @@ pub fn measure(archive: Archive, kind: Kind, rules: HouseRules) -> List<History>
     invariant every history in histories { not _rest.has(history.subject) }
     invariant every history in histories { kind == :answer or history.usual is none }
     invariant every history in histories { has_usual_from(gathered, history) }
+
+    // The words that are done and those that are left have all the gaps of each length.
     invariant every length: Int {
       every limit: Int {
         length == 0
@@ -158,6 +160,7 @@ proof fn usual_is_of_the_others(words: [History], gathered: Map<Int, List<Gap>>)
     prove word.subject.char_count() > 0
     others_are_all_but_one(words, at, archive.max_issues)
     if word.usual is some(gap) {
+      // A median is also settled by the gaps that are within it, and those that are below it.
       others_are_all_but_one(words, at, gap)
       others_are_all_but_one(words, at, gap - 1)
     }

@@ -47,8 +47,6 @@ pub proof fn spellings_stay_apart(one: Str, other: Str) {
     if differ_only_at(these, those, at) { spelled(these) != spelled(those) }
   } by {
     swedish_letters_stay_apart(these[..at], these[at + 1..], these[at], those[at])
-    prove these == these[..at] + [these[at]] + these[at + 1..]
-    prove those == these[..at] + [those[at]] + these[at + 1..]
   }
 }
 

@@ -18,33 +18,43 @@ It's a web page with no server, written in Stet. Stet's pages are experimental, 
 
 ## Its rules
 
-1. **Å, Ä and Ö are letters of their own** when counting, searching and sorting. Case, spaces and punctuation don't count, and other accents do.
+1. **Å, Ä and Ö are letters of their own** when counting, searching and sorting. Case, spaces and punctuation don't count, and other accents do. (Three rare capitals, ẞ, İ and ϴ, don't match their small letters.)
 2. **Only listed forms are grouped.** ÅRET is ÅR because the word list says so, and takes ÅR's length. A listed form may have another vowel, as GÄSS does under GÅS.
 3. **A gap is the difference of two issues' running numbers,** from the last use by anyone in any puzzle. A filter only chooses which repeats to count, and every use stays on the line.
 4. **An answer has to rest for half of the usual gap,** rounded up. That's the median of the printed gaps of the *other* words of its length. A clue rests for 12 issues and a picture for 6. All three can be changed, but the same issue and the next are always too soon.
 5. **A repeat is put down to the later setter.** With two or more repeats, it's one setter's habit if at least two thirds are theirs, and otherwise the team's. Filters don't change that verdict.
 6. **Drafts count as uses when planning,** so a favorite isn't offered just before or after another draft has it. They don't count as repeats, or toward the usual gap.
 
-The brief left some things open, and these were decided. Rules 4 and 5 have numbers of our own choosing. Of two uses in one issue, the later row is the repeat. A clue is recycled if its wording returns, even for another answer. An archive may span 600 issues.
+The brief left some things open, and these were decided. Rules 4 and 5 have numbers of our own choosing. Of two uses in one issue, the later row is the repeat. A clue is recycled if its wording returns, even for another answer. An archive may span 600 issues. A starred word is only offered if the open archive has it.
+
+A file's separator is the comma, semicolon, tab or bar that its first row uses. A form's meaning goes to its word, and the last one in the file is kept. A download has a ' before anything that a spreadsheet would run as a formula, such as the clue "-ändelse", and opening a file takes that off again.
 
 ## What's proved, and what's only tested
 
-These are proved for every input:
+These are proved for every input. Each says where its proof stops.
 
-- Changing an å, ä or ö in a text to an a, an o or one of the other two always changes its letters as they're compared. The steps around that, such as joining a separately saved ring to its letter, are only tested.
-- A form is counted under the word that it's listed under, or else as itself, and a new listing never moves another form.
-- Each subject's history has all of its entries in the archive and no others, in order of issue. Which subject an entry belongs to is only tested, apart from the two steps above.
-- A use is marked too soon exactly if someone used its subject less than its rest before, and a rest is at least two issues.
-- The timeline has just the subjects with a repeat that the filter counts, each with its whole history. Under a filter of one setter, each printed use of theirs that follows anyone's too closely is counted. The other filters are only tested.
-- The usual gap is the median of the gaps that it's given, less the word's own, and an answer's rest is the chosen share of it. Gathering those gaps, and giving each subject its rest, are only tested, against a slow count.
-- The verdict follows rule 5, and never blames the team for what one setter did alone. Collecting the repeats' setters for it is only tested.
-- A coming issue's warnings have every use in its draft that's too soon, and no other. The favorites that are offered are just those with no use, printed or drafted, less than their rest away.
+- **Swedish letters.** Two clues or picture subjects that differ only by one a, å, ä, o or ö are never counted as one. Nor are two such answers, unless the word list has both under one word. Joining a separately saved ring to its letter, ignoring case and punctuation, and the Swedish order of lists are only tested.
+- **Forms.** An answer is counted under the word that it's listed under, or else as itself, and has that word's length. A listing never moves another form, and is refused only if its form or its word is already under another word.
+- **The archive** has each row that it's given, in order of issue, and the rows of one issue keep their order. It's refused only if nothing is published, a draft doesn't come after all that is, or it spans more than 600 issues. Reading those rows and the word list from a file is only tested.
+- **Gaps.** Each subject has one history, with all of its entries and no others. A use is marked too soon exactly if someone used its subject less than its rest before.
+- **Rests.** A clue's and a picture's rest is the house rules' number. An answer's is the chosen share, rounded up, of the median printed gap of the other words of its length. None is under two issues.
+- **Filters.** Every filter counts just the printed uses that came too soon and that it chose, whoever had the earlier use, in whichever puzzle or issue. The timeline has one line for each subject with such a repeat, with its whole history, and the most repeated first. That the page then draws every dot is only tested.
+- **The verdict** follows rule 5 on all of a subject's printed repeats. It never names a setter who has none, or blames the team for what one setter did alone. The summary adds up the timeline's repeats by that verdict.
+- **Charts.** Each bar counts its own printed uses and repeats, under the other charts' filters. Its percent, and whether a repeat follows the setter's own use, are only tested. A sheet's gap chart counts the gaps of its subject and of just its peers, but listing those gaps is only tested.
+- **A coming issue's warnings** have each use in its draft that's too soon, once, and no other. Of the starred words that the archive has, those that are offered are just the ones with no use, printed or drafted, less than their rest away, and the others are listed as not ready. What to keep out is just the subjects that have such a use and aren't in that draft. The order of these lists is only tested.
+- **The lookup** lists only subjects that have the very letters that were typed, or the word that they're listed under, or a word with that meaning. It has an exact match whenever the archive does. Matching a meaning, and the order, are only tested.
 
-Everything else is only tested: the charts' sums, the search, the order of lists, reading and writing CSV, saving, and all that the page draws. The page tests read its figures, dots and bars back against a small archive that's worked out by hand, in site/src/views/fixture.tests.
+No claim reaches the page itself: which archive, rules and filter it passes to those functions, what it saves, and all that it draws and says. That's tested in three ways, in site/src/views:
+
+- Figures, dots and bars are read back against a small archive that's worked out by hand, in fixture.tests. track.tests does that for every dot of one word, under each kind of filter.
+- whole_page.tests compares the timeline, the charts, the warnings and the favorites with the slow count in model.tests, on 20 drawn archives with their own rules and filters.
+- letters.tests takes BAR, BOR, BÅR, BÄR and BÖR through the lookup, the sheet, the stars, the filters and the notes.
+
+That a downloaded archive reads back the same is tested on generated archives. The ranges of a file's issue numbers and of saved house rules are checked as they're read. The proofs are about calls that end without a panic, and indexes and sums that aren't proved safe are checked at run time.
 
 ## The code
 
-In site/src, the rules build on each other in this order: spelling, lexicon, archive, rest, history, and then blame, filter, tally, comparison and plan. The page's state is in desk, dashboard and navigation. views/ draws it, and sample/ makes up the magazine.
+In site/src, the rules build on each other in this order: spelling, lexicon, archive, rest, peers, history, and then blame, filter, tally, comparison and plan. The page's state is in desk, dashboard and navigation. views/ draws it, and sample/ makes up the magazine.
 
 It uses Stet's look, tabs, dialogs, toasts, tooltips, combobox, range slider, file picker, icons and data table. These parts were left:
 

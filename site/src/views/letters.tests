@@ -80,3 +80,14 @@ test "what to keep out is in Swedish order, and each opens its own sheet" {
     tab.click(toggle)
   }
 }
+
+test "Asa and Åsa are two setters, though only a capital tells them apart" {
+  tab = open_with(
+    "issue,setter,puzzle,answer,draft\n1,Asa,A,OS,\n2,Åsa,A,OS,\n3,Asa,B,OS,yes\n3,Åsa,C,OS,yes"
+  )
+  expect [0, 1].map(color => tab.count(css(".timeline circle[data-color='{color}']"))) == [2, 2]
+  tab.click("Coming issues")
+  tab.click("Copy a note for Åsa")
+  expect (tab.copied() else "").lines()[1..]
+    == ["- C: the answer OS. It's in this issue too, and has to rest for 2 issues."]
+}

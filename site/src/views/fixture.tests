@@ -44,9 +44,14 @@ pub const small_archive = """
 
 pub fn open_with(text: Str) -> BrowserTab {
   tab = open_blank_tab()
-  tab.store(:local, "archive", `{"name":"small.csv","text":` + json.encode(Text(text)) + "}")
+  save_archive(tab, text)
   tab.visit("/")
   tab
+}
+
+// A page that's open takes this as a file that was opened in another tab.
+pub fn save_archive(tab: BrowserTab, text: Str) {
+  tab.store(:local, "archive", `{"name":"small.csv","text":` + json.encode(Text(text)) + "}")
 }
 
 pub fn open_small() -> BrowserTab { open_with(small_archive) }

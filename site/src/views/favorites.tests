@@ -42,3 +42,59 @@ test "a favorite that a newer file doesn't have is still listed, and its star ca
   expect listed(tab) == []
   expect tab.has_text(css("[aria-label='Rested favorites']"), "You have no favorites yet.")
 }
+
+// What a file has for a word: no row, a row, or a row that lists it under ÅR or under TID.
+type Row = absent | unlisted | under_year | under_time
+type Word = Int where 0 <= it < 3
+type Step = press(Word) | open(first: Row, second: Row, has_year: Bool)
+type Steps = List<Step> where it.size <= 8
+
+const words: List<Text> = ["ÅRET", "ÅREN", "ÅR"]
+
+table form_of(row: Row) -> Str {
+  :under_year => "ÅR"
+  :under_time => "TID"
+  else        => ""
+}
+
+fn file_of(rows: [Row]) -> Text {
+  var text = Text(header)
+  for at, row in rows {
+    if row != :absent { text.add("1,Siv,Mini,{words[at]},{form_of(row)}\n") }
+  }
+
+  text
+}
+
+fn counted_as(form: Str, rows: [Row]) -> Text {
+  at = words.find_where(word => word == form) else return form
+  if form_of(rows[at]).is_empty() { form } else { form_of(rows[at]) }
+}
+
+test "whatever files are opened, each starred word is listed once until it's unstarred" (
+  steps: Steps,
+) {
+  set_time_limit(2m)
+  var rows: List<Row> = [:unlisted, :unlisted, :unlisted]
+  var stars: List<Text> = ["ÅRET", "ÅREN"]
+  tab = open_with(file_of(rows))
+  tab.store(:local, "favorites", `{"words":["ÅRET","ÅREN"]}`)
+  tab.click("Coming issues")
+  for step in steps {
+    match step {
+      :open(first, second, has_year) => {
+        rows = [first, second, if has_year { :unlisted } else { :absent }]
+        save_archive(tab, file_of(rows))
+      }
+      :press(at) => if rows[at] != :absent {
+        press_star(tab, words[at])
+        word = counted_as(words[at], rows)
+        others = stars.filter(star => counted_as(star, rows) != word)
+        stars = if others == stars { stars + [word] } else { others }
+      }
+    }
+
+    expect tab.texts(css("[aria-label='Rested favorites'] .squares")).sorted()
+      == Set.of(stars.map(star => counted_as(star, rows))).keys().sorted()
+  }
+}

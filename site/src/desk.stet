@@ -3,13 +3,14 @@ import json { Json }
 import storage
 import ./archive { Archive, Kind }
 import ./axis { Axis }
-import ./filter { length_band, toggle }
+import ./filter { length_band }
 import ./history { History }
 import ./plan { Warning }
 import ./rest { HouseRules }
 import ./sample/magazine
 import ./sheet
 import ./spelling
+import ./stars
 
 // The editor's own file is kept as its text, so that a later version of the page reads it afresh.
 data OwnFile { name: Text = "", text: Text = "" }
@@ -41,7 +42,8 @@ pub live pictures = history.measure(@archive, :picture, @rules)
 // The made-up editor's favorites don't follow anyone into their own archive.
 live made_up_stars = storage.slot("made-up favorites", Favorites { words: magazine.favorites })
 live own_stars = storage.slot("favorites", Favorites {})
-pub live favorites = if @is_made_up { @made_up_stars.value.words } else { @own_stars.value.words }
+live saved_stars = if @is_made_up { @made_up_stars.value } else { @own_stars.value }
+pub live favorites = stars.favorites(@saved_stars.words, @archive.lexicon)
 
 pub fn histories(kind: Kind) -> List<History> {
   match kind {
@@ -59,10 +61,11 @@ pub fn warnings(issue: Int) -> List<Warning> {
 pub fn set_rules(chosen: HouseRules) { @saved_rules.set(chosen) }
 
 pub fn toggle_favorite(word: Text) {
+  lexicon = @archive.lexicon
   if @is_made_up {
-    @made_up_stars.change(it => toggle(edit it.words, word))
+    @made_up_stars.change(it => stars.toggle(edit it.words, word, lexicon))
   } else {
-    @own_stars.change(it => toggle(edit it.words, word))
+    @own_stars.change(it => stars.toggle(edit it.words, word, lexicon))
   }
 }
 

@@ -1,22 +1,25 @@
-// The starred words that are ready for a coming issue, and those that aren't yet.
+// The starred words that are ready for a coming issue, those that aren't yet, and those that
+// the archive doesn't have.
 import ../desk
 import ../history { History }
 import ../plan
 import ../wording
-import ./checklist { Checklist, Item }
+import ./checklist { Checklist, Item, ShortItem }
+import ./subject { Squares }
 
 pub view Favorites(issue: Int) {
   live rested = plan.rested_favorites(desk.answers, desk.favorites, issue)
   live resting = plan.resting_favorites(desk.answers, desk.favorites, issue)
+  live absent = plan.absent_favorites(desk.answers, desk.favorites)
 
   <Checklist title="Rested favorites" count={@rested.size} is_good={true}>
     if not @rested.is_empty() {
       <ul class="ready">
         for word in @rested key word.subject { <Favorite word={word} note={away(word, issue)}/> }
       </ul>
-    } else if @resting.is_empty() {
+    } else if desk.favorites.is_empty() {
       <p>"You have no favorites yet. Look up a word and star it, and it'll be listed here."</p>
-    } else {
+    } else if not @resting.is_empty() {
       <p>"None of your favorites has rested long enough."</p>
     }
     if not @resting.is_empty() {
@@ -27,7 +30,27 @@ pub view Favorites(issue: Int) {
         }
       </ul>
     }
+    if not @absent.is_empty() {
+      <h3 class="eyebrow">"Not in this archive"</h3>
+      <ul>
+        for word in @absent { <AbsentFavorite word={word}/> }
+      </ul>
+    }
   </Checklist>
+}
+
+// This word has no sheet, which is where a star is usually taken back.
+view AbsentFavorite(word: Text) {
+  <ShortItem>
+    <Squares word={word}/>
+    <button
+      class="ghost small"
+      aria-label="Remove star from {word}"
+      on.click={desk.toggle_favorite(word)}
+    >
+      "Remove star"
+    </button>
+  </ShortItem>
 }
 
 view Favorite(word: History, note: Str) {

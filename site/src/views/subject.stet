@@ -22,7 +22,7 @@ pub view Subject(history: History) {
 }
 
 // A screen reader gets the whole word, and not one letter at a time.
-view Squares(word: Str) {
+pub view Squares(word: Str) {
   <span class="squares" lang="sv">
     <span class="sr-only">{word}</span>
     for at, letter in word.chars.list() key at {

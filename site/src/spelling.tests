@@ -6,6 +6,18 @@ test "case, spaces and punctuation don't count" {
   expect spell(" ?! ") == ""
 }
 
+test "case doesn't count for rare capitals, or for a letter whose capital is two" {
+  expect ["STRAẞE", "Straße", "İZMİR", "İzmir", "ϴ", "θ"].map(word => spell(word))
+    == ["STRASSE", "STRASSE", "IZMIR", "IZMIR", "Θ", "Θ"]
+
+  // A clue that's copied from a typeset page may have f and i as one character.
+  expect spell("Hal \u{fb01}sk") == spell("Hal fisk")
+}
+
+test "the invisible mark that some keyboards put after an emoji doesn't count" {
+  expect spell("⛸\u{fe0f} Skridsko") == spell("⛸ Skridsko")
+}
+
 test "å, ä and ö are letters of their own" {
   expect ["har", "hår", "här", "hor", "hör"].map(word => spell(word))
     == ["HAR", "HÅR", "HÄR", "HOR", "HÖR"]

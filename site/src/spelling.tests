@@ -49,12 +49,31 @@ test "words look alike if only their rings and dots differ" {
   expect not look_alike("RAD", "RAD") and not look_alike("RÅD", "RÖD")
 }
 
-// The proof takes the other characters' capitals from Unicode's tables, so this goes through them.
+// The proofs take all other characters from Unicode's tables, so these tests go through them.
+fn characters() -> List<Char> {
+  List.filled_by(0x110000, code => code).filter_map(code => Char.of(code))
+}
+
+test "every character is spelled as its capital and its small letter are" {
+  strays = characters().filter(c => {
+    cases = [unicode.upper("{c}"), unicode.lower_simple("{c}"), unicode.fold_full("{c}")]
+    cases.any(other => other != "{c}" and spell(other) != spell("{c}"))
+  })
+
+  expect Text.from_chars(strays) == ""
+}
+
+test "no invisible character counts, and every other letter and digit does" {
+  strays = characters().filter(c => {
+    if unicode.is_default_ignorable(c) { return spell("EM{c}ÅN") != "EMÅN" }
+    (unicode.is_letter(c) or unicode.is_digit(c)) and spell("{c}").is_empty()
+  })
+
+  expect strays.size == 0
+}
+
 test "no other character is spelled as an a, å, ä, o or ö" {
   five: List<Text> = ["A", "Å", "Ä", "O", "Ö"]
-  lookalikes = List
-    .filled_by(0x110000, code => code)
-    .filter_map(code => Char.of(code))
-    .filter(c => five.has(spell("{c}")))
+  lookalikes = characters().filter(c => five.has(spell("{c}")))
   expect Text.from_chars(lookalikes) == "AOaoÄÅÖäåö\u{212b}"
 }

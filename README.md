@@ -18,7 +18,7 @@ It's a web page with no server, written in Stet. Stet's pages are experimental, 
 
 ## Its rules
 
-1. **Å, Ä and Ö are letters of their own** when counting, searching and sorting. Case, spaces and punctuation don't count, and other accents do. (Three rare capitals, ẞ, İ and ϴ, don't match their small letters.)
+1. **Å, Ä and Ö are letters of their own** when counting, searching and sorting. Case, spaces, punctuation and invisible characters don't count, and other accents do. ß is SS, and İ is I.
 2. **Only listed forms are grouped.** ÅRET is ÅR because the word list says so, and takes ÅR's length. A listed form may have another vowel, as GÄSS does under GÅS.
 3. **A gap is the difference of two issues' running numbers,** from the last use by anyone in any puzzle. A filter only chooses which repeats to count, and every use stays on the line.
 4. **An answer has to rest for half of the usual gap,** rounded up. That's the median of the printed gaps of the *other* words of its length. A clue rests for 12 issues and a picture for 6. All three can be changed, but the same issue and the next are always too soon.

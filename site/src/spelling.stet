@@ -2,6 +2,9 @@
 // nothing here goes through the usual "ignore accents" search or sort.
 import unicode
 
+// Most software leaves this after the i when it makes İ small.
+const loose_dot: Char = '\u{307}'
+
 // Returns `text` as it would stand in a grid: in capitals, without spaces or punctuation. Two
 // answers, clues or picture subjects are the same if they're spelled the same.
 pub fn spell(text: Str) -> Text {
@@ -14,11 +17,12 @@ pub fn spell(text: Str) -> Text {
 fn squares(typed: [Char]) -> List<Char> {
   claim result == spelled(typed)
 
-  typed.filter(fills_square).map(capital)
+  typed.filter(fills_square).flat_map(capitals)
 }
 
 fn fills_square(c: Char) -> Bool {
   if is_guarded(c) { return true }
+  if unicode.is_default_ignorable(c) or c == loose_dot { return false }
   group = unicode.category(c).label
   not (group.starts_with("P") or group.starts_with("Z") or group.starts_with("C"))
 }
@@ -28,13 +32,20 @@ fn is_guarded(c: Char) -> Bool {
   c is 'a' | 'A' | 'å' | 'Å' | 'ä' | 'Ä' | 'o' | 'O' | 'ö' | 'Ö'
 }
 
-table capital(c: Char) -> Char {
-  'a' or 'A' => 'A'
-  'å' or 'Å' => 'Å'
-  'ä' or 'Ä' => 'Ä'
-  'o' or 'O' => 'O'
-  'ö' or 'Ö' => 'Ö'
-  else       => unicode.upper_char(c)
+table capitals(c: Char) -> List<Char> {
+  'a' or 'A' => ['A']
+  'å' or 'Å' => ['Å']
+  'ä' or 'Ä' => ['Ä']
+  'o' or 'O' => ['O']
+  'ö' or 'Ö' => ['Ö']
+  else       => other_capitals(c)
+}
+
+// One character may fill two squares, as ß does. Going by way of the small letter makes one of two
+// capitals that share it, such as I and İ.
+fn other_capitals(c: Char) -> List<Char> {
+  if Int(c) < 0x80 { return [unicode.upper_char(c)] }  // This is only a shortcut.
+  unicode.nfc(unicode.upper("{unicode.lower_char(c)}")).chars.list()
 }
 
 // Whatever stands around it, an å, ä or ö is never spelled like an a or an o, or like one another.
@@ -82,7 +93,7 @@ spec fn is_same_letter(one: Char, other: Char) -> Bool {
 
 spec fn composed(text: Str) -> [Char] { unicode.nfc(text).chars.list() }
 
-spec fn spelled(typed: [Char]) -> [Char] { typed.filter(fills_square).map(capital) }
+spec fn spelled(typed: [Char]) -> [Char] { typed.filter(fills_square).flat_map(capitals) }
 
 // Returns a key that sorts spelled texts as a Swedish dictionary does, with Å, Ä and Ö after Z.
 pub fn sort_key(word: Str) -> Text {

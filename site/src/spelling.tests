@@ -9,6 +9,7 @@ test "case, spaces and punctuation don't count" {
 test "case doesn't count for rare capitals, or for a letter whose capital is two" {
   expect ["STRAẞE", "Straße", "İZMİR", "İzmir", "ϴ", "θ"].map(word => spell(word))
     == ["STRASSE", "STRASSE", "IZMIR", "IZMIR", "Θ", "Θ"]
+  expect spell(unicode.lower("İZMİR")) == "IZMIR"
 
   // A clue that's copied from a typeset page may have f and i as one character.
   expect spell("Hal \u{fb01}sk") == spell("Hal fisk")

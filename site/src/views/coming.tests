@@ -100,3 +100,20 @@ test "a setter's note has their own warnings, including those that a colleague's
   choose(tab, 14)
   expect tab.count(css(".notes")) == 0
 }
+
+test "a clue that's only a sign is recycled like any other, but a lone dash is no clue" {
+  tab = open_with("""
+    issue,setter,puzzle,answer,clue,picture,draft
+    1,Siv,Mini,OCH,&,-,
+    1,Siv,Mini,PARAGRAF,§,-,
+    4,Bo,Mini,SAMT,&,-,yes
+    4,Bo,Mini,PROCENT,%,-,yes
+    """)
+  tab.click("Coming issues")
+  choose(tab, 4)
+  expect items(tab, "Recycled clues") == ["& SAMT in Mini Bo, 3 issues after Siv rested 3 of 12"]
+  expect items(tab, "Returning pictures") == []
+
+  tab.type("Look up", "&")
+  expect tab.texts(css(".option")) == ["& clue, last in 4"]
+}

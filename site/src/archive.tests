@@ -1,3 +1,5 @@
+import unicode
+
 fn entry(issue: Issue, answer: Str, is_draft: Bool = false) -> Entry {
   Entry { issue, setter: "Maja", puzzle: "Mini", answer, is_draft }
 }
@@ -32,4 +34,17 @@ test "a listed form counts as its word, and has that word's length" {
   expect archive.subject(:answer, archive.entries[0]) == "ÅR"
   expect archive.word_length(archive.entries[0]) == 2
   expect archive.subject(:picture, archive.entries[0]) == ""
+}
+
+// An entry whose subject is empty gets no history, so nothing could ever be said about it.
+test "a clue or a picture with anything to read in it is counted, unless that's a dash" {
+  source = Archive([entry(1, "OS")], Lexicon())
+  uncounted = List.filled_by(0x110000, code => code).filter_map(code => Char.of(code)).filter(c => {
+    can_be_read = unicode.is_letter(c) or unicode.is_digit(c) or unicode.is_punctuation_or_symbol(c)
+    if not can_be_read or unicode.is_default_ignorable(c) { return false }
+    written = Entry { ..source.entries[0], clue: "{c}", picture: " {c}{c}" }
+    [Kind.clue, :picture].any(kind => source.subject(kind, written).is_empty())
+  })
+
+  expect Text.from_chars(uncounted.filter(c => unicode.category(c).label != "Pd")) == ""
 }

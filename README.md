@@ -25,7 +25,7 @@ It's a web page with no server, written in Stet. Stet's pages are experimental, 
 5. **A repeat is put down to the later setter.** With two or more repeats, it's one setter's habit if at least two thirds are theirs, and otherwise the team's. Filters don't change that verdict.
 6. **Drafts count as uses when planning,** so a favorite isn't offered just before or after another draft has it. They don't count as repeats, or toward the usual gap.
 
-The brief left some things open, and these were decided. Rules 4 and 5 have numbers of our own choosing. Of two uses in one issue, the later row is the repeat. A clue is recycled if its wording returns, even for another answer. An archive may span 600 issues. A star stays with its word when a newer file lists that under another. A starred word that the open archive doesn't have is listed apart, since nothing says how long it has rested.
+The brief left some things open, and these were decided. Rules 4 and 5 have numbers of our own choosing. Of two uses in one issue, the later row is the repeat. A clue is recycled if its wording returns, even for another answer. A clue or picture that has nothing but signs, such as "&", is compared by those, and a lone dash is no clue. An archive may span 600 issues. A star stays with its word when a newer file lists that under another. A starred word that the open archive doesn't have is listed apart, since nothing says how long it has rested.
 
 A file's separator is the comma, semicolon, tab or bar that its first row uses. A form's meaning goes to its word, and the last one in the file is kept. A download has a ' before anything that a spreadsheet would run as a formula, such as the clue "-ändelse", and opening a file takes that off again.
 

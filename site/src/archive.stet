@@ -1,6 +1,6 @@
 // Everything that the magazine has printed, and what's drafted for its coming issues.
 import ./lexicon { Lexicon }
-import ./spelling { differ_by_a_vowel, spell }
+import ./spelling { differ_by_a_vowel, spell, spell_phrase }
 
 // The charts have a column for each issue, so one archive can't span more than this.
 pub const max_issues = 600
@@ -89,7 +89,12 @@ pub fn Archive.coming_issues(self) -> List<Int> {
 
 // Returns what `entry` counts as a use of. That's empty if it has no clue, or no picture.
 pub fn Archive.subject(self, kind: Kind, entry: Entry) -> Text {
-  spec spelled = spell(written(kind, entry))
+  spec spelled = if kind == :answer {
+    spell(entry.answer)
+  } else {
+    spell_phrase(written(kind, entry))
+  }
+
   claim if kind == :answer and @lexicon.words.has(spelled) {
     @lexicon.words.get(spelled) == result
   } else {
@@ -98,8 +103,8 @@ pub fn Archive.subject(self, kind: Kind, entry: Entry) -> Text {
 
   match kind {
     :answer => @lexicon.word_of(spell(entry.answer))
-    :clue => spell(entry.clue)
-    :picture => spell(entry.picture)
+    :clue => spell_phrase(entry.clue)
+    :picture => spell_phrase(entry.picture)
   }
 }
 

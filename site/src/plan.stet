@@ -92,7 +92,8 @@ pub fn resting_favorites(answers: [History], favorites: [Text], issue: Int) -> L
     .sorted_by(it => next_free_issue(it, issue))
 }
 
-// Returns the favorites that the archive has no use of, so that nothing says how long they've rested.
+// Returns the favorites that the archive has no use of, so that nothing says how long they've
+// rested.
 pub fn absent_favorites(answers: [History], favorites: [Text]) -> List<Text> {
   claim is_permutation(result, favorites.filter(word => answers.all(it => it.subject != word)))
 
@@ -102,7 +103,12 @@ pub fn absent_favorites(answers: [History], favorites: [Text]) -> List<Text> {
 }
 
 // No favorite drops out of sight, whichever archive is open.
-pub proof fn every_favorite_is_listed(answers: [History], favorites: [Text], issue: Int, word: Text) {
+pub proof fn every_favorite_is_listed(
+  answers: [History],
+  favorites: [Text],
+  issue: Int,
+  word: Text,
+) {
   require favorites.has(word)
   claim rested_favorites(answers, favorites, issue).any(it => it.subject == word)
     or resting_favorites(answers, favorites, issue).any(it => it.subject == word)

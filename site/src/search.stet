@@ -2,7 +2,7 @@
 import ./archive { Kind }
 import ./history { History }
 import ./lexicon { Lexicon }
-import ./spelling { spell }
+import ./spelling { spell, spell_phrase }
 
 const most_matches = 8
 
@@ -16,21 +16,21 @@ pub fn find(histories: [History], lexicon: Lexicon, typed: Str) -> List<Match> {
     any history in histories {
       history.kind == it.kind
         and history.subject == it.subject
-        and is_found_by(spell(typed), history, lexicon)
+        and is_found_by(spell_phrase(typed), history, lexicon)
     }
   }
 
   // The page says that a word has never been used if no match is exact.
-  claim if not spell(typed).is_empty() {
+  claim if not spell_phrase(typed).is_empty() {
     result.any(it => it.is_exact)
-      == histories.any(history => is_named_by(spell(typed), history, lexicon))
+      == histories.any(history => is_named_by(spell_phrase(typed), history, lexicon))
   }
 
-  claim spell(typed).is_empty()
+  claim spell_phrase(typed).is_empty()
     or result.size
-      == min(8, histories.count(history => is_found_by(spell(typed), history, lexicon)))
+      == min(8, histories.count(history => is_found_by(spell_phrase(typed), history, lexicon)))
 
-  wanted = spell(typed)
+  wanted = spell_phrase(typed)
   if wanted.is_empty() { return [] }
   word = lexicon.word_of(wanted)
 

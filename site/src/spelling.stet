@@ -14,6 +14,22 @@ pub fn spell(text: Str) -> Text {
   Text.from_chars(squares(unicode.nfc(text).chars.list()))
 }
 
+// A clue or a picture that has nothing but signs, such as "&" for OCH, is compared by those.
+pub fn spell_phrase(text: Str) -> Text {
+  claim spell(text).is_empty() or result == spell(text)
+
+  letters = spell(text)
+  if letters.is_empty() { signs(text) } else { letters }
+}
+
+// Returns the punctuation in `text`. Dashes are left out, since one often marks an empty cell.
+fn signs(text: Str) -> Text {
+  Text.from_chars(text.chars.list().filter(c => {
+    group = unicode.category(c).label
+    group.starts_with("P") and group != "Pd"
+  }))
+}
+
 fn squares(typed: [Char]) -> List<Char> {
   claim result == spelled(typed)
 
@@ -52,10 +68,13 @@ fn other_capitals(c: Char) -> List<Char> {
 pub proof fn spellings_stay_apart(one: Str, other: Str) {
   require differ_by_a_vowel(one, other)
   claim spell(one) != spell(other)
+  claim spell_phrase(one) != spell_phrase(other)
 
   (these, those) = (composed(one), composed(other))
   prove every at in 0..these.size {
-    if differ_only_at(these, those, at) { spelled(these) != spelled(those) }
+    if differ_only_at(these, those, at) {
+      spelled(these) != spelled(those) and spelled(these).size > 0 and spelled(those).size > 0
+    }
   } by {
     swedish_letters_stay_apart(these[..at], these[at + 1..], these[at], those[at])
   }
@@ -65,6 +84,7 @@ pub proof fn swedish_letters_stay_apart(before: [Char], after: [Char], one: Char
   require is_vowel(one) and is_vowel(other)
   require not is_same_letter(one, other)
   claim spelled(before + [one] + after) != spelled(before + [other] + after)
+  claim spelled(before + [one] + after).size > 0 and spelled(before + [other] + after).size > 0
 }
 
 // Whether one text becomes the other by changing an a, å, ä, o or ö to another of those five.

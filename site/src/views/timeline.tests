@@ -59,3 +59,15 @@ test "an archive with no repeats says so" {
   expect tab.is_visible("No answer came back too soon here.")
   expect tab.is_visible("Nothing came back too soon")
 }
+
+test "the team isn't blamed for one setter whose name is typed in several ways" {
+  tab = open_with("""
+    issue,setter,puzzle,answer
+    1,Anna-Karin,Stora krysset,OS
+    2,Anna Karin,Stora\u{a0}krysset,OS
+    3,Anna\u{a0}Karin,Stora  krysset,OS
+    4,Anna-Karin,Stora krysset,OS
+    """)
+  expect tab.texts(css(".timeline li")) == ["OS 3× Anna-Karin's habit"]
+  expect tab.texts(css(".bar .label")) == ["Anna-Karin", "2 letters", "Stora krysset"]
+}

@@ -46,6 +46,38 @@ test "setters, puzzle types and listed forms keep their å, ä and ö" {
     == ["MAR", "MÅR", "MÄR", "MOR", "MÖR"]
 }
 
+// Each is a name's two halves. The first two differ only by a ring.
+const halves: List<(Text, Text)> = [("Åsa", "Berg"), ("Asa", "Berg"), ("Asa", "Borg")]
+const joints: List<Text> = [" ", "  ", "\u{a0}", "-", "\u{2011}", "\u{ad}", " \u{200b}", ""]
+
+type Name = Int where 0 <= it < 3
+type Joint = Int where 0 <= it < 8
+data Typing { name: Name, joint: Joint, is_loud: Bool, has_dot: Bool }
+
+fn typed(it: Typing, dot: Str) -> Text {
+  text = "{halves[it.name].0}{dot}{joints[it.joint]}{halves[it.name].1}"
+  if it.is_loud { unicode.nfd(unicode.upper(text)) } else { text }
+}
+
+test "rows have one setter, and one puzzle type, just if they mean the same name" (
+  one: Typing,
+  other: Typing,
+) {
+  rows = [one, other].map(it => {
+    "1,{typed(it, if it.has_dot { "." } else { "" })},{typed(it, "")},OS,,"
+  })
+
+  read = parse(header + rows.join("\n")).entries
+  expect (read[0].setter == read[1].setter) == (one.name == other.name)
+  expect (read[0].puzzle == read[1].puzzle) == (one.name == other.name)
+}
+
+test "puzzle types that differ only by their stars stay apart" {
+  types: List<Text> = ["Kryss", "Kryss *", "Kryss **", "***"]
+  opened = parse(header + types.map(it => "1,Siv,{it},OS,,").join("\n"))
+  expect opened.entries.map(it => it.puzzle) == types
+}
+
 test "only the word list can join two answers that differ by a vowel" {
   rows = "{header}1,Siv,Mini,Man,,\n2,Siv,Mini,Män,,\n3,Siv,Mini,Mån,,\n"
   (unlisted, listed) = (parse(rows), parse("{rows},,,män,,man"))

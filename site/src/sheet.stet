@@ -4,7 +4,7 @@ import csv
 import unicode
 import ./archive { Archive, Entry, Issue }
 import ./lexicon { Lexicon }
-import ./spelling { spell }
+import ./spelling { signs, spell, spell_phrase }
 
 const required: List<Text> = ["issue", "setter", "puzzle", "answer"]
 const optional: List<Text> = ["clue", "picture", "draft", "form_of", "meaning"]
@@ -87,8 +87,10 @@ fn Reading.add(edit self, row: csv.Reader) {
     else fail Unreadable { reason: "its issue has to be a running number, such as 148." }
   is_draft = read_draft(unicode.name_key(cell(row, "draft")))
     else fail Unreadable { reason: "its draft has to be yes, no or blank." }
-  setter = @name_in(row, "setter")
-  puzzle = @name_in(row, "puzzle")
+  setter = @name_in(row, "setter", name => spell_phrase(name))
+
+  // A type's signs count, since "Kryss *" and "Kryss **" may be two levels.
+  puzzle = @name_in(row, "puzzle", name => spell(name) + signs(name))
   (clue, picture) = (cell(row, "clue"), cell(row, "picture"))
   @entries.push(Entry { issue, setter, puzzle, answer, clue, picture, is_draft })
 }
@@ -103,10 +105,10 @@ fn Reading.list_word(edit self, form: Str, form_of: Str, meaning: Str) {
   if not meaning.is_empty() { @meanings.push((form, meaning)) }
 }
 
-fn Reading.name_in(edit self, row: csv.Reader, column: Str) -> Text {
+fn Reading.name_in(edit self, row: csv.Reader, column: Str, key_of: fn(Str) -> Text) -> Text {
   name = cell(row, column)
   if name.is_empty() { fail Unreadable { reason: "it has no {column}." } }
-  @names.get_or_insert("{column} {unicode.name_key(name)}", name)
+  @names.get_or_insert("{column} {key_of(name)}", name)
 }
 
 table read_draft(text: Str) -> Bool? {

@@ -23,7 +23,7 @@ pub fn spell_phrase(text: Str) -> Text {
 }
 
 // Returns the punctuation in `text`. Dashes are left out, since one often marks an empty cell.
-fn signs(text: Str) -> Text {
+pub fn signs(text: Str) -> Text {
   Text.from_chars(text.chars.list().filter(c => {
     group = unicode.category(c).label
     group.starts_with("P") and group != "Pd"

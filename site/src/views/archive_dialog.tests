@@ -1,6 +1,6 @@
 import test_tabs { BrowserTab, css, open_tab, role }
 import ../sample/magazine
-import ./fixture { open_small, small_archive }
+import ./fixture { open_small, open_with, small_archive }
 
 with test_tabs
 
@@ -67,4 +67,17 @@ test "the example that's downloaded is the made-up archive" {
   tab.click("Archive")
   tab.click("Download the example")
   expect sheet.parse(tab.downloads()[0].body.utf8_lossy()) == magazine.archive()
+}
+
+// A later version of the page may refuse a file that an earlier one saved.
+test "a saved file that can't be read is explained, and kept until it's forgotten" {
+  tab = open_with("issue,setter,puzzle,answer\n1,,Mini,OS")
+  expect tab.texts(css(".unreadable p"))
+    == ["small.csv can't be read, so this is the made-up archive. Row 2: it has no setter."]
+  expect tab.has_text(css("hgroup"), "Krysslyktan")
+  expect (tab.stored(:local, "archive") else "").contains("Mini")
+
+  tab.click("Forget this file")
+  tab.reload()
+  expect tab.count(css(".unreadable")) == 0
 }

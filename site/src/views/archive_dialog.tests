@@ -1,6 +1,6 @@
 import test_tabs { BrowserTab, css, open_tab, role }
 import ../sample/magazine
-import ./fixture { open_small, open_with, small_archive }
+import ./fixture { open_small, open_with, save_archive, small_archive }
 
 with test_tabs
 
@@ -80,4 +80,19 @@ test "a saved file that can't be read is explained, and kept until it's forgotte
   tab.click("Forget this file")
   tab.reload()
   expect tab.count(css(".unreadable")) == 0
+}
+
+test "whatever is wrong with a saved file, the page gives the reason" {
+  header = "issue,setter,puzzle,answer,draft,form_of\n"
+  rows =
+    each("", "1,\"", "1,A,A,OS,yes,\n2,A,A,OS,,", "1,A,A,OS,,\n700,A,A,OS,,", ",,,A,,B\n,,,A,,C")
+  tab = open_small()
+  expect tab.count(css(".unreadable")) == 0
+  save_archive(tab, header + rows)
+  _ = sheet.parse(header + rows) catch refusal {
+    expect tab.texts(css(".unreadable p")).any(it => it.ends_with(refusal.reason))
+    return
+  }
+
+  panic("each of these is refused")
 }

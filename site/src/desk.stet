@@ -19,12 +19,21 @@ OwnFile is Json
 data Favorites { words: List<Text> = [] }
 Favorites is Json
 
-live own_file = storage.slot("archive", OwnFile {})
-live own_archive = read_saved(@own_file.value.text)
+// A file is only saved if it can be read, but a later version may be stricter.
+type Saved = nothing | readable(Archive) | unreadable(reason: Text)
 
-pub live is_made_up = @own_archive is none
+live own_file = storage.slot("archive", OwnFile {})
+live saved = read_saved(@own_file.value.text)
+
+pub live is_made_up = @saved is not :readable(_)
 pub live name: Text = if @is_made_up { magazine.name } else { @own_file.value.name }
-pub live archive = @own_archive else magazine.archive()
+pub live archive = if @saved is :readable(own) { own } else { magazine.archive() }
+
+pub live saved_file_problem: Text? = if @saved is :unreadable(reason) {
+  "{@own_file.value.name} can't be read, so this is the made-up archive. {reason}"
+} else {
+  none
+}
 
 pub live axis = Axis.of(@archive)
 pub live coming_issues = @archive.coming_issues()
@@ -77,7 +86,8 @@ pub fn open_file(file_name: Str, text: Str) {
 
 pub fn close_file() { @own_file.set(OwnFile {}) }
 
-fn read_saved(text: Str) -> Archive? {
-  // Only a file that could be read is ever saved, so this fails when there's none.
-  sheet.parse(text) catch _ { return none }
+fn read_saved(text: Str) -> Saved {
+  if text.is_empty() { return :nothing }
+  own = sheet.parse(text) catch refusal { return :unreadable(refusal.reason) }
+  :readable(own)
 }

@@ -32,6 +32,12 @@ pub view Masthead() {
       </button>
     </div>
   </header>
+  if desk.saved_file_problem is some(message) {
+    <div class="unreadable alert warning" role="alert">
+      <p>{message}</p>
+      <button class="small" on.click={desk.close_file()}>"Forget this file"</button>
+    </div>
+  }
   if @shows_archive { <ArchiveDialog on.close={@shows_archive = false}/> }
   if @shows_rules { <HouseRulesDialog on.close={@shows_rules = false}/> }
 }

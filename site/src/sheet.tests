@@ -96,6 +96,14 @@ test "a bad row is refused, with its number" {
   expect refusal("{header},,,ÅREN,,ÅR\n,,,ÅREN,,ÅRE") == "Row 3: ÅREN is already listed under ÅR."
 }
 
+// A spreadsheet saves merged cells like this.
+test "a use isn't dropped because only the row above names its issue, setter and puzzle" {
+  reason = "Row 3: it has no issue, setter or puzzle. Fill those in on every row that's a use."
+  expect refusal("issue,setter,puzzle,answer\n1,Siv,Mini,OS\n,,,EMÅN") == reason
+  expect refusal("issue,setter,puzzle,answer,clue,form_of\n1,Siv,Mini,OS,,\n,,,ÅRET,I fjol,ÅR")
+    == reason
+}
+
 test "a file that isn't an archive is refused" {
   expect refusal("") == "The first row has to name a column “issue”."
   expect refusal("issue,setter,answer\n") == "The first row has to name a column “puzzle”."

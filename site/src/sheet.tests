@@ -104,6 +104,22 @@ test "a use isn't dropped because only the row above names its issue, setter and
     == reason
 }
 
+test "whichever cells of a row are blank, it's refused or all the rest is kept" {
+  full: List<Text> = ["2", "Bo", "Maxi", "ÅRET", "I fjol", "Kalender", "yes", "TID", "year"]
+  blanks = each(0..512)
+  row: List<Text> = List.filled_by(9, at => if (blanks >> at) & 1 == 1 { "" } else { full[at] })
+  text = "{(required + optional).join(",")}\n1,Siv,Mini,OS,,,,,\n{row.join(",")}"
+  opened = parse(text) catch _ {
+    is_use = row[..4] == full[..4]
+    is_listing = row[..7].join("") == "ÅRET" and not row[7..].join("").is_empty()
+    expect not is_use and not is_listing
+    return
+  }
+
+  download = write(opened)
+  expect row.filter(cell => not download.contains(cell)) == []
+}
+
 test "a file that isn't an archive is refused" {
   expect refusal("") == "The first row has to name a column “issue”."
   expect refusal("issue,setter,answer\n") == "The first row has to name a column “puzzle”."

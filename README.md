@@ -27,7 +27,7 @@ It's a web page with no server, written in Stet. Stet's pages are experimental, 
 
 The brief left some things open, and these were decided. Rules 4 and 5 have numbers of our own choosing. Of two uses in one issue, the later row is the repeat. A clue is recycled if its wording returns, even for another answer. A clue or picture that has nothing but signs, such as "&", is compared by those, and a lone dash is no clue. An archive may span 600 issues. A star stays with its word when a newer file lists that under another. A starred word that the open archive doesn't have is listed apart, since nothing says how long it has rested.
 
-A file's separator is the comma, semicolon, tab or bar that its first row uses. Setters' names are compared by rule 1, and so are puzzle types, except that their signs count, as in "Kryss **". A form's meaning goes to its word, and the last one in the file is kept. A download has a ' before anything that a spreadsheet would run as a formula, such as the clue "-ändelse", and opening a file takes that off again.
+A file's separator is the comma, semicolon, tab or bar that its first row uses. A row with no issue, setter or puzzle only adds to the word list, so it's refused if it has no form_of or meaning, or has a clue, a picture or a draft's yes. Setters' names are compared by rule 1, and so are puzzle types, except that their signs count, as in "Kryss **". A form's meaning goes to its word, and the last one in the file is kept. A download has a ' before anything that a spreadsheet would run as a formula, such as the clue "-ändelse", and opening a file takes that off again.
 
 ## What's proved, and what's only tested
 

@@ -81,7 +81,12 @@ fn Reading.add(edit self, row: csv.Reader) {
   answer = cell(row, "answer")
   if spell(answer).is_empty() { fail Unreadable { reason: "it has no answer." } }
   @list_word(spell(answer), spell(cell(row, "form_of")), cell(row, "meaning"))
-  if ["issue", "setter", "puzzle"].all(column => cell(row, column).is_empty()) { return }
+  if ["issue", "setter", "puzzle"].all(column => cell(row, column).is_empty()) {
+    if only_lists_a_word(row) { return }
+    fail Unreadable {
+      reason: "it has no issue, setter or puzzle. Fill those in on every row that's a use.",
+    }
+  }
 
   issue = Issue.of(cell(row, "issue").to_int() else 0)
     else fail Unreadable { reason: "its issue has to be a running number, such as 148." }
@@ -93,6 +98,13 @@ fn Reading.add(edit self, row: csv.Reader) {
   puzzle = @name_in(row, "puzzle", name => spell(name) + signs(name))
   (clue, picture) = (cell(row, "clue"), cell(row, "picture"))
   @entries.push(Entry { issue, setter, puzzle, answer, clue, picture, is_draft })
+}
+
+// Whether a row says something about a word, and nothing that only a use has.
+fn only_lists_a_word(row: csv.Reader) -> Bool {
+  ["form_of", "meaning"].any(column => not cell(row, column).is_empty())
+    and ["clue", "picture"].all(column => spell_phrase(cell(row, column)).is_empty())
+    and read_draft(unicode.name_key(cell(row, "draft"))) != true
 }
 
 fn Reading.list_word(edit self, form: Str, form_of: Str, meaning: Str) {

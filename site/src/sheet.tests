@@ -96,6 +96,11 @@ test "a bad row is refused, with its number" {
   expect refusal("{header},,,ÅREN,,ÅR\n,,,ÅREN,,ÅRE") == "Row 3: ÅREN is already listed under ÅR."
 }
 
+test "a word that's listed as itself and as a form is refused in words that make sense" {
+  expect refusal("{header},,,ÅRENS,,ÅREN\n,,,ÅREN,,ÅR")
+    == "Row 3: an earlier row has ÅREN as its form_of, so ÅREN can't be a form of ÅR."
+}
+
 // A spreadsheet saves merged cells like this.
 test "a use isn't dropped because only the row above names its issue, setter and puzzle" {
   reason = "Row 3: it has no issue, setter or puzzle. Fill those in on every row that's a use."

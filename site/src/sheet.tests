@@ -101,6 +101,15 @@ test "a word that's listed as itself and as a form is refused in words that make
     == "Row 3: an earlier row has ÅREN as its form_of, so ÅREN can't be a form of ÅR."
 }
 
+test "any two listings that clash are refused by naming two different words" {
+  words: List<Text> = ["EK", "OS", "ÅR"]
+  rows = [(each(0..3), each(0..3)), (each(0..3), each(0..3))].map(
+    ((form, word)) => "1,Siv,Mini,{words[form]},,{words[word]}"
+  )
+  reason = refusal(header + rows.join("\n"))
+  expect reason == "It was read." or words.count(word => reason.contains(word)) == 2
+}
+
 // A spreadsheet saves merged cells like this.
 test "a use isn't dropped because only the row above names its issue, setter and puzzle" {
   reason = "Row 3: it has no issue, setter or puzzle. Fill those in on every row that's a use."

@@ -110,7 +110,13 @@ fn only_lists_a_word(row: csv.Reader) -> Bool {
 fn Reading.list_word(edit self, form: Str, form_of: Str, meaning: Str) {
   if not form_of.is_empty() {
     @lexicon.list(form, form_of) catch listed {
-      fail Unreadable { reason: "{listed.form} is already listed under {listed.word}." }
+      reason = if listed.form == listed.word {
+        "an earlier row has {form} as its form_of, so {form} can't be a form of {form_of}."
+      } else {
+        "{listed.form} is already listed under {listed.word}."
+      }
+
+      fail Unreadable { reason }
     }
   }
 

@@ -73,6 +73,13 @@ test "a favorite that's only in a distant draft comes first, and a resting one i
   expect tab.is_visible("None of your favorites has rested long enough.")
 }
 
+test "a favorite that isn't ready names the draft that keeps it waiting longer" {
+  tab = open_with("issue,setter,puzzle,answer,draft\n9,Siv,Mini,OS,\n12,Siv,Mini,OS,yes")
+  tab.store(:local, "favorites", `{"words":["OS"]}`)
+  tab.click("Coming issues")
+  expect tab.texts(css(".resting li")) == ["OS Used in 9 and drafted for 12, so it's free from 14"]
+}
+
 test "the issue chart leads to a coming issue" {
   tab = open_small()
   expect tab.is_visible("Plan issue 13: 2 too soon in its draft")

@@ -135,6 +135,20 @@ fn expect_warnings(tab: BrowserTab, slow: Model, kind: Kind, issue: Int) {
   expect tab.texts(css("{list_of(kind)} .rested")) == warnings.map(it => it.3)
 }
 
+// The issues that are named are real uses, and account for the whole wait.
+fn expect_reason_to_wait(reason: Str, slow: Model, word: Str, issue: Int) {
+  used = slow.uses(:answer, word).map(row => row.issue)
+  expect (reason == "Already in this draft") == used.has(issue)
+  numbers = reason.replace(",", "").words().list().filter_map(part => part.to_int())
+  free = numbers.last() else return
+  rest = slow.rest(:answer, word)
+  named = numbers[..numbers.size - 1]
+  expect named.all(it => used.has(it)) and named.last() == free - rest
+  for waiting in issue..=free {
+    expect named.any(it => (it - waiting).abs() < rest) == (waiting < free)
+  }
+}
+
 test "a coming issue has the slow count's warnings and favorites, whatever the filter" {
   set_time_limit(2m)
   seed = u64(each(0..archives))
@@ -157,5 +171,9 @@ test "a coming issue has the slow count's warnings and favorites, whatever the f
     expect tab.texts(css(".ready .squares")).sorted() == ready.sorted()
     expect tab.texts(css(".resting .squares")).sorted()
       == starred.filter(word => not ready.has(word)).sorted()
+    reasons = tab.texts(css(".resting .note"))
+    for at, word in tab.texts(css(".resting .squares")) {
+      expect_reason_to_wait(reasons[at], slow, word, issue)
+    }
   }
 }

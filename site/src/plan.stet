@@ -62,6 +62,24 @@ pub fn next_free_issue(history: History, earliest: Int) -> Int {
   issue
 }
 
+// Returns the uses that keep the subject out of `issue`, and of those up to its next free one.
+pub fn uses_in_the_way(history: History, issue: Int) -> List<Use> {
+  claim every use in result { history.uses.has(use) }
+  claim every waiting in issue..next_free_issue(history, issue) {
+    result.any(use => (use.entry.issue - waiting).abs() < history.rest)
+  }
+
+  free = next_free_issue(history, issue)
+  found = history.uses.filter(use => issue - history.rest < use.entry.issue < free)
+  prove every waiting in issue..free {
+    found.any(use => (use.entry.issue - waiting).abs() < history.rest)
+  } by {
+    prove is_rested(history, free) and not is_rested(history, waiting)
+  }
+
+  found
+}
+
 // Returns the favorites that are ready for `issue`, with the one that has been away longest first.
 pub fn rested_favorites(answers: [History], favorites: [Text], issue: Int) -> List<History> {
   claim is_permutation(

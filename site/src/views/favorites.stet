@@ -64,8 +64,13 @@ fn away(word: History, issue: Int) -> Text {
 
 fn obstacle(word: History, issue: Int) -> Text {
   if plan.is_in_issue(word, issue) { return "Already in this draft" }
-  nearest =
-    word.uses.min_by(use => (use.entry.issue - issue).abs()) else panic("a history has uses")
-  verb = if nearest.entry.is_draft { "Drafted for" } else { "Used in" }
-  "{verb} {nearest.entry.issue}, so it's free from {plan.next_free_issue(word, issue)}"
+  entries = plan.uses_in_the_way(word, issue).map(use => use.entry)
+  drafts = Set.of(entries.filter(it => it.is_draft).map(it => "{it.issue}")).keys().join(", ")
+  reason = match entries.last_where(it => not it.is_draft) {
+    none => "Drafted for {drafts}"
+    some(printed) if drafts.is_empty() => "Used in {printed.issue}"
+    some(printed) => "Used in {printed.issue} and drafted for {drafts}"
+  }
+
+  "{reason}, so it's free from {plan.next_free_issue(word, issue)}"
 }

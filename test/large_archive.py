@@ -12,7 +12,11 @@ ISSUES, ROWS_PER_ISSUE = 96, 500
 # Each issue's bar has two parts that may slide, and the other charts have a few dozen.
 MOST_ANIMATIONS = 2 * ISSUES + 200
 
-PRESSES = ["Maja"]
+# These are the beginnings of labels, with one for each kind of control that redraws the page.
+PRESSES = [
+    "Maja", "Maja", "4 letters", "Mini", "Issue 40:", "Clear filters", "Show 15 more", "Clues", "Olle",
+    "About", "Close", "Coming issues", "Keep out", "Issue 97", "Repeats so far",
+]
 
 
 def archive():

@@ -7,7 +7,8 @@
 .arc { fill: none; stroke: var(--soon); stroke-width: 1.8; vector-effect: non-scaling-stroke }
 .arc.faint { stroke-dasharray: 2 2; stroke-width: 1.2; opacity: 0.55 }
 
-circle { fill: var(--setter); stroke: var(--card); stroke-width: 1; transition: opacity 0.2s }
+/* There can be thousands of dots, which is too many for a browser to animate. */
+circle { fill: var(--setter); stroke: var(--card); stroke-width: 1 }
 circle.draft { fill: var(--card); stroke: var(--setter); stroke-width: 2; r: 3.5px }
 circle.faint { opacity: 0.35 }
 circle:hover { stroke: var(--foreground); opacity: 1 }

@@ -130,6 +130,16 @@ test "a word's printed gaps are set against those of other words of its length" 
   expect [1, 2, 3].map(gap => drawn_size(tab, ".own > :nth-child({gap + 1}) i")) == [100, 50, 0]
 }
 
+test "the gap chart's numbers can be read with only a keyboard" {
+  tab = open_small()
+  open_details(tab, "EMÅN")
+  tab.press_in("Show the numbers", "enter")
+  expect tab.texts(css("[aria-label=Gaps] tr")) == [
+    "Gap EMÅN Other words of 4 letters", "1 issue 2 1", "2 issues 1 1", "7 issues 1 0",
+    "8 issues 0 3", "10 issues 0 2",
+  ]
+}
+
 test "a clue's or a picture's gaps are set against all the others, whatever their length" {
   tab = open_with("""
     issue,setter,puzzle,answer,clue,picture

@@ -166,3 +166,25 @@ test "the sheet says when a rest doesn't come from the usual gap" {
   expect alone.has_text(css(".rule"), "No other word of its length has come back")
   expect gaps(alone, "own") == ["1 gap of 1 issue", "1 gap of 24 issues or more"]
 }
+
+test "whatever a tooltip says is on a button, or in one of the sheet's tables" {
+  tab = open_small()
+  tab.click(each("Answers", "Clues", "Pictures"))
+  mouse_only = css("[data-tip]:not(button, circle, dialog figure span)")
+  expect tab.count(mouse_only) == 0
+  tab.click(css(".headline .subject"))
+  expect tab.count(mouse_only) == 0
+  expect tab.count(css("dialog circle")) == tab.count(css("dialog section:last-child tbody tr"))
+
+  tab.press_in("Show the numbers", "enter")
+  cells = tab.texts(css("[aria-label=Gaps] tbody :is(th, td)")).chunks(3).list()
+  for at, side in ["own", "peers"] {
+    expect gaps(tab, side) == cells
+      .filter(row => row[at + 1] != "0")
+      .map(row => "{row[at + 1]} {if row[at + 1] == "1" { "gap" } else { "gaps" }} of {row[0]}")
+  }
+
+  tab.click("Close")
+  tab.click("Coming issues")
+  expect tab.count(mouse_only) == 0
+}

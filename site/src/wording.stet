@@ -46,6 +46,11 @@ pub fn since(use: Use) -> Text {
   }
 }
 
+// The gap chart's last column has all the longer gaps too.
+pub fn gap_column(gap: Int, is_last: Bool) -> Text {
+  if is_last { "{issues(gap)} or more" } else { issues(gap) }
+}
+
 pub fn length_band(band: Int) -> Text {
   if band == longest_band { "{band}+ letters" } else { band.with_noun("letter", "letters") }
 }

@@ -3,6 +3,7 @@ import ../comparison
 import ../desk
 import ../history { History }
 import ../wording
+import ./gap_table { GapTable }
 
 pub view GapChart(history: History) {
   live gaps = comparison.compare(history, desk.histories(history.kind))
@@ -26,6 +27,7 @@ pub view GapChart(history: History) {
       </div>
       <Bars counts={@gaps.peers} rest={history.rest} label={@peers} class="peers"/>
     </figure>
+    <GapTable gaps={@gaps} own_label={history.title()} peers_label={@peers}/>
   </section>
 }
 
@@ -70,5 +72,5 @@ fn scale_label(gap: Int, last: Int, is_usual: Bool) -> Text {
 }
 
 fn tip(gap: Int, count: Int, is_last: Bool) -> Text {
-  "{count.with_noun("gap", "gaps")} of {wording.issues(gap)}{if is_last { " or more" } else { "" }}"
+  "{count.with_noun("gap", "gaps")} of {wording.gap_column(gap, is_last)}"
 }

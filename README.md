@@ -33,7 +33,7 @@ A file's separator is the comma, semicolon, tab or bar that its first row uses. 
 
 These are proved for every input. Each says where its proof stops.
 
-- **Swedish letters.** Two clues or picture subjects that differ only by one a, å, ä, o or ö are never counted as one. Nor are two such answers, unless the word list has both under one word. Joining a separately saved ring to its letter, ignoring case and punctuation, and the Swedish order of lists are only tested.
+- **Swedish letters.** Two clues or picture subjects whose first difference is between a, å, ä, o and ö, such as "Smörgås!" and "smorgas", are never counted as one. Nor are two such answers, unless the word list has both under one word. Joining a separately saved ring to its letter, ignoring case and punctuation, and the Swedish order of lists are only tested.
 - **Forms.** An answer is counted under the word that it's listed under, or else as itself, and has that word's length. A listing never moves another form, and is refused only if its form or its word is already under another word.
 - **The archive** has each row that it's given, in order of issue, and the rows of one issue keep their order. It's refused only if nothing is published, a draft doesn't come after all that is, or it spans more than 600 issues. Reading those rows and the word list from a file is only tested.
 - **Gaps.** Each subject has one history, with all of its entries and no others. A use is marked too soon exactly if someone used its subject less than its rest before.

@@ -71,36 +71,47 @@ pub proof fn spellings_stay_apart(one: Str, other: Str) {
   claim spell_phrase(one) != spell_phrase(other)
 
   (these, those) = (composed(one), composed(other))
-  prove every at in 0..these.size {
-    if differ_only_at(these, those, at) {
-      spelled(these) != spelled(those) and spelled(these).size > 0 and spelled(those).size > 0
+  prove every here in 0..these.size {
+    every there in 0..those.size {
+      if first_differ_at(these, here, those, there) {
+        spelled(these) != spelled(those) and spelled(these).size > 0 and spelled(those).size > 0
+      }
     }
   } by {
-    swedish_letters_stay_apart(these[..at], these[at + 1..], these[at], those[at])
+    if first_differ_at(these, here, those, there) {
+      swedish_letters_stay_apart(these, here, those, there)
+    }
   }
 }
 
-pub proof fn swedish_letters_stay_apart(before: [Char], after: [Char], one: Char, other: Char) {
-  require is_vowel(one) and is_vowel(other)
-  require not is_same_letter(one, other)
-  claim spelled(before + [one] + after) != spelled(before + [other] + after)
-  claim spelled(before + [one] + after).size > 0 and spelled(before + [other] + after).size > 0
+pub proof fn swedish_letters_stay_apart(these: [Char], here: Int, those: [Char], there: Int) {
+  require 0 <= here < these.size and 0 <= there < those.size
+  require first_differ_at(these, here, those, there)
+  claim spelled(these) != spelled(those)
+  claim spelled(these).size > 0 and spelled(those).size > 0
+
+  prove spelled(these)
+    == spelled(these[..here]) + capitals(these[here]) + spelled(these[here + 1..])
+  prove spelled(those)
+    == spelled(those[..there]) + capitals(those[there]) + spelled(those[there + 1..])
 }
 
-// Whether one text becomes the other by changing an a, å, ä, o or ö to another of those five.
+// Whether two texts are spelled alike up to where one has an a, å, ä, o or ö, and the other has
+// another of those five. Anything may follow, as with "Smörgås!" and "smorgas".
 pub spec fn differ_by_a_vowel(one: Str, other: Str) -> Bool {
   (these, those) = (composed(one), composed(other))
-  these.size == those.size and any at in 0..these.size { differ_only_at(these, those, at) }
+  any here in 0..these.size {
+    any there in 0..those.size { first_differ_at(these, here, those, there) }
+  }
 }
 
-spec fn differ_only_at(these: [Char], those: [Char], at: Int) -> Bool {
-  require 0 <= at < these.size and these.size == those.size
+spec fn first_differ_at(these: [Char], here: Int, those: [Char], there: Int) -> Bool {
+  require 0 <= here < these.size and 0 <= there < those.size
 
-  is_vowel(these[at])
-    and is_vowel(those[at])
-    and not is_same_letter(these[at], those[at])
-    and these[..at] == those[..at]
-    and these[at + 1..] == those[at + 1..]
+  is_vowel(these[here])
+    and is_vowel(those[there])
+    and not is_same_letter(these[here], those[there])
+    and spelled(these[..here]) == spelled(those[..there])
 }
 
 // The claims have their own list, so that a letter can't drop out of them and the code at once.

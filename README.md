@@ -35,12 +35,12 @@ These are proved for every input. Each says where its proof stops.
 
 - **Swedish letters.** Two clues or picture subjects whose first difference is between a, å, ä, o and ö, such as "Smörgås!" and "smorgas", are never counted as one. Nor are two such answers, unless the word list has both under one word. Joining a separately saved ring to its letter, ignoring case and punctuation, and the Swedish order of lists are only tested.
 - **Forms.** An answer is counted under the word that it's listed under, or else as itself, and has that word's length. A listing never moves another form, and is refused only if its form or its word is already under another word.
-- **The archive** has each row that it's given, in order of issue, and the rows of one issue keep their order. It's refused only if nothing is published, a draft doesn't come after all that is, or it spans more than 600 issues. Reading those rows and the word list from a file is only tested.
+- **The archive** has each row that it's given, in order of issue, and the rows of one issue keep their order. It's refused only if nothing is published, a draft doesn't come after all that is, or it spans more than 600 issues. The coming issues follow the last printed one without a break, and include every draft. Reading those rows and the word list from a file is only tested.
 - **Gaps.** Each subject has one history, with all of its entries and no others. A use is marked too soon exactly if someone used its subject less than its rest before.
 - **Rests.** A clue's and a picture's rest is the house rules' number. An answer's is the chosen share, rounded up, of the median printed gap of the other words of its length. None is under two issues.
 - **Filters.** Every filter counts just the printed uses that came too soon and that it chose, whoever had the earlier use, in whichever puzzle or issue. The timeline has one line for each subject with such a repeat, with its whole history, and the most repeated first. That the page then draws every dot is only tested.
 - **The verdict** follows rule 5 on all of a subject's printed repeats. It never names a setter who has none, or blames the team for what one setter did alone. The summary adds up the timeline's repeats by that verdict.
-- **Charts.** Each bar counts its own printed uses and repeats, under the other charts' filters. Its percent, and whether a repeat follows the setter's own use, are only tested. A sheet's gap chart counts the gaps of its subject and of just its peers, but listing those gaps is only tested.
+- **Charts.** Each bar counts its own printed uses and repeats, under the other charts' filters, and splits the repeats by whether the same setter had the use just before. Its percent is the nearest one. A sheet's gap chart counts the printed gaps of its subject and of just its peers.
 - **A coming issue's warnings** have each use in its draft that's too soon, once, and no other. Of the starred words that the archive has, those that are offered are just the ones with no use, printed or drafted, less than their rest away, and the others are listed as not ready. What to keep out is just the subjects that have such a use and aren't in that draft. The order of these lists is only tested.
 - **The lookup** lists only subjects that have the very letters that were typed, or the word that they're listed under, or a word with that meaning. It has an exact match whenever the archive does. Matching a meaning, and the order, are only tested.
 

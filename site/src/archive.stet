@@ -37,6 +37,7 @@ pub type Archive {
 }
   claim @entries.is_sorted_by(entry => entry.issue)
   claim every entry in @entries { entry.is_draft == (entry.issue > @last_published) }
+  claim @entries.any(entry => entry.issue == @last_published)
   claim not @entries.is_empty() and @entries[0].issue == @first_issue
   claim every entry in @entries { entry.issue - @first_issue < max_issues }
 
@@ -84,7 +85,17 @@ pub fn Archive.last_issue(self) -> Int {
 }
 
 pub fn Archive.coming_issues(self) -> List<Int> {
-  List.filled_by(@last_issue() - @last_published, ahead => @last_published + 1 + ahead)
+  claim result.size >= 4 and every at, issue in result { issue == @last_published + 1 + at }
+
+  // A draft's warnings are only shown if its issue can be chosen.
+  claim every entry in @entries { result.has(entry.issue) == entry.is_draft }
+
+  issues = List.filled_by(@last_issue() - @last_published, ahead => @last_published + 1 + ahead)
+  prove every entry in @entries {
+    if entry.is_draft { issues.get(entry.issue - @last_published - 1) == entry.issue }
+  }
+
+  issues
 }
 
 // Returns what `entry` counts as a use of. That's empty if it has no clue, or no picture.

@@ -230,7 +230,36 @@ fn History.new(
 
 pub fn History.published(self) -> List<Use> { @uses.filter(use => not use.entry.is_draft) }
 
-pub fn History.published_gaps(self) -> List<Int> { @published().filter_map(use => use.gap()) }
+pub fn History.published_gaps(self) -> List<Int> {
+  claim result == printed_gaps_before(@uses.size, self)
+
+  proof gaps_are_of_neighbors(self, @uses.size)
+  @published().filter_map(use => use.gap())
+}
+
+// How long after the use before it each printed use came, among the first `end` uses.
+spec fn printed_gaps_before(end: Int, history: History) -> [Int] {
+  require 1 <= end <= history.uses.size
+
+  range_list(1, end)
+    .filter(at => not history.uses[at].entry.is_draft)
+    .map(at => history.uses[at].entry.issue - history.uses[at - 1].entry.issue)
+}
+
+proof fn gaps_are_of_neighbors(history: History, end: Int) {
+  require 1 <= end <= history.uses.size
+  claim history.uses[..end].filter(use => not use.entry.is_draft).filter_map(use => use.gap())
+    == printed_gaps_before(end, history)
+
+  if end > 1 { gaps_are_of_neighbors(history, end - 1) }
+}
+
+// The charts' "after their own use" means that the same setter had the use just before.
+pub proof fn own_use_is_the_one_before(history: History, at: Size) {
+  require at < history.uses.size
+  claim history.uses[at].follows_own()
+    == (at > 0 and history.uses[at - 1].entry.setter == history.uses[at].entry.setter)
+}
 
 // The subject as people read it. A clue or a picture is shown as it was first written.
 pub fn History.title(self) -> Str {

@@ -34,6 +34,10 @@ pub fn Bar.repeats(self) -> Int { @after_own + @after_colleague }
 
 // The share of the uses that were repeats, to the nearest percent.
 pub fn Bar.percent(self) -> Int {
+  spec hundredths = 100 * (@after_own + @after_colleague)
+  claim if @uses == 0 { result == 0 }
+  claim if @uses > 0 and hundredths >= 0 { 2 * (result * @uses - hundredths).abs() <= @uses }
+
   if @uses == 0 { 0 } else { (200 * @repeats() + @uses) / (2 * @uses) }
 }
 

@@ -6,6 +6,8 @@ import ./spelling
 // A use in a draft that comes too soon.
 pub data Warning { history: History, use: Use }
 
+pub fn Warning.gap(self) -> Int { @use.gap() else panic("a first use is never too soon") }
+
 // Returns the warnings for one issue, with the shortest gap first.
 pub fn warnings(histories: [History], issue: Int) -> List<Warning> {
   claim every it in result { it.use.entry.issue == issue and it.use.is_too_soon }
@@ -25,7 +27,7 @@ pub fn warnings(histories: [History], issue: Int) -> List<Warning> {
     }
   }
 
-  found.sort_by(it => (it.use.gap() else 0, spelling.sort_key(it.history.subject)))
+  found.sort_by(it => (it.gap(), spelling.sort_key(it.history.subject)))
   found
 }
 

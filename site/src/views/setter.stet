@@ -6,7 +6,7 @@ import ../history { History }
 const colors = 8
 
 pub fn color_of(setter: Str, team: [Text]) -> Int {
-  (team.find_where(name => name == setter) else 0) % colors
+  (team.find_where(name => name == setter) else panic("every setter is in the team")) % colors
 }
 
 pub view Setter(name: Str) {

@@ -30,7 +30,7 @@ pub view Warnings(kind: Kind, histories: List<History>, issue: Int) {
 
 view Row(warning: Warning) {
   live entry = warning.use.entry
-  live gap = warning.use.gap() else 0
+  live gap = warning.gap()
   live rest = warning.history.rest
 
   <Item history={warning.history} aside="{@entry.answer} in {@entry.puzzle}">

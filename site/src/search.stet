@@ -58,6 +58,8 @@ pub fn find(histories: [History], lexicon: Lexicon, typed: Str) -> List<Match> {
     )
   })
 
+  // An exact match sorts first, so it's never among those that are left out.
+  prove if matches.any(it => it.is_exact) { matches[0].is_exact }
   matches.first_items(most_matches).list()
 }
 

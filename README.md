@@ -5,8 +5,18 @@ A crossword editor's dashboard. It finds the answers, clues and picture subjects
 It's a web page with no server, written in Stet. Stet's pages are experimental, and this one has only been tried in Chromium.
 
     stet run --watch    # serves it at http://127.0.0.1:8080 (needs Node 22.15 or later)
-    stet test           # runs the tests
+    stet test           # runs the tests, and with --scripts the one in test/ (needs Python 3.10)
     stet release        # writes the site to site/dist
+
+## Questions for the owner
+
+The spec doesn't settle these, and each can mislead an editor as it stands.
+
+1. **Should a jump in issue numbers be refused?** A file that's numbered by year, with 2601 after 2512, opens with a gap of 89 issues there, and repeats across New Year are missed. The page can't tell that from issues that are missing from the file. It could warn, or count only the issues that have rows.
+2. **Who is behind two uses in one issue?** The later row is the repeat, so sorting the spreadsheet can move the blame, and filtering to the earlier row's setter doesn't list the clash. It could be put down to both.
+3. **Should an unknown column be pointed out?** It's ignored, so under a heading such as "Drafts" or "form of", drafts count as printed and forms aren't grouped.
+4. **Should the page hold on to a file more firmly?** One that's too large to save is reported as unsaved, and a reload brings back the one before it. "Back to the made-up archive" forgets the saved copy without asking.
+5. **Is an emoji part of a picture's subject?** It is now, so the example's "🚣 Roddbåt" isn't a plain "Roddbåt".
 
 ## Using it
 
@@ -14,7 +24,7 @@ It's a web page with no server, written in Stet. Stet's pages are experimental, 
 - **Coming issues** lists a draft's tired answers, recycled clues and returning pictures, what else to keep out, and the favorites that have rested long enough. It can copy a note for each setter.
 - **Press any word,** or look one up, to see its forms, every use, and its gaps beside those of other words of its length. Star it there to make it a favorite.
 - **House rules** sets how soon is too soon.
-- **Archive** opens a CSV file of your own, and downloads the made-up one as an example. The file, the rules and the stars are saved only in your browser. A file that's too large for that (about 5 MB) stays open until you reload.
+- **Archive** opens a CSV file of your own, and downloads the made-up one as an example. The file, the rules and the stars are saved only in your browser. A file that's too large for that (about 5 MB) stays open until you reload. If a saved file can no longer be read, the page says why.
 
 ## Its rules
 
@@ -33,28 +43,32 @@ A file's separator is the comma, semicolon, tab or bar that its first row uses. 
 
 These are proved for every input. Each says where its proof stops.
 
-- **Swedish letters.** Two clues or picture subjects whose first difference is between a, å, ä, o and ö, such as "Smörgås!" and "smorgas", are never counted as one. Nor are two such answers, unless the word list has both under one word. Joining a separately saved ring to its letter, ignoring case and punctuation, and the Swedish order of lists are only tested.
+- **Swedish letters.** Two clues or picture subjects whose first difference is between a, å, ä, o and ö, such as "Smörgås!" and "smorgas", are never counted as one. Nor are two such answers, unless the word list has both under one word. Joining a separately saved ring to its letter, ignoring case, punctuation and invisible characters, and the Swedish order of lists are only tested.
 - **Forms.** An answer is counted under the word that it's listed under, or else as itself, and has that word's length. A listing never moves another form, and is refused only if its form or its word is already under another word.
 - **The archive** has each row that it's given, in order of issue, and the rows of one issue keep their order. It's refused only if nothing is published, a draft doesn't come after all that is, or it spans more than 600 issues. The coming issues follow the last printed one without a break, and include every draft. Reading those rows and the word list from a file is only tested.
-- **Gaps.** Each subject has one history, with all of its entries and no others. A use is marked too soon exactly if someone used its subject less than its rest before.
+- **Gaps.** Each subject has one history, with all of its entries and no others. That a clue or picture with anything but dashes in it has a subject is only tested, on every character. A use is marked too soon exactly if someone used its subject less than its rest before.
 - **Rests.** A clue's and a picture's rest is the house rules' number. An answer's is the chosen share, rounded up, of the median printed gap of the other words of its length. None is under two issues.
 - **Filters.** Every filter counts just the printed uses that came too soon and that it chose, whoever had the earlier use, in whichever puzzle or issue. The timeline has one line for each subject with such a repeat, with its whole history, and the most repeated first. That the page then draws every dot is only tested.
-- **The verdict** follows rule 5 on all of a subject's printed repeats. It never names a setter who has none, or blames the team for what one setter did alone. The summary adds up the timeline's repeats by that verdict.
+- **The verdict** follows rule 5 on all of a subject's printed repeats. It never names a setter who has none, or blames the team for what one setter did alone. The summary adds up the timeline's repeats by that verdict. Telling which names in a file are one setter's is only tested.
 - **Charts.** Each bar counts its own printed uses and repeats, under the other charts' filters, and splits the repeats by whether the same setter had the use just before. Its percent is the nearest one. A sheet's gap chart counts the printed gaps of its subject and of just its peers.
-- **A coming issue's warnings** have each use in its draft that's too soon, once, and no other. Of the starred words that the archive has, those that are offered are just the ones with no use, printed or drafted, less than their rest away, and the others are listed as not ready. What to keep out is just the subjects that have such a use and aren't in that draft. The order of these lists is only tested.
+- **A coming issue's warnings** have each use in its draft that's too soon, once, and no other. What to keep out is just the subjects that have a use, printed or drafted, less than their rest away, and aren't in that draft.
+- **Favorites.** A star counts for the word that it's listed under, and pressing one changes no other word's. Every favorite is listed: as offered if the archive has it and no use is less than its rest away, and otherwise as not ready or as not in the archive. The uses that are found in its way account for all of its wait. The order of a coming issue's lists is only tested.
 - **The lookup** lists only subjects that have the very letters that were typed, or the word that they're listed under, or a word with that meaning. It has an exact match whenever the archive does. Matching a meaning, and the order, are only tested.
 
-No claim reaches the page itself: which archive, rules and filter it passes to those functions, what it saves, and all that it draws and says. That's tested in three ways, in site/src/views:
+No claim reaches the page itself: which archive, rules and filter it passes to those functions, what it saves, and all that it draws and says. That's tested in site/src/views:
 
 - Figures, dots and bars are read back against a small archive that's worked out by hand, in fixture.tests. track.tests does that for every dot of one word, under each kind of filter.
 - whole_page.tests compares the timeline, the charts, the warnings and the favorites with the slow count in model.tests, on 20 drawn archives with their own rules and filters.
 - letters.tests takes BAR, BOR, BÅR, BÄR and BÖR through the lookup, the sheet, the stars, the filters and the notes.
+- favorites.tests follows the stars through drawn runs of files and presses.
 
-That a downloaded archive reads back the same is tested on generated archives. The ranges of a file's issue numbers and of saved house rules are checked as they're read. The proofs are about calls that end without a panic, and indexes and sums that aren't proved safe are checked at run time.
+test/large_archive.py opens 48,000 rows in the built page, and checks that no press starts an animation for each dot. It times nothing. Timed by hand in Chromium, that file opens in under a second, and a filter takes about a quarter of one.
+
+That a downloaded archive reads back the same is tested on generated archives, and that a row is either refused or kept whole is tested for every choice of blank cells. The ranges of a file's issue numbers and of saved house rules are checked as they're read. The proofs are about calls that end without a panic, and indexes and sums that aren't proved safe are checked at run time.
 
 ## The code
 
-In site/src, the rules build on each other in this order: spelling, lexicon, archive, rest, peers, history, and then blame, filter, tally, comparison and plan. The page's state is in desk, dashboard and navigation. views/ draws it, and sample/ makes up the magazine.
+In site/src, the rules build on each other in this order: spelling, lexicon, archive, rest, peers, history, and then blame, filter, tally, comparison, stars and plan. The page's state is in desk, dashboard and navigation. views/ draws it, and sample/ makes up the magazine.
 
 It uses Stet's look, tabs, dialogs, toasts, tooltips, combobox, range slider, file picker, icons and data table. These parts were left:
 

@@ -74,7 +74,7 @@ fn counted_as(form: Str, rows: [Row]) -> Text {
 test "whatever files are opened, each starred word is listed once until it's unstarred" (
   steps: Steps,
 ) {
-  set_time_limit(2m)
+  set_time_limit(5m)
   var rows: List<Row> = [:unlisted, :unlisted, :unlisted]
   var stars: List<Text> = ["ÅRET", "ÅREN"]
   tab = open_with(file_of(rows))

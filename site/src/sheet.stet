@@ -102,7 +102,8 @@ fn Reading.add(edit self, row: csv.Reader) {
 
 // Whether a row says something about a word, and nothing that only a use has.
 fn only_lists_a_word(row: csv.Reader) -> Bool {
-  ["form_of", "meaning"].any(column => not cell(row, column).is_empty())
+  lists_nothing = spell(cell(row, "form_of")).is_empty() and cell(row, "meaning").is_empty()
+  not lists_nothing
     and ["clue", "picture"].all(column => spell_phrase(cell(row, column)).is_empty())
     and read_draft(unicode.name_key(cell(row, "draft"))) != true
 }

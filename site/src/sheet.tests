@@ -114,6 +114,7 @@ test "any two listings that clash are refused by naming two different words" {
 test "a use isn't dropped because only the row above names its issue, setter and puzzle" {
   reason = "Row 3: it has no issue, setter or puzzle. Fill those in on every row that's a use."
   expect refusal("issue,setter,puzzle,answer\n1,Siv,Mini,OS\n,,,EMÅN") == reason
+  expect refusal("issue,setter,puzzle,answer,form_of\n1,Siv,Mini,OS,-\n,,,EMÅN,-") == reason
   expect refusal("issue,setter,puzzle,answer,clue,form_of\n1,Siv,Mini,OS,,\n,,,ÅRET,I fjol,ÅR")
     == reason
 }

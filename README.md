@@ -8,23 +8,13 @@ It's a web page with no server, written in Stet. Stet's pages are experimental, 
     stet test           # runs the tests, and with --scripts the one in test/ (needs Python 3.10)
     stet release        # writes the site to site/dist
 
-## Questions for the owner
-
-The spec doesn't settle these, and each can mislead an editor as it stands.
-
-1. **Should a jump in issue numbers be refused?** A file that's numbered by year, with 2601 after 2512, opens with a gap of 89 issues there, and repeats across New Year are missed. The page can't tell that from issues that are missing from the file. It could warn, or count only the issues that have rows.
-2. **Who is behind two uses in one issue?** The later row is the repeat, so sorting the spreadsheet can move the blame, and filtering to the earlier row's setter doesn't list the clash. It could be put down to both.
-3. **Should an unknown column be pointed out?** It's ignored, so under a heading such as "Drafts" or "form of", drafts count as printed and forms aren't grouped.
-4. **Should the page hold on to a file more firmly?** One that's too large to save is reported as unsaved, and a reload brings back the one before it. "Back to the made-up archive" forgets the saved copy without asking.
-5. **Is an emoji part of a picture's subject?** It is now, so the example's "🚣 Roddbåt" isn't a plain "Roddbåt".
-
 ## Using it
 
 - **Repeats so far** is a timeline with a dot for each use and a red arc for each repeat. Press the bars for setter, issue, word length and puzzle type to filter it.
 - **Coming issues** lists a draft's tired answers, recycled clues and returning pictures, what else to keep out, and the favorites that have rested long enough. It can copy a note for each setter.
 - **Press any word,** or look one up, to see its forms, every use, and its gaps beside those of other words of its length. Star it there to make it a favorite.
 - **House rules** sets how soon is too soon.
-- **Archive** opens a CSV file of your own, and downloads the made-up one as an example. The file, the rules and the stars are saved only in your browser. A file that's too large for that (about 5 MB) stays open until you reload. If a saved file can no longer be read, the page says why.
+- **Archive** opens a CSV file of your own, and downloads the made-up one as an example. The file, the rules and the stars are saved only in your browser. If a saved file can no longer be read, the page says why. "Back to the made-up archive" forgets the saved copy without asking, since you still have the file.
 
 ## Its rules
 
@@ -34,10 +24,22 @@ The spec doesn't settle these, and each can mislead an editor as it stands.
 4. **An answer has to rest for half of the usual gap,** rounded up. That's the median of the printed gaps of the *other* words of its length. A clue rests for 12 issues and a picture for 6. All three can be changed, but the same issue and the next are always too soon.
 5. **A repeat is put down to the later setter.** With two or more repeats, it's one setter's habit if at least two thirds are theirs, and otherwise the team's. Filters don't change that verdict.
 6. **Drafts count as uses when planning,** so a favorite isn't offered just before or after another draft has it. They don't count as repeats, or toward the usual gap.
+7. **Of two uses in one issue, the later row is the repeat.**
+8. **Emoji and other symbols don't count in a picture's subject that has a letter or a digit,** so "🚣 Roddbåt" is "Roddbåt", and the lookup finds it with or without the emoji. The 1 in the emoji 1️⃣ isn't a digit, and nor is ℹ️ a letter. Symbols do count in a picture that has neither, such as "🌳", and in answers and clues.
+9. **A clue or picture that has nothing but question marks, spaces and dashes is none.** One that has nothing but other signs, such as "&" or "?!", is compared by its signs. ¿ and ？ are question marks too, but the emoji ❓ is a symbol.
 
-The brief left some things open, and these were decided. Rules 4 and 5 have numbers of our own choosing. Of two uses in one issue, the later row is the repeat. A clue is recycled if its wording returns, even for another answer. A clue or picture that has nothing but signs, such as "&", is compared by those, and a lone dash is no clue. An archive may span 600 issues. A star stays with its word when a newer file lists that under another. A starred word that the open archive doesn't have is listed apart, since nothing says how long it has rested.
+The brief left some things open, and these were decided. Rules 4 and 5 have numbers of our own choosing. A clue is recycled if its wording returns, even for another answer. An archive may span 600 issues. A star stays with its word when a newer file lists that under another. A starred word that the open archive doesn't have is listed apart, since nothing says how long it has rested.
 
 A file's separator is the comma, semicolon, tab or bar that its first row uses. A row with no issue, setter or puzzle only adds to the word list, so it's refused if it has no form_of or meaning, or has a clue, a picture or a draft's yes. Setters' names are compared by rule 1, and so are puzzle types, except that their signs count, as in "Kryss **". A form's meaning goes to its word, and the last one in the file is kept. A download has a ' before anything that a spreadsheet would run as a formula, such as the clue "-ändelse", and opening a file takes that off again.
+
+### When a file may mislead
+
+The page guesses at neither numbering nor headings. The file opens, and a notice on both screens says what may be wrong. No notice changes a figure.
+
+- **A jump in the issue numbers** is where two neighboring issues that have rows, printed or drafted, are more than 12 apart, as 2512 and 2601 are. The notice names the first such pair, how many issues that's counted as and how many jumps there are, and asks for running numbers.
+- **An ignored column** is named if it has anything but spaces below its heading: as it was written, or by its number if it has no heading. The notice also lists the nine headings that are read.
+- **Each of those two can be put away.** That's saved with the file, so it lasts through a reload, and until a file is next opened.
+- **A file that can't be saved,** as one over about 5 MB can't, stays open until you reload, and the older file is kept. For as long as that's so, the page says that the file isn't saved, and what a reload will bring back: the older file, by name and issues, or the made-up archive. The older file comes back as it was left, with any notice that was put away.
 
 ## What's proved, and what's only tested
 

@@ -8,6 +8,9 @@ pub const max_issues = 600
 // This many coming issues can be planned, even if they have no drafts yet.
 const issues_ahead = 4
 
+// Neighboring issues that are further apart than this may not have running numbers.
+pub const longest_step = 12
+
 // An issue's running number. It doesn't start over each year, so a difference is a count of issues.
 pub type Issue = Int where 1 <= it <= 1_000_000
 
@@ -96,6 +99,46 @@ pub fn Archive.coming_issues(self) -> List<Int> {
   }
 
   issues
+}
+
+// Two issues that have rows, with none between them, and that are more than `longest_step` apart.
+pub data Jump { before: Issue, after: Issue }
+
+// Returns every jump, printed or drafted, with the earliest first.
+pub fn Archive.jumps(self) -> List<Jump> {
+  claim every jump in result { is_jump(jump.before, jump.after, @entries) }
+  claim every one in @entries {
+    every other in @entries {
+      if is_jump(one.issue, other.issue, @entries) {
+        result.any(jump => jump.before == one.issue and jump.after == other.issue)
+      }
+    }
+  }
+
+  claim every at in 1..result.size { result[at - 1].before < result[at].before }
+
+  var jumps = List<Jump>()
+  for at in 1..@entries.size {
+    invariant every one in @entries {
+      every other in @entries {
+        if is_jump(one.issue, other.issue, @entries) and other.issue <= @entries[at - 1].issue {
+          jumps.any(jump => jump.before == one.issue and jump.after == other.issue)
+        }
+      }
+    }
+
+    (before, after) = (@entries[at - 1].issue, @entries[at].issue)
+    if after - before > longest_step { jumps.push(Jump { before, after }) }
+  }
+
+  jumps
+}
+
+spec fn is_jump(before: Int, after: Int, entries: [Entry]) -> Bool {
+  after - before > 12
+    and entries.any(entry => entry.issue == before)
+    and entries.any(entry => entry.issue == after)
+    and not entries.any(entry => before < entry.issue < after)
 }
 
 // Returns what `entry` counts as a use of. That's empty if it has no clue, or no picture.

@@ -27,6 +27,13 @@ test "an archive spans at most 600 issues" {
   expect Archive([entry(1, "A"), entry(601, "B")], Lexicon()) fails :too_long
 }
 
+test "a jump is between neighbors that are more than 12 apart, in whatever order the rows come" {
+  rows = [entry(39, "A", true), entry(13, "B"), entry(26, "C"), entry(1, "D"), entry(26, "E")]
+  expect Archive(rows, Lexicon()).jumps()
+    == [Jump { before: 13, after: 26 }, Jump { before: 26, after: 39 }]
+  expect Archive([entry(500, "A")], Lexicon()).jumps() == []
+}
+
 test "a listed form counts as its word, and has that word's length" {
   var lexicon = Lexicon()
   lexicon.list("ÅRET", "ÅR")

@@ -35,6 +35,7 @@ pub live saved_file_problem: Text? = if @saved is :unreadable(reason) {
   none
 }
 
+pub live jumps = @archive.jumps()
 pub live axis = Axis.of(@archive)
 pub live coming_issues = @archive.coming_issues()
 pub live setters = spelling.sorted_names(@archive.entries.map(entry => entry.setter))

@@ -10,16 +10,6 @@ hgroup { flex: 99 1 22rem; min-width: 0; overflow-wrap: anywhere }
 h1 { font-size: 1.75rem; font-weight: 700; letter-spacing: -0.01em }
 .tools { display: flex; flex: 1 1 31rem; align-items: center; gap: 0.5rem; min-width: 0 }
 
-.unreadable {
-  display: flex;
-  flex-wrap: wrap;
-  align-items: center;
-  justify-content: space-between;
-  gap: 0.5rem 1rem;
-  margin-bottom: 0.5rem;
-  overflow-wrap: anywhere;
-}
-
 @media (max-width: 640px) {
   h1 { font-size: 1.4rem }
 }

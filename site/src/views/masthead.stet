@@ -3,6 +3,7 @@ import ../desk
 import ./archive_dialog { ArchiveDialog }
 import ./house_rules { HouseRulesDialog }
 import ./lookup { Lookup }
+import ./notices { Notices }
 
 pub view Masthead() {
   var shows_rules = false
@@ -32,12 +33,7 @@ pub view Masthead() {
       </button>
     </div>
   </header>
-  if desk.saved_file_problem is some(message) {
-    <div class="unreadable alert warning" role="alert">
-      <p>{message}</p>
-      <button class="small" on.click={desk.close_file()}>"Forget this file"</button>
-    </div>
-  }
+  <Notices/>
   if @shows_archive { <ArchiveDialog on.close={@shows_archive = false}/> }
   if @shows_rules { <HouseRulesDialog on.close={@shows_rules = false}/> }
 }

@@ -8,7 +8,7 @@ import ./history { History }
 import ./plan { Warning }
 import ./rest { HouseRules }
 import ./sample/magazine
-import ./sheet
+import ./sheet { Column }
 import ./spelling
 import ./stars
 
@@ -20,14 +20,14 @@ data Favorites { words: List<Text> = [] }
 Favorites is Json
 
 // A file is only saved if it can be read, but a later version may be stricter.
-type Saved = nothing | readable(Archive) | unreadable(reason: Text)
+type Saved = nothing | readable(Archive, ignored: List<Column>) | unreadable(reason: Text)
 
 live own_file = storage.slot("archive", OwnFile {})
 live saved = read_saved(@own_file.value.text)
 
-pub live is_made_up = @saved is not :readable(_)
+pub live is_made_up = @saved is not :readable(_, _)
 pub live name: Text = if @is_made_up { magazine.name } else { @own_file.value.name }
-pub live archive = if @saved is :readable(own) { own } else { magazine.archive() }
+pub live archive = if @saved is :readable(own, _) { own } else { magazine.archive() }
 
 pub live saved_file_problem: Text? = if @saved is :unreadable(reason) {
   "{@own_file.value.name} can't be read, so this is the made-up archive. {reason}"
@@ -35,7 +35,9 @@ pub live saved_file_problem: Text? = if @saved is :unreadable(reason) {
   none
 }
 
+pub live ignored_columns: List<Column> = if @saved is :readable(_, ignored) { ignored } else { [] }
 pub live jumps = @archive.jumps()
+
 pub live axis = Axis.of(@archive)
 pub live coming_issues = @archive.coming_issues()
 pub live setters = spelling.sorted_names(@archive.entries.map(entry => entry.setter))
@@ -90,5 +92,6 @@ pub fn close_file() { @own_file.set(OwnFile {}) }
 fn read_saved(text: Str) -> Saved {
   if text.is_empty() { return :nothing }
   own = sheet.parse(text) catch refusal { return :unreadable(refusal.reason) }
-  :readable(own)
+  ignored = sheet.ignored_columns(text) catch _ { panic("the same text was just read") }
+  :readable(own, ignored)
 }

@@ -8,6 +8,7 @@ import ./spelling { signs, spell, spell_phrase }
 
 const required: List<Text> = ["issue", "setter", "puzzle", "answer"]
 const optional: List<Text> = ["clue", "picture", "draft", "form_of", "meaning"]
+pub const known_headings: List<Text> = required + optional
 const separators: List<csv.Separator> = [',', ';', '\t', '|']
 
 // What's wrong with a file, as a sentence for the person who chose it.
@@ -31,6 +32,46 @@ pub fn parse(text: Str) -> Archive fails Unreadable {
   Archive(reading.entries, reading.lexicon) catch problem {
     fail Unreadable { reason: explain(problem) }
   }
+}
+
+// `number` counts from 1, and `heading` is as it was written.
+pub data Column { number: Int, heading: Text }
+
+// Returns the columns that `parse` passes over, though they have something below their heading.
+pub fn ignored_columns(text: Str) -> List<Column> {
+  rows = csv.rows(text, separator_of(text))
+  headings = rows.first() else return []
+  ignored_among(headings, rows[1..])
+}
+
+fn ignored_among(headings: [Text], rows: [List<Text>]) -> List<Column> {
+  // Whatever is in a file is either under a heading that's read, or in a column that's named.
+  claim every row in rows {
+    every at, heading in headings {
+      not is_filled(row, at) or is_read(heading) or result.has(Column { number: at + 1, heading })
+    }
+  }
+
+  claim every it in result {
+    headings.get(it.number - 1) == it.heading
+      and not is_read(it.heading)
+      and rows.any(row => is_filled(row, it.number - 1))
+  }
+
+  var ignored = List<Column>()
+  for at, heading in headings {
+    if not is_read(heading) and rows.any(row => is_filled(row, at)) {
+      ignored.push(Column { number: at + 1, heading })
+    }
+  }
+
+  ignored
+}
+
+fn is_read(heading: Str) -> Bool { known_headings.has(unicode.name_key(heading)) }
+
+fn is_filled(row: [Text], at: Int) -> Bool {
+  row.get(at) is some(text) and not unicode.trim(text).is_empty()
 }
 
 fn read_rows(text: Str) -> Reading {
@@ -146,7 +187,7 @@ fn explain(problem: archive.Problem) -> Text {
 
 pub fn write(source: Archive) -> Text {
   var out = csv.Writer.for_people(',')
-  out.write_row(required + optional)
+  out.write_row(known_headings)
   for it in source.entries {
     draft = if it.is_draft { "yes" } else { "" }
     out.write_row([

@@ -135,6 +135,39 @@ test "whichever cells of a row are blank, it's refused or all the rest is kept" 
   expect row.filter(cell => not download.contains(cell)) == []
 }
 
+test "an ignored column is found by any row, and spaces are nothing" {
+  separator = each(",", ";", "\t", "|")
+  text = "\u{feff}Sida,issue,setter,puzzle,answer,Notes, ,Meaning,\n\n"
+    + "4,1,Siv,Mini,OS,\u{a0},,,\n,,,,EK, ,-,oak,0"
+  expect ignored_columns(text.replace(",", separator)).map(it => (it.number, it.heading))
+    == [(1, "Sida"), (7, " "), (9, "")]
+}
+
+// Each of these is a heading that's read, or a near miss.
+const headings: List<Text> = [
+  "clue", "Clues", " PICTURE ", "picture\u{200b}", "Draft", "Drafts", "Form_of", "Form of",
+  "meaning", "Méaning", "'clue", "",
+]
+
+type Heading = Int where 0 <= it < 12
+
+// This asks the reader itself, by emptying the cell, and so doesn't trust the list of headings.
+test "a column that has something in it is either read or named, and never both" (
+  drawn: List<(Heading, Bool)>,
+) {
+  columns = Map.of(drawn, it => it).entry_list()
+  first = "issue,setter,puzzle,answer{columns.map(it => ",{headings[it.key]}").join("")}"
+  rows = "{first}\n1,Siv,Mini,OS{",".repeat(columns.size)}\n2,Siv,Mini,EK"
+  cells: List<Text> = columns.map(it => if it.value { ",ja" } else { "," })
+  text = rows + cells.join("")
+  for at, column in columns {
+    var emptied = copy cells
+    emptied[at] = ","
+    matters = parse(rows + emptied.join("")) != parse(text)
+    expect ignored_columns(text).any(it => it.number == at + 5) == (column.value and not matters)
+  }
+}
+
 test "a file that isn't an archive is refused" {
   expect refusal("") == "The first row has to name a column “issue”."
   expect refusal("issue,setter,answer\n") == "The first row has to name a column “puzzle”."

@@ -1,6 +1,8 @@
 // What the editor has to know about their file before trusting its figures.
+import unicode
 import ../archive { Jump, longest_step }
 import ../desk
+import ../sheet { Column }
 import ../wording
 
 pub view Notices() {
@@ -15,6 +17,11 @@ pub view Notices() {
       <p>{about_jumps(first, desk.jumps.size)}</p>
     </div>
   }
+  if not desk.ignored_columns.is_empty() {
+    <div class="ignored alert warning" role="alert">
+      <p>{about_columns(desk.ignored_columns)}</p>
+    </div>
+  }
 }
 
 fn about_jumps(first: Jump, count: Int) -> Text {
@@ -22,4 +29,15 @@ fn about_jumps(first: Jump, count: Int) -> Text {
     + "which is counted as {wording.issues(first.after - first.before)}. "
     + "This file has {count.with_noun("jump", "jumps")} of more than {longest_step} issues, "
     + "so repeats may be missed. Use running numbers, which don't start over each year."
+}
+
+fn about_columns(ignored: [Column]) -> Text {
+  names = ignored.map(it => {
+    heading = unicode.trim(it.heading)
+    if heading.is_empty() { "column {it.number}" } else { "“{heading}”" }
+  })
+
+  subject = if ignored.size == 1 { "This column is" } else { "These columns are" }
+  "{subject} ignored, so the figures may be wrong: {names.join(", ")}. "
+    + "The headings that are read are {sheet.known_headings.join(", ")}."
 }

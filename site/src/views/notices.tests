@@ -42,3 +42,27 @@ test "the made-up archive gets no notice, and nor does its download" {
   opened = open_with(tab.downloads()[0].text())
   expect opened.is_visible("small.csv · issues 101–148") and opened.count(role(:alert)) == 0
 }
+
+fn misheaded(last_issue: Int) -> Text {
+  """
+    issue,setter,puzzle,answer,Drafts,Form of,Notes,
+    1,Maja,Mini,ÅR,,,,
+    {last_issue},Olle,Mini,ÅRET,yes,ÅR,,x
+    """
+}
+
+test "the ignored columns that have anything in them are named on both screens, and not guessed" {
+  tab = open_with(misheaded(2))
+  expect tab.is_visible("small.csv · issues 1–2") and tab.is_visible("Who is behind 0 repeats")
+  for screen in ["Coming issues", "Repeats so far"] {
+    tab.click(screen)
+    expect tab.texts(css("[role=alert] p")) == [
+      "These columns are ignored, so the figures may be wrong: “Drafts”, “Form of”, column 8. "
+        + "The headings that are read are issue, setter, puzzle, answer, clue, picture, draft, "
+        + "form_of, meaning.",
+    ]
+  }
+
+  one = open_with("issue,setter,puzzle,answer, SIDA ,Clue\n1,Siv,Mini,OS,4,Lukt")
+  expect one.has_text(role(:alert), "This column is ignored, so the figures may be wrong: “SIDA”.")
+}

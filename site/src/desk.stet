@@ -12,8 +12,13 @@ import ./sheet { Column }
 import ./spelling
 import ./stars
 
+// The notices that can be put away.
+pub type Notice = jumps | ignored_columns
+pub Notice is Json
+
 // The editor's own file is kept as its text, so that a later version of the page reads it afresh.
-data OwnFile { name: Text = "", text: Text = "" }
+// What's put away is saved with it, so that it can never hide a notice about another file.
+data OwnFile { name: Text = "", text: Text = "", put_away: List<Notice> = [] }
 OwnFile is Json
 
 data Favorites { words: List<Text> = [] }
@@ -23,7 +28,10 @@ Favorites is Json
 type Saved = nothing | readable(Archive, ignored: List<Column>) | unreadable(reason: Text)
 
 live own_file = storage.slot("archive", OwnFile {})
-live saved = read_saved(@own_file.value.text)
+
+// The text has a value of its own, so that putting a notice away doesn't read the file again.
+live own_text = @own_file.value.text
+live saved = read_saved(@own_text)
 
 pub live is_made_up = @saved is not :readable(_, _)
 pub live name: Text = if @is_made_up { magazine.name } else { @own_file.value.name }
@@ -37,6 +45,7 @@ pub live saved_file_problem: Text? = if @saved is :unreadable(reason) {
 
 pub live ignored_columns: List<Column> = if @saved is :readable(_, ignored) { ignored } else { [] }
 pub live jumps = @archive.jumps()
+pub live notices_put_away = @own_file.value.put_away
 
 pub live axis = Axis.of(@archive)
 pub live coming_issues = @archive.coming_issues()
@@ -88,6 +97,12 @@ pub fn open_file(file_name: Str, text: Str) {
 }
 
 pub fn close_file() { @own_file.set(OwnFile {}) }
+
+pub fn put_away(notice: Notice) {
+  // Another tab may have saved a file whose notices haven't been seen.
+  seen = @own_text
+  @own_file.change(it => if it.text == seen { it.put_away.push(notice) })
+}
 
 fn read_saved(text: Str) -> Saved {
   if text.is_empty() { return :nothing }

@@ -1,9 +1,12 @@
+.notices { outline: none }
+
 .alert {
   display: flex;
   flex-wrap: wrap;
   align-items: center;
-  justify-content: space-between;
   gap: 0.5rem 1rem;
   margin-bottom: 0.5rem;
   overflow-wrap: anywhere;
 }
+
+.alert p { flex: 1 1 20rem }

@@ -1,25 +1,38 @@
 // What the editor has to know about their file before trusting its figures.
 import unicode
 import ../archive { Jump, longest_step }
-import ../desk
+import ../desk { Notice }
 import ../sheet { Column }
 import ../wording
 
 pub view Notices() {
-  if desk.saved_file_problem is some(message) {
-    <div class="unreadable alert warning" role="alert">
-      <p>{message}</p>
-      <button class="small" on.click={desk.close_file()}>"Forget this file"</button>
-    </div>
-  }
-  if desk.jumps.first() is some(first) {
-    <div class="jumps alert warning" role="alert">
-      <p>{about_jumps(first, desk.jumps.size)}</p>
-    </div>
-  }
-  if not desk.ignored_columns.is_empty() {
-    <div class="ignored alert warning" role="alert">
-      <p>{about_columns(desk.ignored_columns)}</p>
+  <div class="notices" tabindex="-1">
+    if desk.saved_file_problem is some(message) {
+      <div class="unreadable alert warning" role="alert">
+        <p>{message}</p>
+        <button class="small" on.click={desk.close_file()}>"Forget this file"</button>
+      </div>
+    }
+    if desk.jumps.first() is some(first) {
+      <Doubt notice={:jumps} topic="issue numbers" text={about_jumps(first, desk.jumps.size)}/>
+    }
+    if not desk.ignored_columns.is_empty() {
+      <Doubt notice={:ignored_columns} topic="columns" text={about_columns(desk.ignored_columns)}/>
+    }
+  </div>
+}
+
+view Doubt(notice: Notice, topic: Str, text: Str) {
+  if not desk.notices_put_away.has(notice) {
+    <div class="{notice.name} alert warning" role="alert">
+      <p>{text}</p>
+      <button
+        class="small"
+        aria-label="Put away the notice about {topic}"
+        on.click={desk.put_away(notice)}
+      >
+        "Put away"
+      </button>
     </div>
   }
 }

@@ -1,5 +1,6 @@
+import json
 import test_tabs { BrowserTab, css, open_tab, role }
-import ./fixture { open_with }
+import ./fixture { open_file, open_with, small_archive }
 
 with test_tabs
 
@@ -65,4 +66,60 @@ test "the ignored columns that have anything in them are named on both screens, 
 
   one = open_with("issue,setter,puzzle,answer, SIDA ,Clue\n1,Siv,Mini,OS,4,Lukt")
   expect one.has_text(role(:alert), "This column is ignored, so the figures may be wrong: “SIDA”.")
+}
+
+fn shown(tab: BrowserTab) -> List<Text> {
+  notices: List<Text> = ["jumps", "ignored_columns"]
+  notices.filter(it => tab.is_visible(css(".{it}")))
+}
+
+test "each notice stays away through a reload and in other tabs, until a file is next opened" {
+  (topic, left) = each(("columns", "jumps"), ("issue numbers", "ignored_columns"))
+  (tab, other) = (open_tab("/"), open_tab("/"))
+  open_file(tab, "ours.csv", misheaded(20))
+  expect shown(tab) == ["jumps", "ignored_columns"]
+  tab.click("Put away the notice about {topic}")
+  expect shown(tab) == [left] and shown(other) == [left]
+  tab.reload()
+  expect shown(tab) == [left]
+
+  open_file(tab, "ours.csv", "A file that's refused isn't opened.")
+  tab.click("Close")
+  expect shown(tab) == [left]
+  open_file(tab, "ours.csv", misheaded(20))
+  expect shown(tab) == ["jumps", "ignored_columns"] and shown(other) == shown(tab)
+}
+
+test "putting a notice away doesn't undo another tab's file, or hide what's wrong with that" {
+  tab = open_with(misheaded(20))
+  newer = `{"name":"newer.csv","text":` + json.encode(misheaded(30)) + "}"
+  tab.store(:local, "archive", newer, is_heard: false)
+  tab.click("Put away the notice about columns")
+  tab.reload()
+  expect tab.is_visible("newer.csv · issues 1–30") and shown(tab) == ["jumps", "ignored_columns"]
+}
+
+fn both_screens(tab: BrowserTab) -> List<Text> {
+  tab.click("Coming issues")
+  coming = tab.texts(css("main"))
+  tab.click("Repeats so far")
+  coming + tab.texts(css("main"))
+}
+
+test "a notice changes no figure and no filter, whether it's shown or put away" {
+  text = "{small_archive}\n27,Siv,Mini,Öl,,,yes,,"
+  plain = open_with(text)
+  plain.click(css(".bar .label", text: "Olle"))
+  expect shown(plain) == ["jumps"]
+  figures = both_screens(plain)
+  plain.close()
+
+  tab = open_with(text.replace("\n", ",x\n") + ",x")
+  tab.click(css(".bar .label", text: "Olle"))
+  for topic in ["columns", "issue numbers"] {
+    expect both_screens(tab) == figures
+    tab.click("Put away the notice about {topic}")
+  }
+
+  expect shown(tab) == [] and both_screens(tab) == figures
 }

@@ -1,8 +1,13 @@
-import test_tabs { css, open_tab, role }
+import test_tabs { BrowserTab, css, open_tab, role }
 import ../sample/magazine
-import ./fixture { drop, open_small, open_with, save_archive, small_archive }
+import ./fixture { open_small, open_with, save_archive, small_archive }
 
 with test_tabs
+
+fn drop(tab: BrowserTab, name: Str, bytes: [u8]) {
+  tab.add_file(name, "text/csv", bytes)
+  tab.drop_files(css(".drop"), [name])
+}
 
 test "an archive of one's own replaces the made-up one, and outlasts a reload" {
   tab = open_tab("/")

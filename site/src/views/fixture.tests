@@ -56,14 +56,10 @@ pub fn save_archive(tab: BrowserTab, text: Str) {
 
 pub fn open_small() -> BrowserTab { open_with(small_archive) }
 
-pub fn drop(tab: BrowserTab, name: Str, bytes: [u8]) {
-  tab.add_file(name, "text/csv", bytes)
-  tab.drop_files(css(".drop"), [name])
-}
-
 pub fn open_file(tab: BrowserTab, name: Str, text: Str) {
   tab.click("Archive")
-  drop(tab, name, text)
+  tab.add_file(name, "text/csv", text)
+  tab.type(css("input[type=file]"), name)
 }
 
 // Returns the one number in an element's style, such as a bar's height in percent, rounded down.

@@ -1,6 +1,7 @@
 // What the page says about a file that it couldn't save.
-import test_tabs { css, open_tab, role, wait }
-import ./fixture { open_file }
+import random
+import test_tabs { BrowserTab, css, open_tab, role, wait }
+import ./fixture { open_file, save_archive }
 
 with test_tabs
 
@@ -36,4 +37,43 @@ test "with no older file that can be read, a reload brings back the made-up arch
   open_file(tab, "ours.csv", issues_to(13))
   expect tab.texts(css(".unsaved"))
     == ["ours.csv isn't saved on this device. A reload brings back the made-up archive."]
+}
+
+// Returns the open archive as the message would name it.
+fn open_archive(tab: BrowserTab) -> Text {
+  heading = tab.texts(css("hgroup p"))[0]
+  if heading.starts_with("Krysslyktan") { return "the made-up archive" }
+  heading.replace(" · ", ", with ")
+}
+
+// Nothing here knows when a save fails. The page is judged by a reload, after a drawn run of steps.
+test "a file that a reload takes away has said so, and named what comes back, and no other has" {
+  set_time_limit(3m)
+  var rng = random.new(each(0..40))
+  tab = open_tab("/")
+  open_file(tab, "ours.csv", issues_to(20))
+  for _ in 0..2 + rng.below(7) {
+    tab.set_storage_full(rng.below(2) == 0)
+    text = issues_to(20 + rng.below(3))
+    match rng.below(6) {
+      0 => save_archive(tab, text)
+      1 => if tab.is_visible(css(".jumps")) { tab.click(css(".jumps button")) }
+      2 => if open_archive(tab) != "the made-up archive" {
+        tab.click("Archive")
+        tab.click("Back to the made-up archive")
+      }
+      else => open_file(tab, if rng.below(3) == 0 { "theirs.csv" } else { "ours.csv" }, text)
+    }
+  }
+
+  (before, said) = (open_archive(tab), tab.texts(css(".unsaved")))
+  tab.reload()
+  after = open_archive(tab)
+  if before == after or before == "the made-up archive" {
+    expect said == []
+  } else {
+    expect said == ["{before.cut(',').0} isn't saved on this device. A reload brings back {after}."]
+  }
+
+  expect tab.count(css(".unsaved")) == 0
 }

@@ -1,6 +1,7 @@
 // What the editor has open: an archive and the house rules, and all that's measured from them.
 import json { Json }
 import storage
+import widgets/toasts
 import ./archive { Archive, Kind }
 import ./axis { Axis }
 import ./filter { length_band }
@@ -27,7 +28,10 @@ Favorites is Json
 // A file is only saved if it can be read, but a later version may be stricter.
 type Saved = nothing | readable(Archive, ignored: List<Column>) | unreadable(reason: Text)
 
-live own_file = storage.slot("archive", OwnFile {})
+// A slot keeps a value that it couldn't save. `stored_file` is never set, so it has just what's on
+// the device, whichever tab put it there.
+live own_file = storage.slot("archive", OwnFile {}, shows_notice: false)
+live stored_file = storage.slot("archive", OwnFile {})
 
 // The text has a value of its own, so that putting a notice away doesn't read the file again.
 live own_text = @own_file.value.text
@@ -39,6 +43,16 @@ pub live archive = if @saved is :readable(own, _) { own } else { magazine.archiv
 
 pub live saved_file_problem: Text? = if @saved is :unreadable(reason) {
   "{@own_file.value.name} can't be read, so this is the made-up archive. {reason}"
+} else {
+  none
+}
+
+live is_unsaved = @own_file.has_failed
+  and not @is_made_up
+  and (@name != @stored_file.value.name or @own_text != @stored_file.value.text)
+
+pub live unsaved_file_problem: Text? = if @is_unsaved {
+  "{@name} isn't saved on this device. A reload brings back {describe(@stored_file.value)}."
 } else {
   none
 }
@@ -94,14 +108,31 @@ pub fn toggle_favorite(word: Text) {
 pub fn open_file(file_name: Str, text: Str) {
   _ = sheet.parse(text)
   @own_file.set(OwnFile { name: file_name, text })
+  report_failed_save()
 }
 
-pub fn close_file() { @own_file.set(OwnFile {}) }
+pub fn close_file() {
+  @own_file.set(OwnFile {})
+  report_failed_save()
+}
 
 pub fn put_away(notice: Notice) {
   // Another tab may have saved a file whose notices haven't been seen.
   seen = @own_text
   @own_file.change(it => if it.text == seen { it.put_away.push(notice) })
+  report_failed_save()
+}
+
+// A file that isn't saved has a notice of its own.
+fn report_failed_save() {
+  if @own_file.has_failed and not @is_unsaved and @own_file.value != @stored_file.value {
+    toasts.show("Your changes couldn't be saved on this device.", kind: :error)
+  }
+}
+
+fn describe(file: OwnFile) -> Text {
+  :readable(it, _) = read_saved(file.text) else return "the made-up archive"
+  "{file.name}, with issues {it.first_issue}–{it.last_published}"
 }
 
 fn read_saved(text: Str) -> Saved {

@@ -13,6 +13,9 @@ pub view Notices() {
         <button class="small" on.click={desk.close_file()}>"Forget this file"</button>
       </div>
     }
+    if desk.unsaved_file_problem is some(message) {
+      <div class="unsaved alert danger" role="alert"><p>{message}</p></div>
+    }
     if desk.jumps.first() is some(first) {
       <Doubt notice={:jumps} topic="issue numbers" text={about_jumps(first, desk.jumps.size)}/>
     }

@@ -1,7 +1,7 @@
 // What the page says about a file that it couldn't save.
 import random
 import test_tabs { BrowserTab, css, open_tab, role, wait }
-import ./fixture { open_file, save_archive }
+import ./fixture { open_file, open_with, save_archive }
 
 with test_tabs
 
@@ -39,6 +39,31 @@ test "with no older file that can be read, a reload brings back the made-up arch
     == ["ours.csv isn't saved on this device. A reload brings back the made-up archive."]
 }
 
+test "another change that can't be saved is still reported, and doesn't call the file unsaved" {
+  tab = open_with(issues_to(20))
+  tab.set_storage_full(true)
+  if each(false, true) {
+    tab.click("Put away the notice about issue numbers")
+  } else {
+    tab.click("Archive")
+    tab.click("Back to the made-up archive")
+  }
+
+  expect tab.screen().contains("Your changes couldn't be saved on this device.")
+  expect tab.count(css(".unsaved")) == 0 and tab.count(css(".jumps")) == 0
+}
+
+test "putting away an unsaved file's notice hides nothing about the older file" {
+  tab = open_with(issues_to(20))
+  tab.set_storage_full(true)
+  open_file(tab, "ours.csv", issues_to(21))
+  tab.click("Put away the notice about issue numbers")
+  expect tab.count(css(".jumps")) == 0 and tab.is_visible(css(".unsaved"))
+  expect not tab.screen().contains("couldn't be saved")
+  tab.reload()
+  expect tab.has_text(css(".jumps"), "from 1 to 20")
+}
+
 // Returns the open archive as the message would name it.
 fn open_archive(tab: BrowserTab) -> Text {
   heading = tab.texts(css("hgroup p"))[0]
@@ -50,7 +75,7 @@ fn open_archive(tab: BrowserTab) -> Text {
 test "a file that a reload takes away has said so, and named what comes back, and no other has" {
   set_time_limit(3m)
   var rng = random.new(each(0..40))
-  tab = open_tab("/")
+  tab = open_with(issues_to(20))
   open_file(tab, "ours.csv", issues_to(20))
   for _ in 0..2 + rng.below(7) {
     tab.set_storage_full(rng.below(2) == 0)

@@ -1,3 +1,4 @@
+import ../archive { Kind }
 import ../blame { blame }
 import ../filter { Filter }
 import ../helpers { find }
@@ -17,4 +18,13 @@ test "the little river is the team's fault, and the grouse is Bengt's" {
   expect blame(find(answers, "EMÅN")) == :team
   expect blame(find(answers, "ORRE")) == :one_setter("Bengt")
   expect favorites.all(word => answers.any(it => it.subject == word))
+}
+
+test "it has 154 answer repeats, 120 clue repeats and 16 picture repeats" {
+  made = archive()
+  counts = Kind.all.map(kind => {
+    history.measure(made, kind, HouseRules {}).sum(it => it.uses.count(use => use.is_repeat()))
+  })
+
+  expect counts == [154, 120, 16]
 }

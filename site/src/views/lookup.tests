@@ -1,5 +1,5 @@
 import test_tabs { BrowserTab, css }
-import ./fixture { open_small }
+import ./fixture { open_small, open_with }
 
 with test_tabs
 
@@ -38,4 +38,31 @@ test "Enter opens the first match, and does nothing for a word that has never be
   expect tab.texts(css("dialog h2")) == ["FIKA"]
   tab.click("Close")
   expect tab.value("Look up") == ""
+}
+
+test "a picture is the same with or without its emoji, to the count and to the lookup" {
+  tab = open_with("""
+    issue,setter,puzzle,answer,picture
+    1,Siv,Mini,EKA,🚣 Roddbåt
+    1,Siv,Mini,EK,🌳
+    2,Bo,Mini,JOLLE,roddbåt
+    2,Bo,Mini,LIND,🌳
+    3,Siv,Mini,SNIPA,🚣 Roddbat
+    3,Siv,Mini,GRAN,🌲
+    """)
+  tab.click("Pictures")
+  expect tab.is_visible("Who is behind 2 repeats") and tab.is_visible("Issue 2: 2 repeats")
+  for typed in ["Roddbåt", "🚣 Roddbåt", "roddbåt ⛵"] {
+    expect look_up(tab, typed) == ["🚣 Roddbåt picture, last in 2"]
+    tab.press("enter")
+    expect tab.count(css("dialog tbody tr")) == 2
+    tab.click("Close")
+  }
+
+  expect look_up(tab, "🌳") == ["🌳 picture, last in 2"]
+  expect look_up(tab, "🚣") == [
+    "🚣 Roddbat picture, last in 3",
+    "🚣 Roddbåt picture, last in 2",
+    "🚣 has never been an answer",
+  ]
 }

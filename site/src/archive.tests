@@ -55,3 +55,34 @@ test "a clue or a picture with anything to read in it is counted, unless that's 
 
   expect Text.from_chars(uncounted.filter(c => unicode.category(c).label != "Pd")) == ""
 }
+
+fn subject_of(kind: Kind, text: Str) -> Text {
+  source = Archive([entry(1, "OS")], Lexicon()) catch _ { panic("issue 1 is published") }
+  source.subject(kind, Entry { ..entry(1, text), clue: text, picture: text })
+}
+
+fn with_property(name: Str) -> List<Char> {
+  ranges = unicode.property_ranges(name) else panic("Unicode has {name}")
+  ranges.chunks(2)
+    .list()
+    .flat_map(it => List.filled_by(it[1] - it[0] + 1, at => it[0] + at))
+    .filter_map(code => Char.of(code))
+}
+
+test "no emoji or other symbol counts in a picture that has a letter or a digit" {
+  strays = (with_property("S") + with_property("Extended_Pictographic")).filter(c => {
+    subject_of(:picture, "{c} Rodd{c}båt{c}\u{fe0f}") != "RODDBÅT"
+      or subject_of(:picture, "7{c}") != "7"
+  })
+
+  expect strays.size == 0
+}
+
+test "every symbol counts in an answer and in a clue, and in a picture that has nothing else" {
+  strays = with_property("S").filter(c => {
+    [Kind.answer, :clue].any(kind => subject_of(kind, "{c} Båt") == "BÅT")
+      or subject_of(:picture, "{c}!") != spell("{c}")
+  })
+
+  expect Text.from_chars(strays) == ""
+}

@@ -62,3 +62,35 @@ test "only eight are listed, and an exact match is never among those left out" {
   matches = found(archive_of(longer + [used("bok", 2, picture: "Ek")]), "ek")
   expect matches == ["picture EK"] + List.filled_by(7, at => "answer EK{at}")
 }
+
+// Most of these are several characters, and some have a digit or a letter among them.
+const emoji: List<Text> = [
+  "", "🚣", "🚣🏽\u{200d}♀\u{fe0f}", "🇸🇪", "1\u{fe0f}\u{20e3}", "2\u{20e3}", "#\u{fe0f}\u{20e3}",
+  "ℹ\u{fe0f}", "Ⓐ", "🚬\u{20e0}", "+", "¨",
+]
+
+type Emoji = Int where 0 <= it < 12
+type Vowel = Int where 0 <= it < 8
+data Drawing { vowel: Vowel, has_digit: Bool, before: Emoji, inside: Emoji, after: Emoji }
+
+fn Drawing.typed(self) -> Text {
+  digit = if @has_digit { " 1" } else { "" }
+  "{emoji[@before]}b{emoji[@inside]}{vowels[@vowel].0}t{digit}{emoji[@after]}"
+}
+
+fn Drawing.plain(self) -> Text { "B{vowels[@vowel].1}T{if @has_digit { "1" } else { "" }}" }
+
+test "whatever their emoji, pictures are counted and found by just their letters and digits" (
+  drawings: List<Drawing>,
+  wanted: Drawing,
+) {
+  source = archive_of(drawings.map(it => used("EK", 1, picture: it.typed())))
+  pictures = history.measure(source, :picture, HouseRules {})
+  plain = drawings.map(it => it.plain())
+  expect pictures.map(it => (it.subject, it.uses.size))
+    == Set.of(plain).keys().map(it => (it, plain.count(other => other == it)))
+  expect find(pictures, source.lexicon, wanted.typed()).map(it => (it.subject, it.is_exact))
+    == [wanted.plain(), "{wanted.plain()}1"]
+      .filter(it => plain.has(it))
+      .map(it => (it, it == wanted.plain()))
+}

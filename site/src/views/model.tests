@@ -20,21 +20,25 @@ const phrases: List<(Text, Text)> = [
   ("För", "FÖR"),
 ]
 
+// An emoji counts in a clue, but not in a picture that has a letter.
+const clues: List<(Text, Text)> = phrases + [("🐑 Får", "🐑FÅR")]
+const pictures: List<(Text, Text)> = phrases + [("🐑 Får", "FÅR"), ("🐑 Far", "FAR"), ("🐑", "🐑")]
+
 pub data Row { issue: Int, setter: Text, puzzle: Text, answer: Int, clue: Int, picture: Int }
 
 pub fn Row.subject(self, kind: Kind) -> Text {
   match kind {
     :answer => words[@answer].1
-    :clue => phrases[@clue].1
-    :picture => phrases[@picture].1
+    :clue => clues[@clue].1
+    :picture => pictures[@picture].1
   }
 }
 
 pub fn Row.typed(self, kind: Kind) -> Text {
   match kind {
     :answer => words[@answer].0
-    :clue => phrases[@clue].0
-    :picture => phrases[@picture].0
+    :clue => clues[@clue].0
+    :picture => pictures[@picture].0
   }
 }
 
@@ -51,8 +55,8 @@ pub fn Model.drawn(seed: u64) -> Model {
     setter: setters[rng.below(setters.size)],
     puzzle: puzzles[rng.below(puzzles.size)],
     answer: rng.below(words.size),
-    clue: rng.below(phrases.size),
-    picture: rng.below(phrases.size),
+    clue: rng.below(clues.size),
+    picture: rng.below(pictures.size),
   })
 
   Model {
@@ -73,7 +77,7 @@ pub fn Model.csv(self) -> Text {
 }
 
 pub fn Model.subjects(self, kind: Kind) -> List<Text> {
-  known = if kind == :answer { words } else { phrases }
+  known = if kind == :answer { words } else if kind == :clue { clues } else { pictures }
   Set.of(known.map(it => it.1))
     .keys()
     .filter(it => not it.is_empty() and @rows.any(row => row.subject(kind) == it))

@@ -1,6 +1,6 @@
 // Everything that the magazine has printed, and what's drafted for its coming issues.
 import ./lexicon { Lexicon }
-import ./spelling { differ_by_a_vowel, spell, spell_phrase }
+import ./spelling { differ_by_a_vowel, spell, spell_phrase, spell_picture }
 
 // The charts have a column for each issue, so one archive can't span more than this.
 pub const max_issues = 600
@@ -143,10 +143,10 @@ spec fn is_jump(before: Int, after: Int, entries: [Entry]) -> Bool {
 
 // Returns what `entry` counts as a use of. That's empty if it has no clue, or no picture.
 pub fn Archive.subject(self, kind: Kind, entry: Entry) -> Text {
-  spec spelled = if kind == :answer {
-    spell(entry.answer)
-  } else {
-    spell_phrase(written(kind, entry))
+  spec spelled = match kind {
+    :answer => spell(entry.answer)
+    :clue => spell_phrase(entry.clue)
+    :picture => spell_picture(entry.picture)
   }
 
   claim if kind == :answer and @lexicon.words.has(spelled) {
@@ -158,7 +158,7 @@ pub fn Archive.subject(self, kind: Kind, entry: Entry) -> Text {
   match kind {
     :answer => @lexicon.word_of(spell(entry.answer))
     :clue => spell_phrase(entry.clue)
-    :picture => spell_phrase(entry.picture)
+    :picture => spell_picture(entry.picture)
   }
 }
 

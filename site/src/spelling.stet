@@ -6,7 +6,7 @@ import unicode
 const loose_dot: Char = '\u{307}'
 
 // Returns `text` as it would stand in a grid: in capitals, without spaces or punctuation. Two
-// answers, clues or picture subjects are the same if they're spelled the same.
+// answers are the same if they're spelled the same.
 pub fn spell(text: Str) -> Text {
   claim result.chars.list() == spelled(composed(text))
 
@@ -20,6 +20,48 @@ pub fn spell_phrase(text: Str) -> Text {
 
   letters = spell(text)
   if letters.is_empty() { signs(text) } else { letters }
+}
+
+// "🚣 Roddbåt" is the same picture as "Roddbåt", but "🌳" isn't the same as "🌲".
+pub fn spell_picture(text: Str) -> Text { picture_words(text) else spell_phrase(text) }
+
+// Spells `text` without its emoji and other symbols, or returns none if that leaves no letter or
+// digit.
+pub fn picture_words(text: Str) -> Text? {
+  claim if result is some(words) {
+    vowels(words.chars.list()) == vowels(spelled(composed(text)))
+  }
+
+  typed = unicode.nfc(text).chars.list()
+  var kept = List<Char>(), is_in_symbol = false
+  for at, c in typed {
+    invariant vowels(kept) == vowels(spelled(typed[..at]))
+
+    // A mark goes with what it's put on, but a ring or dots are never dropped.
+    if unicode.mark_category(c) is none or c is '\u{30a}' | '\u{308}' {
+      is_in_symbol = starts_with_symbol(typed[at..])
+    }
+
+    if fills_square(c) {
+      kept += capitals(c).filter(it => is_guarded(it) or not is_in_symbol)
+    }
+  }
+
+  if kept.any(c => unicode.is_letter(c) or unicode.is_digit(c)) {
+    Text.from_chars(kept)
+  } else {
+    none
+  }
+}
+
+// Unicode has the emoji ℹ️ among its letters, and makes one such as 1️⃣ of a digit and a keycap.
+fn starts_with_symbol(typed: [Char]) -> Bool {
+  match typed {
+    ['ℹ', ..] => true
+    [key, '\u{20e3}', ..] | [key, '\u{fe0f}', '\u{20e3}', ..] if key is '0'..='9' | '#' | '*' =>
+      true
+    else => unicode.category(typed[0]).label.starts_with("S")
+  }
 }
 
 // Returns the punctuation in `text`. Dashes are left out, since one often marks an empty cell.
@@ -69,12 +111,15 @@ pub proof fn spellings_stay_apart(one: Str, other: Str) {
   require differ_by_a_vowel(one, other)
   claim spell(one) != spell(other)
   claim spell_phrase(one) != spell_phrase(other)
+  claim spell_picture(one) != spell_picture(other)
 
   (these, those) = (composed(one), composed(other))
   prove every here in 0..these.size {
     every there in 0..those.size {
       if first_differ_at(these, here, those, there) {
-        spelled(these) != spelled(those) and spelled(these).size > 0 and spelled(those).size > 0
+        vowels(spelled(these)) != vowels(spelled(those))
+          and spelled(these).size > 0
+          and spelled(those).size > 0
       }
     }
   } by {
@@ -84,10 +129,18 @@ pub proof fn spellings_stay_apart(one: Str, other: Str) {
   }
 }
 
+// Whatever emoji they have, two pictures are only one if they have the same a, å, ä, o and ö, in
+// the same order.
+pub proof fn pictures_keep_their_vowels(one: Str, other: Str) {
+  require vowels(spelled(composed(one))) != vowels(spelled(composed(other)))
+  claim spell_picture(one) != spell_picture(other)
+}
+
 pub proof fn swedish_letters_stay_apart(these: [Char], here: Int, those: [Char], there: Int) {
   require 0 <= here < these.size and 0 <= there < those.size
   require first_differ_at(these, here, those, there)
   claim spelled(these) != spelled(those)
+  claim vowels(spelled(these)) != vowels(spelled(those))
   claim spelled(these).size > 0 and spelled(those).size > 0
 
   prove spelled(these)
@@ -116,6 +169,8 @@ spec fn first_differ_at(these: [Char], here: Int, those: [Char], there: Int) -> 
 
 // The claims have their own list, so that a letter can't drop out of them and the code at once.
 spec fn is_vowel(c: Char) -> Bool { ['a', 'å', 'ä', 'o', 'ö', 'A', 'Å', 'Ä', 'O', 'Ö'].has(c) }
+
+spec fn vowels(letters: [Char]) -> [Char] { letters.filter(is_vowel) }
 
 // In Unicode, each of these small letters comes 32 places after its capital.
 spec fn is_same_letter(one: Char, other: Char) -> Bool {

@@ -38,6 +38,15 @@ test "a Swedish letter never matches a plain one, whatever surrounds it" (
   expect Set.of(spellings).size == 5
 }
 
+test "a picture keeps its ring or dots, even if an emoji has come between them and their letter" {
+  expect spell_picture("ba🚣\u{30a}t") != "BAT" and spell_picture("ko🐄\u{308}") != "KO"
+}
+
+test "a picture that's only emoji is spelled as it stands, even if one holds a digit or a letter" {
+  expect ["1\u{fe0f}\u{20e3} 🌳", "ℹ\u{fe0f}🌳", "&"].map(it => spell_picture(it))
+    == ["1\u{20e3}🌳", "ℹ🌳", "&"]
+}
+
 test "words sort in Swedish order" {
   words: List<Text> = ["ÖL", "ÄRA", "ÅR", "ZON", "IDOL", "IDÉ", "OS", "AL"]
   expect words.sorted_by(word => sort_key(word))

@@ -124,3 +124,24 @@ test "a clue that's only a sign is recycled like any other, but a lone dash is n
   tab.type("Look up", "&")
   expect tab.texts(css(".option")) == ["& clue, last in 4"]
 }
+
+test "a clue that isn't written yet is never recycled, and its setter isn't asked about it" {
+  tab = open_with("""
+    issue,setter,puzzle,answer,clue,draft
+    1,Siv,Mini,EKA,Får,
+    2,Bo,Mini,AL,?,yes
+    2,Bo,Mini,EK,?,yes
+    2,Bo,Mini,ASK,???,yes
+    2,Bo,Mini,ALM,? ? ?,yes
+    2,Bo,Mini,OCH,&,yes
+    2,Bo,Mini,SAMT,&,yes
+    2,Bo,Mini,BAGGE,Får?,yes
+    """)
+  tab.click("Coming issues")
+  expect items(tab, "Recycled clues").size == 2
+  tab.click("Copy a note for Bo")
+  expect (tab.copied() else "").lines()[1..].sorted() == [
+    "- Mini: the clue “&” for SAMT. It's in this issue too, and has to rest for 12 issues.",
+    "- Mini: the clue “Får?” for BAGGE. It's in issue 1, and has to rest for 12 issues.",
+  ]
+}

@@ -86,3 +86,39 @@ test "every symbol counts in an answer and in a clue, and in a picture that has 
 
   expect Text.from_chars(strays) == ""
 }
+
+// The first eleven are question marks, spaces, dashes and what can't be seen.
+const pieces: List<Text> = [
+  "?",
+  "??",
+  "¿",
+  "？",
+  " ",
+  "\u{a0}",
+  "\n",
+  "-",
+  "–",
+  "—",
+  "\u{200b}",
+  "&",
+  "!",
+  "å",
+  "7",
+  "❓",
+]
+
+type Piece = Int where 0 <= it < 16
+type Phrase = List<Piece> where it.size <= 4
+
+test "a clue or a picture is none just if it has nothing but question marks, spaces and dashes" (
+  phrase: Phrase,
+) {
+  text = phrase.map(at => pieces[at]).join("")
+  for kind in [Kind.clue, :picture] {
+    expect subject_of(kind, text).is_empty() == phrase.all(at => at < 11)
+  }
+}
+
+test "a question mark still counts among other signs" {
+  expect ["&?", "?!", "? !"].map(it => subject_of(:clue, it)) == ["&?", "?!", "?!"]
+}

@@ -78,6 +78,20 @@ test "puzzle types that differ only by their stars stay apart" {
   expect opened.entries.map(it => it.puzzle) == types
 }
 
+test "a question mark still counts in a puzzle type, and in a setter's name that has no letters" {
+  names: List<(Text, Text)> = [("?", "Kryss?"), ("??", "Kryss"), ("-", "?")]
+  opened = parse(header + names.map(it => "1,{it.0},{it.1},OS,,").join("\n"))
+  expect opened.entries.map(it => (it.setter, it.puzzle)) == names
+}
+
+test "a row that only lists a word may have a question mark where it may have a dash" {
+  blank = each("-", "?")
+  opened = parse(
+    "issue,setter,puzzle,answer,clue,picture,form_of\n1,Siv,Mini,OS,,,\n,,,ÅRET,{blank},{blank},ÅR"
+  )
+  expect opened.lexicon.word_of("ÅRET") == "ÅR"
+}
+
 test "only the word list can join two answers that differ by a vowel" {
   rows = "{header}1,Siv,Mini,Man,,\n2,Siv,Mini,Män,,\n3,Siv,Mini,Mån,,\n"
   (unlisted, listed) = (parse(rows), parse("{rows},,,män,,man"))

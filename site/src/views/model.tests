@@ -17,7 +17,7 @@ const words: List<(Text, Text)> = [
 
 const phrases: List<(Text, Text)> = [
   ("", ""), ("Far", "FAR"), ("For", "FOR"), ("Får", "FÅR"), ("får!", "FÅR"), ("Fär", "FÄR"),
-  ("För", "FÖR"),
+  ("För", "FÖR"), ("?", ""),
 ]
 
 // An emoji counts in a clue, but not in a picture that has a letter.

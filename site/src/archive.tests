@@ -44,7 +44,7 @@ test "a listed form counts as its word, and has that word's length" {
 }
 
 // An entry whose subject is empty gets no history, so nothing could ever be said about it.
-test "a clue or a picture with anything to read in it is counted, unless that's a dash" {
+test "a clue or a picture with anything to read in it is counted, but for a dash or a question mark" {
   source = Archive([entry(1, "OS")], Lexicon())
   uncounted = List.filled_by(0x110000, code => code).filter_map(code => Char.of(code)).filter(c => {
     can_be_read = unicode.is_letter(c) or unicode.is_digit(c) or unicode.is_punctuation_or_symbol(c)
@@ -53,7 +53,8 @@ test "a clue or a picture with anything to read in it is counted, unless that's 
     [Kind.clue, :picture].any(kind => source.subject(kind, written).is_empty())
   })
 
-  expect Text.from_chars(uncounted.filter(c => unicode.category(c).label != "Pd")) == ""
+  expect Text.from_chars(uncounted.filter(c => unicode.category(c).label != "Pd"))
+    == "?¿\u{61f}⁇︖﹖？"
 }
 
 fn subject_of(kind: Kind, text: Str) -> Text {

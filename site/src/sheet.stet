@@ -133,12 +133,17 @@ fn Reading.add(edit self, row: csv.Reader) {
     else fail Unreadable { reason: "its issue has to be a running number, such as 148." }
   is_draft = read_draft(unicode.name_key(cell(row, "draft")))
     else fail Unreadable { reason: "its draft has to be yes, no or blank." }
-  setter = @name_in(row, "setter", name => spell_phrase(name))
+  setter = @name_in(row, "setter", setter_key)
 
   // A type's signs count, since "Kryss *" and "Kryss **" may be two levels.
   puzzle = @name_in(row, "puzzle", name => spell(name) + signs(name))
   (clue, picture) = (cell(row, "clue"), cell(row, "picture"))
   @entries.push(Entry { issue, setter, puzzle, answer, clue, picture, is_draft })
+}
+
+fn setter_key(name: Str) -> Text {
+  letters = spell(name)
+  if letters.is_empty() { signs(name) } else { letters }
 }
 
 // Whether a row says something about a word, and nothing that only a use has.

@@ -14,13 +14,19 @@ pub fn spell(text: Str) -> Text {
   Text.from_chars(squares(unicode.nfc(text).chars.list()))
 }
 
-// A clue or a picture that has nothing but signs, such as "&" for OCH, is compared by those.
+// A clue or a picture that has nothing but signs, such as "&" for OCH, is compared by those. If
+// they're all question marks, it hasn't been written yet.
 pub fn spell_phrase(text: Str) -> Text {
   claim spell(text).is_empty() or result == spell(text)
 
   letters = spell(text)
-  if letters.is_empty() { signs(text) } else { letters }
+  if not letters.is_empty() { return letters }
+  marks = signs(text)
+  if marks.chars.all(c => is_question_mark(c)) { "" } else { marks }
 }
+
+// These are the plain, Spanish, Arabic, double, vertical, small and wide ones.
+fn is_question_mark(c: Char) -> Bool { c is '?' | '¿' | '\u{61f}' | '⁇' | '︖' | '﹖' | '？' }
 
 // "🚣 Roddbåt" is the same picture as "Roddbåt", but "🌳" isn't the same as "🌲".
 pub fn spell_picture(text: Str) -> Text { picture_words(text) else spell_phrase(text) }

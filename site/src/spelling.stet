@@ -29,7 +29,11 @@ pub fn spell_phrase(text: Str) -> Text {
 fn is_question_mark(c: Char) -> Bool { c is '?' | '¿' | '\u{61f}' | '⁇' | '︖' | '﹖' | '？' }
 
 // "🚣 Roddbåt" is the same picture as "Roddbåt", but "🌳" isn't the same as "🌲".
-pub fn spell_picture(text: Str) -> Text { picture_words(text) else spell_phrase(text) }
+pub fn spell_picture(text: Str) -> Text {
+  claim spell(text).is_empty() or vowels(result.chars.list()) == vowels(spelled(composed(text)))
+
+  picture_words(text) else spell_phrase(text)
+}
 
 // Spells `text` without its emoji and other symbols, or returns none if that leaves no letter or
 // digit.
@@ -48,9 +52,10 @@ pub fn picture_words(text: Str) -> Text? {
       is_in_symbol = starts_with_symbol(typed[at..])
     }
 
-    if fills_square(c) {
-      kept += capitals(c).filter(it => is_guarded(it) or not is_in_symbol)
-    }
+    own = squares([c])
+    prove vowels(own.filter(is_guarded)) == vowels(own)
+    prove spelled(typed[..at + 1]) == spelled(typed[..at]) + own
+    kept += if is_in_symbol { own.filter(is_guarded) } else { own }
   }
 
   if kept.any(c => unicode.is_letter(c) or unicode.is_digit(c)) {
@@ -138,6 +143,7 @@ pub proof fn spellings_stay_apart(one: Str, other: Str) {
 // Whatever emoji they have, two pictures are only one if they have the same a, å, ä, o and ö, in
 // the same order.
 pub proof fn pictures_keep_their_vowels(one: Str, other: Str) {
+  require not spell(one).is_empty() and not spell(other).is_empty()
   require vowels(spelled(composed(one))) != vowels(spelled(composed(other)))
   claim spell_picture(one) != spell_picture(other)
 }

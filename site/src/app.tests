@@ -38,6 +38,13 @@ test "both screens and a word's sheet fit a phone, even with long words and name
   expect not tab.overflows_horizontally(css("dialog"))
 }
 
+test "all three bar charts are in sight on a phone" {
+  tab = open_tab("/")
+  tab.resize(390, 800)
+  charts = tab.bounding_boxes(css(".chart"))
+  expect charts.map(it => it.x >= 0.0 and it.x + it.width <= 390.0) == [true, true, true]
+}
+
 test "clicking and typing at random breaks nothing" {
   set_time_limit(2m)
   open_small().run_random_steps(120)

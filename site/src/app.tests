@@ -45,6 +45,20 @@ test "all three bar charts are in sight on a phone" {
   expect charts.map(it => it.x >= 0.0 and it.x + it.width <= 390.0) == [true, true, true]
 }
 
+// A part that scrolls by itself doesn't make the page overflow, so this looks at each element.
+test "at any width, all of the dashboard and its notices are inside the window" {
+  set_time_limit(2m)
+  row = "Anna-Karin Lindqvist,Stora bildkrysset,MIDSOMMARNATTSDRÖMMARNA,x"
+  heading = "Korrekturläsarens_anteckningar_inför_nästa_nummer"
+  tab = open_with("issue,setter,puzzle,answer,{heading}\n1,{row}\n2,{row}\n20,Bo,Mini,OS,")
+  for width in [320, 360, 390, 540, 640, 641, 760, 900, 1080, 1081, 1280] {
+    tab.resize(width, 800)
+    boxes = tab.bounding_boxes(css("main *, .notices *"))
+    expect (width, boxes.count(it => it.x < 0.0 or it.x + it.width > F64(width))) == (width, 0)
+    expect not tab.overflows_horizontally(css(".bar, .notices p"))
+  }
+}
+
 test "clicking and typing at random breaks nothing" {
   set_time_limit(2m)
   open_small().run_random_steps(120)

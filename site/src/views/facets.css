@@ -61,16 +61,3 @@ i.colleague { opacity: 0.42 }
 @media (pointer: coarse) {
   .bar { min-height: 2.2rem }
 }
-
-/* Side by side, the charts leave the timeline within reach of a thumb. */
-@media (max-width: 640px) {
-  .charts {
-    display: flex;
-    overflow-x: auto;
-    gap: 1.25rem;
-    margin-inline: -1rem;
-    padding-inline: 1rem;
-  }
-
-  .chart { flex: 0 0 16.5rem }
-}

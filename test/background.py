@@ -1,13 +1,14 @@
 #!/usr/bin/env python3
-"""Checks that the page's background reaches the bottom of the window.
+"""Checks that the page's background fills the window, on both screens and in light and dark.
 
 A page test can't see a pixel's color, so this has Chromium take pictures of single pixels.
 """
-import json, sys
+import itertools, json, sys
 
 import chromium
 
 SHORT = {"name": "short.csv", "text": "issue,setter,puzzle,answer\n1,Siv,Mini,OS"}
+WINDOWS = [(390, 2400), (1280, 1600), (2560, 1440)]
 
 
 def pixel(tab, x, y):
@@ -19,9 +20,20 @@ def check(tab, address):
     tab.visit(address, "Krysslyktan")
     tab.run(f"localStorage.setItem('archive', {json.dumps(json.dumps(SHORT))})")
     tab.visit(address, "short.csv")
-    tab.call("Emulation.setDeviceMetricsOverride", width=1280, height=1600, deviceScaleFactor=1, mobile=False)
-    if pixel(tab, 0, 0) != pixel(tab, 0, 1599):
-        sys.exit("The background stops before the bottom of the window.")
+    papers, bad = set(), []
+    for scheme, screen, (width, height) in itertools.product(["light", "dark"], [0, 1], WINDOWS):
+        tab.call("Emulation.setEmulatedMedia", features=[{"name": "prefers-color-scheme", "value": scheme}])
+        tab.call("Emulation.setDeviceMetricsOverride", width=width, height=height, deviceScaleFactor=1,
+                 mobile=False)
+        tab.run(f"document.querySelectorAll('.screens [role=tab]')[{screen}].click()")
+        corners = {pixel(tab, x, y) for x in (0, width - 1) for y in (0, height - 1)}
+        papers |= corners
+        if len(corners) > 1:
+            bad.append((scheme, screen, width))
+    if bad:
+        sys.exit(f"The window's corners differ in color for these schemes, screens and widths: {bad}")
+    if len(papers) != 2:
+        sys.exit(f"There should be one color for light and one for dark, but there were {len(papers)}.")
 
 
 chromium.run(check)

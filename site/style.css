@@ -14,7 +14,7 @@
   --rested: light-dark(#1d7044, #6fd19a);
 }
 
-body { background: var(--paper) }
+html, body { background: var(--paper) }
 h1, h2, h3, p { margin: 0 }
 h2 { font-family: var(--font-heading) }
 

@@ -39,9 +39,12 @@ pub data Column { number: Int, heading: Text }
 
 // Returns the columns that `parse` passes over, though they have something below their heading.
 pub fn ignored_columns(text: Str) -> List<Column> {
-  rows = csv.rows(text, separator_of(text))
-  headings = rows.first() else return []
-  ignored_among(headings, rows[1..])
+  var rows = csv.named_reader(text, separator_of(text))
+
+  // This is only a shortcut, so that most files aren't read twice.
+  if rows.names.all(is_read) { return [] }
+  below = rows.read_all()
+  ignored_among(rows.names, below)
 }
 
 fn ignored_among(headings: [Text], rows: [List<Text>]) -> List<Column> {

@@ -5,7 +5,7 @@ A crossword editor's dashboard. It finds the answers, clues and picture subjects
 It's a web page with no server, written in Stet. Stet's pages are experimental, and this one has only been tried in Chromium.
 
     stet run --watch    # serves it at http://127.0.0.1:8080 (needs Node 22.15 or later)
-    stet test           # runs the tests, and with --scripts the one in test/ (needs Python 3.10)
+    stet test           # runs the tests, and with --scripts those in test/ (needs Python 3.10)
     stet release        # writes the site to site/dist
 
 ## Using it
@@ -39,23 +39,25 @@ The page guesses at neither numbering nor headings. The file opens, and a notice
 - **A jump in the issue numbers** is where two neighboring issues that have rows, printed or drafted, are more than 12 apart, as 2512 and 2601 are. The notice names the first such pair, how many issues that's counted as and how many jumps there are, and asks for running numbers.
 - **An ignored column** is named if it has anything but spaces below its heading: as it was written, or by its number if it has no heading. The notice also lists the nine headings that are read.
 - **Each of those two can be put away.** That's saved with the file, so it lasts through a reload, and until a file is next opened.
-- **A file that can't be saved,** as one over about 5 MB can't, stays open until you reload, and the older file is kept. For as long as that's so, the page says that the file isn't saved, and what a reload will bring back: the older file, by name and issues, or the made-up archive. The older file comes back as it was left, with any notice that was put away.
+- **A file that can't be saved,** as one over about 5 MB can't, stays open until you reload, and the older file is kept. For as long as that's so, the page says that the file isn't saved, and what a reload will bring back: the older file, by name and issues, or the made-up archive. The older file comes back as it was left, so a notice that was put away on it stays away.
 
 ## What's proved, and what's only tested
 
 These are proved for every input. Each says where its proof stops.
 
-- **Swedish letters.** Two clues or picture subjects whose first difference is between a, å, ä, o and ö, such as "Smörgås!" and "smorgas", are never counted as one. Nor are two such answers, unless the word list has both under one word. Joining a separately saved ring to its letter, ignoring case, punctuation and invisible characters, and the Swedish order of lists are only tested.
+- **Swedish letters.** Two clues or picture subjects whose first difference is between a, å, ä, o and ö, such as "Smörgås!" and "smorgas", are never counted as one. Nor are two such answers, unless the word list has both under one word. Whatever emoji they have, two pictures with letters in them are only one if they have the same a, å, ä, o and ö in the same order. That emoji are left out of a picture, and nothing else is, is only tested. Joining a separately saved ring to its letter, ignoring case, punctuation and invisible characters, and the Swedish order of lists are only tested.
 - **Forms.** An answer is counted under the word that it's listed under, or else as itself, and has that word's length. A listing never moves another form, and is refused only if its form or its word is already under another word.
 - **The archive** has each row that it's given, in order of issue, and the rows of one issue keep their order. It's refused only if nothing is published, a draft doesn't come after all that is, or it spans more than 600 issues. The coming issues follow the last printed one without a break, and include every draft. Reading those rows and the word list from a file is only tested.
-- **Gaps.** Each subject has one history, with all of its entries and no others. That a clue or picture with anything but dashes in it has a subject is only tested, on every character. A use is marked too soon exactly if someone used its subject less than its rest before.
+- **Jumps.** The jumps that are found are just the pairs of neighboring issues with rows that are more than 12 apart, each once, with the earliest first.
+- **Ignored columns.** The columns that are found are just those that have something in them and an unknown heading, each with its own number and heading. Splitting the file into cells, telling a blank cell, and that every known heading really is read, are only tested.
+- **Gaps.** Each subject has one history, with all of its entries and no others. That a clue or picture has a subject unless it's all question marks, spaces and dashes is only tested, on every character and on drawn texts. A use is marked too soon exactly if someone used its subject less than its rest before.
 - **Rests.** A clue's and a picture's rest is the house rules' number. An answer's is the chosen share, rounded up, of the median printed gap of the other words of its length. None is under two issues.
 - **Filters.** Every filter counts just the printed uses that came too soon and that it chose, whoever had the earlier use, in whichever puzzle or issue. The timeline has one line for each subject with such a repeat, with its whole history, and the most repeated first. That the page then draws every dot is only tested.
 - **The verdict** follows rule 5 on all of a subject's printed repeats. It never names a setter who has none, or blames the team for what one setter did alone. The summary adds up the timeline's repeats by that verdict. Telling which names in a file are one setter's is only tested.
 - **Charts.** Each bar counts its own printed uses and repeats, under the other charts' filters, and splits the repeats by whether the same setter had the use just before. Its percent is the nearest one. A sheet's gap chart counts the printed gaps of its subject and of just its peers.
 - **A coming issue's warnings** have each use in its draft that's too soon, once, and no other. What to keep out is just the subjects that have a use, printed or drafted, less than their rest away, and aren't in that draft.
 - **Favorites.** A star counts for the word that it's listed under, and pressing one changes no other word's. Every favorite is listed: as offered if the archive has it and no use is less than its rest away, and otherwise as not ready or as not in the archive. The uses that are found in its way account for all of its wait. The order of a coming issue's lists is only tested.
-- **The lookup** lists only subjects that have the very letters that were typed, or the word that they're listed under, or a word with that meaning. It has an exact match whenever the archive does. Matching a meaning, and the order, are only tested.
+- **The lookup** lists only subjects that have the very letters that were typed, or the word that they're listed under, or a word with that meaning. What's typed is spelled by rule 8 for a picture, and an emoji by itself also finds the pictures that were written with it. It has an exact match whenever the archive does. Matching a meaning or a lone emoji, and the order, are only tested.
 
 No claim reaches the page itself: which archive, rules and filter it passes to those functions, what it saves, and all that it draws and says. That's tested in site/src/views:
 
@@ -63,6 +65,10 @@ No claim reaches the page itself: which archive, rules and filter it passes to t
 - whole_page.tests compares the timeline, the charts, the warnings and the favorites with the slow count in model.tests, on 20 drawn archives with their own rules and filters.
 - letters.tests takes BAR, BOR, BÅR, BÄR and BÖR through the lookup, the sheet, the stars, the filters and the notes.
 - favorites.tests follows the stars through drawn runs of files and presses.
+- notices.tests reads the notices back, puts them away, and checks that the figures stay the same.
+- unsaved.tests fills and empties the storage during drawn runs of steps, and then checks what the page said against a reload.
+
+app.tests checks that the dashboard is inside the window at widths from 320 to 1280, and test/background.py that the background fills it.
 
 test/large_archive.py opens 48,000 rows in the built page, and checks that no press starts an animation for each dot. It times nothing. Timed by hand in Chromium, that file opens in under a second, and a filter takes about a quarter of one.
 

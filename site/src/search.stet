@@ -38,6 +38,11 @@ pub fn find(histories: [History], lexicon: Lexicon, typed: Str) -> List<Match> {
     invariant matches.any(it => it.is_exact)
       == histories[..at].any(done => is_named_by(typed, done, lexicon))
     invariant matches.size == histories[..at].count(done => is_found_by(typed, done, lexicon))
+    invariant every it in matches {
+      any done in histories[..at] {
+        done.kind == it.kind and done.subject == it.subject and is_found_by(typed, done, lexicon)
+      }
+    }
 
     (kind, subject) = (history.kind, history.subject)
     wanted = if kind == :picture { picture } else { phrase }

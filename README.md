@@ -11,10 +11,10 @@ It's a web page with no server, written in Stet. Stet's pages are experimental, 
 ## Using it
 
 - **Repeats so far** is a timeline with a dot for each use and a red arc for each repeat. Press the bars for setter, issue, word length and puzzle type to filter it.
-- **Coming issues** lists a draft's tired answers, recycled clues and returning pictures, what else to keep out, and the favorites that have rested long enough. It can copy a note for each setter.
+- **Coming issues** lists a draft's tired answers, recycled clues and returning pictures, what else to keep out, and the favorites that have rested long enough. It can copy a note for each setter. This is also where you paste puzzles, change the draft, let warnings stand and mark the issue printed.
 - **Press any word,** or look one up, to see its forms, every use, and its gaps beside those of other words of its length. Star it there to make it a favorite.
 - **House rules** sets how soon is too soon.
-- **Archive** opens a CSV file of your own, and downloads the made-up one as an example. The file, the rules and the stars are saved only in your browser. If a saved file can no longer be read, the page says why. "Back to the made-up archive" forgets the saved copy without asking, since you still have the file.
+- **Archive** opens a CSV file of your own, and downloads the archive that's open. The file, your changes, the rules and the stars are saved only in your browser. If a saved file can no longer be read, the page says why. "Back to the made-up archive" forgets the saved copy, and resets the made-up archive if you've changed that.
 
 ## Its rules
 
@@ -32,12 +32,34 @@ The brief left some things open, and these were decided. Rules 4 and 5 have numb
 
 A file's separator is the comma, semicolon, tab or bar that its first row uses. A row with no issue, setter or puzzle only adds to the word list, so it's refused if it has no form_of or meaning, or has a clue, a picture or a draft's yes. Setters' names are compared by rule 1, and so are puzzle types, except that their signs count, as in "Kryss **". A form's meaning goes to its word, and the last one in the file is kept. A download has a ' before anything that a spreadsheet would run as a formula, such as the clue "-ändelse", and opening a file takes that off again.
 
+### From draft to print
+
+These three always hold:
+
+- The page shows just the figures, warnings and notes that it would show if you downloaded the archive and opened that.
+- A change touches only the entries that you chose, and one that's refused, canceled or undone leaves no trace.
+- Letting a warning stand never hides a use: no gap, rest, verdict, favorite or other warning changes.
+
+The work goes like this, in the made-up archive too. Any change that would give a file that can't be opened is refused, with the reason.
+
+- **Pasting.** A line is an answer, then an optional clue, then an optional picture. They're split at tabs, or at semicolons if the paste has no tab, and quotes are only text. Blank lines are skipped, but count in a line's number. A line with no answer, or with anything but empty cells after its picture, refuses the whole paste. Names are matched as in a file, and the entries go last in the issue.
+- **Changing and removing.** A changed entry keeps its place, and its cells in the ignored columns. A removed one takes those with it. If its row also had a form_of or a meaning, that stays with the old answer, in a row of its own, so the word list never changes. Printed entries can't be changed.
+- **Letting stand** covers one warning of one entry, which is then listed apart and left out of "to change" and the setter's note. The warning is back while its gap is shorter than when you let it stand. It starts afresh if the text becomes another word, clue or picture, even if you then change it back. The issue chart still counts it as too soon.
+- **"To change"** counts the entries that have a warning that doesn't stand.
+- **Only the earliest issue that has a draft can be marked printed.** The page asks first, and says how many entries are still to change.
+- **Undo** takes back each change in turn, until you reload or switch archives. It stops at a change that another tab made. Neither a change nor Undo brings back a notice that you put away.
+- **Changes are saved at once.** If they can't be, the page says so for as long as that's true, and the last saved copy is kept.
+- **Until you download your changes,** the page says so, and asks before it opens a file or goes back to the made-up archive. Undoing a change that you've downloaded is such a change too.
+- **The download** has your file's name, separator, columns and rows, in their order. Pasted rows come last, and so does a column that a change needed and the file didn't have.
+
+**The column `let_stand`** has what you let stand in that row. `clue:2:LITENFLOD` says that the clue "Liten flod" may stand at a gap of 2 or more. The first part is `answer`, `clue` or `picture`, and the last is the subject as it's compared: in capitals, without spaces or punctuation, and for an answer the word that it's listed under. Several are separated by spaces. Anything else in the cell, or a subject that the row no longer has, lets nothing stand.
+
 ### When a file may mislead
 
 The page guesses at neither numbering nor headings. The file opens, and a notice on both screens says what may be wrong. No notice changes a figure.
 
 - **A jump in the issue numbers** is where two neighboring issues that have rows, printed or drafted, are more than 12 apart, as 2512 and 2601 are. The notice names the first such pair, how many issues that's counted as and how many jumps there are, and asks for running numbers.
-- **An ignored column** is named if it has anything but spaces below its heading: as it was written, or by its number if it has no heading. The notice also lists the nine headings that are read.
+- **An ignored column** is named if it has anything but spaces below its heading: as it was written, or by its number if it has no heading. The notice also lists the ten headings that are read.
 - **Each of those two can be put away.** That's saved with the file, so it lasts through a reload, and until a file is next opened.
 - **A file that can't be saved,** as one over about 5 MB can't, stays open until you reload, and the older file is kept. For as long as that's so, the page says that the file isn't saved, and what a reload will bring back: the older file, by name and issues, or the made-up archive. The older file comes back as it was left, so a notice that was put away on it stays away.
 

@@ -15,6 +15,7 @@ pub const longest_step = 12
 pub type Issue = Int where 1 <= it <= 1_000_000
 
 // One answer in one puzzle. It has a written clue, a picture or both, and the other is empty.
+// `row` counts from the first below the file's headings, and tells two entries apart that are alike.
 pub data Entry {
   issue: Issue,
   setter: Text,
@@ -23,6 +24,7 @@ pub data Entry {
   clue: Text = "",
   picture: Text = "",
   is_draft: Bool = false,
+  row: Size = 0,
 }
 
 // The things that can be reused.

@@ -1,15 +1,16 @@
 // What the editor has open: an archive and the house rules, and all that's measured from them.
+import browser
 import json { Json }
 import storage
 import widgets/toasts
-import ./archive { Archive, Kind }
+import ./archive { Kind }
 import ./axis { Axis }
 import ./filter { length_band }
 import ./history { History }
 import ./plan { Warning }
 import ./rest { HouseRules }
 import ./sample/magazine
-import ./sheet { Column }
+import ./sheet { Contents }
 import ./spelling
 import ./stars
 
@@ -26,7 +27,7 @@ data Favorites { words: List<Text> = [] }
 Favorites is Json
 
 // A file is only saved if it can be read, but a later version may be stricter.
-type Saved = nothing | readable(Archive, ignored: List<Column>) | unreadable(reason: Text)
+type Saved = nothing | readable(Contents) | unreadable(reason: Text)
 
 // A slot keeps a value that it couldn't save. `stored_file` is never set, so it has just what's on
 // the device, whichever tab put it there.
@@ -37,9 +38,10 @@ live stored_file = storage.slot("archive", OwnFile {})
 live own_text = @own_file.value.text
 live saved = read_saved(@own_text)
 
-pub live is_made_up = @saved is not :readable(_, _)
+pub live is_made_up = @saved is not :readable(_)
 pub live name: Text = if @is_made_up { magazine.name } else { @own_file.value.name }
-pub live archive = if @saved is :readable(own, _) { own } else { magazine.archive() }
+live contents = if @saved is :readable(own) { own } else { made_up_contents() }
+pub live archive = @contents.archive
 
 pub live saved_file_problem: Text? = if @saved is :unreadable(reason) {
   "{@own_file.value.name} can't be read, so this is the made-up archive. {reason}"
@@ -57,7 +59,7 @@ pub live unsaved_file_problem: Text? = if @is_unsaved {
   none
 }
 
-pub live ignored_columns: List<Column> = if @saved is :readable(_, ignored) { ignored } else { [] }
+pub live ignored_columns = @contents.ignored_columns()
 pub live jumps = @archive.jumps()
 pub live notices_put_away = @own_file.value.put_away
 
@@ -116,6 +118,11 @@ pub fn close_file() {
   report_failed_save()
 }
 
+pub fn download() {
+  file_name = if @is_made_up { "archive.csv" } else { @name }
+  Files.download(File([@contents.grid.download()], file_name))
+}
+
 pub fn put_away(notice: Notice) {
   // Another tab may have saved a file whose notices haven't been seen.
   seen = @own_text
@@ -131,13 +138,15 @@ fn report_failed_save() {
 }
 
 fn describe(file: OwnFile) -> Text {
-  :readable(it, _) = read_saved(file.text) else return "the made-up archive"
-  "{file.name}, with issues {it.first_issue}–{it.last_published}"
+  :readable(it) = read_saved(file.text) else return "the made-up archive"
+  "{file.name}, with issues {it.archive.first_issue}–{it.archive.last_published}"
 }
 
 fn read_saved(text: Str) -> Saved {
   if text.is_empty() { return :nothing }
-  own = sheet.parse(text) catch refusal { return :unreadable(refusal.reason) }
-  ignored = sheet.ignored_columns(text) catch _ { panic("the same text was just read") }
-  :readable(own, ignored)
+  :readable(sheet.read_contents(text) catch refusal { return :unreadable(refusal.reason) })
+}
+
+fn made_up_contents() -> Contents {
+  sheet.read_contents(sheet.write(magazine.archive())) catch _ { panic("it's a valid archive") }
 }

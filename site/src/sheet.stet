@@ -3,6 +3,7 @@
 import csv
 import unicode
 import ./archive { Archive, Entry, Issue }
+import ./grid { Columns, Grid }
 import ./lexicon { Lexicon }
 import ./spelling { signs, spell, spell_phrase }
 
@@ -18,33 +19,36 @@ pub data Unreadable { reason: Text }
 // `meanings` has each form and its meaning, which wait until it's known what word the form is
 // under.
 type Reading {
+  grid: Grid,
   entries: List<Entry> = [],
   lexicon: Lexicon = Lexicon(),
   names: Map<Text, Text> = Map(),
   meanings: List<(Text, Text)> = [],
 }
 
-pub fn parse(text: Str) -> Archive fails Unreadable {
+// A file's cells, and what they say.
+pub data Contents { grid: Grid, archive: Archive }
+
+pub fn parse(text: Str) -> Archive fails Unreadable { read_contents(text).archive }
+
+pub fn read_contents(text: Str) -> Contents fails Unreadable {
   reading = read_rows(text) catch csv.ParseError(problem) {
     fail Unreadable { reason: "That isn't a CSV file that can be read ({problem})." }
   }
 
-  Archive(reading.entries, reading.lexicon) catch problem {
+  own = Archive(reading.entries, reading.lexicon) catch problem {
     fail Unreadable { reason: explain(problem) }
   }
+
+  Contents { grid: take reading.grid, archive: own }
 }
 
 // `number` counts from 1, and `heading` is as it was written.
 pub data Column { number: Int, heading: Text }
 
 // Returns the columns that `parse` passes over, though they have something below their heading.
-pub fn ignored_columns(text: Str) -> List<Column> {
-  var rows = csv.named_reader(text, separator_of(text))
-
-  // This is only a shortcut, so that most files aren't read twice.
-  if rows.names.all(is_read) { return [] }
-  below = rows.read_all()
-  ignored_among(rows.names, below)
+pub fn Contents.ignored_columns(self) -> List<Column> {
+  ignored_among(@grid.columns.headings, @grid.rows)
 }
 
 fn ignored_among(headings: [Text], rows: [List<Text>]) -> List<Column> {
@@ -78,17 +82,26 @@ fn is_filled(row: [Text], at: Int) -> Bool {
 }
 
 fn read_rows(text: Str) -> Reading {
-  var rows = reader(text, separator_of(text))
+  separator = separator_of(text)
+  var rows = reader(text, separator)
   if required.first_where(name => not rows.names.has(name)) is some(missing) {
     fail Unreadable { reason: "The first row has to name a column “{missing}”." }
   }
 
-  var reading = Reading {}
+  headings = csv.named_reader(text, separator).names.map(it => kept_heading(it))
+  names = headings.map(it => unicode.name_key(it))
+  var reading = Reading { grid: Grid { separator, columns: Columns { headings, names } } }
   while rows.next() {
-    if rows.row.all(it => it.is_blank()) { continue }
+    if rows.row.all(it => it.is_blank()) {
+      reading.grid.rows.push([])
+      continue
+    }
+
     reading.add(rows) catch problem {
       fail Unreadable { reason: "Row {rows.row_number}: {problem.reason}" }
     }
+
+    reading.grid.rows.push(rows.row.map(it => unescaped(it)))
   }
 
   for (form, meaning) in reading.meanings {
@@ -96,6 +109,11 @@ fn read_rows(text: Str) -> Reading {
   }
 
   reading
+}
+
+// A heading that began with a tab or a line break would be written with a ', and no longer be read.
+fn kept_heading(heading: Str) -> Text {
+  if is_read(heading) { unicode.trim(heading) } else { unescaped(heading) }
 }
 
 fn reader(text: Str, separator: csv.Separator) -> csv.Reader {
@@ -114,11 +132,11 @@ fn separator_of(text: Str) -> csv.Separator {
   csv.guess_separator(text)
 }
 
-fn cell(row: csv.Reader, column: Str) -> Text {
-  text = row.get(column) else ""
+fn cell(row: csv.Reader, column: Str) -> Text { unicode.trim(unescaped(row.get(column) else "")) }
 
-  // `write` puts a ' before whatever a spreadsheet would run as a formula, such as "-ändelse".
-  if text.has('\'') { unicode.trim(csv.unescape_formula(text)) } else { unicode.trim(text) }
+// A download has a ' before whatever a spreadsheet would run as a formula, such as "-ändelse".
+fn unescaped(text: Str) -> Text {
+  if text.has('\'') { csv.unescape_formula(text) } else { text }
 }
 
 fn Reading.add(edit self, row: csv.Reader) {
@@ -141,7 +159,16 @@ fn Reading.add(edit self, row: csv.Reader) {
   // A type's signs count, since "Kryss *" and "Kryss **" may be two levels.
   puzzle = @name_in(row, "puzzle", name => spell(name) + signs(name))
   (clue, picture) = (cell(row, "clue"), cell(row, "picture"))
-  @entries.push(Entry { issue, setter, puzzle, answer, clue, picture, is_draft })
+  @entries.push(Entry {
+    issue,
+    setter,
+    puzzle,
+    answer,
+    clue,
+    picture,
+    is_draft,
+    row: @grid.rows.size,
+  })
 }
 
 fn setter_key(name: Str) -> Text {
@@ -193,6 +220,7 @@ fn explain(problem: archive.Problem) -> Text {
   }
 }
 
+// Makes a file for an archive that has none, as the made-up one hasn't.
 pub fn write(source: Archive) -> Text {
   var out = csv.Writer.for_people(',')
   out.write_row(known_headings)
@@ -221,6 +249,5 @@ pub fn write(source: Archive) -> Text {
     }
   }
 
-  // Without this mark, Excel takes the file for another encoding and garbles å, ä and ö.
-  "\u{feff}{out.take_text()}"
+  out.take_text()
 }

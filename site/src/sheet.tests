@@ -8,6 +8,10 @@ fn refusal(text: Str) -> Text {
   "It was read."
 }
 
+fn download(text: Str) -> Text { read_contents(text).grid.download() }
+
+fn ignored_columns(text: Str) -> List<Column> { read_contents(text).ignored_columns() }
+
 test "the made-up archive reads back as it was written" {
   made = magazine.archive()
   expect parse(write(made)) == made
@@ -21,9 +25,10 @@ test "the meaning of a word that has no listed forms is written too" {
 test "a form's meaning goes to its word, even if the form is only listed in a later row" {
   rows: List<Text> = ["1,Siv,Mini,Året,,year", "2,Siv,Mini,Året,År,"]
   for ordered in [rows, rows.reversed()] {
-    opened = parse("issue,setter,puzzle,answer,form_of,meaning\n{ordered.join("\n")}")
+    text = "issue,setter,puzzle,answer,form_of,meaning\n{ordered.join("\n")}"
+    opened = parse(text)
     expect opened.lexicon.meaning_of("ÅR") == "year"
-    expect parse(write(opened)) == opened
+    expect parse(download(text)) == opened
   }
 }
 
@@ -138,15 +143,15 @@ test "whichever cells of a row are blank, it's refused or all the rest is kept" 
   blanks = each(0..512)
   row: List<Text> = List.filled_by(9, at => if (blanks >> at) & 1 == 1 { "" } else { full[at] })
   text = "{(required + optional).join(",")}\n1,Siv,Mini,OS,,,,,\n{row.join(",")}"
-  opened = parse(text) catch _ {
+  _ = parse(text) catch _ {
     is_use = row[..4] == full[..4]
     is_listing = row[..7].join("") == "ÅRET" and not row[7..].join("").is_empty()
     expect not is_use and not is_listing
     return
   }
 
-  download = write(opened)
-  expect row.filter(cell => not download.contains(cell)) == []
+  written = write(parse(text))
+  expect row.filter(cell => not written.contains(cell)) == []
 }
 
 test "an ignored column is found by any row, and spaces are nothing" {
@@ -197,9 +202,9 @@ test "no text makes it panic" (text: Text) {
 
 // The download puts a ' before such a cell, so that a spreadsheet doesn't run it as a formula.
 test "a clue that starts with a dash or an equals sign reads back as it was" {
-  opened = parse("issue,setter,puzzle,answer,clue,picture\n1,@siv,Mini,NING,-ändelse,=\n")
-  expect write(opened).contains("'-ändelse")
-  expect parse(write(opened)).entries.map(it => (it.setter, it.clue, it.picture))
+  text = "issue,setter,puzzle,answer,clue,picture\n1,@siv,Mini,NING,-ändelse,=\n"
+  expect download(text).contains("'-ändelse")
+  expect parse(download(text)).entries.map(it => (it.setter, it.clue, it.picture))
     == [("@siv", "-ändelse", "=")]
 }
 
@@ -244,17 +249,21 @@ data Row { issue: helpers.SmallIssue, setter: Cell, answer: Cell, clue: Cell, pi
 fn text_of(drawn: Cell) -> Text { drawn.map(at => pieces[at]).join("") }
 
 test "any archive that's downloaded reads back the same" (rows: List<Row>) {
-  var out = csv.Writer.for_programs(',')
-  out.write_row(["issue", "setter", "puzzle", "answer", "clue", "picture", "draft", "meaning"])
-  out.write_row(["20", "Siv", "Mini", "OS", "", "", "", ""])
+  var out = csv.Writer.for_programs(separators[each(0..4)])
+  out.write_row([
+    "issue", "setter", "puzzle", "answer", "\nclue", "picture", "draft", "meaning", "=x",
+  ])
+  out.write_row(["20", "Siv", "Mini", "OS", "", "", "", "", ""])
+  out.write_row(["\t", "", "", "", "", "", "", "", ""])
   for row in rows {
     (name, answer) = ("{text_of(row.setter)}x", "{text_of(row.answer)}x")
     (clue, picture) = (text_of(row.clue), text_of(row.picture))
     draft = if row.issue > 20 { "ja" } else { "" }
-    out.write_row(["{row.issue}", name, name, answer, clue, picture, draft, clue])
+    out.write_row(["{row.issue}", name, name, answer, clue, picture, draft, clue, picture])
   }
 
-  opened = parse(out.take_text())
-  expect opened.entries.size == rows.size + 1
-  expect parse(write(opened)) == opened
+  text = out.take_text()
+  opened = read_contents(text)
+  expect opened.archive.entries.size == rows.size + 1
+  expect read_contents(download(text)) == opened
 }

@@ -78,6 +78,7 @@ fn Desk.set_puzzle(edit self, issue: Issue, setter: Setter, puzzle: Puzzle) {
       clue,
       picture,
       is_draft: issue > last_published,
+      row: @entries.size,
     })
   }
 }

@@ -1,11 +1,9 @@
 // The dialog for opening an archive of one's own, and for downloading the one that's open.
-import browser
 import icons { Icon }
 import uploads
 import widgets/dialog
 import widgets/toasts
 import ../desk
-import ../sheet
 
 const columns: List<(Text, Text)> = [
   ("issue", "The running number, such as 148"),
@@ -64,10 +62,7 @@ pub view ArchiveDialog(on.close) {
     </uploads.DropZone>
     if @problem is some(message) { <p class="alert danger" role="alert">{message}</p> }
     <footer>
-      <button
-        class="ghost"
-        on.click={Files.download(File([sheet.write(desk.archive)], "archive.csv"))}
-      >
+      <button class="ghost" on.click={desk.download()}>
         <Icon name={icons.download}/>
         if desk.is_made_up { "Download the example" } else { "Download" }
       </button>

@@ -1,6 +1,7 @@
 import test_tabs { BrowserTab, css, open_tab, role }
 import ../sample/magazine
-import ./fixture { open_small, open_with, save_archive, small_archive }
+import ../sheet
+import ./fixture { open_file, open_small, open_with, save_archive, small_archive }
 
 with test_tabs
 
@@ -95,4 +96,20 @@ test "whatever is wrong with a saved file, the page gives the reason" {
   }
 
   panic("each of these is refused")
+}
+
+test "a download has the file's name, separator, rows and ignored columns, and runs no formula" {
+  separator = each(";", "\t")
+  rows: List<Text> = [
+    "Sida;Answer;issue;setter;puzzle;form_of;", "4;EK;2;Siv;Mini;;", ";;;;;;", "5;ÅRET;;;;ÅR;x",
+    "=A2;OS;1;siv;Mini;;",
+  ]
+  tab = open_tab("/")
+  open_file(tab, "Vårt arkiv.txt", rows.join("\n").replace(";", separator))
+  tab.click("Archive")
+  tab.click("Download")
+  file = tab.downloads()[0]
+  expect file.name == "Vårt arkiv.txt"
+  expect file.body.utf8_lossy().replace("\"", "").replace(separator, ";")
+    == "\u{feff}{rows.join("\r\n").replace("=", "'=")}\r\n"
 }

@@ -1,0 +1,30 @@
+// The cells of the editor's spreadsheet, whether or not the page reads them. A change is made here,
+// so that the download can take the spreadsheet's place.
+import csv
+
+// A row may stop short of the last column, and the cells that it lacks are empty.
+pub type Row = List<Text>
+
+// `headings` are as they were written, and `names` are the same as they're looked up.
+pub data Columns { headings: List<Text>, names: List<Text> }
+
+// No cell has the ' that keeps a spreadsheet from running it as a formula. `write` adds those.
+pub data Grid { separator: csv.Separator, columns: Columns, rows: List<Row> = [] }
+
+pub fn Grid.write(self) -> Text {
+  var out = csv.Writer.for_people(@separator)
+  out.write_row(@columns.headings)
+  for row in @rows {
+    missing = @columns.headings.size - row.size
+    if missing == 0 {
+      out.write_row(row)
+    } else {
+      out.write_row(row + List.filled(missing, Text("")))
+    }
+  }
+
+  out.take_text()
+}
+
+// Without the mark at its start, Excel takes the file for another encoding and garbles å, ä and ö.
+pub fn Grid.download(self) -> Text { "\u{feff}{@write()}" }

@@ -95,6 +95,8 @@ pub fn warnings(issue: Int) -> List<Warning> {
   plan.warnings(@answers, issue) + plan.warnings(@clues, issue) + plan.warnings(@pictures, issue)
 }
 
+pub fn to_change(issue: Int) -> Int { plan.entries_warned(warnings(issue)) }
+
 pub fn set_rules(chosen: HouseRules) { @saved_rules.set(chosen) }
 
 pub fn toggle_favorite(word: Text) {

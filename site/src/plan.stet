@@ -37,6 +37,11 @@ spec fn too_soon_in(history: History, issue: Int) -> List<Warning> {
     .map(use => Warning { history, use })
 }
 
+// Counts the entries that these warnings are about, since one change may settle several.
+pub fn entries_warned(warnings: [Warning]) -> Int {
+  Set.of(warnings.map(it => it.use.entry.row)).size
+}
+
 // Whether the subject could go in `issue`, without that or any later use coming too soon.
 pub fn is_rested(history: History, issue: Int) -> Bool {
   claim result == not any use in history.uses {

@@ -34,7 +34,7 @@ pub view Coming() {
 
 view Cover(issue: Int) {
   live drafted = desk.archive.entries.count(entry => entry.issue == issue)
-  live to_fix = desk.warnings(issue).size
+  live to_fix = desk.to_change(issue)
 
   <div class="cover">
     <div class="number">"Issue {issue}"</div>

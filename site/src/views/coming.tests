@@ -11,11 +11,18 @@ test "each coming issue says how much of its draft should change" {
   tab = open_small()
   tab.click("Coming issues")
   expect tab.texts(css(".cover")) == [
-    "Issue 13 3 answers drafted · 4 to change",
+    "Issue 13 3 answers drafted · 3 to change",
     "Issue 14 1 answer drafted · 0 to change",
     "Issue 15 No draft yet",
     "Issue 16 No draft yet",
   ]
+}
+
+test "an entry with three warnings is one to change, and two that are alike are two" {
+  row = "Siv,Mini,OS,Lukt,Rök"
+  tab = open_with("issue,setter,puzzle,answer,clue,picture,draft\n1,{row},\n2,{row},ja\n2,{row},ja")
+  tab.click("Coming issues")
+  expect tab.texts(css(".cover b")) == ["2 to change"]
 }
 
 test "a coming issue lists its tired answers, recycled clues and returning pictures" {

@@ -8,6 +8,19 @@ pub type Row = List<Text>
 // `headings` are as they were written, and `names` are the same as they're looked up.
 pub data Columns { headings: List<Text>, names: List<Text> }
 
+// A column is only added once there's something to put in it.
+pub fn Columns.put(edit self, edit row: Row, name: Str, value: Str) {
+  if not @names.has(name) {
+    if value.is_empty() { return }
+    @headings.push(name)
+    @names.push(name)
+  }
+
+  at = @names.find_where(it => it == name) else panic("the column was just added")
+  if row.size <= at { row.grow_by(at + 1 - row.size, "") }
+  row[at] = value
+}
+
 // No cell has the ' that keeps a spreadsheet from running it as a formula. `write` adds those.
 pub data Grid { separator: csv.Separator, columns: Columns, rows: List<Row> = [] }
 

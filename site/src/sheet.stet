@@ -155,9 +155,7 @@ fn Reading.add(edit self, row: csv.Reader) {
   is_draft = read_draft(unicode.name_key(cell(row, "draft")))
     else fail Unreadable { reason: "its draft has to be yes, no or blank." }
   setter = @name_in(row, "setter", setter_key)
-
-  // A type's signs count, since "Kryss *" and "Kryss **" may be two levels.
-  puzzle = @name_in(row, "puzzle", name => spell(name) + signs(name))
+  puzzle = @name_in(row, "puzzle", puzzle_key)
   (clue, picture) = (cell(row, "clue"), cell(row, "picture"))
   @entries.push(Entry {
     issue,
@@ -171,7 +169,10 @@ fn Reading.add(edit self, row: csv.Reader) {
   })
 }
 
-fn setter_key(name: Str) -> Text {
+// A type's signs count, since "Kryss *" and "Kryss **" may be two levels.
+pub fn puzzle_key(name: Str) -> Text { spell(name) + signs(name) }
+
+pub fn setter_key(name: Str) -> Text {
   letters = spell(name)
   if letters.is_empty() { signs(name) } else { letters }
 }

@@ -1,0 +1,60 @@
+import ./archive { Entry }
+
+const header = "issue;setter;puzzle;answer;clue;draft;form_of;meaning;Notes"
+
+fn file_of(rows: [Text]) -> Contents {
+  sheet.read_contents("{header}\n{rows.join("\n")}") catch problem { panic("{problem.reason}") }
+}
+
+// Returns the changed file's lines, without its headings if they're the same as before.
+fn lines_after(file: Contents, change: Change) -> List<Text> {
+  revise(file, change).text.lines().filter(it => it != header).map(it => Text(it))
+}
+
+fn refusal(file: Contents, change: Change) -> Text {
+  _ = revise(file, change) catch problem { return problem.reason }
+  "It was made."
+}
+
+test "pasted rows go last, under the names that the file has" {
+  file = file_of(["3;Åsa;Kryss *;OS;;ja;;;x", "1;Åsa;Kryss *;EK;;;;;"])
+  expect lines_after(file, :paste(3, " å-sa ", "KRYSS*", "AL;Träd\nYR")) == [
+    "3;Åsa;Kryss *;OS;;ja;;;x",
+    "1;Åsa;Kryss *;EK;;;;;",
+    "3;Åsa;Kryss *;AL;Träd;yes;;;",
+    "3;Åsa;Kryss *;YR;;yes;;;",
+  ]
+  expect lines_after(file, :paste(2, "asa", "Kryss **", "AL"))[2] == "2;asa;Kryss **;AL;;yes;;;"
+}
+
+test "a file gets just the columns that a paste needs" {
+  file = sheet.read_contents("Answer,issue,setter,puzzle,\nOS,1,Siv,Mini,x")
+  expect revise(file, :paste(2, "Siv", "Mini", "EK\nAL;;Träd")).text.lines() == [
+    "Answer,issue,setter,puzzle,,draft,picture", "OS,1,Siv,Mini,x,,", "EK,2,Siv,Mini,,yes,",
+    "AL,2,Siv,Mini,,yes,Träd",
+  ]
+}
+
+test "what's pasted is read back as it was written, whatever a spreadsheet makes of it" {
+  clue = each("-ändelse", "'-ändelse", "=1+1", "\"Å\"; ä", "'", "a,=b")
+  pasted = revise(file_of(["1;Siv;Mini;OS;;;;;"]), :paste(2, "@Bo", "Mini", "EK\t{clue}"))
+  expect pasted.contents.archive.entries[1]
+    == Entry { issue: 2, setter: "@Bo", puzzle: "Mini", answer: "EK", clue, is_draft: true, row: 1 }
+}
+
+test "a paste is refused without names or lines, and in a printed issue" {
+  file = file_of(["5;Siv;Mini;OS;;;;;"])
+  expect refusal(file, :paste(6, " ", "Mini", "EK")) == "Choose or type a setter."
+  expect refusal(file, :paste(6, "Siv", "", "EK")) == "Choose or type a puzzle type."
+  expect refusal(file, :paste(6, "Siv", "Mini", "\n \n")) == "There are no lines to add."
+  expect refusal(file, :paste(5, "Siv", "Mini", "EK")) == "Issue 5 is printed."
+}
+
+test "a change is refused if its file couldn't be opened" {
+  long = file_of(["1;Siv;Mini;OS;;;;;", "599;Siv;Mini;EK;;;;;"])
+  expect refusal(long, :paste(600, "Siv", "Mini", "AL")) == "It was made."
+  expect refusal(long, :paste(601, "Siv", "Mini", "AL"))
+    .starts_with("That would give a file that can't be opened. It spans more than 600 issues.")
+  expect refusal(file_of(["1000000;Siv;Mini;OS;;;;;"]), :paste(1_000_001, "Siv", "Mini", "AL"))
+    .starts_with("That would give a file that can't be opened. Row 3: its issue")
+}

@@ -1,0 +1,31 @@
+// Reads a puzzle that's pasted as text, with an entry on each line.
+import unicode
+import ./spelling { spell }
+
+// What a setter wrote for one entry.
+pub data Texts { answer: Text, clue: Text = "", picture: Text = "" }
+
+// Lines count from 1, blank ones too.
+pub type BadLine = no_answer(line: Int) | too_long(line: Int)
+
+pub fn read_lines(text: Str) -> List<Texts> fails BadLine {
+  var found = List<Texts>()
+  is_tabbed = text.has('\t')
+  for at, line in text.lines() {
+    if unicode.trim(line).is_empty() { continue }
+    found.push(read_line(line, is_tabbed, at + 1))
+  }
+
+  found
+}
+
+fn read_line(line: Str, is_tabbed: Bool, number: Int) -> Texts fails BadLine {
+  parts = if is_tabbed { line.split('\t').list() } else { line.split(';').list() }
+  cells: List<Text> = parts.map(it => Text(unicode.trim(it)))
+  answer = cells.first() else ""
+  if spell(answer).is_empty() { fail BadLine.no_answer(number) }
+
+  // A selection in a spreadsheet may have empty cells at its end.
+  if cells.size > 3 and cells[3..].any(it => not it.is_empty()) { fail BadLine.too_long(number) }
+  Texts { answer, clue: cells.get(1) else "", picture: cells.get(2) else "" }
+}

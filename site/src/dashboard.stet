@@ -52,7 +52,7 @@ pub fn clear_filter() {
 task follow_archive {
   restart on desk.archive
 
-  clear_filter()
+  if not desk.is_worked_on { clear_filter() }
 }
 
 // This view is here because only a var's own file can tie a control to it.

@@ -5,6 +5,7 @@ import storage
 import widgets/toasts
 import ./archive { Kind }
 import ./axis { Axis }
+import ./drafting { Change, Refused, Revised }
 import ./filter { length_band }
 import ./history { History }
 import ./plan { Warning }
@@ -20,7 +21,14 @@ pub Notice is Json
 
 // The editor's own file is kept as its text, so that a later version of the page reads it afresh.
 // What's put away is saved with it, so that it can never hide a notice about another file.
-data OwnFile { name: Text = "", text: Text = "", put_away: List<Notice> = [] }
+// The made-up archive is kept here too, once it has been changed.
+data OwnFile {
+  name: Text = "",
+  text: Text = "",
+  put_away: List<Notice> = [],
+  is_made_up: Bool = false,
+}
+
 OwnFile is Json
 
 data Favorites { words: List<Text> = [] }
@@ -34,11 +42,21 @@ type Saved = nothing | readable(Contents) | unreadable(reason: Text)
 live own_file = storage.slot("archive", OwnFile {}, shows_notice: false)
 live stored_file = storage.slot("archive", OwnFile {})
 
+// What this tab's last change made. That has been read already, to see that it can be.
+var latest: Revised? = none
+
 // The text has a value of its own, so that putting a notice away doesn't read the file again.
 live own_text = @own_file.value.text
-live saved = read_saved(@own_text)
+live saved: Saved = if @latest is some(it) and it.text == @own_text {
+  :readable(it.contents)
+} else {
+  read_saved(@own_text)
+}
 
-pub live is_made_up = @saved is not :readable(_)
+// Whether this tab has changed the archive, and not opened it or had it from another tab.
+pub live is_worked_on = @latest is some(it) and it.text == @own_text
+
+pub live is_made_up = @saved is not :readable(_) or @own_file.value.is_made_up
 pub live name: Text = if @is_made_up { magazine.name } else { @own_file.value.name }
 live contents = if @saved is :readable(own) { own } else { made_up_contents() }
 pub live archive = @contents.archive
@@ -111,13 +129,40 @@ pub fn toggle_favorite(word: Text) {
 // Fails, and leaves the open archive alone, if the text can't be read.
 pub fn open_file(file_name: Str, text: Str) {
   _ = sheet.parse(text)
+  @latest = none
   @own_file.set(OwnFile { name: file_name, text })
   report_failed_save()
 }
 
 pub fn close_file() {
+  @latest = none
   @own_file.set(OwnFile {})
   report_failed_save()
+}
+
+// Fails, and leaves everything as it was, if the change is refused.
+pub fn change(chosen: Change) {
+  if @saved is :unreadable(_) {
+    fail Refused { reason: "It would replace {@own_file.value.name}. Forget that file first." }
+  }
+
+  revised = drafting.revise(@contents, chosen)
+  save_work(revised.text)
+  @latest = revised
+}
+
+fn save_work(text: Text) {
+  (seen, is_example) = (@own_text, @is_made_up)
+  is_current = @own_file.change(it => {
+    if it.text != seen { return false }
+    it.text = text
+    if is_example { (it.name, it.is_made_up) = (magazine.name, true) }
+    true
+  })
+
+  if not is_current {
+    fail Refused { reason: "Another tab has just changed the archive. Look again, and try again." }
+  }
 }
 
 pub fn download() {

@@ -38,3 +38,5 @@ b.clear { color: var(--rested) }
 }
 
 .pile { display: grid; grid-template-columns: minmax(0, 1fr); gap: 1rem }
+
+.actions { display: flex; flex-wrap: wrap; gap: 0.5rem; margin-bottom: 1.25rem }

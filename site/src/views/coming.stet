@@ -1,9 +1,11 @@
 // The screen for planning a coming issue.
+import icons { Icon }
 import widgets/tabs
 import ../desk
 import ../navigation
 import ./favorites { Favorites }
 import ./notes { Notes }
+import ./paste_dialog { PasteDialog }
 import ./warnings { Warnings }
 
 pub view Coming() {
@@ -20,6 +22,7 @@ pub view Coming() {
     view label(number) { <Cover issue={number}/> }
   </tabs.Tabs>
   <tabs.Panel id="issues">
+    <Actions issue={@issue} key={@issue}/>
     <Notes issue={@issue}/>
     <div class="lists">
       <div class="pile"><Warnings kind={:answer} histories={desk.answers} issue={@issue}/></div>
@@ -30,6 +33,20 @@ pub view Coming() {
       <div class="pile"><Favorites issue={@issue}/></div>
     </div>
   </tabs.Panel>
+}
+
+view Actions(issue: Int) {
+  var is_pasting = false
+
+  <div class="actions">
+    <button class="primary" on.click={@is_pasting = true}>
+      <Icon name={icons.clipboard_paste}/>
+      "Paste a puzzle"
+    </button>
+  </div>
+  if @is_pasting {
+    <PasteDialog issue={issue} on.close={@is_pasting = false}/>
+  }
 }
 
 view Cover(issue: Int) {

@@ -1,11 +1,10 @@
 import test_tabs { BrowserTab, css }
+import ./editor { choose }
 import ./fixture { drawn_size, open_small, open_with }
 
 with test_tabs
 
 fn items(tab: BrowserTab, list: Str) -> List<Text> { tab.texts(css("[aria-label='{list}'] li")) }
-
-fn choose(tab: BrowserTab, issue: Int) { tab.click(css(".cover .number", text: "Issue {issue}")) }
 
 test "each coming issue says how much of its draft should change" {
   tab = open_small()

@@ -20,7 +20,7 @@ pub view Warnings(kind: Kind, histories: List<History>, issue: Int) {
     if @warnings.is_empty() {
       <p>"No {kind.noun} drafted for this issue comes too soon."</p>
     } else {
-      <ul>
+      <ul class="to-change">
         for at, warning in @warnings key at { <Row warning={warning}/> }
       </ul>
     }

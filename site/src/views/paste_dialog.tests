@@ -1,0 +1,90 @@
+import json
+import test_tabs { css, open_tab, role }
+import ./editor { choose, cover, download, open_drafted, open_ours, ours, paste, warned }
+import ./fixture { open_with }
+
+with test_tabs
+
+test "a pasted puzzle is checked at once, and outlasts a reload" {
+  tab = open_drafted()
+  for _ in 0..2 {
+    expect cover(tab, 3) == "4 answers drafted · 2 to change"
+    expect warned(tab) == ["ÅR", "Tolv månader", "Liten flod"]
+    expect tab.texts(css(".checklist .count")) == ["1", "2", "0", "0"]
+    expect tab.texts(css(".to-change .top small")) == ["året in Mini", "året in Mini", "OS in Mini"]
+    expect tab.texts(css(".notes button")) == ["Maja"]
+    tab.reload()
+    tab.click("Coming issues")
+  }
+}
+
+test "a bad line refuses the whole paste, and the text stays for mending" {
+  tab = open_drafted()
+  saved = tab.stored(:local, "archive")
+  paste(tab, 4, "Siv", "Mini", "EKA;Båt\n\n;Utan svar")
+  expect tab.texts(css("dialog .alert")) == ["Nothing was added. Line 3 has no answer."]
+  expect tab.value("Entries") == "EKA;Båt\n\n;Utan svar"
+  tab.type("Entries", "EKA;Båt;Eka;4")
+  tab.click("Add to the draft")
+  expect tab.has_text(css("dialog .alert"), "Line 1 has something after its picture.")
+  expect cover(tab, 4) == "No draft yet" and tab.stored(:local, "archive") == saved
+
+  tab.type("Entries", "EKA\tBåt; liten")
+  tab.click("Add to the draft")
+  expect cover(tab, 4) == "1 answer drafted · 0 to change"
+  expect download(tab).ends_with("\n4;Siv;Mini;EKA;\"Båt; liten\";;yes;;\r\n")
+}
+
+test "a setter and a puzzle type can be chosen from the archive's" {
+  tab = open_ours()
+  tab.click("Paste a puzzle")
+  tab.type("Setter", "ol")
+  tab.click(role(:option, "Olle"))
+  tab.press_in("Puzzle type", "down")
+  expect tab.texts(role(:option)) == ["Classic", "Mini"] and tab.value("Setter") == "Olle"
+}
+
+test "the made-up archive can be changed, and keeps its name and its stars" {
+  tab = open_tab("/")
+  tab.click("Coming issues")
+  favorites = tab.texts(css("[aria-label='Rested favorites'] li"))
+  paste(tab, 152, "Ny", "Mini", "XYZ")
+  tab.reload()
+  tab.click("Coming issues")
+  expect cover(tab, 152) == "1 answer drafted · 0 to change"
+  expect tab.has_text(css("hgroup"), "Krysslyktan, a made-up")
+  expect tab.texts(css("[aria-label='Rested favorites'] li")) == favorites
+}
+
+test "a change doesn't overwrite a saved file that can't be read" {
+  tab = open_with("x")
+  tab.click("Coming issues")
+  paste(tab, 152, "Siv", "Mini", "OS")
+  expect tab.has_text(css("dialog .alert"), "Forget that file first.")
+  expect (tab.stored(:local, "archive") else "").contains("small.csv")
+}
+
+test "two tabs add to each other's work, even if one hasn't heard of the other's yet" {
+  (first, second) = (open_drafted(), open_tab("/"))
+  second.click("Coming issues")
+  paste(second, 3, "Siv", "Mini", "EK")
+  expect cover(first, 3) == "5 answers drafted · 2 to change"
+
+  newer = `{"name":"ours.csv","text":` + json.encode("{ours}\n4;Bo;Mini;AL;;;ja;;") + "}"
+  first.store(:local, "archive", newer, is_heard: false)
+  paste(first, 4, "Siv", "Mini", "YR")
+  expect first.has_text(css("dialog .alert"), "Another tab has just changed the archive.")
+  first.click("Add to the draft")
+  expect cover(first, 4) == "2 answers drafted · 0 to change"
+}
+
+test "a change leaves the dashboard's filter as it was" {
+  tab = open_ours()
+  tab.click("Repeats so far")
+  tab.click(css(".bar .label", text: "Olle"))
+  tab.type("Last issue", "1")
+  tab.click("Coming issues")
+  paste(tab, 3, "Siv", "Mini", "EK")
+  tab.click("Repeats so far")
+  expect tab.texts(css(".scope mark")) == ["Olle · issue 1"]
+}

@@ -9,6 +9,14 @@ pub table Screen | label: Str {
 
 pub var screen = Screen.repeats
 
+// What's shown of the coming issue.
+pub table Part | label: Str {
+  warnings | "Warnings"
+  draft | "Draft"
+}
+
+pub var part = Part.warnings
+
 var chosen_issue = 0
 
 // The next issue stands in until one is chosen, or if another archive doesn't have the chosen one.
@@ -38,5 +46,7 @@ task follow_archive {
 }
 
 pub fn go_to(next: Screen) { @screen = next }
+
+pub fn show(next: Part) { @part = next }
 
 pub fn plan_issue(issue: Int) { (@screen, @chosen_issue) = (:coming, issue) }

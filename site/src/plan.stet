@@ -1,7 +1,19 @@
 // What the editor needs to know about a coming issue. The other drafts count as uses too, so that
 // two coming issues don't both go for the same word.
+import ./archive { Entry }
 import ./history { History, Use }
 import ./spelling
+
+// One setter's entries of one puzzle type, in the order that their issue has them.
+pub data Puzzle { setter: Text, name: Text, entries: List<Entry> }
+
+// Returns an issue's puzzles, by setter and then by type.
+pub fn puzzles(entries: [Entry], issue: Int) -> List<Puzzle> {
+  groups = entries.filter(it => it.issue == issue).group_by(it => (it.setter, it.puzzle))
+  groups
+    .map((names, own) => Puzzle { setter: names.0, name: names.1, entries: own })
+    .sorted_by(it => (spelling.name_order(it.setter), spelling.name_order(it.name)))
+}
 
 // A use in a draft that comes too soon.
 pub data Warning { history: History, use: Use }

@@ -199,9 +199,11 @@ pub fn sort_key(word: Str) -> Text {
   word.replace("Å", "\u{c3}").replace("É", "E")
 }
 
+pub fn name_order(name: Str) -> Text { sort_key(spell(name)) }
+
 // Returns each of `names` once, in Swedish order.
 pub fn sorted_names(names: [Text]) -> List<Text> {
-  Set.of(names).keys().sorted_by(name => sort_key(spell(name)))
+  Set.of(names).keys().sorted_by(name => name_order(name))
 }
 
 // Whether two spelled words differ, but only by their rings and dots, as RÅD and RAD do. This is

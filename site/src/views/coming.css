@@ -39,4 +39,6 @@ b.clear { color: var(--rested) }
 
 .pile { display: grid; grid-template-columns: minmax(0, 1fr); gap: 1rem }
 
-.actions { display: flex; flex-wrap: wrap; gap: 0.5rem; margin-bottom: 1.25rem }
+.work, .actions { display: flex; flex-wrap: wrap; align-items: center; gap: 0.5rem }
+.work { column-gap: 1rem; margin-bottom: 1.25rem }
+.parts { flex: 1 1 11rem; margin: 0 }

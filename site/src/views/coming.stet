@@ -2,7 +2,8 @@
 import icons { Icon }
 import widgets/tabs
 import ../desk
-import ../navigation
+import ../navigation { Part }
+import ./draft { Draft }
 import ./favorites { Favorites }
 import ./notes { Notes }
 import ./paste_dialog { PasteDialog }
@@ -22,17 +23,38 @@ pub view Coming() {
     view label(number) { <Cover issue={number}/> }
   </tabs.Tabs>
   <tabs.Panel id="issues">
-    <Actions issue={@issue} key={@issue}/>
-    <Notes issue={@issue}/>
-    <div class="lists">
-      <div class="pile"><Warnings kind={:answer} histories={desk.answers} issue={@issue}/></div>
-      <div class="pile">
-        <Warnings kind={:clue} histories={desk.clues} issue={@issue}/>
-        <Warnings kind={:picture} histories={desk.pictures} issue={@issue}/>
-      </div>
-      <div class="pile"><Favorites issue={@issue}/></div>
+    <div class="work">
+      <tabs.Tabs
+        id="parts"
+        class="parts"
+        aria-label="Part of the issue"
+        items={Part.all}
+        selected={navigation.part}
+        on.select={navigation.show(value)}
+      >
+        view label(part) { {part.label} }
+      </tabs.Tabs>
+      <Actions issue={@issue} key={@issue}/>
     </div>
+    <tabs.Panel id="parts">
+      match navigation.part {
+        :warnings => <Lists issue={@issue}/>
+        :draft => <Draft issue={@issue}/>
+      }
+    </tabs.Panel>
   </tabs.Panel>
+}
+
+view Lists(issue: Int) {
+  <Notes issue={issue}/>
+  <div class="lists">
+    <div class="pile"><Warnings kind={:answer} histories={desk.answers} issue={issue}/></div>
+    <div class="pile">
+      <Warnings kind={:clue} histories={desk.clues} issue={issue}/>
+      <Warnings kind={:picture} histories={desk.pictures} issue={issue}/>
+    </div>
+    <div class="pile"><Favorites issue={issue}/></div>
+  </div>
 }
 
 view Actions(issue: Int) {

@@ -43,6 +43,8 @@ pub fn cover(tab: BrowserTab, issue: Int) -> Text {
 // Returns the subjects that the chosen issue's three lists ask to have changed.
 pub fn warned(tab: BrowserTab) -> List<Text> { tab.texts(css(".to-change .subject")) }
 
+pub fn drafted(tab: BrowserTab) -> List<Text> { tab.texts(css(".puzzle tbody tr")) }
+
 pub fn download(tab: BrowserTab) -> Text {
   tab.click("Archive")
   tab.click(css("dialog button", text: "Download"))

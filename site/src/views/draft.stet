@@ -1,0 +1,80 @@
+// A coming issue's draft, by setter and puzzle type.
+import fields
+import extra/data_table
+import ../archive { Entry, Kind }
+import ../desk
+import ../plan { Puzzle, Warning }
+import ./setter { Setter }
+
+// `at` is the entry's place in its puzzle.
+data Line { at: Int, answer: Text, clue: Text, picture: Text }
+Line is fields.Fields
+
+// The order decides whose use is the repeat, so it can't be sorted.
+const columns: List<data_table.Column> = [
+  data_table.column("answer", "Answer", sortable: false),
+  data_table.column("clue", "Clue", sortable: false),
+  data_table.column("picture", "Picture", sortable: false),
+]
+
+table mark(kind: Kind) -> Str {
+  :answer  => "Tired"
+  :clue    => "Recycled"
+  :picture => "Returning"
+}
+
+pub view Draft(issue: Int) {
+  live puzzles = plan.puzzles(desk.archive.entries, issue)
+  live warnings = desk.warnings(issue)
+
+  <div class="draft" tabindex="-1">
+    if @puzzles.is_empty() {
+      <p class="empty">"Nothing is drafted yet. Paste a puzzle to begin."</p>
+    }
+    for puzzle in @puzzles key (puzzle.setter, puzzle.name) {
+      <PuzzleTable puzzle={puzzle} marks={marks_of(puzzle, @warnings)}/>
+    }
+  </div>
+}
+
+// Returns what to write beside each text that has a warning, by its entry's row and its kind.
+fn marks_of(puzzle: Puzzle, warnings: [Warning]) -> Map<(Int, Kind), Text> {
+  own = warnings.filter(
+    it => it.use.entry.setter == puzzle.setter and it.use.entry.puzzle == puzzle.name
+  )
+  Map.of(own, it => {
+    kind = it.history.kind
+    ((Int(it.use.entry.row), kind), "{mark(kind)}, rested {it.gap()} of {it.history.rest}")
+  })
+}
+
+view PuzzleTable(puzzle: Puzzle, marks: Map<(Int, Kind), Text>) {
+  live lines = List.filled_by(puzzle.entries.size, at => line(at, puzzle.entries[at]))
+
+  // A puzzle is one page, however long, so that the browser can find anything in it.
+  live one_page = data_table.Query { page_size: @lines.size }
+  live table = data_table.table(@lines, it => "{it.at}", columns, @one_page)
+
+  <section class="puzzle sheet" aria-label="{puzzle.setter}, {puzzle.name}">
+    <header>
+      <h2><Setter name={puzzle.setter}/>" · {puzzle.name}"</h2>
+      <small>{puzzle.entries.size.with_noun("answer", "answers")}</small>
+    </header>
+    <data_table.Table table={@table} label="{puzzle.setter}, {puzzle.name}">
+      view cell(it, field) {
+        entry = puzzle.entries.get(it.at) else return
+        kind = Kind.from_name(field) else return
+        <div class={kind.name}>
+          <span lang="sv">{@table.cell_text(it, field)}</span>
+          if marks.get((entry.row, kind)) is some(text) {
+            " " <span class="badge danger">{text}</span>
+          }
+        </div>
+      }
+    </data_table.Table>
+  </section>
+}
+
+fn line(at: Int, entry: Entry) -> Line {
+  Line { at, answer: entry.answer, clue: entry.clue, picture: entry.picture }
+}

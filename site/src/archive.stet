@@ -34,6 +34,14 @@ pub table Kind | label: Str | noun: Str {
   picture      | "Pictures" | "picture"
 }
 
+pub fn Entry.text(self, kind: Kind) -> Str {
+  match kind {
+    :answer => @answer
+    :clue => @clue
+    :picture => @picture
+  }
+}
+
 pub type Archive {
   pub readonly entries: List<Entry>,
   pub readonly lexicon: Lexicon,

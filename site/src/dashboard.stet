@@ -52,7 +52,14 @@ pub fn clear_filter() {
 task follow_archive {
   restart on desk.archive
 
-  if not desk.is_worked_on { clear_filter() }
+  if desk.is_worked_on {
+    // A choice that has lost its last entry has no bar left to take it back with.
+    @setters.retain(it => desk.setters.has(it))
+    @puzzles.retain(it => desk.puzzles.has(it))
+    @lengths.retain(it => desk.lengths.has(it))
+  } else {
+    clear_filter()
+  }
 }
 
 // This view is here because only a var's own file can tie a control to it.

@@ -1,11 +1,17 @@
 // The changes that the editor can make to the drafts. Each is made to the file's cells, and the
 // page then reads the file afresh, so it can't show anything that a download wouldn't.
 import unicode
+import ./archive { Archive, Entry, Kind }
 import ./grid { Columns, Grid, Row }
 import ./paste { Texts }
 import ./sheet { Contents }
+import ./spelling { spell }
 
-pub type Change = paste(issue: Int, setter: Text, puzzle: Text, text: Text)
+pub type Change =
+  | paste(issue: Int, setter: Text, puzzle: Text, text: Text)
+  | rewrite(Entry, typed: Texts)
+  | remove(Entry)
+  | remove_puzzle(issue: Int, setter: Text, puzzle: Text)
 
 // Why a change wasn't made, as a sentence for the editor.
 pub data Refused { reason: Text }
@@ -23,13 +29,80 @@ pub fn revise(file: Contents, change: Change) -> Revised fails Refused {
 }
 
 fn changed_grid(file: Contents, change: Change) -> Grid fails Refused {
-  var changed = file.grid
-  match change {
-    :paste(issue, setter, puzzle, text) =>
-      changed.rows += pasted_rows(file, edit changed.columns, issue, setter, puzzle, text)
+  var columns = file.grid.columns, replaced = Map<Int, List<Row>>()
+  for entry in chosen_entries(file.archive, change) {
+    replaced[entry.row] = rows_in_place_of(entry, file, edit columns, change)
   }
 
-  changed
+  var rows = grid.replace_rows(file.grid.rows, replaced)
+  if change is :paste(issue, setter, puzzle, text) {
+    rows += pasted_rows(file, edit columns, issue, setter, puzzle, text)
+  }
+
+  Grid { separator: file.grid.separator, columns, rows }
+}
+
+// Returns the entries that a change is about.
+fn chosen_entries(source: Archive, change: Change) -> List<Entry> fails Refused {
+  chosen: List<Entry> = match change {
+    :paste(_, _, _, _) => return []
+    :rewrite(entry, _) | :remove(entry) => source.entries.filter(it => it == entry)
+    :remove_puzzle(issue, setter, puzzle) =>
+      source.entries.filter(it => it.issue == issue and it.setter == setter and it.puzzle == puzzle)
+  }
+
+  // The page only offers what's in a draft, but another tab may have changed that since.
+  if chosen.is_empty() or chosen.any(it => not it.is_draft) {
+    fail Refused { reason: "That's no longer in the draft as it was." }
+  }
+
+  chosen
+}
+
+fn rows_in_place_of(
+  entry: Entry,
+  file: Contents,
+  edit columns: Columns,
+  change: Change,
+) -> List<Row> fails Refused {
+  var row = file.grid.rows[entry.row]
+  match change {
+    :paste(_, _, _, _) => [row]
+    :remove(_) | :remove_puzzle(_, _, _) => take_listing(edit columns, edit row)
+    :rewrite(_, typed) => {
+      answer = unicode.trim(typed.answer)
+      if spell(answer).is_empty() { fail Refused { reason: "An entry has to have an answer." } }
+      is_same_form = spell(answer) == spell(entry.answer)
+      listing: List<Row> = if is_same_form { [] } else { take_listing(edit columns, edit row) }
+      rewritten = Entry {
+        ..entry,
+        answer,
+        clue: unicode.trim(typed.clue),
+        picture: unicode.trim(typed.picture),
+      }
+
+      for kind in Kind.all {
+        if rewritten.text(kind) != entry.text(kind) {
+          columns.put(edit row, kind.name, rewritten.text(kind))
+        }
+      }
+
+      [row] + listing
+    }
+  }
+}
+
+// A row's form_of and meaning are about its answer, wherever that's used. So when the answer goes,
+// they move to a row of their own, which this returns if there's anything to move.
+fn take_listing(edit columns: Columns, edit row: Row) -> List<Row> {
+  if not sheet.is_listing(columns.get(row, "form_of"), columns.get(row, "meaning")) { return [] }
+  var listing = Row()
+  for name in ["answer", "form_of", "meaning"] {
+    columns.put(edit listing, name, columns.get(row, name))
+  }
+
+  for name in ["form_of", "meaning"] { columns.put(edit row, name, "") }
+  [listing]
 }
 
 fn pasted_rows(

@@ -1,5 +1,3 @@
-import ./archive { Entry }
-
 const header = "issue;setter;puzzle;answer;clue;draft;form_of;meaning;Notes"
 
 fn file_of(rows: [Text]) -> Contents {
@@ -57,4 +55,52 @@ test "a change is refused if its file couldn't be opened" {
     .starts_with("That would give a file that can't be opened. It spans more than 600 issues.")
   expect refusal(file_of(["1000000;Siv;Mini;OS;;;;;"]), :paste(1_000_001, "Siv", "Mini", "AL"))
     .starts_with("That would give a file that can't be opened. Row 3: its issue")
+}
+
+fn entry_at(file: Contents, row: Int) -> Entry {
+  file.archive.entries.first_where(it => it.row == row) else panic("row {row} has no entry")
+}
+
+test "of two entries that are alike, just the chosen one is changed or removed" {
+  rows: List<Text> = [
+    "1;Siv;Mini;EK;;;;;",
+    "2;Siv;Mini;OS;Lukt;ja;;;a",
+    "2;siv;Mini;OS;Lukt;ja;;;b",
+  ]
+  file = file_of(rows)
+  expect lines_after(file, :remove(entry_at(file, 1))) == [rows[0], rows[2]]
+  expect lines_after(file, :rewrite(entry_at(file, 2), Texts { answer: "OS", clue: " Spel " }))
+    == [rows[0], rows[1], "2;siv;Mini;OS;Spel;ja;;;b"]
+}
+
+test "removing a puzzle leaves its setter's other types and issues, and other setters' of its type" {
+  kept: List<Text> = [
+    "1;Siv;Mini;EK;;;;;", "2;Siv;Maxi;AL;;ja;;;", "2;Bo;Mini;YR;;ja;;;", "3;Siv;Mini;ÖL;;ja;;;",
+  ]
+  file = file_of(["2;Siv;Mini;OS;;ja;;;"] + kept + ["2;siv;MINI;UR;;ja;;;x"])
+  expect lines_after(file, :remove_puzzle(2, "Siv", "Mini")) == kept
+}
+
+test "what a draft's row says about its word stays with that word" {
+  file = file_of(["2;Siv;Mini;ÅRET;I fjol;ja;ÅR;year;x", "1;Siv;Mini;ÅRET;;;;;"])
+  (entry, listing) = (entry_at(file, 0), ";;;ÅRET;;;ÅR;year;")
+  expect lines_after(file, :remove(entry)) == [listing, "1;Siv;Mini;ÅRET;;;;;"]
+  expect lines_after(file, :rewrite(entry, Texts { answer: "EKA" }))
+    == ["2;Siv;Mini;EKA;;ja;;;x", listing, "1;Siv;Mini;ÅRET;;;;;"]
+  expect lines_after(file, :rewrite(entry, Texts { answer: "Året" }))
+    == ["2;Siv;Mini;Året;;ja;ÅR;year;x", "1;Siv;Mini;ÅRET;;;;;"]
+}
+
+test "an entry can't lose its answer, or be changed once it's printed or another has its row" {
+  file = file_of(["1;Siv;Mini;EK;;;;;", "2;Siv;Mini;OS;;ja;;;"])
+  (printed, draft) = (entry_at(file, 0), entry_at(file, 1))
+  expect refusal(file, :rewrite(draft, Texts { answer: " ? " }))
+    == "An entry has to have an answer."
+  changes: List<Change> = [
+    :remove(printed),
+    :rewrite(printed, Texts { answer: "AL" }),
+    :remove_puzzle(1, "Siv", "Mini"),
+    :remove(Entry { ..draft, answer: "AL" }),
+  ]
+  expect changes.all(it => refusal(file, it) == "That's no longer in the draft as it was.")
 }

@@ -8,6 +8,11 @@ pub type Row = List<Text>
 // `headings` are as they were written, and `names` are the same as they're looked up.
 pub data Columns { headings: List<Text>, names: List<Text> }
 
+pub fn Columns.get(self, row: Row, name: Str) -> Text {
+  at = @names.find_where(it => it == name) else return ""
+  row.get(at) else ""
+}
+
 // A column is only added once there's something to put in it.
 pub fn Columns.put(edit self, edit row: Row, name: Str, value: Str) {
   if not @names.has(name) {
@@ -19,6 +24,16 @@ pub fn Columns.put(edit self, edit row: Row, name: Str, value: Str) {
   at = @names.find_where(it => it == name) else panic("the column was just added")
   if row.size <= at { row.grow_by(at + 1 - row.size, "") }
   row[at] = value
+}
+
+// Puts any number of rows in the place of each row that `replaced` has the position of.
+pub fn replace_rows(rows: [Row], replaced: Map<Int, List<Row>>) -> List<Row> {
+  var kept = List<Row>()
+  for at, row in rows {
+    if replaced.get(at) is some(others) { kept += others } else { kept.push(row) }
+  }
+
+  kept
 }
 
 // No cell has the ' that keeps a spreadsheet from running it as a formula. `write` adds those.

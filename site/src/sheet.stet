@@ -179,10 +179,13 @@ pub fn setter_key(name: Str) -> Text {
 
 // Whether a row says something about a word, and nothing that only a use has.
 fn only_lists_a_word(row: csv.Reader) -> Bool {
-  lists_nothing = spell(cell(row, "form_of")).is_empty() and cell(row, "meaning").is_empty()
-  not lists_nothing
+  is_listing(cell(row, "form_of"), cell(row, "meaning"))
     and ["clue", "picture"].all(column => spell_phrase(cell(row, column)).is_empty())
     and read_draft(unicode.name_key(cell(row, "draft"))) != true
+}
+
+pub fn is_listing(form_of: Str, meaning: Str) -> Bool {
+  not spell(form_of).is_empty() or not unicode.trim(meaning).is_empty()
 }
 
 fn Reading.list_word(edit self, form: Str, form_of: Str, meaning: Str) {

@@ -4,6 +4,7 @@ import widgets/tabs
 import ../desk
 import ../navigation { Part }
 import ./draft { Draft }
+import ./entry { EntryDialog }
 import ./favorites { Favorites }
 import ./notes { Notes }
 import ./paste_dialog { PasteDialog }
@@ -43,6 +44,7 @@ pub view Coming() {
       }
     </tabs.Panel>
   </tabs.Panel>
+  <EntryDialog/>
 }
 
 view Lists(issue: Int) {

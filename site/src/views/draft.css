@@ -4,6 +4,7 @@
 
 header { display: flex; flex-wrap: wrap; align-items: center; gap: 0.25rem 0.75rem; padding-top: 0.6rem }
 h2 { min-width: 0; font-size: 1.25rem; font-weight: 700; overflow-wrap: anywhere }
+header :global(button) { margin-inline-start: auto }
 header small { color: var(--muted-foreground) }
 
 .puzzle :global(table) { table-layout: fixed }

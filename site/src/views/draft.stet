@@ -4,6 +4,7 @@ import extra/data_table
 import ../archive { Entry, Kind }
 import ../desk
 import ../plan { Puzzle, Warning }
+import ./entry { ChangeButton, EntryButtons }
 import ./setter { Setter }
 
 // `at` is the entry's place in its puzzle.
@@ -15,6 +16,7 @@ const columns: List<data_table.Column> = [
   data_table.column("answer", "Answer", sortable: false),
   data_table.column("clue", "Clue", sortable: false),
   data_table.column("picture", "Picture", sortable: false),
+  data_table.actions_column("Change or remove", width: 88),
 ]
 
 table mark(kind: Kind) -> Str {
@@ -32,7 +34,7 @@ pub view Draft(issue: Int) {
       <p class="empty">"Nothing is drafted yet. Paste a puzzle to begin."</p>
     }
     for puzzle in @puzzles key (puzzle.setter, puzzle.name) {
-      <PuzzleTable puzzle={puzzle} marks={marks_of(puzzle, @warnings)}/>
+      <PuzzleTable issue={issue} puzzle={puzzle} marks={marks_of(puzzle, @warnings)}/>
     }
   </div>
 }
@@ -48,7 +50,7 @@ fn marks_of(puzzle: Puzzle, warnings: [Warning]) -> Map<(Int, Kind), Text> {
   })
 }
 
-view PuzzleTable(puzzle: Puzzle, marks: Map<(Int, Kind), Text>) {
+view PuzzleTable(issue: Int, puzzle: Puzzle, marks: Map<(Int, Kind), Text>) {
   live lines = List.filled_by(puzzle.entries.size, at => line(at, puzzle.entries[at]))
 
   // A puzzle is one page, however long, so that the browser can find anything in it.
@@ -59,17 +61,27 @@ view PuzzleTable(puzzle: Puzzle, marks: Map<(Int, Kind), Text>) {
     <header>
       <h2><Setter name={puzzle.setter}/>" · {puzzle.name}"</h2>
       <small>{puzzle.entries.size.with_noun("answer", "answers")}</small>
+      <ChangeButton
+        class="ghost small"
+        aria-label="Remove all of {puzzle.setter}'s {puzzle.name}"
+        change={:remove_puzzle(issue, puzzle.setter, puzzle.name)}
+      >
+        "Remove all"
+      </ChangeButton>
     </header>
     <data_table.Table table={@table} label="{puzzle.setter}, {puzzle.name}">
       view cell(it, field) {
         entry = puzzle.entries.get(it.at) else return
-        kind = Kind.from_name(field) else return
-        <div class={kind.name}>
-          <span lang="sv">{@table.cell_text(it, field)}</span>
-          if marks.get((entry.row, kind)) is some(text) {
-            " " <span class="badge danger">{text}</span>
-          }
-        </div>
+        if Kind.from_name(field) is some(kind) {
+          <div class={kind.name}>
+            <span lang="sv">{entry.text(kind)}</span>
+            if marks.get((entry.row, kind)) is some(text) {
+              " " <span class="badge danger">{text}</span>
+            }
+          </div>
+        } else {
+          <EntryButtons entry={entry}/>
+        }
       }
     </data_table.Table>
   </section>

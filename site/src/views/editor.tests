@@ -35,6 +35,13 @@ pub fn paste(tab: BrowserTab, issue: Int, setter: Str, puzzle: Str, text: Str) {
   tab.click("Add to the draft")
 }
 
+// `entry` is as "Maja's OS".
+pub fn rewrite(tab: BrowserTab, entry: Str, field: Str, text: Str) {
+  tab.click("Change {entry}")
+  tab.type(field, text)
+  tab.click("Save")
+}
+
 // Returns what an issue's cover says below its number.
 pub fn cover(tab: BrowserTab, issue: Int) -> Text {
   tab.texts(css(".cover")).filter_map(it => it.strip_prefix("Issue {issue} ").map(rest => Text(rest)))[0]

@@ -9,6 +9,8 @@
 .gauge { width: 2.6rem; height: 0.4rem; background: var(--accent) }
 .gauge i { display: block; height: 100%; background: var(--soon) }
 
+.choices { display: flex; flex-basis: 100%; align-items: center; justify-content: space-between }
+
 .keep-out { padding: 0.65rem 1rem; border-top: 1px solid var(--border); font-size: 0.85rem }
 .keep-out > button { font-size: inherit; text-align: start; white-space: normal }
 

@@ -5,6 +5,7 @@ import ../navigation
 import ../plan { Warning }
 import ../wording
 import ./checklist { Checklist, Item }
+import ./entry { EntryButtons }
 import ./setter { Setter }
 
 table title(kind: Kind) -> Str {
@@ -39,6 +40,7 @@ view Row(warning: Warning) {
       <span class="gauge"><i style.width="{100 * @gap / @rest}%"></i></span>
       "rested {@gap} of {@rest}"
     </span>
+    <span class="choices"><EntryButtons entry={@entry}/></span>
   </Item>
 }
 

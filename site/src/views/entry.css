@@ -1,0 +1,2 @@
+.entry-buttons { display: inline-flex; gap: 0.15rem }
+p { overflow-wrap: anywhere }

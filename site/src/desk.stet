@@ -60,6 +60,7 @@ pub live is_made_up = @saved is not :readable(_) or @own_file.value.is_made_up
 pub live name: Text = if @is_made_up { magazine.name } else { @own_file.value.name }
 live contents = if @saved is :readable(own) { own } else { made_up_contents() }
 pub live archive = @contents.archive
+pub live stands = @contents.stands
 
 pub live saved_file_problem: Text? = if @saved is :unreadable(reason) {
   "{@own_file.value.name} can't be read, so this is the made-up archive. {reason}"
@@ -113,7 +114,12 @@ pub fn warnings(issue: Int) -> List<Warning> {
   plan.warnings(@answers, issue) + plan.warnings(@clues, issue) + plan.warnings(@pictures, issue)
 }
 
-pub fn to_change(issue: Int) -> Int { plan.entries_warned(warnings(issue)) }
+// Returns those that don't stand.
+pub fn open_warnings(issue: Int) -> List<Warning> {
+  warnings(issue).filter(it => not it.is_standing(@stands))
+}
+
+pub fn to_change(issue: Int) -> Int { plan.entries_warned(open_warnings(issue)) }
 
 pub fn set_rules(chosen: HouseRules) { @saved_rules.set(chosen) }
 

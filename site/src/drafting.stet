@@ -6,12 +6,15 @@ import ./grid { Columns, Grid, Row }
 import ./paste { Texts }
 import ./sheet { Contents }
 import ./spelling { spell }
+import ./standing { Stand }
 
 pub type Change =
   | paste(issue: Int, setter: Text, puzzle: Text, text: Text)
   | rewrite(Entry, typed: Texts)
   | remove(Entry)
   | remove_puzzle(issue: Int, setter: Text, puzzle: Text)
+  | let_stand(Entry, Kind, gap: Int)
+  | take_back(Entry, Kind)
 
 // Why a change wasn't made, as a sentence for the editor.
 pub data Refused { reason: Text }
@@ -46,7 +49,8 @@ fn changed_grid(file: Contents, change: Change) -> Grid fails Refused {
 fn chosen_entries(source: Archive, change: Change) -> List<Entry> fails Refused {
   chosen: List<Entry> = match change {
     :paste(_, _, _, _) => return []
-    :rewrite(entry, _) | :remove(entry) => source.entries.filter(it => it == entry)
+    :rewrite(entry, _) | :remove(entry) | :let_stand(entry, _, _) | :take_back(entry, _) =>
+      source.entries.filter(it => it == entry)
     :remove_puzzle(issue, setter, puzzle) =>
       source.entries.filter(it => it.issue == issue and it.setter == setter and it.puzzle == puzzle)
   }
@@ -66,30 +70,44 @@ fn rows_in_place_of(
   change: Change,
 ) -> List<Row> fails Refused {
   var row = file.grid.rows[entry.row]
+  stood = columns.get(row, standing.column)
   match change {
-    :paste(_, _, _, _) => [row]
-    :remove(_) | :remove_puzzle(_, _, _) => take_listing(edit columns, edit row)
-    :rewrite(_, typed) => {
-      answer = unicode.trim(typed.answer)
-      if spell(answer).is_empty() { fail Refused { reason: "An entry has to have an answer." } }
-      is_same_form = spell(answer) == spell(entry.answer)
-      listing: List<Row> = if is_same_form { [] } else { take_listing(edit columns, edit row) }
-      rewritten = Entry {
-        ..entry,
-        answer,
-        clue: unicode.trim(typed.clue),
-        picture: unicode.trim(typed.picture),
-      }
+    :paste(_, _, _, _) => panic("a paste chooses no entry")
+    :remove(_) | :remove_puzzle(_, _, _) => return take_listing(edit columns, edit row)
+    :rewrite(_, typed) => return rewrite(entry, typed, file.archive, edit columns, row)
+    :let_stand(_, kind, gap) => {
+      stand = Stand { kind, subject: file.archive.subject(kind, entry), gap }
+      columns.put(edit row, standing.column, standing.with_stand(stood, stand))
+    }
+    :take_back(_, kind) => columns.put(edit row, standing.column, standing.without(stood, kind))
+  }
 
-      for kind in Kind.all {
-        if rewritten.text(kind) != entry.text(kind) {
-          columns.put(edit row, kind.name, rewritten.text(kind))
-        }
-      }
+  [row]
+}
 
-      [row] + listing
+fn rewrite(
+  entry: Entry,
+  typed: Texts,
+  source: Archive,
+  edit columns: Columns,
+  take row: Row,
+) -> List<Row> fails Refused {
+  answer = unicode.trim(typed.answer)
+  if spell(answer).is_empty() { fail Refused { reason: "An entry has to have an answer." } }
+  is_same_form = spell(answer) == spell(entry.answer)
+  listing: List<Row> = if is_same_form { [] } else { take_listing(edit columns, edit row) }
+  (clue, picture) = (unicode.trim(typed.clue), unicode.trim(typed.picture))
+  rewritten = Entry { ..entry, answer, clue, picture }
+  for kind in Kind.all {
+    if rewritten.text(kind) == entry.text(kind) { continue }
+    columns.put(edit row, kind.name, rewritten.text(kind))
+    if source.subject(kind, rewritten) != source.subject(kind, entry) {
+      afresh = standing.without(columns.get(row, standing.column), kind)
+      columns.put(edit row, standing.column, afresh)
     }
   }
+
+  [row] + listing
 }
 
 // A row's form_of and meaning are about its answer, wherever that's used. So when the answer goes,

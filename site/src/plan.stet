@@ -3,6 +3,7 @@
 import ./archive { Entry }
 import ./history { History, Use }
 import ./spelling
+import ./standing { Stands }
 
 // One setter's entries of one puzzle type, in the order that their issue has them.
 pub data Puzzle { setter: Text, name: Text, entries: List<Entry> }
@@ -47,6 +48,11 @@ spec fn too_soon_in(history: History, issue: Int) -> List<Warning> {
   history.uses
     .filter(use => use.entry.issue == issue and use.is_too_soon)
     .map(use => Warning { history, use })
+}
+
+pub fn Warning.is_standing(self, stands: Stands) -> Bool {
+  stands.get(@use.entry.row) is some(own)
+    and own.any(it => it.kind == @history.kind and it.subject == @history.subject and it.gap <= @gap())
 }
 
 // Counts the entries that these warnings are about, since one change may settle several.

@@ -6,10 +6,11 @@ import ./archive { Archive, Entry, Issue }
 import ./grid { Columns, Grid }
 import ./lexicon { Lexicon }
 import ./spelling { signs, spell, spell_phrase }
+import ./standing { Stands }
 
 const required: List<Text> = ["issue", "setter", "puzzle", "answer"]
 const optional: List<Text> = ["clue", "picture", "draft", "form_of", "meaning"]
-pub const known_headings: List<Text> = required + optional
+pub const known_headings: List<Text> = required + optional + [standing.column]
 const separators: List<csv.Separator> = [',', ';', '\t', '|']
 
 // What's wrong with a file, as a sentence for the person who chose it.
@@ -24,10 +25,11 @@ type Reading {
   lexicon: Lexicon = Lexicon(),
   names: Map<Text, Text> = Map(),
   meanings: List<(Text, Text)> = [],
+  stands: Stands = Map(),
 }
 
 // A file's cells, and what they say.
-pub data Contents { grid: Grid, archive: Archive }
+pub data Contents { grid: Grid, archive: Archive, stands: Stands }
 
 pub fn parse(text: Str) -> Archive fails Unreadable { read_contents(text).archive }
 
@@ -40,7 +42,7 @@ pub fn read_contents(text: Str) -> Contents fails Unreadable {
     fail Unreadable { reason: explain(problem) }
   }
 
-  Contents { grid: take reading.grid, archive: own }
+  Contents { grid: take reading.grid, archive: own, stands: take reading.stands }
 }
 
 // `number` counts from 1, and `heading` is as it was written.
@@ -157,6 +159,7 @@ fn Reading.add(edit self, row: csv.Reader) {
   setter = @name_in(row, "setter", setter_key)
   puzzle = @name_in(row, "puzzle", puzzle_key)
   (clue, picture) = (cell(row, "clue"), cell(row, "picture"))
+  if is_draft { @stands[@grid.rows.size] = standing.read_cell(cell(row, standing.column)) }
   @entries.push(Entry {
     issue,
     setter,
@@ -227,7 +230,7 @@ fn explain(problem: archive.Problem) -> Text {
 // Makes a file for an archive that has none, as the made-up one hasn't.
 pub fn write(source: Archive) -> Text {
   var out = csv.Writer.for_people(',')
-  out.write_row(known_headings)
+  out.write_row(required + optional)
   for it in source.entries {
     draft = if it.is_draft { "yes" } else { "" }
     out.write_row([

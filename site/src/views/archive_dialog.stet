@@ -12,6 +12,7 @@ const columns: List<(Text, Text)> = [
   ("clue, picture", "Optional: the clue, or the picture's subject"),
   ("draft", "Optional: “yes” in a coming issue"),
   ("form_of, meaning", "Optional: the word to count it as, and what that means"),
+  ("let_stand", "Optional: the page keeps the warnings that you let stand here"),
 ]
 
 pub view ArchiveDialog(on.close) {

@@ -28,14 +28,14 @@ test "a coming issue lists its tired answers, recycled clues and returning pictu
   tab = open_small()
   tab.click("Coming issues")
   expect items(tab, "Tired answers") == [
-    "ÅR Året in Mini Siv, same issue as Maja rested 0 of 2",
-    "EMÅN Emån in Picture Maja, 1 issue after Olle rested 1 of 4",
+    "ÅR Året in Mini Siv, same issue as Maja rested 0 of 2 Let stand",
+    "EMÅN Emån in Picture Maja, 1 issue after Olle rested 1 of 4 Let stand",
   ]
   expect items(tab, "Recycled clues")
-    == ["Liten flod Emån in Picture Maja, 8 issues after their own rested 8 of 12"]
+    == ["Liten flod Emån in Picture Maja, 8 issues after their own rested 8 of 12 Let stand"]
   expect drawn_size(tab, "[aria-label='Recycled clues'] .gauge i") == 66
   expect items(tab, "Returning pictures")
-    == ["Älg År in Picture Maja, 1 issue after Siv rested 1 of 6"]
+    == ["Älg År in Picture Maja, 1 issue after Siv rested 1 of 6 Let stand"]
 
   choose(tab, 14)
   expect items(tab, "Tired answers") == []
@@ -124,7 +124,8 @@ test "a clue that's only a sign is recycled like any other, but a lone dash is n
     """)
   tab.click("Coming issues")
   choose(tab, 4)
-  expect items(tab, "Recycled clues") == ["& SAMT in Mini Bo, 3 issues after Siv rested 3 of 12"]
+  expect items(tab, "Recycled clues")
+    == ["& SAMT in Mini Bo, 3 issues after Siv rested 3 of 12 Let stand"]
   expect items(tab, "Returning pictures") == []
 
   tab.type("Look up", "&")

@@ -4,6 +4,7 @@ import extra/data_table
 import ../archive { Entry, Kind }
 import ../desk
 import ../plan { Puzzle, Warning }
+import ../standing { Stands }
 import ./entry { ChangeButton, EntryButtons }
 import ./setter { Setter }
 
@@ -19,7 +20,9 @@ const columns: List<data_table.Column> = [
   data_table.actions_column("Change or remove", width: 88),
 ]
 
-table mark(kind: Kind) -> Str {
+data Mark { text: Text, is_standing: Bool }
+
+table adjective(kind: Kind) -> Str {
   :answer  => "Tired"
   :clue    => "Recycled"
   :picture => "Returning"
@@ -34,23 +37,27 @@ pub view Draft(issue: Int) {
       <p class="empty">"Nothing is drafted yet. Paste a puzzle to begin."</p>
     }
     for puzzle in @puzzles key (puzzle.setter, puzzle.name) {
-      <PuzzleTable issue={issue} puzzle={puzzle} marks={marks_of(puzzle, @warnings)}/>
+      <PuzzleTable issue={issue} puzzle={puzzle} marks={marks_of(puzzle, @warnings, desk.stands)}/>
     }
   </div>
 }
 
 // Returns what to write beside each text that has a warning, by its entry's row and its kind.
-fn marks_of(puzzle: Puzzle, warnings: [Warning]) -> Map<(Int, Kind), Text> {
-  own = warnings.filter(
-    it => it.use.entry.setter == puzzle.setter and it.use.entry.puzzle == puzzle.name
-  )
-  Map.of(own, it => {
-    kind = it.history.kind
-    ((Int(it.use.entry.row), kind), "{mark(kind)}, rested {it.gap()} of {it.history.rest}")
-  })
+fn marks_of(puzzle: Puzzle, warnings: [Warning], stands: Stands) -> Map<(Int, Kind), Mark> {
+  var marks = Map<(Int, Kind), Mark>()
+  for warning in warnings {
+    (entry, kind) = (warning.use.entry, warning.history.kind)
+    if entry.setter != puzzle.setter or entry.puzzle != puzzle.name { continue }
+    is_standing = warning.is_standing(stands)
+    label = if is_standing { "Let stand" } else { adjective(kind) }
+    text = "{label}, rested {warning.gap()} of {warning.history.rest}"
+    marks[(entry.row, kind)] = Mark { text, is_standing }
+  }
+
+  marks
 }
 
-view PuzzleTable(issue: Int, puzzle: Puzzle, marks: Map<(Int, Kind), Text>) {
+view PuzzleTable(issue: Int, puzzle: Puzzle, marks: Map<(Int, Kind), Mark>) {
   live lines = List.filled_by(puzzle.entries.size, at => line(at, puzzle.entries[at]))
 
   // A puzzle is one page, however long, so that the browser can find anything in it.
@@ -75,8 +82,8 @@ view PuzzleTable(issue: Int, puzzle: Puzzle, marks: Map<(Int, Kind), Text>) {
         if Kind.from_name(field) is some(kind) {
           <div class={kind.name}>
             <span lang="sv">{entry.text(kind)}</span>
-            if marks.get((entry.row, kind)) is some(text) {
-              " " <span class="badge danger">{text}</span>
+            if marks.get((entry.row, kind)) is some(mark) {
+              " " <span class="badge" class.danger={not mark.is_standing}>{mark.text}</span>
             }
           </div>
         } else {

@@ -6,13 +6,13 @@ with test_tabs
 test "a changed entry keeps its place, and the figures follow each change" {
   tab = open_drafted()
   paste(tab, 3, "Olle", "Classic", "OS;Lukt")
-  olles = "OS OS in Classic Olle, same issue as Maja rested 0 of 2"
+  olles = "OS OS in Classic Olle, same issue as Maja rested 0 of 2 Let stand"
   expect cover(tab, 3) == "5 answers drafted · 3 to change"
-  expect tab.texts(css("[aria-label='Tired answers'] li"))[0].starts_with(olles)
+  expect tab.texts(css("[aria-label='Tired answers'] li"))[0] == olles
 
   rewrite(tab, "Maja's OS", "Clue", "Spel")
   expect cover(tab, 3) == "5 answers drafted · 2 to change"
-  expect tab.texts(css("[aria-label='Tired answers'] li"))[0].starts_with(olles)
+  expect tab.texts(css("[aria-label='Tired answers'] li"))[0] == olles
 
   tab.click("Draft")
   tab.click("Remove Maja's OS")

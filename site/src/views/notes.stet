@@ -7,7 +7,7 @@ import ../wording
 import ./setter { Setter }
 
 pub view Notes(issue: Int) {
-  live warnings = desk.warnings(issue)
+  live warnings = desk.open_warnings(issue)
   live setters = desk.setters.filter(name => @warnings.any(it => it.use.entry.setter == name))
 
   if not @setters.is_empty() {

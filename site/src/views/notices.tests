@@ -60,7 +60,7 @@ test "the ignored columns that have anything in them are named on both screens, 
     expect tab.texts(css("[role=alert] p")) == [
       "These columns are ignored, so the figures may be wrong: “Drafts”, “Form of”, column 8. "
         + "The headings that are read are issue, setter, puzzle, answer, clue, picture, draft, "
-        + "form_of, meaning.",
+        + "form_of, meaning, let_stand.",
     ]
   }
 

@@ -8,6 +8,7 @@
 
 .gauge { width: 2.6rem; height: 0.4rem; background: var(--accent) }
 .gauge i { display: block; height: 100%; background: var(--soon) }
+.standing .gauge i { background: var(--muted-foreground) }
 
 .choices { display: flex; flex-basis: 100%; align-items: center; justify-content: space-between }
 

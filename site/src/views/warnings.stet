@@ -1,11 +1,12 @@
 // What comes too soon in a coming issue's draft, and what else should stay out of it.
 import ../archive { Kind }
+import ../desk
 import ../history { History }
 import ../navigation
 import ../plan { Warning }
 import ../wording
 import ./checklist { Checklist, Item }
-import ./entry { EntryButtons }
+import ./entry { ChangeButton, EntryButtons }
 import ./setter { Setter }
 
 table title(kind: Kind) -> Str {
@@ -16,23 +17,34 @@ table title(kind: Kind) -> Str {
 
 pub view Warnings(kind: Kind, histories: List<History>, issue: Int) {
   live warnings = plan.warnings(histories, issue)
+  live open = @warnings.filter(it => not it.is_standing(desk.stands))
+  live standing = @warnings.filter(it => it.is_standing(desk.stands))
 
-  <Checklist title={title(kind)} count={@warnings.size} is_good={@warnings.is_empty()}>
-    if @warnings.is_empty() {
-      <p>"No {kind.noun} drafted for this issue comes too soon."</p>
+  <Checklist title={title(kind)} count={@open.size} is_good={@open.is_empty()}>
+    if @open.is_empty() {
+      other = if @standing.is_empty() { "" } else { "other " }
+      <p>"No {other}{kind.noun} drafted for this issue comes too soon."</p>
     } else {
       <ul class="to-change">
-        for at, warning in @warnings key at { <Row warning={warning}/> }
+        for at, warning in @open key at { <Row warning={warning} is_standing={false}/> }
+      </ul>
+    }
+    if not @standing.is_empty() {
+      <h3 class="eyebrow">"Let stand"</h3>
+      <ul class="standing">
+        for at, warning in @standing key at { <Row warning={warning} is_standing={true}/> }
       </ul>
     }
     <KeepOut kind={kind} histories={plan.keep_out(histories, issue)}/>
   </Checklist>
 }
 
-view Row(warning: Warning) {
+view Row(warning: Warning, is_standing: Bool) {
   live entry = warning.use.entry
   live gap = warning.gap()
   live rest = warning.history.rest
+  live kind = warning.history.kind
+  live verb = if is_standing { "Take back" } else { "Let stand" }
 
   <Item history={warning.history} aside="{@entry.answer} in {@entry.puzzle}">
     <span><Setter name={@entry.setter}/>", {wording.since(warning.use)}"</span>
@@ -40,7 +52,16 @@ view Row(warning: Warning) {
       <span class="gauge"><i style.width="{100 * @gap / @rest}%"></i></span>
       "rested {@gap} of {@rest}"
     </span>
-    <span class="choices"><EntryButtons entry={@entry}/></span>
+    <span class="choices">
+      <ChangeButton
+        class="small"
+        aria-label="{@verb}: the {@kind.noun} of {@entry.setter}'s {@entry.answer}"
+        change={if is_standing { :take_back(@entry, @kind) } else { :let_stand(@entry, @kind, @gap) }}
+      >
+        {@verb}
+      </ChangeButton>
+      <EntryButtons entry={@entry}/>
+    </span>
   </Item>
 }
 

@@ -111,6 +111,9 @@ pub fn Archive.coming_issues(self) -> List<Int> {
   issues
 }
 
+// The earliest issue that has a draft, which is the only one that can be marked printed.
+pub fn Archive.next_to_print(self) -> Issue? { @entries.first_where(entry => entry.is_draft)?.issue }
+
 // Two issues that have rows, with none between them, and that are more than `longest_step` apart.
 pub data Jump { before: Issue, after: Issue }
 

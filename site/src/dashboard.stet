@@ -62,6 +62,12 @@ task follow_archive {
   }
 }
 
+task follow_printing {
+  restart on @all_issues
+
+  @issues = @all_issues
+}
+
 // This view is here because only a var's own file can tie a control to it.
 pub view IssueSlider() {
   <range_slider.Slider

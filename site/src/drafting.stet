@@ -15,6 +15,7 @@ pub type Change =
   | remove_puzzle(issue: Int, setter: Text, puzzle: Text)
   | let_stand(Entry, Kind, gap: Int)
   | take_back(Entry, Kind)
+  | print(issue: Int)
 
 // Why a change wasn't made, as a sentence for the editor.
 pub data Refused { reason: Text }
@@ -53,6 +54,13 @@ fn chosen_entries(source: Archive, change: Change) -> List<Entry> fails Refused 
       source.entries.filter(it => it == entry)
     :remove_puzzle(issue, setter, puzzle) =>
       source.entries.filter(it => it.issue == issue and it.setter == setter and it.puzzle == puzzle)
+    :print(issue) => {
+      if source.next_to_print() != issue {
+        fail Refused { reason: "Only the earliest issue that has a draft can be marked printed." }
+      }
+
+      source.entries.filter(it => it.issue == issue)
+    }
   }
 
   // The page only offers what's in a draft, but another tab may have changed that since.
@@ -80,6 +88,7 @@ fn rows_in_place_of(
       columns.put(edit row, standing.column, standing.with_stand(stood, stand))
     }
     :take_back(_, kind) => columns.put(edit row, standing.column, standing.without(stood, kind))
+    :print(_) => columns.put(edit row, "draft", "")
   }
 
   [row]

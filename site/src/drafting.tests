@@ -104,3 +104,10 @@ test "an entry can't lose its answer, or be changed once it's printed or another
   ]
   expect changes.all(it => refusal(file, it) == "That's no longer in the draft as it was.")
 }
+
+test "only the earliest draft can be printed" {
+  file = file_of(["5;Siv;Mini;AL;;ja;;;", "1;Siv;Mini;EK;;;;;", "3;Siv;Mini;OS;;ja;;;x"])
+  expect lines_after(file, :print(3))
+    == ["5;Siv;Mini;AL;;ja;;;", "1;Siv;Mini;EK;;;;;", "3;Siv;Mini;OS;;;;;x"]
+  expect refusal(file, :print(each(1, 2, 4, 5))).starts_with("Only the earliest issue")
+}

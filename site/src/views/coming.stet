@@ -8,6 +8,7 @@ import ./entry { EntryDialog }
 import ./favorites { Favorites }
 import ./notes { Notes }
 import ./paste_dialog { PasteDialog }
+import ./printing { Printing }
 import ./warnings { Warnings }
 
 pub view Coming() {
@@ -67,6 +68,7 @@ view Actions(issue: Int) {
       <Icon name={icons.clipboard_paste}/>
       "Paste a puzzle"
     </button>
+    if desk.archive.next_to_print() == issue { <Printing issue={issue}/> }
   </div>
   if @is_pasting {
     <PasteDialog issue={issue} on.close={@is_pasting = false}/>

@@ -42,6 +42,20 @@ pub fn rewrite(tab: BrowserTab, entry: Str, field: Str, text: Str) {
   tab.click("Save")
 }
 
+pub fn mark_printed(tab: BrowserTab, issue: Int) {
+  choose(tab, issue)
+  tab.click("Mark printed")
+  tab.click("Mark issue {issue} printed")
+}
+
+// Returns how many answers, clues and pictures have been repeated.
+pub fn repeats(tab: BrowserTab) -> List<Text> {
+  tab.click("House rules")
+  counts = tab.texts(css("dialog output"))
+  tab.click("Done")
+  counts
+}
+
 // Returns what an issue's cover says below its number.
 pub fn cover(tab: BrowserTab, issue: Int) -> Text {
   tab.texts(css(".cover")).filter_map(it => it.strip_prefix("Issue {issue} ").map(rest => Text(rest)))[0]

@@ -7,6 +7,7 @@ import ./views/coming { Coming }
 import ./views/details { Details }
 import ./views/masthead { Masthead }
 import ./views/repeats { Repeats }
+import ./views/work_bar { WorkBar }
 
 const config = site.Config { base: "./" }
 
@@ -31,6 +32,7 @@ view Page() {
         }
       </tabs.Panel>
     </main>
+    <WorkBar/>
     if navigation.opened_history is some(history) { <Details history={history}/> }
     <toasts.ToastList/>
     <tooltips.Tooltips delay={80ms}/>

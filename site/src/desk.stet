@@ -1,13 +1,15 @@
 // What the editor has open: an archive and the house rules, and all that's measured from them.
 import browser
 import json { Json }
+import page
 import storage
 import widgets/toasts
 import ./archive { Kind }
 import ./axis { Axis }
-import ./drafting { Change, Refused, Revised }
+import ./drafting { Change, Refused }
 import ./filter { length_band }
 import ./history { History }
+import ./patch { Patch }
 import ./plan { Warning }
 import ./rest { HouseRules }
 import ./sample/magazine
@@ -21,12 +23,14 @@ pub Notice is Json
 
 // The editor's own file is kept as its text, so that a later version of the page reads it afresh.
 // What's put away is saved with it, so that it can never hide a notice about another file.
-// The made-up archive is kept here too, once it has been changed.
+// The made-up archive is kept here too, once it has been changed. Each change gives the text a new
+// `version`, which is empty for a file as it was opened.
 data OwnFile {
   name: Text = "",
   text: Text = "",
   put_away: List<Notice> = [],
   is_made_up: Bool = false,
+  version: Text = "",
 }
 
 OwnFile is Json
@@ -42,13 +46,24 @@ type Saved = nothing | readable(Contents) | unreadable(reason: Text)
 live own_file = storage.slot("archive", OwnFile {}, shows_notice: false)
 live stored_file = storage.slot("archive", OwnFile {})
 
-// What this tab's last change made. That has been read already, to see that it can be.
-var latest: Revised? = none
+data Work { text: Text, saved: Saved }
+
+// What this tab last changed the text to. That has been read already, to see that it can be.
+var latest: Work? = none
+
+// A change that took the text from the version `before` to the version `after`.
+data Step { summary: Text, back: Patch, before: Text, after: Text }
+
+var steps = List<Step>()
+
+// A step can only be undone from the version that it made, so Undo stops at another tab's work.
+live last_step: Step? = if @steps.last() is some(it) and it.after == @own_file.value.version { it } else { none }
+pub live last_change: Text? = @last_step?.summary
 
 // The text has a value of its own, so that putting a notice away doesn't read the file again.
 live own_text = @own_file.value.text
 live saved: Saved = if @latest is some(it) and it.text == @own_text {
-  :readable(it.contents)
+  it.saved
 } else {
   read_saved(@own_text)
 }
@@ -135,13 +150,13 @@ pub fn toggle_favorite(word: Text) {
 // Fails, and leaves the open archive alone, if the text can't be read.
 pub fn open_file(file_name: Str, text: Str) {
   _ = sheet.parse(text)
-  @latest = none
+  (@latest, @steps) = (none, [])
   @own_file.set(OwnFile { name: file_name, text })
   report_failed_save()
 }
 
 pub fn close_file() {
-  @latest = none
+  (@latest, @steps) = (none, [])
   @own_file.set(OwnFile {})
   report_failed_save()
 }
@@ -153,15 +168,30 @@ pub fn change(chosen: Change) {
   }
 
   revised = drafting.revise(@contents, chosen)
-  save_work(revised.text)
-  @latest = revised
+  if revised.contents.grid == @contents.grid { return }
+  step = Step {
+    summary: chosen.summary(),
+    back: patch.between(revised.text, @own_text),
+    before: @own_file.value.version,
+    after: page.uuid(),
+  }
+
+  save_work(Work { text: revised.text, saved: :readable(revised.contents) }, step.after)
+  @steps.push(step)
 }
 
-fn save_work(text: Text) {
-  (seen, is_example) = (@own_text, @is_made_up)
+pub fn undo() {
+  step = copy (@last_step else return)
+  text = step.back.apply(@own_text)
+  save_work(Work { text, saved: read_saved(text) }, step.before)
+  _ = @steps.pop()
+}
+
+fn save_work(take work: Work, version: Text) {
+  (seen, text, is_example) = (@own_text, work.text, @is_made_up)
   is_current = @own_file.change(it => {
     if it.text != seen { return false }
-    it.text = text
+    (it.text, it.version) = (text, version)
     if is_example { (it.name, it.is_made_up) = (magazine.name, true) }
     true
   })
@@ -169,6 +199,8 @@ fn save_work(text: Text) {
   if not is_current {
     fail Refused { reason: "Another tab has just changed the archive. Look again, and try again." }
   }
+
+  @latest = work
 }
 
 pub fn download() {

@@ -17,6 +17,18 @@ pub type Change =
   | take_back(Entry, Kind)
   | print(issue: Int)
 
+pub fn Change.summary(self) -> Text {
+  match self {
+    :paste(issue, _, _, _) => "pasted a puzzle into issue {issue}"
+    :rewrite(entry, _) => "changed {entry.answer} in issue {entry.issue}"
+    :remove(entry) => "removed {entry.answer} from issue {entry.issue}"
+    :remove_puzzle(issue, setter, puzzle) => "removed {setter}'s {puzzle} from issue {issue}"
+    :let_stand(entry, kind, _) => "let the {kind.noun} of {entry.answer} stand"
+    :take_back(entry, kind) => "stopped letting the {kind.noun} of {entry.answer} stand"
+    :print(issue) => "marked issue {issue} printed"
+  }
+}
+
 // Why a change wasn't made, as a sentence for the editor.
 pub data Refused { reason: Text }
 

@@ -1,0 +1,72 @@
+import test_tabs { BrowserTab, css, open_tab }
+import ./editor { cover, download, mark_printed, open_drafted, ours, paste, rewrite }
+import ./fixture { open_file }
+
+with test_tabs
+
+fn undo(tab: BrowserTab, times: Int) {
+  for _ in 0..times { tab.click("Undo") }
+}
+
+test "Undo takes back the changes one by one, and a paste is one" {
+  tab = open_drafted()
+  (screen, file) = (tab.texts(css("main")), download(tab))
+  paste(tab, 3, "Olle", "Classic", "OS;Lukt")
+  rewrite(tab, "Maja's OS", "Clue", "Spel")
+  tab.click("Draft")
+  tab.click("Remove Maja's OS")
+  tab.click("Warnings")
+  expect tab.texts(css(".last")) == ["Last change: removed OS from issue 3"]
+  undo(tab, 3)
+  expect (tab.texts(css("main")), download(tab)) == (screen, file)
+
+  undo(tab, 1)
+  expect cover(tab, 3) == "No draft yet" and tab.count(css(".work-bar")) == 0
+  expect download(tab).replace("\r", "").ends_with("{ours}\n")
+}
+
+test "printing can be undone, and what stood then stands again" {
+  tab = open_drafted()
+  tab.click("Let stand: the clue of Maja's OS")
+  mark_printed(tab, 3)
+  tab.click("Repeats so far")
+  undo(tab, 1)
+  expect tab.is_visible("ours.csv · issues 1–2") and not tab.is_visible("Clear filters")
+  tab.click("Coming issues")
+  expect cover(tab, 3) == "4 answers drafted · 1 to change"
+}
+
+test "saving an entry as it was is no change" {
+  tab = open_drafted()
+  rewrite(tab, "Maja's OS", "Clue", " Liten flod ")
+  expect tab.texts(css(".last")) == ["Last change: pasted a puzzle into issue 3"]
+}
+
+test "Undo ends at a reload, and when a file is opened, even the same one" {
+  tab = open_drafted()
+  expect tab.is_visible("Undo")
+  if each(false, true) { tab.reload() } else { open_file(tab, "ours.csv", download(tab)) }
+  expect not tab.is_visible("Undo")
+}
+
+test "Undo never takes back another tab's work" {
+  (first, second) = (open_drafted(), open_tab("/"))
+  second.click("Put away the notice about columns")
+  expect first.is_visible("Undo")
+  second.click("Coming issues")
+  paste(second, 4, "Siv", "Mini", "EK")
+  expect not first.is_visible("Undo")
+
+  paste(first, 4, "Siv", "Mini", "AL")
+  undo(first, 1)
+  expect cover(first, 4) == "1 answer drafted · 0 to change" and not first.is_visible("Undo")
+}
+
+test "neither a change nor Undo brings back a notice that was put away" {
+  tab = open_drafted()
+  tab.click("Put away the notice about columns")
+  tab.click("Remove Maja's OS")
+  expect tab.count(css(".ignored_columns")) == 0
+  undo(tab, 2)
+  expect tab.count(css(".ignored_columns")) == 0
+}

@@ -83,14 +83,23 @@ pub live saved_file_problem: Text? = if @saved is :unreadable(reason) {
   none
 }
 
-live is_unsaved = @own_file.has_failed
-  and not @is_made_up
-  and (@name != @stored_file.value.name or @own_text != @stored_file.value.text)
+pub live is_unsaved = @own_file.has_failed
+  and if @is_made_up {
+    @is_worked_on and @own_text != @stored_file.value.text
+  } else {
+    @name != @stored_file.value.name or @own_text != @stored_file.value.text
+  }
 
-pub live unsaved_file_problem: Text? = if @is_unsaved {
-  "{@name} isn't saved on this device. A reload brings back {describe(@stored_file.value)}."
-} else {
+// This reads the stored file, so it's kept apart from what each change alters.
+live stored_archive = describe(@stored_file.value)
+
+pub live unsaved_file_problem: Text? = if not @is_unsaved {
   none
+} else if @is_worked_on {
+  "Your latest work on {@name} isn't saved on this device, so download it to keep it. "
+    + "A reload brings back {@stored_archive}, as it was last saved."
+} else {
+  "{@name} isn't saved on this device. A reload brings back {@stored_archive}."
 }
 
 pub live ignored_columns = @contents.ignored_columns()
@@ -223,6 +232,7 @@ fn report_failed_save() {
 }
 
 fn describe(file: OwnFile) -> Text {
+  if file.is_made_up { return "the made-up archive" }
   :readable(it) = read_saved(file.text) else return "the made-up archive"
   "{file.name}, with issues {it.archive.first_issue}–{it.archive.last_published}"
 }

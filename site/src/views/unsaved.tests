@@ -1,6 +1,7 @@
-// What the page says about a file that it couldn't save.
+// What the page says about a file or a change that it couldn't save.
 import random
 import test_tabs { BrowserTab, css, open_tab, role, wait }
+import ./editor { cover, download, open_drafted, paste }
 import ./fixture { open_file, open_with, save_archive }
 
 with test_tabs
@@ -101,4 +102,49 @@ test "a file that a reload takes away has said so, and named what comes back, an
   }
 
   expect tab.count(css(".unsaved")) == 0
+}
+
+test "a change that can't be saved is shown and downloaded, and a reload brings back the last copy" {
+  tab = open_drafted()
+  tab.set_storage_full(true)
+  tab.click("Remove Maja's OS")
+  expect cover(tab, 3) == "3 answers drafted · 1 to change"
+  expect download(tab).count(";yes;") == 3
+  wait(10m)
+  expect tab.is_visible("Not saved on this device")
+  expect tab.texts(css(".unsaved")) == [
+    "Your latest work on ours.csv isn't saved on this device, so download it to keep it. "
+      + "A reload brings back ours.csv, with issues 1–2, as it was last saved.",
+  ]
+
+  tab.reload()
+  tab.click("Coming issues")
+  expect cover(tab, 3) == "4 answers drafted · 2 to change" and tab.count(css(".unsaved")) == 0
+}
+
+// As above, the page is judged by a reload.
+test "work that a reload takes away has said so, and no other has" {
+  set_time_limit(3m)
+  seed = each(0..16)
+  var rng = random.new(u64(seed))
+  (tab, issue) = if seed % 2 == 0 { (open_with(issues_to(12)), 13) } else { (open_tab("/"), 152) }
+  tab.click("Coming issues")
+  var pasted = 0
+  for _ in 0..1 + rng.below(5) {
+    tab.set_storage_full(rng.below(2) == 0)
+    if tab.is_visible("Undo") and rng.below(2) == 0 {
+      tab.click("Undo")
+    } else {
+      // Each paste has twice the lines of the one before, so the count tells the drafts apart.
+      paste(tab, issue, "Siv", "Mini", "AL\n".repeat(1 << pasted))
+      pasted += 1
+    }
+  }
+
+  before = cover(tab, issue)
+  said = (tab.is_visible(css(".unsaved")), tab.is_visible("Not saved on this device"))
+  tab.reload()
+  tab.click("Coming issues")
+  is_lost = cover(tab, issue) != before
+  expect said == (is_lost, is_lost)
 }

@@ -12,5 +12,7 @@
   font-size: 0.88rem;
 }
 
-.last { flex: 1; min-width: 0; overflow: hidden; text-overflow: ellipsis; white-space: nowrap }
+.state { flex: 1; min-width: 0 }
+.danger { font-weight: 650 }
+.last { overflow: hidden; text-overflow: ellipsis; white-space: nowrap }
 button { flex: none }

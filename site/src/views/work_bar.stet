@@ -8,10 +8,15 @@ pub view WorkBar() {
     desk.undo() catch refusal { toasts.show(refusal.reason, kind: :error) }
   }
 
-  if desk.last_change is some(summary) {
+  if desk.last_change is not none or desk.is_unsaved and desk.is_worked_on {
     <section class="work-bar sheet" aria-label="Your changes">
-      <p class="last" role="status">"Last change: {summary}"</p>
-      <button on.click={undo()}><Icon name={icons.undo_2}/>"Undo"</button>
+      <div class="state" role="status">
+        if desk.is_unsaved { <p class="danger">"Not saved on this device"</p> }
+        if desk.last_change is some(summary) { <p class="last muted">"Last change: {summary}"</p> }
+      </div>
+      if desk.last_change is not none {
+        <button on.click={undo()}><Icon name={icons.undo_2}/>"Undo"</button>
+      }
     </section>
   }
 }

@@ -24,13 +24,14 @@ pub Notice is Json
 // The editor's own file is kept as its text, so that a later version of the page reads it afresh.
 // What's put away is saved with it, so that it can never hide a notice about another file.
 // The made-up archive is kept here too, once it has been changed. Each change gives the text a new
-// `version`, which is empty for a file as it was opened.
+// `version`, which is empty for a file as it was opened. `downloaded` is the version that the editor has.
 data OwnFile {
   name: Text = "",
   text: Text = "",
   put_away: List<Notice> = [],
   is_made_up: Bool = false,
   version: Text = "",
+  downloaded: Text = "",
 }
 
 OwnFile is Json
@@ -76,6 +77,11 @@ pub live name: Text = if @is_made_up { magazine.name } else { @own_file.value.na
 live contents = if @saved is :readable(own) { own } else { made_up_contents() }
 pub live archive = @contents.archive
 pub live stands = @contents.stands
+
+pub live has_changes_to_download = @own_file.value.version != @own_file.value.downloaded
+
+// Whether this is the made-up archive as everyone first sees it.
+pub live is_example = @saved is not :readable(_) and not @has_changes_to_download
 
 pub live saved_file_problem: Text? = if @saved is :unreadable(reason) {
   "{@own_file.value.name} can't be read, so this is the made-up archive. {reason}"
@@ -197,11 +203,11 @@ pub fn undo() {
 }
 
 fn save_work(take work: Work, version: Text) {
-  (seen, text, is_example) = (@own_text, work.text, @is_made_up)
+  (seen, text, was_made_up) = (@own_text, work.text, @is_made_up)
   is_current = @own_file.change(it => {
     if it.text != seen { return false }
     (it.text, it.version) = (text, version)
-    if is_example { (it.name, it.is_made_up) = (magazine.name, true) }
+    if was_made_up { (it.name, it.is_made_up) = (magazine.name, true) }
     true
   })
 
@@ -215,6 +221,9 @@ fn save_work(take work: Work, version: Text) {
 pub fn download() {
   file_name = if @is_made_up { "archive.csv" } else { @name }
   Files.download(File([@contents.grid.download()], file_name))
+  if not @has_changes_to_download { return }
+  version = @own_file.value.version
+  @own_file.change(it => if it.version == version { it.downloaded = version })
 }
 
 pub fn put_away(notice: Notice) {

@@ -19,4 +19,4 @@ dd { color: var(--muted-foreground) }
   color: var(--muted-foreground);
 }
 
-.alert { overflow-wrap: anywhere }
+.alert, .question p { overflow-wrap: anywhere }

@@ -4,6 +4,7 @@ import uploads
 import widgets/dialog
 import widgets/toasts
 import ../desk
+import ../sheet { Unreadable }
 
 const columns: List<(Text, Text)> = [
   ("issue", "The running number, such as 148"),
@@ -15,8 +16,12 @@ const columns: List<(Text, Text)> = [
   ("let_stand", "Optional: the page keeps the warnings that you let stand here"),
 ]
 
+// The archive that's to take the open one's place.
+type Next = file(name: Text, text: Text) | made_up
+
 pub view ArchiveDialog(on.close) {
   var problem: Text? = none
+  var asked_about: Next? = none
 
   action open(files: List<File>) {
     restart if running
@@ -28,19 +33,39 @@ pub view ArchiveDialog(on.close) {
       return
     }
 
-    desk.open_file(name, text) catch refusal {
-      @problem = "{name} wasn't opened. {refusal.reason}"
+    await leave_for(:file(name, text))
+  }
+
+  // A file that can't be opened drops nothing, so it's refused without the question.
+  fn leave_for(next: Next) {
+    if not desk.has_changes_to_download {
+      await switch_to(next)
       return
     }
 
-    toasts.show("Opened {name}, with {desk.archive.entries.size.with_noun("answer", "answers")}.")
+    if next is :file(name, text) {
+      _ = sheet.parse(text) catch refusal { return refuse(name, refusal) }
+    }
+
+    (@asked_about, @problem) = (next, none)
+  }
+
+  fn switch_to(next: Next) {
+    @asked_about = none
+    match next {
+      :made_up => desk.close_file()
+      :file(name, text) => {
+        desk.open_file(name, text) catch refusal { return refuse(name, refusal) }
+        toasts.show(
+          "Opened {name}, with {desk.archive.entries.size.with_noun("answer", "answers")}."
+        )
+      }
+    }
+
     await on.close()
   }
 
-  fn go_back() {
-    desk.close_file()
-    on.close()
-  }
+  fn refuse(name: Str, refusal: Unreadable) { @problem = "{name} wasn't opened. {refusal.reason}" }
 
   <dialog.Dialog class="panel" aria-label="Archive" on.close={on.close()}>
     <h2>"Check your own magazine"</h2>
@@ -65,12 +90,51 @@ pub view ArchiveDialog(on.close) {
     <footer>
       <button class="ghost" on.click={desk.download()}>
         <Icon name={icons.download}/>
-        if desk.is_made_up { "Download the example" } else { "Download" }
+        if desk.is_example { "Download the example" } else { "Download" }
       </button>
-      if not desk.is_made_up {
-        <button class="ghost" on.click={go_back()}>"Back to the made-up archive"</button>
+      if not desk.is_example {
+        <button class="ghost" on.click={await leave_for(:made_up)}>
+          "Back to the made-up archive"
+        </button>
       }
       <button on.click={on.close()}>"Close"</button>
     </footer>
   </dialog.Dialog>
+  if @asked_about is some(next) {
+    <Question next={next} on.accept={await switch_to(next)} on.cancel={@asked_about = none}/>
+  }
+}
+
+// It stays open after a download, so that nothing is dropped before the editor has seen the file
+// arrive.
+view Question(next: Next, on.accept, on.cancel) {
+  live step: Text = if next is :file(name, _) {
+    "open {name}"
+  } else if desk.is_made_up {
+    "reset it"
+  } else {
+    "go back to the made-up archive"
+  }
+
+  <dialog.AlertDialog class="panel question" aria-label="Drop your changes?" on.close={on.cancel()}>
+    if desk.has_changes_to_download {
+      <h2>"Drop your changes?"</h2>
+      <p>"You haven't downloaded your changes to {desk.name}. They'll be lost if you {@step}."</p>
+    } else {
+      <h2>"Your changes are downloaded"</h2>
+      <p>"Check that the file has arrived before you {@step}."</p>
+    }
+    <footer>
+      <button on.click={on.cancel()}>"Cancel"</button>
+      <button class.primary={desk.has_changes_to_download} on.click={desk.download()}>
+        <Icon name={icons.download}/>"Download first"
+      </button>
+      <button
+        class={if desk.has_changes_to_download { "danger" } else { "primary" }}
+        on.click={on.accept()}
+      >
+        if desk.has_changes_to_download { "Drop my changes" } else { "Go on" }
+      </button>
+    </footer>
+  </dialog.AlertDialog>
 }

@@ -1,6 +1,7 @@
 import test_tabs { BrowserTab, css, open_tab, role }
 import ../sample/magazine
 import ../sheet
+import ./editor { cover, download, mark_printed, open_drafted, repeats }
 import ./fixture { open_file, open_small, open_with, save_archive, small_archive }
 
 with test_tabs
@@ -112,4 +113,69 @@ test "a download has the file's name, separator, rows and ignored columns, and r
   expect file.name == "Vårt arkiv.txt"
   expect file.body.utf8_lossy().replace("\"", "").replace(separator, ";")
     == "\u{feff}{rows.join("\r\n").replace("=", "'=")}\r\n"
+}
+
+test "changes outlast a reload and a canceled opening, and their download opens without a question" {
+  tab = open_drafted()
+  tab.click("Put away the notice about columns")
+  tab.click("Let stand: the clue of Maja's OS")
+  tab.reload()
+  tab.click("Coming issues")
+  expect cover(tab, 3) == "4 answers drafted · 1 to change"
+  expect tab.count(css(".ignored_columns")) == 0 and tab.is_visible("Changes not downloaded")
+
+  before = (tab.texts(css(".page")), tab.stored(:local, "archive"))
+  open_file(tab, "theirs.csv", small_archive)
+  expect tab.has_text(css(".question"), "They'll be lost if you open theirs.csv.")
+  tab.click("Cancel")
+  tab.click("Close")
+  expect (tab.texts(css(".page")), tab.stored(:local, "archive")) == before
+
+  file = download(tab)
+  expect tab.downloads()[0].name == "ours.csv"
+  expect file.lines()[1..] == [
+    "1;Maja;Mini;EMÅN;Liten flod;;;;page 4;",
+    "2;Olle;Classic;ÅR;Tolv månader;;;;;",
+    "2;Olle;Classic;ÄLG;;Älg;;;;",
+    ";;;ÅRET;;;;ÅR;;",
+    "3;Maja;Mini;året;Tolv månader;;yes;;;",
+    "3;Maja;Mini;EMÅN;Rinner i Småland;;yes;;;",
+    "3;Maja;Mini;ALG;;Alg;yes;;;",
+    "3;Maja;Mini;OS;Liten flod;;yes;;;clue:2:LITENFLOD",
+  ]
+
+  open_file(tab, "ours.csv", file)
+  expect tab.count(css("dialog")) == 0 and cover(tab, 3) == "4 answers drafted · 1 to change"
+  expect tab.texts(css(".standing .subject")) == ["Liten flod"]
+  expect tab.texts(css("[aria-label='Tired answers'] .subject")) == ["ÅR"]
+}
+
+test "the question offers the download, and a file that can't be opened isn't asked about" {
+  tab = open_drafted()
+  tab.click("Archive")
+  drop(tab, "bad.csv", "x")
+  expect tab.has_text(css("dialog .alert"), "bad.csv wasn't opened.")
+    and tab.count(css(".question")) == 0
+  drop(tab, "theirs.csv", small_archive)
+  tab.click("Download first")
+  expect tab.downloads()[0].text().contains("Rinner i Småland")
+  tab.click("Go on")
+  expect tab.is_visible("theirs.csv · issues 1–12") and tab.count(css("dialog, .work-bar")) == 0
+}
+
+test "going back resets a changed made-up archive, and asks unless that's downloaded" {
+  tab = open_tab("/")
+  tab.click("Coming issues")
+  mark_printed(tab, 149)
+  is_downloaded = each(false, true)
+  if is_downloaded { tab.click("Download my changes") }
+  tab.click("Archive")
+  tab.click("Back to the made-up archive")
+  if not is_downloaded {
+    expect tab.has_text(css("hgroup"), "issues 101–149")
+    tab.click("Drop my changes")
+  }
+
+  expect repeats(tab) == ["154 repeats", "120 repeats", "16 repeats"]
+  expect tab.count(css(".work-bar")) == 0
 }

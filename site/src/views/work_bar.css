@@ -13,6 +13,6 @@
 }
 
 .state { flex: 1; min-width: 0 }
-.danger { font-weight: 650 }
+.state > :not(.last) { font-weight: 650 }
 .last { overflow: hidden; text-overflow: ellipsis; white-space: nowrap }
 button { flex: none }

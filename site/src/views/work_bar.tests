@@ -21,7 +21,7 @@ test "Undo takes back the changes one by one, and a paste is one" {
   expect (tab.texts(css("main")), download(tab)) == (screen, file)
 
   undo(tab, 1)
-  expect cover(tab, 3) == "No draft yet" and tab.count(css(".work-bar")) == 0
+  expect cover(tab, 3) == "No draft yet" and not tab.is_visible("Undo")
   expect download(tab).replace("\r", "").ends_with("{ours}\n")
 }
 
@@ -69,4 +69,28 @@ test "neither a change nor Undo brings back a notice that was put away" {
   expect tab.count(css(".ignored_columns")) == 0
   undo(tab, 2)
   expect tab.count(css(".ignored_columns")) == 0
+}
+
+test "there are changes to download just while the archive isn't the one last opened or downloaded" {
+  tab = open_drafted()
+  said = "Changes not downloaded"
+  paste(tab, 3, "Olle", "Classic", "OS;Lukt")
+  undo(tab, 1)
+  expect tab.is_visible(said)
+  undo(tab, 1)
+  expect tab.count(css(".work-bar")) == 0
+
+  paste(tab, 3, "Olle", "Classic", "OS;Lukt")
+  tab.click("Download my changes")
+  expect tab.downloads()[0].text().contains("Lukt") and not tab.is_visible(said)
+  tab.click("Draft")
+  rewrite(tab, "Olle's OS", "Clue", "Spel")
+  expect tab.is_visible(said)
+  undo(tab, 1)
+  expect not tab.is_visible(said)
+
+  // The download has taken the spreadsheet's place, and still has the paste.
+  undo(tab, 1)
+  tab.reload()
+  expect tab.is_visible(said)
 }

@@ -111,3 +111,61 @@ test "only the earliest draft can be printed" {
     == ["5;Siv;Mini;AL;;ja;;;", "1;Siv;Mini;EK;;;;;", "3;Siv;Mini;OS;;;;;x"]
   expect refusal(file, :print(each(1, 2, 4, 5))).starts_with("Only the earliest issue")
 }
+
+const answers: List<Text> = ["ÅRET", "året", "ÅR", "OS"]
+
+type Answer = Int where 0 <= it < 4
+type SmallIssue = Int where 1 <= it <= 3
+data DrawnRow { issue: SmallIssue, answer: Answer, is_sivs: Bool, lists: Bool, means: Bool }
+
+// Each row's note is its position, so that it can be found again.
+fn drawn_file(rows: [DrawnRow]) -> Contents {
+  lines = List.filled_by(rows.size, at => {
+    it = rows[at]
+    (setter, draft) = (if it.is_sivs { "Siv" } else { "Bo" }, if it.issue > 1 { "ja" } else { "" })
+    form_of = if not it.lists { "" } else if it.answer < 3 { "ÅR" } else { "-" }
+    meaning = if it.means { "meaning {at}" } else { "" }
+    "{it.issue};{setter};Mini;{answers[it.answer]};Lukt;{draft};{form_of};{meaning};{at}"
+  })
+
+  file_of(lines + ["1;Siv;Mini;EK;;;;;last", "3;Siv;Mini;EK;;ja;;;draft"])
+}
+
+// Returns each entry with its note, in place of its row's position.
+fn noted(file: Contents) -> List<(Entry, Text)> {
+  file.archive.entries.map(it => {
+    (Entry { ..it, row: 0 }, file.grid.columns.get(file.grid.rows[it.row], "notes"))
+  })
+}
+
+test "a change leaves the word list, and each other entry with its note and its place" (
+  rows: List<DrawnRow>,
+  pick: u8,
+  answer: Answer,
+) {
+  file = drawn_file(rows)
+  drafts = file.archive.entries.filter(it => it.is_draft)
+  entry = drafts[Int(pick) % drafts.size]
+  at = file.archive.entries.find(entry) else panic("it's one of them")
+  var expected = noted(file)
+  change: Change = match each(0..4) {
+    0 => {
+      _ = expected.remove(at)
+      :remove(entry)
+    }
+    1 => {
+      expected.retain(it => (it.0.issue, it.0.setter) != (entry.issue, entry.setter))
+      :remove_puzzle(entry.issue, entry.setter, "Mini")
+    }
+    2 => {
+      expected[at].0 = Entry { ..expected[at].0, answer: answers[answer], clue: "", picture: "Älg" }
+      :rewrite(entry, Texts { answer: answers[answer], picture: "Älg" })
+    }
+    else => :let_stand(entry, :clue, 1)
+  }
+
+  changed = revise(file, change).contents
+  expect noted(changed) == expected
+  expect changed.archive.lexicon == file.archive.lexicon
+  expect changed.archive.lexicon.forms_of("ÅR") == file.archive.lexicon.forms_of("ÅR")
+}

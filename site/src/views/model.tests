@@ -24,7 +24,28 @@ const phrases: List<(Text, Text)> = [
 const clues: List<(Text, Text)> = phrases + [("🐑 Får", "🐑FÅR")]
 const pictures: List<(Text, Text)> = phrases + [("🐑 Får", "FÅR"), ("🐑 Far", "FAR"), ("🐑", "🐑")]
 
-pub data Row { issue: Int, setter: Text, puzzle: Text, answer: Int, clue: Int, picture: Int }
+// `stands` has the gap at which each kind of warning was let stand.
+pub data Row {
+  issue: Int,
+  setter: Text,
+  puzzle: Text,
+  answer: Int,
+  clue: Int,
+  picture: Int,
+  was_marked_printed: Bool = false,
+  stands: Map<Kind, Int> = Map(),
+}
+
+pub fn Row.drawn(edit rng: random.Rng, issue: Int) -> Row {
+  Row {
+    issue,
+    setter: setters[rng.below(setters.size)],
+    puzzle: puzzles[rng.below(puzzles.size)],
+    answer: rng.below(words.size),
+    clue: rng.below(clues.size),
+    picture: rng.below(pictures.size),
+  }
+}
 
 pub fn Row.subject(self, kind: Kind) -> Text {
   match kind {
@@ -42,7 +63,7 @@ pub fn Row.typed(self, kind: Kind) -> Text {
   }
 }
 
-pub fn Row.is_printed(self) -> Bool { @issue <= last_published }
+pub fn Row.is_printed(self) -> Bool { @issue <= last_published or @was_marked_printed }
 
 pub data Model { rows: List<Row>, answer_percent: Int, clue_rest: Int, picture_rest: Int }
 
@@ -50,15 +71,8 @@ pub data Model { rows: List<Row>, answer_percent: Int, clue_rest: Int, picture_r
 pub fn Model.drawn(seed: u64) -> Model {
   var rng = random.new(seed)
   issues = List.filled_by(8 + rng.below(32), _ => 1 + rng.below(last_issue)) + [last_published, 1]
-  rows = issues.map(issue => Row {
-    issue,
-    setter: setters[rng.below(setters.size)],
-    puzzle: puzzles[rng.below(puzzles.size)],
-    answer: rng.below(words.size),
-    clue: rng.below(clues.size),
-    picture: rng.below(pictures.size),
-  })
-
+  var rows = List<Row>()
+  for issue in issues { rows.push(Row.drawn(edit rng, issue)) }
   Model {
     rows,
     answer_percent: 40 + 10 * rng.below(7),
@@ -138,4 +152,39 @@ pub fn Model.verdict(self, kind: Kind, subject: Str) -> Text {
   }
 
   "Team habit"
+}
+
+// `at` is the row's position in the file.
+pub data Warning { at: Int, subject: Text, gap: Int, is_standing: Bool }
+
+// Returns one kind of an issue's warnings, in the order that the page lists them.
+pub fn Model.warnings(self, kind: Kind, issue: Int) -> List<Warning> {
+  var found = List<Warning>()
+  for subject in @subjects(kind) {
+    for at, row in @rows {
+      if row.issue != issue or row.subject(kind) != subject { continue }
+      earlier = @rows[..at] + @rows[at + 1..].filter(it => it.issue < issue)
+      last = earlier.filter(it => it.subject(kind) == subject and it.issue <= issue).map(it => it.issue).max() else continue
+      gap = issue - last
+      is_standing = row.stands.get(kind) is some(allowed) and gap >= allowed
+      if gap < @rest(kind, subject) { found.push(Warning { at, subject, gap, is_standing }) }
+    }
+  }
+
+  found.sorted_by(it => it.gap)
+}
+
+pub fn Model.to_change(self, issue: Int) -> Int {
+  open = Kind.all.flat_map(kind => @warnings(kind, issue)).filter(it => not it.is_standing)
+  Set.of(open.map(it => it.at)).size
+}
+
+// Gives a row the texts of another.
+pub fn Model.rewrite(edit self, at: Int, texts: Row) {
+  edit row = @rows[at]
+  for kind in Kind.all {
+    if row.subject(kind) != texts.subject(kind) { _ = row.stands.swap_remove(kind) }
+  }
+
+  (row.answer, row.clue, row.picture) = (texts.answer, texts.clue, texts.picture)
 }

@@ -12,7 +12,7 @@ with test_tabs
 // Each takes about half a second.
 const archives = 20
 
-fn open(slow: Model) -> BrowserTab {
+pub fn open(slow: Model) -> BrowserTab {
   tab = open_with(slow.csv())
   rests = `"clue_rest":` + "{slow.clue_rest}" + `,"picture_rest":` + "{slow.picture_rest}"
   tab.store(:local, "rules", `{"answer_percent":` + "{slow.answer_percent},{rests}" + "}")
@@ -112,7 +112,7 @@ test "under any filter, the timeline and charts have the slow count's repeats an
   }
 }
 
-table list_of(kind: Kind) -> Str {
+pub table list_of(kind: Kind) -> Str {
   :answer  => "[aria-label='Tired answers']"
   :clue    => "[aria-label='Recycled clues']"
   :picture => "[aria-label='Returning pictures']"

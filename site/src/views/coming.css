@@ -40,5 +40,5 @@ b.clear { color: var(--rested) }
 .pile { display: grid; grid-template-columns: minmax(0, 1fr); gap: 1rem }
 
 .work, .actions { display: flex; flex-wrap: wrap; align-items: center; gap: 0.5rem }
-.work { column-gap: 1rem; margin-bottom: 1.25rem }
+.work { flex-wrap: wrap-reverse; column-gap: 1rem; margin-bottom: 1.25rem }
 .parts { flex: 1 1 11rem; margin: 0 }

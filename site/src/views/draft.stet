@@ -32,7 +32,7 @@ pub view Draft(issue: Int) {
   live puzzles = plan.puzzles(desk.archive.entries, issue)
   live warnings = desk.warnings(issue)
 
-  <div class="draft" tabindex="-1">
+  <div class="draft" class.long={@puzzles.sum(it => it.entries.size) > 100} tabindex="-1">
     if @puzzles.is_empty() {
       <p class="empty">"Nothing is drafted yet. Paste a puzzle to begin."</p>
     }
@@ -64,7 +64,11 @@ view PuzzleTable(issue: Int, puzzle: Puzzle, marks: Map<(Int, Kind), Mark>) {
   live one_page = data_table.Query { page_size: @lines.size }
   live table = data_table.table(@lines, it => "{it.at}", columns, @one_page)
 
-  <section class="puzzle sheet" aria-label="{puzzle.setter}, {puzzle.name}">
+  <section
+    class="puzzle sheet"
+    aria-label="{puzzle.setter}, {puzzle.name}"
+    style.contain-intrinsic-height="auto {42 * (@lines.size + 2)}px"
+  >
     <header>
       <h2><Setter name={puzzle.setter}/>" · {puzzle.name}"</h2>
       <small>{puzzle.entries.size.with_noun("answer", "answers")}</small>

@@ -26,7 +26,6 @@ pub view EntryButtons(entry: Entry) {
     <button
       class="ghost small icon"
       aria-label="Change {entry.setter}'s {entry.answer}"
-      data-tip="Change"
       on.click={@editing = entry}
     >
       <Icon name={icons.pencil}/>
@@ -34,7 +33,6 @@ pub view EntryButtons(entry: Entry) {
     <ChangeButton
       class="ghost small icon"
       aria-label="Remove {entry.setter}'s {entry.answer}"
-      data-tip="Remove"
       change={:remove(entry)}
     >
       <Icon name={icons.trash_2}/>

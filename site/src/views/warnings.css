@@ -12,6 +12,9 @@
 
 .choices { display: flex; flex-basis: 100%; align-items: center; justify-content: space-between }
 
+/* A browser restyles the whole page as a dialog opens or closes, but skips these while out of sight. */
+.long > :global(li) { content-visibility: auto; contain-intrinsic-height: auto 80px }
+
 .keep-out { padding: 0.65rem 1rem; border-top: 1px solid var(--border); font-size: 0.85rem }
 .keep-out > button { font-size: inherit; text-align: start; white-space: normal }
 

@@ -25,7 +25,7 @@ pub view Warnings(kind: Kind, histories: List<History>, issue: Int) {
       other = if @standing.is_empty() { "" } else { "other " }
       <p>"No {other}{kind.noun} drafted for this issue comes too soon."</p>
     } else {
-      <ul class="to-change">
+      <ul class="to-change" class.long={@open.size > 50}>
         for at, warning in @open key at { <Row warning={warning} is_standing={false}/> }
       </ul>
     }

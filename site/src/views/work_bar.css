@@ -16,3 +16,7 @@
 .state > :not(.last) { font-weight: 650 }
 .last { overflow: hidden; text-overflow: ellipsis; white-space: nowrap }
 button { flex: none }
+
+@media (max-width: 420px) {
+  .work-bar { gap: 0; padding-inline-start: 0.65rem; font-size: 0.8rem }
+}

@@ -183,15 +183,16 @@ pub fn change(chosen: Change) {
   }
 
   revised = drafting.revise(@contents, chosen)
-  if revised.contents.grid == @contents.grid { return }
+  if revised.grid == @contents.grid { return }
+  text = revised.grid.write()
   step = Step {
     summary: chosen.summary(),
-    back: patch.between(revised.text, @own_text),
+    back: patch.between(text, @own_text),
     before: @own_file.value.version,
     after: page.uuid(),
   }
 
-  save_work(Work { text: revised.text, saved: :readable(revised.contents) }, step.after)
+  save_work(Work { text, saved: :readable(revised) }, step.after)
   @steps.push(step)
 }
 

@@ -1,5 +1,5 @@
 // The changes that the editor can make to the drafts. Each is made to the file's cells, and the
-// page then reads the file afresh, so it can't show anything that a download wouldn't.
+// page then reads them afresh, so it can't show anything that a download wouldn't.
 import unicode
 import ./archive { Archive, Entry, Kind }
 import ./grid { Columns, Grid, Row }
@@ -32,16 +32,11 @@ pub fn Change.summary(self) -> Text {
 // Why a change wasn't made, as a sentence for the editor.
 pub data Refused { reason: Text }
 
-// A file's text, and what it's read as.
-pub data Revised { text: Text, contents: Contents }
-
-pub fn revise(file: Contents, change: Change) -> Revised fails Refused {
-  text = changed_grid(file, change).write()
-  contents = sheet.read_contents(text) catch problem {
+pub fn revise(file: Contents, change: Change) -> Contents fails Refused {
+  cells = changed_grid(file, change)
+  sheet.read_grid(cells) catch problem {
     fail Refused { reason: "That would give a file that can't be opened. {problem.reason}" }
   }
-
-  Revised { text, contents }
 }
 
 fn changed_grid(file: Contents, change: Change) -> Grid fails Refused {

@@ -6,12 +6,18 @@ fn file_of(rows: [Text]) -> Contents {
 
 // Returns the changed file's lines, without its headings if they're the same as before.
 fn lines_after(file: Contents, change: Change) -> List<Text> {
-  revise(file, change).text.lines().filter(it => it != header).map(it => Text(it))
+  revise(file, change).grid.write().lines().filter(it => it != header).map(it => Text(it))
 }
 
 fn refusal(file: Contents, change: Change) -> Text {
   _ = revise(file, change) catch problem { return problem.reason }
   "It was made."
+}
+
+fn expect_same_when_downloaded(file: Contents) {
+  opened = sheet.read_contents(file.grid.download())
+  expect (opened.archive, opened.stands) == (file.archive, file.stands)
+  expect opened.ignored_columns() == file.ignored_columns()
 }
 
 test "pasted rows go last, under the names that the file has" {
@@ -27,7 +33,7 @@ test "pasted rows go last, under the names that the file has" {
 
 test "a file gets just the columns that a paste needs" {
   file = sheet.read_contents("Answer,issue,setter,puzzle,\nOS,1,Siv,Mini,x")
-  expect revise(file, :paste(2, "Siv", "Mini", "EK\nAL;;Träd")).text.lines() == [
+  expect revise(file, :paste(2, "Siv", "Mini", "EK\nAL;;Träd")).grid.write().lines() == [
     "Answer,issue,setter,puzzle,,draft,picture", "OS,1,Siv,Mini,x,,", "EK,2,Siv,Mini,,yes,",
     "AL,2,Siv,Mini,,yes,Träd",
   ]
@@ -36,7 +42,7 @@ test "a file gets just the columns that a paste needs" {
 test "what's pasted is read back as it was written, whatever a spreadsheet makes of it" {
   clue = each("-ändelse", "'-ändelse", "=1+1", "\"Å\"; ä", "'", "a,=b")
   pasted = revise(file_of(["1;Siv;Mini;OS;;;;;"]), :paste(2, "@Bo", "Mini", "EK\t{clue}"))
-  expect pasted.contents.archive.entries[1]
+  expect pasted.archive.entries[1]
     == Entry { issue: 2, setter: "@Bo", puzzle: "Mini", answer: "EK", clue, is_draft: true, row: 1 }
 }
 
@@ -164,8 +170,53 @@ test "a change leaves the word list, and each other entry with its note and its 
     else => :let_stand(entry, :clue, 1)
   }
 
-  changed = revise(file, change).contents
+  changed = revise(file, change)
+  expect_same_when_downloaded(changed)
   expect noted(changed) == expected
   expect changed.archive.lexicon == file.archive.lexicon
   expect changed.archive.lexicon.forms_of("ÅR") == file.archive.lexicon.forms_of("ÅR")
+}
+
+// Each of these means something to a CSV reader, a spreadsheet or the let_stand column.
+const pieces: List<Text> = [
+  "å",
+  "'",
+  "-",
+  "=",
+  "+",
+  "@",
+  ",",
+  ";",
+  "|",
+  ":",
+  "\"",
+  "\n",
+  "\r",
+  "\t",
+  " ",
+  "1",
+  "\u{feff}",
+  "\u{0}",
+]
+
+type Piece = Int where 0 <= it < 18
+type Typed = List<Piece> where it.size <= 5
+
+test "whatever is typed and let stand, the download is read just as the page has it" (
+  name: Typed,
+  answer: Typed,
+  clue: Typed,
+) {
+  texts = [name, answer, clue].map(typed => typed.map(at => pieces[at]).join(""))
+  separator = each(",", ";", "\t", "|")
+  var file = sheet.read_contents("setter;issue;puzzle;answer\nBo;1;Mini;EK".replace(";", separator))
+  file = revise(file, :paste(2, "{texts[0]}x", "x{texts[0]}", "OS"))
+  file = revise(file, :rewrite(entry_at(file, 1), Texts { answer: "{texts[1]}x", clue: texts[2] }))
+  for kind in Kind.all { file = revise(file, :let_stand(entry_at(file, 1), kind, 3)) }
+  expect_same_when_downloaded(file)
+  expect file.stands.get(1) == Kind.all.map(kind => Stand {
+    kind,
+    subject: file.archive.subject(kind, entry_at(file, 1)),
+    gap: 3,
+  })
 }

@@ -3,7 +3,7 @@
 import csv
 import unicode
 import ./archive { Archive, Entry, Issue }
-import ./grid { Columns, Grid }
+import ./grid { Columns, Grid, Row }
 import ./lexicon { Lexicon }
 import ./spelling { signs, spell, spell_phrase }
 import ./standing { Stands }
@@ -38,11 +38,20 @@ pub fn read_contents(text: Str) -> Contents fails Unreadable {
     fail Unreadable { reason: "That isn't a CSV file that can be read ({problem})." }
   }
 
-  own = Archive(reading.entries, reading.lexicon) catch problem {
-    fail Unreadable { reason: explain(problem) }
-  }
+  reading.finish()
+}
 
-  Contents { grid: take reading.grid, archive: own, stands: take reading.stands }
+// Reads cells just as `read_contents` would read their text, without the time that splitting it takes.
+pub fn read_grid(cells: Grid) -> Contents fails Unreadable {
+  var reading = Reading { grid: Grid { separator: cells.separator, columns: cells.columns } }
+  for at, row in cells.rows { reading.add_row(row, at + 2) }
+  reading.finish()
+}
+
+fn Reading.finish(take self) -> Contents fails Unreadable {
+  for (form, meaning) in @meanings { @lexicon.meanings[@lexicon.word_of(form)] = meaning }
+  own = Archive(@entries, @lexicon) catch problem { fail Unreadable { reason: explain(problem) } }
+  Contents { grid: take @grid, archive: own, stands: take @stands }
 }
 
 // `number` counts from 1, and `heading` is as it was written.
@@ -93,24 +102,19 @@ fn read_rows(text: Str) -> Reading {
   headings = csv.named_reader(text, separator).names.map(it => kept_heading(it))
   names = headings.map(it => unicode.name_key(it))
   var reading = Reading { grid: Grid { separator, columns: Columns { headings, names } } }
-  while rows.next() {
-    if rows.row.all(it => it.is_blank()) {
-      reading.grid.rows.push([])
-      continue
-    }
-
-    reading.add(rows) catch problem {
-      fail Unreadable { reason: "Row {rows.row_number}: {problem.reason}" }
-    }
-
-    reading.grid.rows.push(rows.row.map(it => unescaped(it)))
-  }
-
-  for (form, meaning) in reading.meanings {
-    reading.lexicon.meanings[reading.lexicon.word_of(form)] = meaning
-  }
-
+  while rows.next() { reading.add_row(rows.row.map(it => unescaped(it)), rows.row_number) }
   reading
+}
+
+// `number` is what a spreadsheet shows beside the row.
+fn Reading.add_row(edit self, take row: Row, number: Int) {
+  if row.all(it => it.is_blank()) {
+    @grid.rows.push([])
+    return
+  }
+
+  @add(row) catch problem { fail Unreadable { reason: "Row {number}: {problem.reason}" } }
+  @grid.rows.push(row)
 }
 
 // A heading that began with a tab or a line break would be written with a ', and no longer be read.
@@ -134,32 +138,32 @@ fn separator_of(text: Str) -> csv.Separator {
   csv.guess_separator(text)
 }
 
-fn cell(row: csv.Reader, column: Str) -> Text { unicode.trim(unescaped(row.get(column) else "")) }
+fn Reading.cell(self, row: Row, column: Str) -> Text { unicode.trim(@grid.columns.get(row, column)) }
 
 // A download has a ' before whatever a spreadsheet would run as a formula, such as "-ändelse".
 fn unescaped(text: Str) -> Text {
   if text.has('\'') { csv.unescape_formula(text) } else { text }
 }
 
-fn Reading.add(edit self, row: csv.Reader) {
-  answer = cell(row, "answer")
+fn Reading.add(edit self, row: Row) {
+  answer = @cell(row, "answer")
   if spell(answer).is_empty() { fail Unreadable { reason: "it has no answer." } }
-  @list_word(spell(answer), spell(cell(row, "form_of")), cell(row, "meaning"))
-  if ["issue", "setter", "puzzle"].all(column => cell(row, column).is_empty()) {
-    if only_lists_a_word(row) { return }
+  @list_word(spell(answer), spell(@cell(row, "form_of")), @cell(row, "meaning"))
+  if ["issue", "setter", "puzzle"].all(column => @cell(row, column).is_empty()) {
+    if @only_lists_a_word(row) { return }
     fail Unreadable {
       reason: "it has no issue, setter or puzzle. Fill those in on every row that's a use.",
     }
   }
 
-  issue = Issue.of(cell(row, "issue").to_int() else 0)
+  issue = Issue.of(@cell(row, "issue").to_int() else 0)
     else fail Unreadable { reason: "its issue has to be a running number, such as 148." }
-  is_draft = read_draft(unicode.name_key(cell(row, "draft")))
+  is_draft = read_draft(unicode.name_key(@cell(row, "draft")))
     else fail Unreadable { reason: "its draft has to be yes, no or blank." }
   setter = @name_in(row, "setter", setter_key)
   puzzle = @name_in(row, "puzzle", puzzle_key)
-  (clue, picture) = (cell(row, "clue"), cell(row, "picture"))
-  if is_draft { @stands[@grid.rows.size] = standing.read_cell(cell(row, standing.column)) }
+  (clue, picture) = (@cell(row, "clue"), @cell(row, "picture"))
+  if is_draft { @stands[@grid.rows.size] = standing.read_cell(@cell(row, standing.column)) }
   @entries.push(Entry {
     issue,
     setter,
@@ -181,10 +185,10 @@ pub fn setter_key(name: Str) -> Text {
 }
 
 // Whether a row says something about a word, and nothing that only a use has.
-fn only_lists_a_word(row: csv.Reader) -> Bool {
-  is_listing(cell(row, "form_of"), cell(row, "meaning"))
-    and ["clue", "picture"].all(column => spell_phrase(cell(row, column)).is_empty())
-    and read_draft(unicode.name_key(cell(row, "draft"))) != true
+fn Reading.only_lists_a_word(self, row: Row) -> Bool {
+  is_listing(@cell(row, "form_of"), @cell(row, "meaning"))
+    and ["clue", "picture"].all(column => spell_phrase(@cell(row, column)).is_empty())
+    and read_draft(unicode.name_key(@cell(row, "draft"))) != true
 }
 
 pub fn is_listing(form_of: Str, meaning: Str) -> Bool {
@@ -207,8 +211,8 @@ fn Reading.list_word(edit self, form: Str, form_of: Str, meaning: Str) {
   if not meaning.is_empty() { @meanings.push((form, meaning)) }
 }
 
-fn Reading.name_in(edit self, row: csv.Reader, column: Str, key_of: fn(Str) -> Text) -> Text {
-  name = cell(row, column)
+fn Reading.name_in(edit self, row: Row, column: Str, key_of: fn(Str) -> Text) -> Text {
+  name = @cell(row, column)
   if name.is_empty() { fail Unreadable { reason: "it has no {column}." } }
   @names.get_or_insert("{column} {key_of(name)}", name)
 }

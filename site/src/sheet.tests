@@ -244,11 +244,11 @@ const pieces: List<Text> = [
 
 type Piece = Int where 0 <= it < 16
 type Cell = List<Piece> where it.size <= 5
-data Row { issue: helpers.SmallIssue, setter: Cell, answer: Cell, clue: Cell, picture: Cell }
+data DrawnRow { issue: helpers.SmallIssue, setter: Cell, answer: Cell, clue: Cell, picture: Cell }
 
 fn text_of(drawn: Cell) -> Text { drawn.map(at => pieces[at]).join("") }
 
-test "any archive that's downloaded reads back the same" (rows: List<Row>) {
+test "any archive that's downloaded reads back the same" (rows: List<DrawnRow>) {
   var out = csv.Writer.for_programs(separators[each(0..4)])
   out.write_row([
     "issue", "setter", "puzzle", "answer", "\nclue", "picture", "draft", "meaning", "=x",

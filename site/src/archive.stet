@@ -15,7 +15,8 @@ pub const longest_step = 12
 pub type Issue = Int where 1 <= it <= 1_000_000
 
 // One answer in one puzzle. It has a written clue, a picture or both, and the other is empty.
-// `row` counts from the first below the file's headings, and tells two entries apart that are alike.
+// `row` counts from the first below the file's headings, and tells two entries apart that are
+// alike.
 pub data Entry {
   issue: Issue,
   setter: Text,
@@ -112,7 +113,16 @@ pub fn Archive.coming_issues(self) -> List<Int> {
 }
 
 // The earliest issue that has a draft, which is the only one that can be marked printed.
-pub fn Archive.next_to_print(self) -> Issue? { @entries.first_where(entry => entry.is_draft)?.issue }
+pub fn Archive.next_to_print(self) -> Issue? {
+  claim if result is some(issue) {
+    @entries.any(entry => entry.is_draft and entry.issue == issue)
+      and every entry in @entries { not entry.is_draft or issue <= entry.issue }
+  } else {
+    @entries.all(entry => not entry.is_draft)
+  }
+
+  @entries.first_where(entry => entry.is_draft)?.issue
+}
 
 // Two issues that have rows, with none between them, and that are more than `longest_step` apart.
 pub data Jump { before: Issue, after: Issue }

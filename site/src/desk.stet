@@ -24,7 +24,8 @@ pub Notice is Json
 // The editor's own file is kept as its text, so that a later version of the page reads it afresh.
 // What's put away is saved with it, so that it can never hide a notice about another file.
 // The made-up archive is kept here too, once it has been changed. Each change gives the text a new
-// `version`, which is empty for a file as it was opened. `downloaded` is the version that the editor has.
+// `version`, which is empty for a file as it was opened. `downloaded` is the version that the
+// editor has.
 data OwnFile {
   name: Text = "",
   text: Text = "",
@@ -58,11 +59,17 @@ data Step { summary: Text, back: Patch, before: Text, after: Text }
 var steps = List<Step>()
 
 // A step can only be undone from the version that it made, so Undo stops at another tab's work.
-live last_step: Step? = if @steps.last() is some(it) and it.after == @own_file.value.version { it } else { none }
+live last_step: Step? = if @steps.last() is some(it) and it.after == @own_file.value.version {
+  it
+} else {
+  none
+}
+
 pub live last_change: Text? = @last_step?.summary
 
 // The text has a value of its own, so that putting a notice away doesn't read the file again.
 live own_text = @own_file.value.text
+
 live saved: Saved = if @latest is some(it) and it.text == @own_text {
   it.saved
 } else {

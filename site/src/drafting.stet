@@ -40,8 +40,17 @@ pub fn revise(file: Contents, change: Change) -> Contents fails Refused {
 }
 
 fn changed_grid(file: Contents, change: Change) -> Grid fails Refused {
+  // A row is kept whole unless it's that of a drafted entry that the change is about.
+  claim if succeeds {
+    every at, row in file.grid.rows {
+      result.rows.has(row) or is_chosen_row(at, file.archive, change)
+    }
+  }
+
   var columns = file.grid.columns, replaced = Map<Int, List<Row>>()
   for entry in chosen_entries(file.archive, change) {
+    invariant every at, _ in replaced { is_chosen_row(at, file.archive, change) }
+
     replaced[entry.row] = rows_in_place_of(entry, file, edit columns, change)
   }
 
@@ -55,6 +64,25 @@ fn changed_grid(file: Contents, change: Change) -> Grid fails Refused {
 
 // Returns the entries that a change is about.
 fn chosen_entries(source: Archive, change: Change) -> List<Entry> fails Refused {
+  claim if succeeds {
+    every entry in source.entries { result.has(entry) == is_about(change, entry) }
+  }
+
+  claim if succeeds {
+    every entry in result { entry.is_draft and source.entries.has(entry) }
+  }
+
+  // Printing never leaves a draft behind in an earlier issue.
+  claim if succeeds and change is :print(issue) {
+    every entry in source.entries { not entry.is_draft or issue <= entry.issue }
+  }
+
+  // No change to a draft is refused here, but for printing out of turn.
+  claim if source.entries.any(it => it.is_draft and is_about(change, it))
+      and change is not :print(_) {
+    succeeds
+  }
+
   chosen: List<Entry> = match change {
     :paste(_, _, _, _) => return []
     :rewrite(entry, _) | :remove(entry) | :let_stand(entry, _, _) | :take_back(entry, _) =>
@@ -76,6 +104,20 @@ fn chosen_entries(source: Archive, change: Change) -> List<Entry> fails Refused 
   }
 
   chosen
+}
+
+spec fn is_chosen_row(at: Int, source: Archive, change: Change) -> Bool {
+  source.entries.any(it => it.row == at and it.is_draft and is_about(change, it))
+}
+
+spec fn is_about(change: Change, entry: Entry) -> Bool {
+  match change {
+    :paste(_, _, _, _) => false
+    :rewrite(it, _) | :remove(it) | :let_stand(it, _, _) | :take_back(it, _) => entry == it
+    :remove_puzzle(issue, setter, puzzle) =>
+      entry.issue == issue and entry.setter == setter and entry.puzzle == puzzle
+    :print(issue) => entry.issue == issue
+  }
 }
 
 fn rows_in_place_of(

@@ -15,6 +15,12 @@ pub fn Columns.get(self, row: Row, name: Str) -> Text {
 
 // A column is only added once there's something to put in it.
 pub fn Columns.put(edit self, edit row: Row, name: Str, value: Str) {
+  claim @get(row, name) == value
+  claim @names.starts_with(old @names) and @headings.starts_with(old @headings)
+
+  // No other cell changes, whether or not its column is read.
+  claim every at, cell in old row { @names.get(at) == name or row.get(at) == cell }
+
   if not @names.has(name) {
     if value.is_empty() { return }
     @headings.push(name)
@@ -28,12 +34,20 @@ pub fn Columns.put(edit self, edit row: Row, name: Str, value: Str) {
 
 // Puts any number of rows in the place of each row that `replaced` has the position of.
 pub fn replace_rows(rows: [Row], replaced: Map<Int, List<Row>>) -> List<Row> {
+  claim result == range_list(0, rows.size).flat_map(at => in_place_of(at, rows, replaced))
+  claim every at, row in rows { replaced.has(at) or result.has(row) }
+
   var kept = List<Row>()
   for at, row in rows {
     if replaced.get(at) is some(others) { kept += others } else { kept.push(row) }
   }
 
   kept
+}
+
+spec fn in_place_of(at: Int, rows: [Row], replaced: Map<Int, List<Row>>) -> [Row] {
+  if replaced.get(at) is some(others) { return others }
+  if rows.get(at) is some(row) { [row] } else { [] }
 }
 
 // No cell has the ' that keeps a spreadsheet from running it as a formula. `write` adds those.

@@ -11,8 +11,8 @@ pub var screen = Screen.repeats
 
 // What's shown of the coming issue.
 pub table Part | label: Str {
-  warnings | "Warnings"
-  draft | "Draft"
+  warnings     | "Warnings"
+  draft        | "Draft"
 }
 
 pub var part = Part.warnings

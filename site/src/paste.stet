@@ -9,6 +9,12 @@ pub data Texts { answer: Text, clue: Text = "", picture: Text = "" }
 pub type BadLine = no_answer(line: Int) | too_long(line: Int)
 
 pub fn read_lines(text: Str) -> List<Texts> fails BadLine {
+  // No line is dropped in silence, and none gives an entry without an answer.
+  claim if succeeds {
+    result.size == text.lines().count(line => not unicode.trim(line).is_empty())
+      and result.all(it => not spell(it.answer).is_empty())
+  }
+
   var found = List<Texts>()
   is_tabbed = text.has('\t')
   for at, line in text.lines() {

@@ -10,6 +10,16 @@ pub data Puzzle { setter: Text, name: Text, entries: List<Entry> }
 
 // Returns an issue's puzzles, by setter and then by type.
 pub fn puzzles(entries: [Entry], issue: Int) -> List<Puzzle> {
+  claim every puzzle in result {
+    puzzle.entries == entries
+      .filter(it => it.issue == issue)
+      .filter(it => (it.setter, it.puzzle) == (puzzle.setter, puzzle.name))
+  }
+
+  claim every entry in entries {
+    entry.issue != issue or result.any(it => it.setter == entry.setter and it.name == entry.puzzle)
+  }
+
   groups = entries.filter(it => it.issue == issue).group_by(it => (it.setter, it.puzzle))
   groups
     .map((names, own) => Puzzle { setter: names.0, name: names.1, entries: own })
@@ -51,12 +61,25 @@ spec fn too_soon_in(history: History, issue: Int) -> List<Warning> {
 }
 
 pub fn Warning.is_standing(self, stands: Stands) -> Bool {
+  spec own_row = stands.get(@use.entry.row) else []
+  claim result == any stand in own_row {
+    stand.kind == @history.kind
+      and stand.subject == @history.subject
+      and @use.gap() is some(gap)
+      and gap >= stand.gap
+  }
+
   stands.get(@use.entry.row) is some(own)
-    and own.any(it => it.kind == @history.kind and it.subject == @history.subject and it.gap <= @gap())
+    and own.any(
+      it => it.kind == @history.kind and it.subject == @history.subject and it.gap <= @gap()
+    )
 }
 
 // Counts the entries that these warnings are about, since one change may settle several.
 pub fn entries_warned(warnings: [Warning]) -> Int {
+  // "0 to change" is never said of a draft that has a warning left.
+  claim (result == 0) == warnings.is_empty() and result <= warnings.size
+
   Set.of(warnings.map(it => it.use.entry.row)).size
 }
 

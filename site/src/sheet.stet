@@ -41,7 +41,8 @@ pub fn read_contents(text: Str) -> Contents fails Unreadable {
   reading.finish()
 }
 
-// Reads cells just as `read_contents` would read their text, without the time that splitting it takes.
+// Reads cells just as `read_contents` would read their text, without the time that splitting it
+// takes.
 pub fn read_grid(cells: Grid) -> Contents fails Unreadable {
   var reading = Reading { grid: Grid { separator: cells.separator, columns: cells.columns } }
   for at, row in cells.rows { reading.add_row(row, at + 2) }
@@ -102,7 +103,10 @@ fn read_rows(text: Str) -> Reading {
   headings = csv.named_reader(text, separator).names.map(it => kept_heading(it))
   names = headings.map(it => unicode.name_key(it))
   var reading = Reading { grid: Grid { separator, columns: Columns { headings, names } } }
-  while rows.next() { reading.add_row(rows.row.map(it => unescaped(it)), rows.row_number) }
+  while rows.next() {
+    reading.add_row(rows.row.map(it => unescaped(it)), rows.row_number)
+  }
+
   reading
 }
 
@@ -138,7 +142,9 @@ fn separator_of(text: Str) -> csv.Separator {
   csv.guess_separator(text)
 }
 
-fn Reading.cell(self, row: Row, column: Str) -> Text { unicode.trim(@grid.columns.get(row, column)) }
+fn Reading.cell(self, row: Row, column: Str) -> Text {
+  unicode.trim(@grid.columns.get(row, column))
+}
 
 // A download has a ' before whatever a spreadsheet would run as a formula, such as "-ändelse".
 fn unescaped(text: Str) -> Text {
@@ -163,7 +169,10 @@ fn Reading.add(edit self, row: Row) {
   setter = @name_in(row, "setter", setter_key)
   puzzle = @name_in(row, "puzzle", puzzle_key)
   (clue, picture) = (@cell(row, "clue"), @cell(row, "picture"))
-  if is_draft { @stands[@grid.rows.size] = standing.read_cell(@cell(row, standing.column)) }
+  if is_draft {
+    @stands[@grid.rows.size] = standing.read_cell(@cell(row, standing.column))
+  }
+
   @entries.push(Entry {
     issue,
     setter,

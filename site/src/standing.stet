@@ -12,7 +12,9 @@ pub data Stand { kind: Kind, subject: Text, gap: Int }
 pub type Stands = Map<Int, List<Stand>>
 
 // Reads a cell such as "answer:1:ÅR clue:2:LITENFLOD". A subject never has a space in it.
-pub fn read_cell(cell: Str) -> List<Stand> { cell.words().list().filter_map(word => read_word(word)) }
+pub fn read_cell(cell: Str) -> List<Stand> {
+  cell.words().list().filter_map(word => read_word(word))
+}
 
 fn read_word(word: Str) -> Stand? {
   [kind, gap, subject] = word.split_n(':', 3) else return none

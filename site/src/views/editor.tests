@@ -20,11 +20,19 @@ pub fn open_ours() -> BrowserTab {
 // Issue 3 has four answers. ÅRET's answer and clue come too soon, and so does the clue of OS.
 pub fn open_drafted() -> BrowserTab {
   tab = open_ours()
-  paste(tab, 3, "maja", "mini", "året;Tolv månader\nEMÅN;Rinner i Småland\n\nALG;;Alg\nOS;Liten flod")
+  paste(
+    tab,
+    3,
+    "maja",
+    "mini",
+    "året;Tolv månader\nEMÅN;Rinner i Småland\n\nALG;;Alg\nOS;Liten flod",
+  )
   tab
 }
 
-pub fn choose(tab: BrowserTab, issue: Int) { tab.click(css(".cover .number", text: "Issue {issue}")) }
+pub fn choose(tab: BrowserTab, issue: Int) {
+  tab.click(css(".cover .number", text: "Issue {issue}"))
+}
 
 pub fn paste(tab: BrowserTab, issue: Int, setter: Str, puzzle: Str, text: Str) {
   choose(tab, issue)
@@ -58,7 +66,8 @@ pub fn repeats(tab: BrowserTab) -> List<Text> {
 
 // Returns what an issue's cover says below its number.
 pub fn cover(tab: BrowserTab, issue: Int) -> Text {
-  tab.texts(css(".cover")).filter_map(it => it.strip_prefix("Issue {issue} ").map(rest => Text(rest)))[0]
+  tab.texts(css(".cover"))
+    .filter_map(it => it.strip_prefix("Issue {issue} ").map(rest => Text(rest)))[0]
 }
 
 // Returns the subjects that the chosen issue's three lists ask to have changed.

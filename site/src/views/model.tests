@@ -164,7 +164,11 @@ pub fn Model.warnings(self, kind: Kind, issue: Int) -> List<Warning> {
     for at, row in @rows {
       if row.issue != issue or row.subject(kind) != subject { continue }
       earlier = @rows[..at] + @rows[at + 1..].filter(it => it.issue < issue)
-      last = earlier.filter(it => it.subject(kind) == subject and it.issue <= issue).map(it => it.issue).max() else continue
+      last = earlier
+          .filter(it => it.subject(kind) == subject and it.issue <= issue)
+          .map(it => it.issue)
+          .max()
+        else continue
       gap = issue - last
       is_standing = row.stands.get(kind) is some(allowed) and gap >= allowed
       if gap < @rest(kind, subject) { found.push(Warning { at, subject, gap, is_standing }) }

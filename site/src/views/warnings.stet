@@ -56,7 +56,9 @@ view Row(warning: Warning, is_standing: Bool) {
       <ChangeButton
         class="small"
         aria-label="{@verb}: the {@kind.noun} of {@entry.setter}'s {@entry.answer}"
-        change={if is_standing { :take_back(@entry, @kind) } else { :let_stand(@entry, @kind, @gap) }}
+        change={
+          if is_standing { :take_back(@entry, @kind) } else { :let_stand(@entry, @kind, @gap) }
+        }
       >
         {@verb}
       </ChangeButton>

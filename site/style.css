@@ -21,7 +21,7 @@ h2 { font-family: var(--font-heading) }
 .page { max-width: 84rem; margin: 0 auto; padding: 1.25rem 2rem 4rem }
 
 /* These keep the toasts and the focus clear of the bar that has Undo. */
-.work-bar ~ .toasts { --toasts-inset: auto 1rem 5.5rem auto }
+.work-bar ~ * .toasts { --toasts-inset: auto 1rem 5.5rem auto }
 html { scroll-padding-bottom: 5.5rem }
 
 .screens { margin-bottom: 1.25rem }

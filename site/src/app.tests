@@ -1,4 +1,5 @@
 import test_tabs { css, open_tab }
+import ./views/editor { paste }
 import ./views/fixture { drawn_size, open_small, open_with }
 
 with test_tabs
@@ -38,6 +39,28 @@ test "both screens and a word's sheet fit a phone, even with long words and name
   expect not tab.overflows_horizontally(css("dialog"))
 }
 
+test "the work on a draft fits a phone, and Undo stays in sight" {
+  set_time_limit(2m)
+  (setter, word) = ("Anna-Karin Lindqvist-Österberg", "MIDSOMMARNATTSDRÖMMARNASÅTERKOMST")
+  tab = open_small()
+  tab.resize(each(320, 390), 640)
+  tab.click("Coming issues")
+  paste(tab, 13, setter, "Stora bildkrysset", "{word};Liten flod;{word}\nOS")
+  for part in ["Warnings", "Draft"] {
+    tab.click(part)
+    expect not tab.overflows_horizontally(css("html, .work-bar, .puzzle, .data-table"))
+    undo = tab.bounding_box("Undo")
+    expect undo.y >= 0.0 and undo.y + undo.height <= 640.0
+  }
+
+  openers: List<Text> = ["Change {setter}'s {word}", "Paste a puzzle", "Mark printed"]
+  for opener in openers {
+    tab.click(opener)
+    expect not tab.overflows_horizontally(css("dialog"))
+    tab.click("Cancel")
+  }
+}
+
 test "all three bar charts are in sight on a phone" {
   tab = open_tab("/")
   tab.resize(390, 800)
@@ -62,4 +85,13 @@ test "at any width, all of the dashboard and its notices are inside the window" 
 test "clicking and typing at random breaks nothing" {
   set_time_limit(2m)
   open_small().run_random_steps(120)
+}
+
+test "nor does it while there's a draft in sight and a change to undo" {
+  set_time_limit(2m)
+  tab = open_small()
+  tab.click("Coming issues")
+  paste(tab, 13, "Bo", "Maxi", "ORRE;Skogsfågel\nOS")
+  tab.click("Draft")
+  tab.run_random_steps(80)
 }

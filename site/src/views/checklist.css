@@ -31,5 +31,5 @@ li { display: grid; grid-template-columns: minmax(0, 1fr); gap: 0.35rem; --squar
   gap: 0.15rem 0.75rem;
 }
 
-.top small { color: var(--muted-foreground); font-size: 0.8rem }
+.top small { color: var(--muted-foreground); font-size: 0.8rem; overflow-wrap: anywhere }
 .note { font-size: 0.85rem }

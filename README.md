@@ -42,15 +42,15 @@ These three always hold:
 
 The work goes like this, in the made-up archive too. Any change that would give a file that can't be opened is refused, with the reason.
 
-- **Pasting.** A line is an answer, then an optional clue, then an optional picture. They're split at tabs, or at semicolons if the paste has no tab, and quotes are only text. Blank lines are skipped, but count in a line's number. A line with no answer, or with anything but empty cells after its picture, refuses the whole paste. Names are matched as in a file, and the entries go last in the issue.
-- **Changing and removing.** A changed entry keeps its place, and its cells in the ignored columns. A removed one takes those with it. If its row also had a form_of or a meaning, that stays with the old answer, in a row of its own, so the word list never changes. Printed entries can't be changed.
+- **Pasting.** A line is an answer, then an optional clue, then an optional picture. They're split at tabs, or at semicolons if the paste has no tab, and quotes are only text. Blank lines are skipped, but count in a line's number. A line with no answer, or with anything but empty cells after its picture, refuses the whole paste. Names are matched as in a file, and the entries go last in the issue. A name is always shown as the file first has it, so removing that row can change its capitals.
+- **Changing and removing.** A changed entry keeps its place, and its cells in the ignored columns. A removed one takes those with it. If its row also had a form_of or a meaning, that stays with the old answer, in a row of its own, so the word list never changes. Printed entries can't be changed. Removing doesn't ask, since there's Undo, and a double click removes only one entry.
 - **Letting stand** covers one warning of one entry, which is then listed apart and left out of "to change" and the setter's note. The warning is back while its gap is shorter than when you let it stand. It starts afresh if the text becomes another word, clue or picture, even if you then change it back. The issue chart still counts it as too soon.
 - **"To change"** counts the entries that have a warning that doesn't stand.
-- **Only the earliest issue that has a draft can be marked printed.** The page asks first, and says how many entries are still to change.
+- **Only the earliest issue that has a draft can be marked printed.** The page asks first, and says how many entries are still to change. Printing, or undoing it, resets the dashboard's range of issues. Its other filters outlast a change.
 - **Undo** takes back each change in turn, until you reload or switch archives. It stops at a change that another tab made. Neither a change nor Undo brings back a notice that you put away.
-- **Changes are saved at once.** If they can't be, the page says so for as long as that's true, and the last saved copy is kept.
+- **Changes are saved at once.** If they can't be, the page says so for as long as that's true, and the last saved copy is kept. If another tab then saves, its copy replaces the unsaved one. While a saved file can't be read, the made-up archive can't be changed, since that would take the file's place.
 - **Until you download your changes,** the page says so, and asks before it opens a file or goes back to the made-up archive. Undoing a change that you've downloaded is such a change too.
-- **The download** has your file's name, separator, columns and rows, in their order. Pasted rows come last, and so does a column that a change needed and the file didn't have.
+- **The download** has your file's name, separator, columns and rows, in their order. Pasted rows come last, and so does a column that a change needed and the file didn't have. Empty lines are left out. The made-up archive is downloaded as archive.csv.
 
 **The column `let_stand`** has what you let stand in that row. `clue:2:LITENFLOD` says that the clue "Liten flod" may stand at a gap of 2 or more. The first part is `answer`, `clue` or `picture`, and the last is the subject as it's compared: in capitals, without spaces or punctuation, and for an answer the word that it's listed under. Several are separated by spaces. Anything else in the cell, or a subject that the row no longer has, lets nothing stand.
 
@@ -79,6 +79,12 @@ These are proved for every input. Each says where its proof stops.
 - **Charts.** Each bar counts its own printed uses and repeats, under the other charts' filters, and splits the repeats by whether the same setter had the use just before. Its percent is the nearest one. A sheet's gap chart counts the printed gaps of its subject and of just its peers.
 - **A coming issue's warnings** have each use in its draft that's too soon, once, and no other. What to keep out is just the subjects that have a use, printed or drafted, less than their rest away, and aren't in that draft.
 - **Favorites.** A star counts for the word that it's listed under, and pressing one changes no other word's. Every favorite is listed: as offered if the archive has it and no use is less than its rest away, and otherwise as not ready or as not in the archive. The uses that are found in its way account for all of its wait. The order of a coming issue's lists is only tested.
+- **A change** keeps each row of the file whole, unless it's that of a drafted entry that was chosen, so no printed row is ever lost. Writing a cell changes no other in its row. That a chosen row gets the right cells, that the entries keep their order and that the word list stays the same are only tested.
+- **Pasting** gives one entry for each line that isn't blank, and each has an answer, unless the whole paste is refused. Splitting the lines, and which are refused, are only tested.
+- **The draft** has a puzzle for each setter and type in the issue, with just their entries, in order.
+- **A warning stands** just if its own row has a stand of its kind and subject, at a gap that's no longer than the warning's. A count of entries to change is 0 only if it was given no warning. That it counts each entry once, and reading, writing and clearing the column, are only tested.
+- **Printing** is refused for any issue but the earliest with a draft, and is about just that issue's entries.
+- **Undo's** record of a change gives back the earlier text exactly. That the page uses the right record is only tested.
 - **The lookup** lists only subjects that have the very letters that were typed, or the word that they're listed under, or a word with that meaning. What's typed is spelled by rule 8 for a picture, and an emoji by itself also finds the pictures that were written with it. It has an exact match whenever the archive does. Matching a meaning or a lone emoji, and the order, are only tested.
 
 No claim reaches the page itself: which archive, rules and filter it passes to those functions, what it saves, and all that it draws and says. That's tested in site/src/views:
@@ -89,19 +95,23 @@ No claim reaches the page itself: which archive, rules and filter it passes to t
 - favorites.tests follows the stars through drawn runs of files and presses.
 - notices.tests reads the notices back, puts them away, and checks that the figures stay the same.
 - unsaved.tests fills and empties the storage during drawn runs of steps, and then checks what the page said against a reload.
+- month.tests takes 12 drawn archives through drawn runs of pasting, changing, letting stand, printing and undoing. It compares each step with the slow count, checks that letting stand alters no other figure, and ends by comparing every screen and note with a page that has opened the download.
 
-app.tests checks that the dashboard is inside the window at widths from 320 to 1280, and test/background.py that the background fills it.
+app.tests checks that the dashboard is inside the window at widths from 320 to 1280 and that the work on a draft fits a phone, and test/background.py that the background fills it.
 
 test/large_archive.py opens 48,000 rows in the built page, and checks that no press starts an animation for each dot. It times nothing. Timed by hand in Chromium, that file opens in under a second, and a filter takes about a quarter of one.
 
-That a downloaded archive reads back the same is tested on generated archives, and that a row is either refused or kept whole is tested for every choice of blank cells. The ranges of a file's issue numbers and of saved house rules are checked as they're read. The proofs are about calls that end without a panic, and indexes and sums that aren't proved safe are checked at run time.
+test/long_draft.py works on an issue of 800 answers in an archive of 40,000, on a wide screen and a phone's, and checks that the list keeps its place. It prints the times, but doesn't judge them. Here a change takes 0.5 to 0.8 s, and opening that file 0.75 to 1.1 s.
+
+That a downloaded archive reads back the same is tested on generated archives and changes, and that a row is either refused or kept whole is tested for every choice of blank cells. That a changed file can be opened is checked on every change. The ranges of a file's issue numbers and of saved house rules are checked as they're read. The proofs are about calls that end without a panic, and indexes and sums that aren't proved safe are checked at run time.
 
 ## The code
 
-In site/src, the rules build on each other in this order: spelling, lexicon, archive, rest, peers, history, and then blame, filter, tally, comparison, stars and plan. The page's state is in desk, dashboard and navigation. views/ draws it, and sample/ makes up the magazine.
+In site/src, the rules build on each other in this order: spelling, lexicon, archive, rest, peers, history, and then blame, filter, tally, comparison, stars and plan. sheet reads a file into a grid of cells and an archive, and drafting changes the cells and has them read again, with paste, standing and patch. The page's state is in desk, dashboard and navigation. views/ draws it, and sample/ makes up the magazine.
 
 It uses Stet's look, tabs, dialogs, toasts, tooltips, combobox, range slider, file picker, icons and data table. These parts were left:
 
-- extra/data_table isn't used for the timeline, which is a chart on a shared axis. Its search and its sorting of text also treat å as a, so they're off in the table of uses.
+- extra/data_table isn't used for the timeline, which is a chart on a shared axis. Its search and its sorting of text also treat å as a, so they're off in the table of uses and in the draft. Its grid isn't used for the draft, since an entry is changed in a dialog that also serves the warnings and a phone.
+- extra/undo keeps a whole copy for each step, and the file may be megabytes, so Undo keeps only the part that changed.
 - extra/text_order and text_search treat å as a too.
 - extra/zoomable and extra/panes aren't needed, since the whole archive fits the width of the page.

@@ -79,7 +79,7 @@ These are proved for every input. Each says where its proof stops.
 - **Charts.** Each bar counts its own printed uses and repeats, under the other charts' filters, and splits the repeats by whether the same setter had the use just before. Its percent is the nearest one. A sheet's gap chart counts the printed gaps of its subject and of just its peers.
 - **A coming issue's warnings** have each use in its draft that's too soon, once, and no other. What to keep out is just the subjects that have a use, printed or drafted, less than their rest away, and aren't in that draft.
 - **Favorites.** A star counts for the word that it's listed under, and pressing one changes no other word's. Every favorite is listed: as offered if the archive has it and no use is less than its rest away, and otherwise as not ready or as not in the archive. The uses that are found in its way account for all of its wait. The order of a coming issue's lists is only tested.
-- **A change** keeps each row of the file whole, unless it's that of a drafted entry that was chosen, so no printed row is ever lost. Writing a cell changes no other in its row. That a chosen row gets the right cells, that the entries keep their order and that the word list stays the same are only tested.
+- **A change** keeps each row of the file whole, unless it's that of a drafted entry that was chosen. Writing a cell changes no other in its row. That each entry knows its own row, that a chosen row gets the right cells, that the entries keep their order and that the word list stays the same are only tested.
 - **Pasting** gives one entry for each line that isn't blank, and each has an answer, unless the whole paste is refused. Splitting the lines, and which are refused, are only tested.
 - **The draft** has a puzzle for each setter and type in the issue, with just their entries, in order.
 - **A warning stands** just if its own row has a stand of its kind and subject, at a gap that's no longer than the warning's. A count of entries to change is 0 only if it was given no warning. That it counts each entry once, and reading, writing and clearing the column, are only tested.

@@ -72,9 +72,10 @@ fn chosen_entries(source: Archive, change: Change) -> List<Entry> fails Refused 
     every entry in result { entry.is_draft and source.entries.has(entry) }
   }
 
-  // Printing never leaves a draft behind in an earlier issue.
+  // Printing is never of an empty issue, and never leaves a draft behind in an earlier one.
   claim if succeeds and change is :print(issue) {
-    every entry in source.entries { not entry.is_draft or issue <= entry.issue }
+    not result.is_empty()
+      and every entry in source.entries { not entry.is_draft or issue <= entry.issue }
   }
 
   // No change to a draft is refused here, but for printing out of turn.

@@ -13,7 +13,7 @@ It's a web page with no server, written in Stet. Stet's pages are experimental, 
 - **Repeats so far** is a timeline with a dot for each use and a red arc for each repeat. Press the bars for setter, issue, word length and puzzle type to filter it.
 - **Coming issues** lists a draft's tired answers, recycled clues and returning pictures, what else to keep out, and the favorites that have rested long enough. It can copy a note for each setter. This is also where you paste puzzles, change the draft, let warnings stand and mark the issue printed.
 - **Press any word,** or look one up, to see its forms, every use, and its gaps beside those of other words of its length. Star it there to make it a favorite.
-- **House rules** sets how soon is too soon.
+- **House rules** sets how soon is too soon, and how short an answer has to be to count as filler.
 - **Archive** opens a CSV file of your own, and downloads the archive that's open. The file, your changes, the rules and the stars are saved only in your browser. If a saved file can no longer be read, the page says why. "Back to the made-up archive" forgets the saved copy, and resets the made-up archive if you've changed that.
 
 ## Its rules
@@ -53,6 +53,24 @@ The work goes like this, in the made-up archive too. Any change that would give 
 - **The download** has your file's name, separator, columns and rows, in their order. Pasted rows come last, and so does a column that a change needed and the file didn't have. Empty lines are left out. The made-up archive is downloaded as archive.csv.
 
 **The column `let_stand`** has what you let stand in that row. `clue:2:LITENFLOD` says that the clue "Liten flod" may stand at a gap of 2 or more. The first part is `answer`, `clue` or `picture`, and the last is the subject as it's compared: in capitals, without spaces or punctuation, and for an answer the word that it's listed under. Several are separated by spaces. Anything else in the cell, or a subject that the row no longer has, lets nothing stand.
+
+### Filler
+
+One house rule says which answers are filler: none, which is the default, or those of up to 2, 3 or 4 letters. Length is counted as in the word length chart, so ÅRET has two letters if it's listed under ÅR. The rule is saved with the other house rules, and isn't a change to undo or download.
+
+These two always hold:
+
+- A filler entry is never counted as one to change, and no note asks for it to be changed.
+- With the rule at none, nothing is left out, and Coming issues says nothing of filler.
+
+The rule applies only under Coming issues:
+
+- **A filler entry gets no warning** for its answer, clue or picture. It's still listed in the draft, unmarked, and counts as an answer drafted.
+- **Above an issue's warnings,** the page says how many of its entries are filler, and up to how many letters, unless it has none. A list that's empty then says "Filler aside", since filler may still come too soon.
+- **"Keep out"** leaves out answers that short. Its clues and pictures stay, whichever answer had them.
+- **What you let stand** on a filler entry isn't listed. It stays in the file, and applies again once the entry is checked.
+- **Filler is still a use,** so a longer answer is warned if it takes a filler entry's clue or picture too soon. Within one issue that's still by rule 7, so if the filler entry is the later of the two, neither is warned for the other.
+- **Repeats so far, a word's sheet and the favorites don't change.** The issue chart's striped bars still count drafted filler that comes too soon, and once it's printed it's a repeat.
 
 ### When a file may mislead
 

@@ -8,12 +8,16 @@ pub const least_rest = 2
 pub type Percent = Int where 10 <= it <= 100
 pub type FixedRest = Int where least_rest <= it <= 36
 
+// An answer of up to this many letters is filler.
+pub type FillerLength = Int where 2 <= it <= 4
+
 // Short words fit everywhere, and come back more often than long ones. So an answer has to rest for
 // a share of the gap that's usual for its length, where clues and pictures have a fixed rest.
 pub data HouseRules {
   answer_percent: Percent = 50,
   clue_rest: FixedRest = 12,
   picture_rest: FixedRest = 6,
+  filler_up_to: FillerLength? = none,
 }
 
 pub HouseRules is Json

@@ -56,6 +56,14 @@ pub fn mark_printed(tab: BrowserTab, issue: Int) {
   tab.click("Mark issue {issue} printed")
 }
 
+pub const filler_rule = "Answers that count as filler"
+
+pub fn set_filler(tab: BrowserTab, letters: Int?) {
+  tab.click("House rules")
+  tab.type(filler_rule, if letters is some(most) { "Up to {most} letters" } else { "None" })
+  tab.click("Done")
+}
+
 // Returns how many answers, clues and pictures have been repeated.
 pub fn repeats(tab: BrowserTab) -> List<Text> {
   tab.click("House rules")

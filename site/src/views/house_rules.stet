@@ -1,8 +1,8 @@
-// The dialog where the editor says how soon is too soon.
+// The dialog where the editor says how soon is too soon, and what's filler.
 import widgets/dialog
 import ../desk
 import ../history { History }
-import ../rest { FixedRest, HouseRules, Percent }
+import ../rest { FillerLength, FixedRest, HouseRules, Percent }
 import ../wording
 
 pub view HouseRulesDialog(on.close) {
@@ -54,6 +54,18 @@ pub view HouseRulesDialog(on.close) {
         on.input={set_picture_rest(value)}
       />
     </Rule>
+    <div class="setting">
+      <label>
+        <b>"Answers that count as filler"</b>
+        <select value={@rules.filler_up_to} on.change={set_filler_up_to(value)}>
+          <option value="">"None"</option>
+          for letters in 2..=4 { <option value="{letters}">"Up to {letters} letters"</option> }
+        </select>
+      </label>
+      <small>
+        "Filler gets no warnings in a coming issue. It's still a repeat if it's printed too soon."
+      </small>
+    </div>
     <footer>
       <button class="ghost" on.click={desk.set_rules(HouseRules {})}>"Restore the defaults"</button>
       <button class="primary" on.click={on.close()}>"Done"</button>
@@ -78,4 +90,8 @@ fn set_clue_rest(clue_rest: FixedRest) { desk.set_rules(HouseRules { ..desk.rule
 
 fn set_picture_rest(picture_rest: FixedRest) {
   desk.set_rules(HouseRules { ..desk.rules, picture_rest })
+}
+
+fn set_filler_up_to(filler_up_to: FillerLength?) {
+  desk.set_rules(HouseRules { ..desk.rules, filler_up_to })
 }

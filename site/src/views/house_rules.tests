@@ -1,4 +1,5 @@
 import test_tabs { css, open_tab }
+import ./editor { filler_rule, set_filler }
 import ./fixture { open_small }
 
 with test_tabs
@@ -46,4 +47,39 @@ test "saved rules that are out of range are ignored" {
   tab.store(:local, "rules", `{"answer_percent":100,"clue_rest":0,"picture_rest":6}`)
   tab.reload()
   expect tab.is_visible("Who is behind 7 repeats")
+}
+
+test "the filler rule starts at none, is saved, and goes back to none" {
+  tab = open_small()
+  tab.click("House rules")
+  expect tab.texts(css("dialog option"))
+    == ["None", "Up to 2 letters", "Up to 3 letters", "Up to 4 letters"]
+  expect tab.value(filler_rule) == ""
+  tab.click("Done")
+
+  letters = each(2..=4)
+  set_filler(tab, letters)
+  tab.reload()
+  tab.click("House rules")
+  expect tab.value(filler_rule) == "{letters}"
+  if each(true, false) { tab.click("Restore the defaults") } else { tab.type(filler_rule, "None") }
+  expect tab.value(filler_rule) == ""
+  tab.reload()
+  tab.click("House rules")
+  expect tab.value(filler_rule) == ""
+}
+
+test "rules that were saved before there was a filler rule keep their values" {
+  tab = open_small()
+  tab.store(:local, "rules", `{"answer_percent":70,"clue_rest":20,"picture_rest":9}`)
+  tab.reload()
+  tab.click("House rules")
+  fields: List<Text> = ["Answer rest", "Clue rest", "Picture rest", filler_rule]
+  expect fields.map(it => tab.value(it)) == ["70", "20", "9", ""]
+
+  tab.type(filler_rule, "Up to 3 letters")
+  tab.type("Picture rest", "8")
+  tab.reload()
+  tab.click("House rules")
+  expect fields.map(it => tab.value(it)) == ["70", "20", "8", "3"]
 }

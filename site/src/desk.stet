@@ -148,7 +148,10 @@ pub fn histories(kind: Kind) -> List<History> {
 
 // Returns an issue's warnings of all three kinds.
 pub fn warnings(issue: Int) -> List<Warning> {
-  plan.warnings(@answers, issue) + plan.warnings(@clues, issue) + plan.warnings(@pictures, issue)
+  up_to = @rules.filler_up_to
+  plan.warnings(@answers, issue, up_to)
+    + plan.warnings(@clues, issue, up_to)
+    + plan.warnings(@pictures, issue, up_to)
 }
 
 // Returns those that don't stand.

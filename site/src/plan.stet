@@ -2,6 +2,7 @@
 // two coming issues don't both go for the same word.
 import ./archive { Entry }
 import ./history { History, Use }
+import ./rest { FillerLength }
 import ./spelling
 import ./standing { Stands }
 
@@ -26,27 +27,52 @@ pub fn puzzles(entries: [Entry], issue: Int) -> List<Puzzle> {
     .sorted_by(it => (spelling.name_order(it.setter), spelling.name_order(it.name)))
 }
 
+// Filler is left out of a draft's check. It's still a use, so it can make another entry too soon.
+fn is_filler(word_length: Int, filler_up_to: FillerLength?) -> Bool {
+  filler_up_to is some(most) and word_length <= most
+}
+
+// Whether a word is longer than any filler. With the rule at none, they all are.
+spec fn is_checked(word_length: Int, filler_up_to: FillerLength?) -> Bool {
+  match filler_up_to {
+    none => true
+    some(most) => word_length > most
+  }
+}
+
 // A use in a draft that comes too soon.
 pub data Warning { history: History, use: Use }
 
 pub fn Warning.gap(self) -> Int { @use.gap() else panic("a first use is never too soon") }
 
 // Returns the warnings for one issue, with the shortest gap first.
-pub fn warnings(histories: [History], issue: Int) -> List<Warning> {
+pub fn warnings(histories: [History], issue: Int, filler_up_to: FillerLength?) -> List<Warning> {
   claim every it in result { it.use.entry.issue == issue and it.use.is_too_soon }
+  claim every it in result { is_checked(it.use.word_length, filler_up_to) }
   claim every history in histories {
     every use in history.uses {
-      if use.entry.issue == issue and use.is_too_soon { result.any(it => it.use == use) }
+      if use.entry.issue == issue
+          and use.is_too_soon
+          and is_checked(use.word_length, filler_up_to) {
+        result.any(it => it.use == use)
+      }
     }
   }
 
   // Each is listed once, with the history that it's from.
-  claim is_permutation(result, histories.flat_map(history => too_soon_in(history, issue)))
+  claim is_permutation(
+    result,
+    histories.flat_map(history => too_soon_in(history, issue, filler_up_to)),
+  )
 
   var found = List<Warning>()
   for history in histories {
     for use in history.uses {
-      if use.entry.issue == issue and use.is_too_soon { found.push(Warning { history, use }) }
+      if use.entry.issue == issue
+          and use.is_too_soon
+          and not is_filler(use.word_length, filler_up_to) {
+        found.push(Warning { history, use })
+      }
     }
   }
 
@@ -54,9 +80,13 @@ pub fn warnings(histories: [History], issue: Int) -> List<Warning> {
   found
 }
 
-spec fn too_soon_in(history: History, issue: Int) -> List<Warning> {
+spec fn too_soon_in(history: History, issue: Int, filler_up_to: FillerLength?) -> List<Warning> {
   history.uses
-    .filter(use => use.entry.issue == issue and use.is_too_soon)
+    .filter(
+      use => use.entry.issue == issue
+        and use.is_too_soon
+        and is_checked(use.word_length, filler_up_to)
+    )
     .map(use => Warning { history, use })
 }
 
@@ -182,12 +212,15 @@ pub proof fn every_favorite_is_listed(
 }
 
 // Returns the subjects that aren't in the issue's draft, and that shouldn't be added to it.
-pub fn keep_out(histories: [History], issue: Int) -> List<History> {
+pub fn keep_out(histories: [History], issue: Int, filler_up_to: FillerLength?) -> List<History> {
   claim is_permutation(result, histories.filter(it => {
-    not is_rested(it, issue) and it.uses.all(use => use.entry.issue != issue)
+    not is_rested(it, issue)
+      and it.uses.all(use => use.entry.issue != issue)
+      and (it.kind != :answer or is_checked(it.subject.char_count(), filler_up_to))
   }))
 
   histories
     .filter(it => not is_rested(it, issue) and not is_in_issue(it, issue))
+    .filter(it => not (it.kind == :answer and is_filler(it.subject.char_count(), filler_up_to)))
     .sorted_by(it => spelling.sort_key(it.subject))
 }

@@ -17,9 +17,9 @@ test "a draft is checked against the archive, the earlier drafts and itself" {
     drawing("ÄLG", 17), drawing("ÄLG", 22), drawing("RÄV", 16), drawing("RÄV", 22),
     drawing("ORM", 21), drawing("ORM", 22), drawing("KO", 22), drawing("KO", 22),
   ])
-  expect warnings(drafted, 22).map(it => (it.history.subject, it.use.gap() else -1))
+  expect warnings(drafted, 22, none).map(it => (it.history.subject, it.use.gap() else -1))
     == [("KO", 0), ("ORM", 1), ("ÄLG", 5)]
-  expect warnings(drafted, 21).is_empty()
+  expect warnings(drafted, 21, none).is_empty()
 }
 
 test "a favorite isn't offered while it rests, or if a later draft has it soon" {
@@ -31,7 +31,29 @@ test "a favorite isn't offered while it rests, or if a later draft has it soon" 
   expect subjects(rested_favorites(known, favorites, 21)) == ["KO", "ÄLG"]
   expect subjects(resting_favorites(known, favorites, 21)) == ["RÄV", "SOL", "ORM"]
   expect next_free_issue(find(known, "ORM"), 21) == 32
-  expect subjects(keep_out(known, 21)) == ["ORM", "RÄV"]
+  expect subjects(keep_out(known, 21, none)) == ["ORM", "RÄV"]
+}
+
+test "filler has its listed word's length, and one letter is short enough" {
+  entries = ["Ö", "ÅRET", "Ä-L-G", "EMÅN", "ORRAR"].flat_map(it => [used(it, 20), used(it, 21)])
+  answers = history.measure(archive_of(entries), :answer, HouseRules {})
+  limits: List<FillerLength?> = [none, 2, 3, 4]
+  expect limits.map(up_to => warnings(answers, 21, up_to).map(it => it.use.entry.answer)) == [
+    ["EMÅN", "ORRAR", "ÅRET", "Ä-L-G", "Ö"],
+    ["EMÅN", "ORRAR", "Ä-L-G"],
+    ["EMÅN", "ORRAR"],
+    ["ORRAR"],
+  ]
+}
+
+test "a filler entry's picture still has to rest before a longer answer has it" {
+  known = pictures([
+    drawing("KO", 20), used("KOSSA", 21, picture: "KO"), drawing("BI", 20),
+    drawing("ORM", 21), used("HUGGORM", 21, picture: "ORM"),
+    used("SOLEN", 21, picture: "SOL"), drawing("SOL", 21),
+  ])
+  expect warnings(known, 21, 4).map(it => it.use.entry.answer) == ["HUGGORM", "KOSSA"]
+  expect subjects(keep_out(known, 21, 4)) == ["BI"]
 }
 
 test "adding a rested word to a draft makes no new warning" (drawn: List<Drawn>, issue: Coming) {

@@ -77,7 +77,8 @@ view ComingColumn(issue: Int, count: Int, tallest: Int) {
   </button>
 }
 
+// This counts filler too, since that's a repeat once it's printed.
 fn too_soon_in(issue: Int, histories: [History], filter: Filter) -> Int {
   any_issue = Filter { ..filter, issues: none }
-  plan.warnings(histories, issue).count(warning => any_issue.admits(warning.use))
+  plan.warnings(histories, issue, none).count(warning => any_issue.admits(warning.use))
 }

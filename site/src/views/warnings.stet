@@ -16,7 +16,7 @@ table title(kind: Kind) -> Str {
 }
 
 pub view Warnings(kind: Kind, histories: List<History>, issue: Int) {
-  live warnings = plan.warnings(histories, issue)
+  live warnings = plan.warnings(histories, issue, desk.rules.filler_up_to)
   live open = @warnings.filter(it => not it.is_standing(desk.stands))
   live standing = @warnings.filter(it => it.is_standing(desk.stands))
 
@@ -35,7 +35,7 @@ pub view Warnings(kind: Kind, histories: List<History>, issue: Int) {
         for at, warning in @standing key at { <Row warning={warning} is_standing={true}/> }
       </ul>
     }
-    <KeepOut kind={kind} histories={plan.keep_out(histories, issue)}/>
+    <KeepOut kind={kind} histories={plan.keep_out(histories, issue, desk.rules.filler_up_to)}/>
   </Checklist>
 }
 

@@ -1,6 +1,6 @@
 // What the editor needs to know about a coming issue. The other drafts count as uses too, so that
 // two coming issues don't both go for the same word.
-import ./archive { Entry }
+import ./archive { Archive, Entry }
 import ./history { History, Use }
 import ./rest { FillerLength }
 import ./spelling
@@ -38,6 +38,15 @@ spec fn is_checked(word_length: Int, filler_up_to: FillerLength?) -> Bool {
     none => true
     some(most) => word_length > most
   }
+}
+
+// Counts an issue's filler entries, whether or not they come too soon.
+pub fn filler_entries(source: Archive, issue: Int, filler_up_to: FillerLength?) -> Int {
+  claim result == source.entries.count(it => {
+    it.issue == issue and not is_checked(source.subject(:answer, it).char_count(), filler_up_to)
+  })
+
+  source.entries.count(it => it.issue == issue and is_filler(source.word_length(it), filler_up_to))
 }
 
 // A use in a draft that comes too soon.

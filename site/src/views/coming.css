@@ -30,6 +30,8 @@
 b { color: var(--soon); font-weight: 600 }
 b.clear { color: var(--rested) }
 
+.filler { margin: -0.4rem 0 1rem; font-size: 0.88rem }
+
 .lists {
   display: grid;
   grid-template-columns: repeat(auto-fit, minmax(min(19rem, 100%), 1fr));

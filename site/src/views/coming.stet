@@ -3,6 +3,7 @@ import icons { Icon }
 import widgets/tabs
 import ../desk
 import ../navigation { Part }
+import ../plan
 import ./draft { Draft }
 import ./entry { EntryDialog }
 import ./favorites { Favorites }
@@ -49,12 +50,23 @@ pub view Coming() {
 }
 
 view Lists(issue: Int) {
+  live filler = plan.filler_entries(desk.archive, issue, desk.rules.filler_up_to)
+  live has_filler = @filler > 0
+
+  if @has_filler and desk.rules.filler_up_to is some(letters) {
+    <p class="filler muted">
+      "{@filler.with_noun("filler entry", "filler entries")}, of up to {letters} letters, "
+      if @filler == 1 { "isn't checked." } else { "aren't checked." }
+    </p>
+  }
   <Notes issue={issue}/>
   <div class="lists">
-    <div class="pile"><Warnings kind={:answer} histories={desk.answers} issue={issue}/></div>
     <div class="pile">
-      <Warnings kind={:clue} histories={desk.clues} issue={issue}/>
-      <Warnings kind={:picture} histories={desk.pictures} issue={issue}/>
+      <Warnings kind={:answer} histories={desk.answers} issue={issue} has_filler={@has_filler}/>
+    </div>
+    <div class="pile">
+      <Warnings kind={:clue} histories={desk.clues} issue={issue} has_filler={@has_filler}/>
+      <Warnings kind={:picture} histories={desk.pictures} issue={issue} has_filler={@has_filler}/>
     </div>
     <div class="pile"><Favorites issue={issue}/></div>
   </div>

@@ -81,6 +81,9 @@ pub fn cover(tab: BrowserTab, issue: Int) -> Text {
 // Returns the subjects that the chosen issue's three lists ask to have changed.
 pub fn warned(tab: BrowserTab) -> List<Text> { tab.texts(css(".to-change .subject")) }
 
+// Returns what the chosen issue says of its filler, if anything.
+pub fn filler(tab: BrowserTab) -> Text? { tab.texts(css(".filler")).first() }
+
 pub fn drafted(tab: BrowserTab) -> List<Text> { tab.texts(css(".puzzle tbody tr")) }
 
 pub fn download(tab: BrowserTab) -> Text {

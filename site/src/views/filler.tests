@@ -1,6 +1,8 @@
 import test_tabs { BrowserTab, css, open_tab }
 import ../archive { Kind }
-import ./editor { cover, download, drafted, repeats, rewrite, set_filler, warned }
+import ./editor {
+  choose, cover, download, drafted, filler, paste, repeats, rewrite, set_filler, warned,
+}
 import ./fixture { open_file }
 
 with test_tabs
@@ -33,18 +35,38 @@ test "filler is drafted, but is neither to change nor to keep out" {
   expect cover(tab, 2) == "4 answers drafted · 3 to change"
   tab.click("Keep out: 1 answer used in nearby issues")
   expect tab.texts(css(".chip")) == ["OS"]
+  expect not tab.screen().lower_ascii().contains("filler")
 
   set_filler(tab, 2)
   expect cover(tab, 2) == "4 answers drafted · 2 to change"
+  expect filler(tab) == "2 filler entries, of up to 2 letters, aren't checked."
   expect tab.texts(css(".keep-out")) == ["Keep out: 1 clue used in nearby issues"]
 
   set_filler(tab, 4)
   expect cover(tab, 2) == "4 answers drafted · 0 to change"
+  expect filler(tab) == "4 filler entries, of up to 4 letters, aren't checked."
+}
+
+test "each issue counts its own filler entries, and one that has none says nothing" {
+  tab = open_short_words()
+  set_filler(tab, 2)
+  paste(tab, 3, "Bo", "Mini", "ORRE")
+  expect not tab.screen().lower_ascii().contains("filler")
+  expect tab.is_visible("No answer drafted for this issue comes too soon.")
+
+  paste(tab, 3, "Bo", "Mini", "EK")
+  expect filler(tab) == "1 filler entry, of up to 2 letters, isn't checked."
+  expect tab.is_visible("Filler aside, no answer drafted for this issue comes too soon.")
+  paste(tab, 3, "Bo", "Mini", "EK")
+  expect filler(tab) == "2 filler entries, of up to 2 letters, aren't checked."
+  choose(tab, 4)
+  expect filler(tab) is none
 }
 
 fn expect_only_the_river_is_warned(tab: BrowserTab) {
   expect cover(tab, 2) == "4 answers drafted · 1 to change"
   expect warned(tab) == ["EMÅN", "Liten flod"] and notes(tab) == ["Siv"]
+  expect filler(tab) == "3 filler entries, of up to 3 letters, aren't checked."
   expect tab.texts(css(".checklist .count")) == ["1", "1", "0", "0"]
   tab.click("Draft")
   expect drafted(tab) == [
@@ -79,6 +101,7 @@ test "an entry that's changed to filler loses its warnings, and Undo leaves the 
   rewrite(tab, "Siv's EMÅN", "Answer", "ÅN")
   tab.click("Warnings")
   expect cover(tab, 2) == "4 answers drafted · 0 to change" and notes(tab) == []
+  expect filler(tab) == "4 filler entries, of up to 3 letters, aren't checked."
 
   tab.click("Undo")
   expect_only_the_river_is_warned(tab)
@@ -120,6 +143,7 @@ test "the made-up archive has less to change, with the same repeats and nothing 
   expect_to_change(tab, [2, 3, 5])
   set_filler(tab, 3)
   expect_to_change(tab, [2, 3, 3])
+  expect filler(tab) == "12 filler entries, of up to 3 letters, aren't checked."
   expect repeats(tab) == ["154 repeats", "120 repeats", "16 repeats"]
   expect tab.count(css(".work-bar")) == 0 and tab.stored(:local, "archive") is none
 

@@ -15,15 +15,16 @@ table title(kind: Kind) -> Str {
   :picture => "Returning pictures"
 }
 
-pub view Warnings(kind: Kind, histories: List<History>, issue: Int) {
+pub view Warnings(kind: Kind, histories: List<History>, issue: Int, has_filler: Bool) {
   live warnings = plan.warnings(histories, issue, desk.rules.filler_up_to)
   live open = @warnings.filter(it => not it.is_standing(desk.stands))
   live standing = @warnings.filter(it => it.is_standing(desk.stands))
 
   <Checklist title={title(kind)} count={@open.size} is_good={@open.is_empty()}>
     if @open.is_empty() {
+      no = if has_filler { "Filler aside, no" } else { "No" }
       other = if @standing.is_empty() { "" } else { "other " }
-      <p>"No {other}{kind.noun} drafted for this issue comes too soon."</p>
+      <p>"{no} {other}{kind.noun} drafted for this issue comes too soon."</p>
     } else {
       <ul class="to-change" class.long={@open.size > 50}>
         for at, warning in @open key at { <Row warning={warning} is_standing={false}/> }

@@ -65,7 +65,7 @@ pub fn Row.typed(self, kind: Kind) -> Text {
 
 pub fn Row.is_printed(self) -> Bool { @issue <= last_published or @was_marked_printed }
 
-pub data Model { rows: List<Row>, answer_percent: Int, clue_rest: Int, picture_rest: Int }
+pub data Model { rows: List<Row>, answer_percent: Int, clue_rest: Int, picture_rest: Int, filler_up_to: Int? = none }
 
 // The rows are in no order, and are crowded enough to have many repeats and ties.
 pub fn Model.drawn(seed: u64) -> Model {
@@ -154,6 +154,19 @@ pub fn Model.verdict(self, kind: Kind, subject: Str) -> Text {
   "Team habit"
 }
 
+pub fn Model.is_filler(self, word: Str) -> Bool { word.char_count() <= (@filler_up_to else 0) }
+
+pub fn Model.filler(self, issue: Int) -> Int {
+  @rows.count(row => row.issue == issue and @is_filler(row.subject(:answer)))
+}
+
+pub fn Model.keep_out(self, kind: Kind, issue: Int) -> List<Text> {
+  @subjects(kind).filter(subject => {
+    nearest = @uses(kind, subject).map(row => (row.issue - issue).abs()).min() else 0
+    0 < nearest < @rest(kind, subject) and not (kind == :answer and @is_filler(subject))
+  })
+}
+
 // `at` is the row's position in the file.
 pub data Warning { at: Int, subject: Text, gap: Int, is_standing: Bool }
 
@@ -163,6 +176,7 @@ pub fn Model.warnings(self, kind: Kind, issue: Int) -> List<Warning> {
   for subject in @subjects(kind) {
     for at, row in @rows {
       if row.issue != issue or row.subject(kind) != subject { continue }
+      if @is_filler(row.subject(:answer)) { continue }
       earlier = @rows[..at] + @rows[at + 1..].filter(it => it.issue < issue)
       last = earlier
           .filter(it => it.subject(kind) == subject and it.issue <= issue)

@@ -4,7 +4,7 @@ import random { Rng }
 import test_tabs { BrowserTab, css, open_blank_tab }
 import ../archive { Kind }
 import ../sheet
-import ./editor { choose, cover, download, mark_printed, paste }
+import ./editor { choose, cover, download, filler, mark_printed, paste, set_filler }
 import ./fixture { save_archive }
 import ./model { Model, Row, last_issue }
 import ./whole_page { list_of, open }
@@ -12,6 +12,9 @@ import ./whole_page { list_of, open }
 with test_tabs
 
 const runs = 12
+
+// These runs come after the others, and change the filler rule between their steps.
+const runs_with_filler = 6
 const steps_in_a_run = 14
 
 fn first_coming(slow: Model) -> Int {
@@ -90,7 +93,16 @@ fn expect_figures(tab: BrowserTab, slow: Model, issue: Int) {
 
   if issue < first_coming(slow) { return }
   choose(tab, issue)
+  count = filler(tab).map(it => it.cut(' ').0.to_int() else panic("it starts with a number"))
+  expect count == if slow.filler(issue) == 0 { none } else { some(slow.filler(issue)) }
+  open_rows = Kind.all.flat_map(kind => slow.warnings(kind, issue)).filter(it => not it.is_standing)
+  expect Set.of(tab.texts(css(".notes button")))
+    == Set.of(open_rows.map(it => slow.rows[it.at].setter))
   for kind in Kind.all {
+    kept_out = slow.keep_out(kind, issue).size
+    label = "Keep out: {kept_out.with_noun(kind.noun, "{kind.noun}s")} used in nearby issues"
+    expect tab.texts(css("{list_of(kind)} .keep-out")).first()
+      == if kept_out == 0 { none } else { some(label) }
     for (list, is_standing) in [(".to-change", false), (".standing", true)] {
       listed = slow.warnings(kind, issue).filter(it => it.is_standing == is_standing)
       expect tab.texts(css("{list_of(kind)} {list} .top small"))
@@ -129,12 +141,17 @@ fn everything(tab: BrowserTab, issues: [Int]) -> List<Text> {
 
 test "after any work, the page has the slow count's figures, and those of its own download" {
   set_time_limit(5m)
-  seed = u64(each(0..runs))
+  seed = u64(each(0..runs + runs_with_filler))
   var slow = Model.drawn(seed), rng = random.new(seed), earlier = List<Model>()
   tab = open(slow)
   tab.store(:local, "favorites", `{"words":["ÅR","OST"]}`)
   tab.click("Coming issues")
   for _ in 0..steps_in_a_run {
+    if seed >= runs and rng.below(3) == 0 {
+      slow.filler_up_to = [none, some(2), some(2), some(3), some(4)][rng.below(5)]
+      set_filler(tab, slow.filler_up_to)
+    }
+
     before = copy slow
     issue = min(last_issue, first_coming(slow) + rng.below(2))
     choose(tab, issue)
@@ -151,7 +168,7 @@ test "after any work, the page has the slow count's figures, and those of its ow
       }
       else => if earlier.pop() is some(undone) {
         tab.click("Undo")
-        slow = undone
+        slow = Model { ..undone, filler_up_to: slow.filler_up_to }
       }
     }
 

@@ -1,8 +1,8 @@
 // What the editor needs to know about a coming issue. The other drafts count as uses too, so that
 // two coming issues don't both go for the same word.
-import ./archive { Archive, Entry }
+import ./archive { Archive, Entry, Kind }
 import ./history { History, Use }
-import ./rest { FillerLength }
+import ./rest { FillerLength, HouseRules }
 import ./spelling
 import ./standing { Stands }
 
@@ -58,6 +58,7 @@ pub fn Warning.gap(self) -> Int { @use.gap() else panic("a first use is never to
 pub fn warnings(histories: [History], issue: Int, filler_up_to: FillerLength?) -> List<Warning> {
   claim every it in result { it.use.entry.issue == issue and it.use.is_too_soon }
   claim every it in result { is_checked(it.use.word_length, filler_up_to) }
+  claim every it in result { histories.has(it.history) and it.history.uses.has(it.use) }
   claim every history in histories {
     every use in history.uses {
       if use.entry.issue == issue
@@ -97,6 +98,26 @@ spec fn too_soon_in(history: History, issue: Int, filler_up_to: FillerLength?) -
         and is_checked(use.word_length, filler_up_to)
     )
     .map(use => Warning { history, use })
+}
+
+// No setter is asked to change filler, whether for its answer, its clue or its picture.
+pub proof fn filler_is_never_warned(source: Archive, kind: Kind, rules: HouseRules, issue: Int) {
+  claim if rules.filler_up_to is some(letters)
+      and history.measure(source, kind, rules) returns histories
+      and warnings(histories, issue, rules.filler_up_to) returns found {
+    every it in found { source.subject(:answer, it.use.entry).char_count() > letters }
+  }
+}
+
+// Nor does the rule hide anything until the editor sets it.
+pub proof fn none_leaves_nothing_out(histories: [History], issue: Int) {
+  claim if warnings(histories, issue, none) returns found {
+    every history in histories {
+      every use in history.uses {
+        if use.entry.issue == issue and use.is_too_soon { found.any(it => it.use == use) }
+      }
+    }
+  }
 }
 
 pub fn Warning.is_standing(self, stands: Stands) -> Bool {

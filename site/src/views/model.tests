@@ -65,7 +65,13 @@ pub fn Row.typed(self, kind: Kind) -> Text {
 
 pub fn Row.is_printed(self) -> Bool { @issue <= last_published or @was_marked_printed }
 
-pub data Model { rows: List<Row>, answer_percent: Int, clue_rest: Int, picture_rest: Int, filler_up_to: Int? = none }
+pub data Model {
+  rows: List<Row>,
+  answer_percent: Int,
+  clue_rest: Int,
+  picture_rest: Int,
+  filler_up_to: Int? = none,
+}
 
 // The rows are in no order, and are crowded enough to have many repeats and ties.
 pub fn Model.drawn(seed: u64) -> Model {

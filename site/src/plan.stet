@@ -76,7 +76,9 @@ pub fn warnings(histories: [History], issue: Int, filler_up_to: FillerLength?) -
   )
 
   var found = List<Warning>()
-  for history in histories {
+  for at, history in histories {
+    invariant found == histories[..at].flat_map(it => too_soon_in(it, issue, filler_up_to))
+
     for use in history.uses {
       if use.entry.issue == issue
           and use.is_too_soon

@@ -45,7 +45,7 @@ The work goes like this, in the made-up archive too. Any change that would give 
 - **Pasting.** A line is an answer, then an optional clue, then an optional picture. They're split at tabs, or at semicolons if the paste has no tab, and quotes are only text. Blank lines are skipped, but count in a line's number. A line with no answer, or with anything but empty cells after its picture, refuses the whole paste. Names are matched as in a file, and the entries go last in the issue. A name is always shown as the file first has it, so removing that row can change its capitals.
 - **Changing and removing.** A changed entry keeps its place, and its cells in the ignored columns. A removed one takes those with it. If its row also had a form_of or a meaning, that stays with the old answer, in a row of its own, so the word list never changes. Printed entries can't be changed. Removing doesn't ask, since there's Undo, and a double click removes only one entry.
 - **Letting stand** covers one warning of one entry, which is then listed apart and left out of "to change" and the setter's note. The warning is back while its gap is shorter than when you let it stand. It starts afresh if the text becomes another word, clue or picture, even if you then change it back. The issue chart still counts it as too soon.
-- **"To change"** counts the entries that have a warning that doesn't stand.
+- **"To change"** counts the entries that have a warning that doesn't stand. Filler has none.
 - **Only the earliest issue that has a draft can be marked printed.** The page asks first, and says how many entries are still to change. Printing, or undoing it, resets the dashboard's range of issues. Its other filters outlast a change.
 - **Undo** takes back each change in turn, until you reload or switch archives. It stops at a change that another tab made. Neither a change nor Undo brings back a notice that you put away.
 - **Changes are saved at once.** If they can't be, the page says so for as long as that's true, and the last saved copy is kept. If another tab then saves, its copy replaces the unsaved one. While a saved file can't be read, the made-up archive can't be changed, since that would take the file's place.
@@ -95,7 +95,8 @@ These are proved for every input. Each says where its proof stops.
 - **Filters.** Every filter counts just the printed uses that came too soon and that it chose, whoever had the earlier use, in whichever puzzle or issue. The timeline has one line for each subject with such a repeat, with its whole history, and the most repeated first. That the page then draws every dot is only tested.
 - **The verdict** follows rule 5 on all of a subject's printed repeats. It never names a setter who has none, or blames the team for what one setter did alone. The summary adds up the timeline's repeats by that verdict. Telling which names in a file are one setter's is only tested.
 - **Charts.** Each bar counts its own printed uses and repeats, under the other charts' filters, and splits the repeats by whether the same setter had the use just before. Its percent is the nearest one. A sheet's gap chart counts the printed gaps of its subject and of just its peers.
-- **A coming issue's warnings** have each use in its draft that's too soon, once, and no other. What to keep out is just the subjects that have a use, printed or drafted, less than their rest away, and aren't in that draft.
+- **A coming issue's warnings** have each use in its draft that's too soon and isn't filler, once, and no other. What to keep out is just the subjects that have a use, printed or drafted, less than their rest away, and aren't in that draft, but for answers short enough to be filler.
+- **Filler.** An entry whose listed word is within the rule's length has no warning for its answer, clue or picture, and with the rule at none no warning is left out. An issue's count of filler is of just those entries. That "to change", the notes and the draft's marks come from those warnings, that what stood is remembered, and that the rest of the page stays the same, are only tested.
 - **Favorites.** A star counts for the word that it's listed under, and pressing one changes no other word's. Every favorite is listed: as offered if the archive has it and no use is less than its rest away, and otherwise as not ready or as not in the archive. The uses that are found in its way account for all of its wait. The order of a coming issue's lists is only tested.
 - **A change** keeps each row of the file whole, unless it's that of a drafted entry that was chosen. Writing a cell changes no other in its row. That each entry knows its own row, that a chosen row gets the right cells, that the entries keep their order and that the word list stays the same are only tested.
 - **Pasting** gives one entry for each line that isn't blank, and each has an answer, unless the whole paste is refused. Splitting the lines, and which are refused, are only tested.
@@ -112,14 +113,15 @@ No claim reaches the page itself: which archive, rules and filter it passes to t
 - letters.tests takes BAR, BOR, BÅR, BÄR and BÖR through the lookup, the sheet, the stars, the filters and the notes.
 - favorites.tests follows the stars through drawn runs of files and presses.
 - notices.tests reads the notices back, puts them away, and checks that the figures stay the same.
+- filler.tests reads back the counts, lists, notes and draft under each filler rule, and house_rules.tests that rules saved before there was one keep their values.
 - unsaved.tests fills and empties the storage during drawn runs of steps, and then checks what the page said against a reload.
-- month.tests takes 12 drawn archives through drawn runs of pasting, changing, letting stand, printing and undoing. It compares each step with the slow count, checks that letting stand alters no other figure, and ends by comparing every screen and note with a page that has opened the download.
+- month.tests takes 18 drawn archives through drawn runs of pasting, changing, letting stand, printing and undoing, and in 6 of them the filler rule changes too. It compares each step with the slow count, checks that letting stand alters no other figure, and ends by comparing every screen and note with a page that has opened the download.
 
 app.tests checks that the dashboard is inside the window at widths from 320 to 1280 and that the work on a draft fits a phone, and test/background.py that the background fills it.
 
 test/large_archive.py opens 48,000 rows in the built page, and checks that no press starts an animation for each dot. It times nothing. Timed by hand in Chromium, that file opens in under a second, and a filter takes about a quarter of one.
 
-test/long_draft.py works on an issue of 800 answers in an archive of 40,000, on a wide screen and a phone's, and checks that the list keeps its place. It prints the times, but doesn't judge them. Here a change takes 0.5 to 0.8 s, and opening that file 0.75 to 1.1 s.
+test/long_draft.py works on an issue of 800 answers in an archive of 40,000, on a wide screen and a phone's, and checks that the list keeps its place. It prints the times, but doesn't judge them. Here a change takes 0.5 to 0.8 s, and opening that file 0.75 to 1.1 s. Timed by hand on that file, changing the filler rule takes about 0.2 s.
 
 That a downloaded archive reads back the same is tested on generated archives and changes, and that a row is either refused or kept whole is tested for every choice of blank cells. That a changed file can be opened is checked on every change. The ranges of a file's issue numbers and of saved house rules are checked as they're read. The proofs are about calls that end without a panic, and indexes and sums that aren't proved safe are checked at run time.
 

@@ -21,7 +21,7 @@ It's a web page with no server, written in Stet. Stet's pages are experimental, 
 1. **Å, Ä and Ö are letters of their own** when counting, searching and sorting. Case, spaces, punctuation and invisible characters don't count, and other accents do. ß is SS, and İ is I.
 2. **Only listed forms are grouped.** ÅRET is ÅR because the word list says so, and takes ÅR's length. A listed form may have another vowel, as GÄSS does under GÅS.
 3. **A gap is the difference of two issues' running numbers,** from the last use by anyone in any puzzle. A filter only chooses which repeats to count, and every use stays on the line.
-4. **An answer has to rest for half of the usual gap,** rounded up. That's the median of the printed gaps of the *other* words of its length. A clue rests for 12 issues and a picture for 6. All three can be changed, but the same issue and the next are always too soon.
+4. **An answer has to rest for half of the usual gap,** rounded up. That's the median of the printed gaps of the *other* words of its length, or the lower of the two middle ones. A clue rests for 12 issues and a picture for 6. All three can be changed, but the same issue and the next are always too soon.
 5. **A repeat is put down to the later setter.** With two or more repeats, it's one setter's habit if at least two thirds are theirs, and otherwise the team's. Filters don't change that verdict.
 6. **Drafts count as uses when planning,** so a favorite isn't offered just before or after another draft has it. They don't count as repeats, or toward the usual gap.
 7. **Of two uses in one issue, the later row is the repeat.**
@@ -83,30 +83,48 @@ The page guesses at neither numbering nor headings. The file opens, and a notice
 
 ## What's proved, and what's only tested
 
-These are proved for every input. Each says where its proof stops.
+These rules are proved for every input. A *subject* is a word, a clue or a picture, however it was written, and its *history* is the list of its uses.
 
-- **Swedish letters.** Two clues or picture subjects whose first difference is between a, å, ä, o and ö, such as "Smörgås!" and "smorgas", are never counted as one. Nor are two such answers, unless the word list has both under one word. Whatever emoji they have, two pictures with letters in them are only one if they have the same a, å, ä, o and ö in the same order. That emoji are left out of a picture, and nothing else is, is only tested. Joining a separately saved ring to its letter, ignoring case, punctuation and invisible characters, and the Swedish order of lists are only tested.
-- **Forms.** An answer is counted under the word that it's listed under, or else as itself, and has that word's length. A listing never moves another form, and is refused only if its form or its word is already under another word.
-- **The archive** has each row that it's given, in order of issue, and the rows of one issue keep their order. It's refused only if nothing is published, a draft doesn't come after all that is, or it spans more than 600 issues. The coming issues follow the last printed one without a break, and include every draft. Reading those rows and the word list from a file is only tested.
-- **Jumps.** The jumps that are found are just the pairs of neighboring issues with rows that are more than 12 apart, each once, with the earliest first.
-- **Ignored columns.** The columns that are found are just those that have something in them and an unknown heading, each with its own number and heading. Splitting the file into cells, telling a blank cell, and that every known heading really is read, are only tested.
-- **Gaps.** Each subject has one history, with all of its entries and no others. That a clue or picture has a subject unless it's all question marks, spaces and dashes is only tested, on every character and on drawn texts. A use is marked too soon exactly if someone used its subject less than its rest before.
-- **Rests.** A clue's and a picture's rest is the house rules' number. An answer's is the chosen share, rounded up, of the median printed gap of the other words of its length. None is under two issues.
-- **Filters.** Every filter counts just the printed uses that came too soon and that it chose, whoever had the earlier use, in whichever puzzle or issue. The timeline has one line for each subject with such a repeat, with its whole history, and the most repeated first. That the page then draws every dot is only tested.
-- **The verdict** follows rule 5 on all of a subject's printed repeats. It never names a setter who has none, or blames the team for what one setter did alone. The summary adds up the timeline's repeats by that verdict. Telling which names in a file are one setter's is only tested.
-- **Charts.** Each bar counts its own printed uses and repeats, under the other charts' filters, and splits the repeats by whether the same setter had the use just before. Its percent is the nearest one. A sheet's gap chart counts the printed gaps of its subject and of just its peers.
-- **A coming issue's warnings** have each use in its draft that's too soon and isn't filler, once, and no other. What to keep out is just the subjects that have a use, printed or drafted, less than their rest away, and aren't in that draft, but for answers short enough to be filler.
-- **Filler.** An entry whose listed word is within the rule's length has no warning for its answer, clue or picture, and with the rule at none no warning is left out. An issue's count of filler is of just those entries. That "to change", the notes and the draft's marks come from those warnings, that what stood is remembered, and that the rest of the page stays the same, are only tested.
-- **Favorites.** A star counts for the word that it's listed under, and pressing one changes no other word's. Every favorite is listed: as offered if the archive has it and no use is less than its rest away, and otherwise as not ready or as not in the archive. The uses that are found in its way account for all of its wait. The order of a coming issue's lists is only tested.
-- **A change** keeps each row of the file whole, unless it's that of a drafted entry that was chosen. Writing a cell changes no other in its row. That each entry knows its own row, that a chosen row gets the right cells, that the entries keep their order and that the word list stays the same are only tested.
-- **Pasting** gives one entry for each line that isn't blank, and each has an answer, unless the whole paste is refused. Splitting the lines, and which are refused, are only tested.
+Three things are only tested, and every rule below depends on them:
+
+- **Reading and writing the file:** splitting it into cells, making the entries and the word list from those, saving it and downloading it.
+- **Which texts count as the same,** apart from the Swedish letters below. That covers case, punctuation, invisible characters, a ring that's saved apart from its letter, a picture's emoji, clues that count as none, and the names of setters and puzzle types.
+- **The page itself:** that it applies these rules to the right archive, house rules and filter, and all that it draws and says. That includes "to change", the setters' notes, the draft's marks and the striped bars. A list's order is also only tested, unless a rule below gives it.
+
+**The archive and its repeats**
+
+- **Swedish letters.** Two clues or pictures whose first difference is between a, å, ä, o and ö, such as "Smörgås!" and "smorgas", are never counted as one. Nor are two such answers, unless the word list has both under one word. Whatever emoji they have, two pictures with letters in them are only one if they have the same a, å, ä, o and ö in the same order.
+- **Forms.** An answer is counted under the word that it's listed under, or else as itself, and has that word's length. Listing a form never moves another, and is refused only if the form or its word is already under another word.
+- **The archive** has every entry that was read, in order of issue, and the entries of one issue keep their order. They're refused only if nothing is printed, a draft is in or before a printed issue, or they span more than 600 issues. The coming issues follow the last printed one without a break, and include every draft.
+- **Jumps.** Every jump of more than 12 issues is found once, with the earliest first, and nothing else is called a jump.
+- **Ignored columns.** A column is named as ignored exactly if it has something in it and an unknown heading. That every known heading really is read is only tested.
+- **Gaps.** Each subject has one history, with all of its uses and no others. A use is too soon exactly if its gap from an earlier use, by anyone, is shorter than the subject's rest.
+- **Rests.** Each subject's rest follows rule 4 and the house rules, and none is under two issues.
+- **Filters.** A filter counts just the repeats that it chose, whoever had the earlier use, in whichever puzzle or issue. The timeline has one line for each subject with such a repeat, with its whole history, and the most repeated first.
+- **The verdict** follows rule 5 on all of a subject's repeats. It never names a setter who has none, or blames the team for what one setter did alone. The summary adds up the timeline's repeats by that verdict.
+- **Charts.** Each bar counts its own printed uses and repeats, under the other charts' filters, and splits the repeats by whether the same setter had the use just before. Its percent is rounded to the nearest. A word's gap chart counts its own printed gaps, and those of the other words of its length. A clue or a picture is set against all the others.
+- **The lookup** finds a subject only by the very letters that were typed, by a listed form, by its meaning, or for a picture by an emoji alone. It reports an exact match just when the archive has one. Matching a meaning or an emoji is only tested.
+
+**Coming issues**
+
+- **Warnings.** Each drafted use that's too soon gets one warning, unless it's filler, and nothing else gets any.
+- **"Keep out"** has just the subjects that aren't in the draft, and have a printed or drafted use less than their rest away. It leaves out answers that are short enough to be filler.
+- **Filler** never gets a warning for its answer, clue or picture, and with the rule at none no warning is left out. An issue's count of filler is right. That what you let stand on filler is remembered, and that the rule changes nothing outside Coming issues, are only tested.
+- **A warning stands** exactly if its own row lets that answer, clue or picture stand, and its gap is at least the one that was let stand. That pressing "Let stand" records this, and that changing the text clears it, are only tested.
+- **"To change"** is never 0 when it's counted from one warning or more. That it counts each entry once, and leaves out just the warnings that stand, is only tested.
+- **Favorites.** A star counts for the word that it's listed under, and pressing one changes no other word's. A favorite is offered exactly if the archive has it and no use is less than its rest away. Every other one is listed as not ready or as not in the archive, and the issue that it's free from is the first that it can go in.
 - **The draft** has a puzzle for each setter and type in the issue, with just their entries, in order.
-- **A warning stands** just if its own row has a stand of its kind and subject, at a gap that's no longer than the warning's. A count of entries to change is 0 only if it was given no warning. That it counts each entry once, and reading, writing and clearing the column, are only tested.
-- **Printing** is refused for any issue but the earliest with a draft, and is about just that issue's entries.
-- **Undo's** record of a change gives back the earlier text exactly. That the page uses the right record is only tested.
-- **The lookup** lists only subjects that have the very letters that were typed, or the word that they're listed under, or a word with that meaning. What's typed is spelled by rule 8 for a picture, and an emoji by itself also finds the pictures that were written with it. It has an exact match whenever the archive does. Matching a meaning or a lone emoji, and the order, are only tested.
 
-No claim reaches the page itself: which archive, rules and filter it passes to those functions, what it saves, and all that it draws and says. That's tested in site/src/views:
+**Changing a draft**
+
+Less is proved here. The three rules at the top of "From draft to print" are tested as a whole, and only these parts of them and of the steps are proved:
+
+- **After a change,** each row that you didn't choose is still there with the same cells, and only drafted entries can be chosen. That no row is doubled or moved, that identical rows all stay, that the chosen row is the right one and gets the right cells, and that the word list stays the same are only tested.
+- **A paste** is read as one entry for each line that isn't blank, each with an answer, or else is refused whole. How a line is split, which pastes are refused, and putting the entries in the issue are only tested.
+- **Printing** is refused for any issue but the earliest with a draft, and chooses just that issue's entries. That they're then marked printed is only tested.
+- **Undo** keeps a record of each change that gives back the earlier file exactly. That it takes the right record, and stops at another tab's change, is only tested.
+
+The page is tested in site/src/views:
 
 - Figures, dots and bars are read back against a small archive that's worked out by hand, in fixture.tests. track.tests does that for every dot of one word, under each kind of filter.
 - whole_page.tests compares the timeline, the charts, the warnings and the favorites with the slow count in model.tests, on 20 drawn archives with their own rules and filters.
@@ -123,7 +141,7 @@ test/large_archive.py opens 48,000 rows in the built page, and checks that no pr
 
 test/long_draft.py works on an issue of 800 answers in an archive of 40,000, on a wide screen and a phone's, and checks that the list keeps its place. It prints the times, but doesn't judge them. Here a change takes 0.5 to 0.8 s, and opening that file 0.75 to 1.1 s. Timed by hand on that file, changing the filler rule takes about 0.2 s.
 
-That a downloaded archive reads back the same is tested on generated archives and changes, and that a row is either refused or kept whole is tested for every choice of blank cells. That a changed file can be opened is checked on every change. The ranges of a file's issue numbers and of saved house rules are checked as they're read. The proofs are about calls that end without a panic, and indexes and sums that aren't proved safe are checked at run time.
+That a downloaded archive reads back the same is tested on generated archives and changes, and that a row is either refused or kept whole is tested for every choice of blank cells. Every change checks that its cells still make an archive, and is refused if they don't. That the file written from those cells opens is only tested. The ranges of a file's issue numbers and of saved house rules are checked as they're read. The proofs are about calls that end without a panic, and indexes and sums that aren't proved safe are checked at run time.
 
 ## The code
 

@@ -11,32 +11,7 @@ import chromium
 ISSUES, ROWS_PER_ISSUE = 50, 800
 WINDOWS = [(1280, 800), (390, 800)]
 
-HELPERS = """
-  const all = (selector, within = document) => Array.from(within.querySelectorAll(selector))
-  const button = (label, within) =>
-    all("button, [role=tab]", within).find(it => (it.ariaLabel || it.textContent).startsWith(label))
-  const drawn = () => new Promise(done => requestAnimationFrame(() => setTimeout(done)))
-
-  async function press(label, within) {
-    const start = performance.now(), target = button(label, within)
-    target.focus({preventScroll: true})
-    target.click()
-    await drawn()
-    return Math.round(performance.now() - start)
-  }
-
-  async function openFile(text) {
-    await press("Archive")
-    const field = document.querySelector("input[type=file]"), chosen = new DataTransfer()
-    chosen.items.add(new File([text], "long.csv"))
-    field.files = chosen.files
-    const start = performance.now()
-    field.dispatchEvent(new Event("change", {bubbles: true}))
-    while (document.querySelector("dialog")) await new Promise(done => setTimeout(done))
-    await drawn()
-    return Math.round(performance.now() - start)
-  }
-
+HELPERS = chromium.HELPERS + """
   // Takes a step on a row far down a list. Gives its time, and how many rows' heights the text in
   // the row above has moved in the window.
   async function step(selector, label) {
@@ -87,11 +62,11 @@ def check(tab, address):
     for width, height in WINDOWS:
         tab.call("Emulation.setDeviceMetricsOverride", width=width, height=height, deviceScaleFactor=1,
                  mobile=width < 640)
-        tab.run("localStorage.clear(); document.body.remove()")
+        tab.forget(address)
         tab.visit(address, "Krysslyktan")
         tab.run(HELPERS)
         tab.run("press('Coming issues')")
-        print(f"{width} wide: opening took {tab.run(f'openFile({json.dumps(archive())})')} ms")
+        print(f"{width} wide: opening took {tab.open_file('long.csv', archive())} ms")
         for part, selector, labels in LISTS:
             tab.run(f"press('{part}')")
             for label in labels:

@@ -48,6 +48,7 @@ The work goes like this, in the made-up archive too. Any change that would give 
 - **"To change"** counts the entries that have a warning that doesn't stand. Filler has none.
 - **Only the earliest issue that has a draft can be marked printed.** The page asks first, and says how many entries are still to change. Printing, or undoing it, resets the dashboard's range of issues. Its other filters outlast a change.
 - **Undo** takes back each change in turn, until you reload or switch archives. It stops at a change that another tab made. Neither a change nor Undo brings back a notice that you put away.
+- **A change or an opened file outlasts a crash once five seconds have passed,** unless the page has said that it isn't saved. So do the house rules and the stars. Each save has a spare copy on disk, which is put back before the page is drawn. If that can't be written or read, or takes over four seconds, the page says that a crash could lose your work, until one is written.
 - **Changes are saved at once.** If they can't be, the page says so for as long as that's true, and the last saved copy is kept. If another tab then saves, its copy replaces the unsaved one. While a saved file can't be read, the made-up archive can't be changed, since that would take the file's place.
 - **Until you download your changes,** the page says so, and asks before it opens a file or goes back to the made-up archive. Undoing a change that you've downloaded is such a change too.
 - **The download** has your file's name, separator, columns and rows, in their order. Pasted rows come last, and so does a column that a change needed and the file didn't have. Empty lines are left out. The made-up archive is downloaded as archive.csv.
@@ -133,6 +134,7 @@ The page is tested in site/src/views:
 - notices.tests reads the notices back, puts them away, and checks that the figures stay the same.
 - filler.tests reads back the counts, lists, notes and draft under each filler rule, and house_rules.tests that rules saved before there was one keep their values.
 - unsaved.tests fills and empties the storage during drawn runs of steps, and then checks what the page said against a reload.
+- crash.tests sets the browser's texts back during drawn runs of steps, as a crash does, and checks that the page is the same. test/crash.py kills a real Chromium five seconds after three pastes, in a file of 2 rows and one of 40,002.
 - month.tests takes 18 drawn archives through drawn runs of pasting, changing, letting stand, printing and undoing, and in 6 of them the filler rule changes too. It compares each step with the slow count, checks that letting stand alters no other figure, and ends by comparing every screen and note with a page that has opened the download.
 
 app.tests checks that the dashboard is inside the window at widths from 320 to 1280 and that the work on a draft fits a phone, and test/background.py that the background fills it.
@@ -145,11 +147,12 @@ That a downloaded archive reads back the same is tested on generated archives an
 
 ## The code
 
-In site/src, the rules build on each other in this order: spelling, lexicon, archive, rest, peers, history, and then blame, filter, tally, comparison, stars and plan. sheet reads a file into a grid of cells and an archive, and drafting changes the cells and has them read again, with paste, standing and patch. The page's state is in desk, dashboard and navigation. views/ draws it, and sample/ makes up the magazine.
+In site/src, the rules build on each other in this order: spelling, lexicon, archive, rest, peers, history, and then blame, filter, tally, comparison, stars and plan. sheet reads a file into a grid of cells and an archive, and drafting changes the cells and has them read again, with paste, standing and patch. The page's state is in desk, dashboard and navigation, and spare keeps what's saved through a crash. views/ draws it, and sample/ makes up the magazine.
 
 It uses Stet's look, tabs, dialogs, toasts, tooltips, combobox, range slider, file picker, icons and data table. These parts were left:
 
 - extra/data_table isn't used for the timeline, which is a chart on a shared axis. Its search and its sorting of text also treat å as a, so they're off in the table of uses and in the draft. Its grid isn't used for the draft, since an entry is changed in a dialog that also serves the warnings and a phone.
 - extra/undo keeps a whole copy for each step, and the file may be megabytes, so Undo keeps only the part that changed.
+- Storage's area `:unsent` outlasts a crash too, but says nothing if its copy can't be written, and what's already saved would have had to move to it.
 - extra/text_order and text_search treat å as a too.
 - extra/zoomable and extra/panes aren't needed, since the whole archive fits the width of the page.

@@ -2,6 +2,7 @@ import site
 import widgets/tabs
 import widgets/toasts
 import widgets/tooltips
+import ./desk
 import ./navigation { Screen }
 import ./views/coming { Coming }
 import ./views/details { Details }
@@ -12,6 +13,10 @@ import ./views/work_bar { WorkBar }
 const config = site.Config { base: "./" }
 
 view Page() {
+  if not desk.is_loading { <Screens/> }
+}
+
+view Screens() {
   <div class="page">
     <Masthead/>
     <tabs.Tabs

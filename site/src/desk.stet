@@ -14,6 +14,7 @@ import ./plan { Warning }
 import ./rest { HouseRules }
 import ./sample/magazine
 import ./sheet { Contents }
+import ./spare
 import ./spelling
 import ./stars
 
@@ -137,6 +138,22 @@ live made_up_stars = storage.slot("made-up favorites", Favorites { words: magazi
 live own_stars = storage.slot("favorites", Favorites {})
 live saved_stars = if @is_made_up { @made_up_stars.value } else { @own_stars.value }
 pub live favorites = stars.favorites(@saved_stars.words, @archive.lexicon)
+
+live spare_file = spare.keep("archive")
+live spare_rules = spare.keep("rules")
+live spare_made_up_stars = spare.keep("made-up favorites")
+live spare_own_stars = spare.keep("favorites")
+
+// Until this is false, what a crash took may not be back, and a change would be made without it.
+pub live is_loading = @spare_file.is_loading
+  or @spare_rules.is_loading
+  or @spare_made_up_stars.is_loading
+  or @spare_own_stars.is_loading
+
+pub live is_lost_in_a_crash = @spare_file.has_failed
+  or @spare_rules.has_failed
+  or @spare_made_up_stars.has_failed
+  or @spare_own_stars.has_failed
 
 pub fn histories(kind: Kind) -> List<History> {
   match kind {

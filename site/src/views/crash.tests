@@ -1,8 +1,9 @@
 // What outlasts a killed browser. It may come back with the texts that it had stored at any earlier
 // time, but with its latest files. test/crash.py kills a real one.
+import json
 import random
-import test_tabs { BrowserTab, css, open_tab, wait }
-import ./editor { open_ours, ours, paste, set_filler }
+import test_tabs { BrowserTab, css, open_blank_tab, open_tab, wait }
+import ./editor { cover, open_ours, ours, paste, set_filler }
 import ./fixture { open_file }
 
 with test_tabs
@@ -74,4 +75,65 @@ test "whatever was done, the page is the same after a crash five seconds later" 
     crash(tab, on_disk)
     expect shown(tab) == before
   }
+}
+
+fn with_one_paste() -> Text {
+  `{"name":"ours.csv","version":"1","text":` + json.encode("{ours}\n3;Maja;Mini;ORRE;;;yes;;") + "}"
+}
+
+test "work that was saved before there were spare copies still opens, and then has one" {
+  tab = open_blank_tab()
+  tab.store(:local, "archive", with_one_paste())
+  tab.visit("/")
+  tab.click("Coming issues")
+  for _ in 0..2 {
+    expect cover(tab, 3) == "1 answer drafted · 0 to change"
+    expect tab.is_visible("Changes not downloaded")
+    crash(tab, Texts())
+  }
+}
+
+// The tab closed before it had written a copy, or was one of an earlier version, which writes none.
+test "a spare copy that has fallen behind never takes a later save's place" {
+  tab = open_ours()
+  tab.store(:local, "archive", with_one_paste(), is_heard: false)
+  if each(false, true) {
+    tab.store(:local, "archive number", "9000000000000", is_heard: false)
+  }
+
+  tab.reload()
+  tab.click("Coming issues")
+  expect cover(tab, 3) == "1 answer drafted · 0 to change" and tab.count(css(".no-spare")) == 0
+}
+
+test "changes from two tabs outlast a crash" {
+  (first, second) = (open_ours(), open_tab("/"))
+  second.click("Coming issues")
+  on_disk = stored_texts(first)
+  paste(first, 3, "Siv", "Mini", "EK")
+  paste(second, 3, "Bo", "Mini", "AL")
+  second.close()
+  crash(first, on_disk)
+  expect cover(first, 3) == "2 answers drafted · 0 to change"
+}
+
+test "a spare copy that can't be read is reported, and isn't replaced just by opening the page" {
+  tab = open_ours()
+  tab.store_file("archive", "damaged")
+  tab.reload()
+  expect tab.is_visible("ours.csv · issues 1–2") and tab.is_visible(css(".no-spare"))
+  expect tab.stored_file("archive")?.text() == "damaged"
+}
+
+test "the page says so for as long as there's no spare copy of the latest save" {
+  tab = open_ours()
+  expect tab.count(css(".no-spare")) == 0
+  tab.set_storage_full(true)
+  tab.reload()
+  expect tab.has_text(css(".no-spare"), "a crash could lose it")
+
+  tab.set_storage_full(false)
+  tab.click("Coming issues")
+  paste(tab, 3, "Siv", "Mini", "EK")
+  expect tab.count(css(".no-spare")) == 0
 }

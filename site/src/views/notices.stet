@@ -16,6 +16,13 @@ pub view Notices() {
     if desk.unsaved_file_problem is some(message) {
       <div class="unsaved alert danger" role="alert"><p>{message}</p></div>
     }
+    if desk.is_lost_in_a_crash {
+      <div class="no-spare alert danger" role="alert">
+        <p>
+          "Your work isn't saved safely on this device, and a crash could lose it. Download the archive to keep it."
+        </p>
+      </div>
+    }
     if desk.jumps.first() is some(first) {
       <Doubt notice={:jumps} topic="issue numbers" text={about_jumps(first, desk.jumps.size)}/>
     }

@@ -1,0 +1,73 @@
+// Keeps a spare copy of a slot's text, and puts it back after a crash. A browser may hold a slot's
+// saves in memory for minutes, but has a stored file on disk at once.
+//
+// A slot in the area :unsent has such a copy too, but doesn't say when that couldn't be written,
+// and doesn't see what was saved in :local.
+import browser
+import page
+import storage
+
+// This leaves time to say so, within the five seconds that a crash may take.
+const longest_wait = 4s
+
+// `key` is that of a slot in :local. Nothing may change the slot while `is_loading`.
+pub helper keep(key: Str) {
+  pub var is_loading = true
+
+  // Whether a crash could lose the slot's text.
+  pub var has_failed = false
+
+  // This slot never saves, so it hears every save, from this tab or another.
+  live _heard = storage.slot(key, Text(""), from_text: as_found, on.outside_change: write_copy())
+
+  task load {
+    is_current = await put_back(key)
+    @is_loading = false
+    if is_current { write_copy() } else { @has_failed = true }
+  }
+
+  action write_copy() {
+    restart if running
+
+    @has_failed = not await write(key)
+  }
+
+  task report_delay {
+    run while write_copy.running
+
+    await sleep(longest_wait)
+    @has_failed = true
+  }
+}
+
+fn as_found(text: Str) -> Text? { Text(text) }
+
+// Each copy has a higher number than the last. That's the file's name, and is also stored beside
+// the text, where a crash sets both back together.
+fn number_key(key: Str) -> Text { "{key} number" }
+
+fn stored_number(key: Str) -> Int { Storage.get(:local, number_key(key))?.to_int() else 0 }
+
+fn write(key: Str) -> Bool {
+  text = Storage.get(:local, key) else return true
+
+  // The clock keeps it above the number of a copy that couldn't be read.
+  number = "{max(stored_number(key) + 1, Clock.now().ms())}"
+  Storage.set(:local, number_key(key), number) and await Storage.set_file(key, File([text], number))
+}
+
+// Returns false if the copy may have something that the slot still lacks.
+fn put_back(key: Str) -> Bool {
+  file = match await Storage.get_file(key) {
+    :found(it) => it
+    :missing => return true
+    :failed(_) => return false
+  }
+
+  number = Files.name(file).to_int() else return false
+  if number <= stored_number(key) { return true }
+  text = await Files.read_text(file) else return false
+
+  // Another tab may have put it back meanwhile, and gone on from there.
+  number <= stored_number(key) or Storage.set(:local, key, text)
+}

@@ -10,6 +10,12 @@ pub const ours = """
   ;;;ÅRET;;;;ÅR;
   """
 
+pub const short = """
+  issue;setter;puzzle;answer;clue;picture;draft
+  1;Maja;Mini;EMÅN;Liten flod;;
+  1;Maja;Mini;ÄLG;;Älg;
+  """
+
 pub fn open_ours() -> BrowserTab {
   tab = open_tab("/")
   open_file(tab, "ours.csv", ours)

@@ -1,6 +1,7 @@
+import csv
 import json
 import test_tabs { css, open_tab, role }
-import ./editor { choose, cover, download, open_drafted, open_ours, ours, paste, warned }
+import ./editor { choose, cover, download, open_drafted, open_ours, ours, paste, short, warned }
 import ./fixture { open_with }
 
 with test_tabs
@@ -87,4 +88,30 @@ test "a change leaves the dashboard's filter as it was" {
   paste(tab, 3, "Siv", "Mini", "EK")
   tab.click("Repeats so far")
   expect tab.texts(css(".scope mark")) == ["Olle · issue 1"]
+}
+
+test "a stray tab doesn't hide a paste's repeats" {
+  (text, clue) = each(
+    ("EMÅN;Liten flod\t\nÄLG;;Älg", "Liten flod"),
+    ("EMÅN;Liten flod\n\t\nÄLG;;Älg", "Liten flod"),
+    ("EMÅN\t\t\nÄLG\t\t", ""),
+    ("EMÅN\tFlod; liten\nÄLG\t\tÄlg", "Flod; liten"),
+  )
+  tab = open_with(short)
+  tab.click("Coming issues")
+  paste(tab, 2, "Maja", "Mini", text)
+  expect cover(tab, 2) == "2 answers drafted · 2 to change"
+  expect csv.rows(download(tab), ';')[3][3..5] == ["EMÅN", clue]
+}
+
+test "a paste that mixes tabs and semicolons is refused" {
+  tab = open_with(short)
+  tab.click("Coming issues")
+  paste(tab, 2, "Maja", "Mini", "EMÅN\tLiten flod\nÄLG;;Älg")
+  expect tab.texts(css("dialog .alert")) == [
+    "Nothing was added. Line 2 has a semicolon in its answer. "
+      + "This paste is split at tabs, so use those on every line, or on none.",
+  ]
+
+  expect cover(tab, 2) == "No draft yet"
 }

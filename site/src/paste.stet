@@ -15,6 +15,9 @@ pub fn read_lines(text: Str) -> List<Texts> fails BadLine {
       and result.all(it => not spell(it.answer).is_empty())
   }
 
+  // An answer with its clue run into it would be a new word, and so would never be warned.
+  claim if succeeds { result.all(it => not it.answer.has(';')) }
+
   var found = List<Texts>()
   is_tabbed = text.has('\t')
   for at, line in text.lines() {

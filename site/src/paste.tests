@@ -18,3 +18,35 @@ test "the first bad line refuses the paste, and blank lines count in its number"
   expect read_lines("EKA;Båt;Eka;4") fails BadLine.too_long(1)
   expect read_lines("OS\nEKA\t\t\t\t4") fails BadLine.too_long(2)
 }
+
+const line_ends: List<Text> = ["", "\t", " \t\t ", "\t\u{a0}", "\t\r", "\n\t", "\n \t\n"]
+
+type LineEnd = Int where 0 <= it < 7
+data Line { has_clue: Bool, has_picture: Bool, is_tabbed: Bool, end: LineEnd }
+
+fn Line.meant(self) -> Texts {
+  Texts {
+    answer: "EMÅN",
+    clue: if @has_clue { "Flod, liten" } else { "" },
+    picture: if @has_picture { "Älg" } else { "" },
+  }
+}
+
+fn Line.typed(self) -> Text {
+  cells: List<Text> = [@meant().answer, @meant().clue, @meant().picture]
+  used = if @has_picture { 3 } else if @has_clue { 2 } else { 1 }
+  cells[..used].join(if @is_tabbed { "\t" } else { ";" }) + line_ends[@end]
+}
+
+test "a paste is read as it was meant, and is refused only if it mixes separators" (
+  lines: List<Line>,
+) {
+  split = lines.filter(it => it.has_clue or it.has_picture)
+  is_mixed = split.any(it => it.is_tabbed) and split.any(it => not it.is_tabbed)
+  read = read_lines(lines.map(it => it.typed()).join("\n")) catch _ {
+    expect is_mixed
+    return
+  }
+
+  expect not is_mixed and read == lines.map(it => it.meant())
+}

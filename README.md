@@ -42,7 +42,7 @@ These three always hold:
 
 The work goes like this, in the made-up archive too. Any change that would give a file that can't be opened is refused, with the reason.
 
-- **Pasting.** A line is an answer, then an optional clue, then an optional picture. They're split at tabs, or at semicolons if the paste has no tab, and quotes are only text. Blank lines are skipped, but count in a line's number. A line with no answer, or with anything but empty cells after its picture, refuses the whole paste. Names are matched as in a file, and the entries go last in the issue. A name is always shown as the file first has it, so removing that row can change its capitals.
+- **Pasting.** A line is an answer, then an optional clue, then an optional picture. They're split at tabs if any tab in the paste has text after it on its line, and otherwise at semicolons. Quotes, commas and list numbers are only text, so `EMÅN,Liten flod` and `1. EMÅN` are each one answer, and neither is EMÅN. Blank lines are skipped, but count in a line's number. A line with no answer, with a semicolon in its answer, or with anything but empty cells after its picture, refuses the whole paste, and the first such line is named. Names are matched as in a file, and the entries go last in the issue. A name is always shown as the file first has it, so removing that row can change its capitals.
 - **Changing and removing.** A changed entry keeps its place, and its cells in the ignored columns. A removed one takes those with it. If its row also had a form_of or a meaning, that stays with the old answer, in a row of its own, so the word list never changes. Printed entries can't be changed. Removing doesn't ask, since there's Undo, and a double click removes only one entry.
 - **Letting stand** covers one warning of one entry, which is then listed apart and left out of "to change" and the setter's note. The warning is back while its gap is shorter than when you let it stand. It starts afresh if the text becomes another word, clue or picture, even if you then change it back. The issue chart still counts it as too soon.
 - **"To change"** counts the entries that have a warning that doesn't stand. Filler has none.
@@ -121,7 +121,7 @@ Three things are only tested, and every rule below depends on them:
 Less is proved here. The three rules at the top of "From draft to print" are tested as a whole, and only these parts of them and of the steps are proved:
 
 - **After a change,** each row that you didn't choose is still there with the same cells, and only drafted entries can be chosen. That no row is doubled or moved, that identical rows all stay, that the chosen row is the right one and gets the right cells, and that the word list stays the same are only tested.
-- **A paste** is read as one entry for each line that isn't blank, each with an answer, or else is refused whole. How a line is split, which pastes are refused, and putting the entries in the issue are only tested.
+- **A paste** is read as one entry for each line that isn't blank, each with an answer that has no semicolon, or else is refused whole. How a line is split, which pastes are refused, and putting the entries in the issue are only tested.
 - **Printing** is refused for any issue but the earliest with a draft, and chooses just that issue's entries. That they're then marked printed is only tested.
 - **Undo** keeps a record of each change that gives back the earlier file exactly. That it takes the right record, and stops at another tab's change, is only tested.
 

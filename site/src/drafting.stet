@@ -220,7 +220,10 @@ fn known_name(noun: Str, typed: Str, known: [Text], key_of: fn(Str) -> Text) -> 
   Set.of(known).keys().first_where(it => key_of(it) == key_of(name)) else name
 }
 
-table explain(problem: paste.BadLine) -> Text {
-  :no_answer(line) => "Line {line} has no answer."
-  :too_long(line)  => "Line {line} has something after its picture."
+fn explain(problem: paste.BadLine) -> Text {
+  match problem {
+    :no_answer(line) => "Line {line} has no answer."
+    :semicolon_in_answer(line) => "Line {line} has a semicolon in its answer. This paste is split at tabs, so use those on every line, or on none."
+    :too_long(line) => "Line {line} has something after its picture."
+  }
 }

@@ -6,9 +6,16 @@ test "a line is an answer, a clue and a picture, and blank lines are skipped" {
   ]
 }
 
-test "one tab anywhere makes semicolons plain text on every line" {
-  expect read_lines("EKA\tBåt; liten\n\t\t\nOS;\"Lukt")
-    == [Texts { answer: "EKA", clue: "Båt; liten" }, Texts { answer: "OS;\"Lukt" }]
+test "a tab with text after it makes semicolons plain text, which no answer may have" {
+  expect read_lines("EKA\tBåt; liten\n\t\t\nOS\t\"Lukt")
+    == [Texts { answer: "EKA", clue: "Båt; liten" }, Texts { answer: "OS", clue: "\"Lukt" }]
+  expect read_lines("EKA\tBåt; liten\n\t\t\nOS;\"Lukt\nAL;") fails BadLine.semicolon_in_answer(3)
+  expect read_lines("OS;Lukt\nEKA\tBåt") fails BadLine.semicolon_in_answer(1)
+}
+
+test "commas and list numbers are only text" {
+  expect read_lines("EMÅN,Liten flod\n1. ÄLG")
+    == [Texts { answer: "EMÅN,Liten flod" }, Texts { answer: "1. ÄLG" }]
 }
 
 test "the first bad line refuses the paste, and blank lines count in its number" {

@@ -1,5 +1,5 @@
 // Sets one subject's printed gaps beside those of its peers.
-import ./history { History }
+import ./history { History, is_measured_against }
 
 // The chart goes at least this far, and a little beyond the rest and the usual gap.
 const least_reach = 24
@@ -48,7 +48,7 @@ fn count_gaps(histories: [History], reach: Int) -> List<Int> {
 
 spec fn is_peer(other: History, history: History) -> Bool {
   if other.subject == history.subject { return false }
-  history.kind is :clue | :picture or other.subject.char_count() == history.subject.char_count()
+  history.kind is :clue | :picture or is_measured_against(history.subject, other.subject)
 }
 
 spec fn is_histogram(counts: [Int], histories: [History]) -> Bool {

@@ -63,7 +63,8 @@ pub fn measure(archive: Archive, kind: Kind, rules: HouseRules) -> List<History>
     }
   }
 
-  // An answer's usual gap is the median of the printed gaps of the other words of its length.
+  // An answer's usual gap is the median of the printed gaps of the words that it's measured
+  // against.
   claim if kind == :answer {
     every word in result {
       is_median(word.usual, limit => others_within(limit, word, result))
@@ -111,12 +112,21 @@ pub fn measure(archive: Archive, kind: Kind, rules: HouseRules) -> List<History>
   histories
 }
 
-// How many printed gaps of at most `limit` the other words of this word's length have.
+// Rule 4: a word of 8 letters or more is measured against all the others of 8 or more, and a
+// shorter one against the others of its length.
+pub spec fn is_measured_against(word: Str, other: Str) -> Bool {
+  other != word
+    and if word.char_count() >= 8 {
+      other.char_count() >= 8
+    } else {
+      other.char_count() == word.char_count()
+    }
+}
+
+// How many printed gaps of at most `limit` the words that this one is measured against have.
 spec fn others_within(limit: Int, word: History, words: [History]) -> Int {
   words.sum(other => {
-    is_peer =
-      other.subject != word.subject and other.subject.char_count() == word.subject.char_count()
-    if is_peer { own_within(limit, other) } else { 0 }
+    if is_measured_against(word.subject, other.subject) { own_within(limit, other) } else { 0 }
   })
 }
 

@@ -79,6 +79,24 @@ test "answers are judged as a slow count would judge them" (drawn: List<Drawn>, 
   }
 }
 
+type Letters = Int where 6 <= it <= 14
+type Wait = Int where 0 <= it < 20
+
+// Each drawn word is used twice, so it has one gap.
+test "a long word's usual gap is that of the other long words, whatever the shorter ones do" (
+  drawn: List<(Letters, Wait)>,
+) {
+  words: List<Text> = List.filled_by(drawn.size, at => "{at}".pad_end(drawn[at].0, 'X'))
+  var entries = List<Entry>()
+  for at, word in words { entries += [used(word, 1), used(word, 1 + drawn[at].1)] }
+  histories = answers(entries)
+  for at, word in words {
+    if word.size < 8 { continue }
+    gaps = (drawn[..at] + drawn[at + 1..]).filter(it => it.0 >= 8).map(it => it.1).sorted()
+    expect find(histories, word).usual == gaps.get((gaps.size - 1) / 2)
+  }
+}
+
 const vowels: List<Text> = ["a", "å", "ä", "o", "ö"]
 
 test "five texts that differ by one vowel are five subjects, of every kind" {

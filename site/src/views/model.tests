@@ -11,7 +11,7 @@ pub const puzzles: List<Text> = ["Maxi", "Mini"]
 
 // Each pair is a text as it's typed, and the subject that it counts as, in Swedish order.
 const words: List<(Text, Text)> = [
-  ("Ar", "AR"), ("Ost", "OST"), ("Sommarnatt", "SOMMARNATT"), ("År", "ÅR"), ("Året", "ÅR"),
+  ("Ar", "AR"), ("Ost", "OST"), ("Smultron", "SMULTRON"), ("Sommarnatt", "SOMMARNATT"), ("År", "ÅR"), ("Året", "ÅR"),
   ("Är", "ÄR"), ("Öst", "ÖST"),
 ]
 
@@ -122,7 +122,8 @@ pub fn Model.rest(self, kind: Kind, subject: Str) -> Int {
   if kind == :picture { return @picture_rest }
   var gaps = List<Int>()
   for other in @subjects(:answer) {
-    if other == subject or other.char_count() != subject.char_count() { continue }
+    are_long = other.char_count() >= 8 and subject.char_count() >= 8
+    if other == subject or not (are_long or other.char_count() == subject.char_count()) { continue }
     printed = @uses(:answer, other).filter(row => row.is_printed())
     for at in 1..printed.size { gaps.push(printed[at].issue - printed[at - 1].issue) }
   }

@@ -21,7 +21,7 @@ It's a web page with no server, written in Stet. Stet's pages are experimental, 
 1. **Å, Ä and Ö are letters of their own** when counting, searching and sorting. Case, spaces, punctuation and invisible characters don't count, and other accents do. ß is SS, and İ is I.
 2. **Only listed forms are grouped.** ÅRET is ÅR because the word list says so, and takes ÅR's length. A listed form may have another vowel, as GÄSS does under GÅS.
 3. **A gap is the difference of two issues' running numbers,** from the last use by anyone in any puzzle. A filter only chooses which repeats to count, and every use stays on the line.
-4. **An answer has to rest for half of the usual gap,** rounded up. That's the median of the printed gaps of the *other* words of its length, or the lower of the two middle ones. A clue rests for 12 issues and a picture for 6. All three can be changed, but the same issue and the next are always too soon.
+4. **An answer has to rest for half of the usual gap,** rounded up. That's the median of the printed gaps of the *other* words of its length, or the lower of the two middle ones. Words of 8 letters or more count as one length, here and on their sheets. A clue rests for 12 issues and a picture for 6. All three can be changed, but the same issue and the next are always too soon.
 5. **A repeat is put down to the later setter.** With two or more repeats, it's one setter's habit if at least two thirds are theirs, and otherwise the team's. Filters don't change that verdict.
 6. **Drafts count as uses when planning,** so a favorite isn't offered just before or after another draft has it. They don't count as repeats, or toward the usual gap.
 7. **Of two uses in one issue, the later row is the repeat.**
@@ -100,10 +100,10 @@ Three things are only tested, and every rule below depends on them:
 - **Jumps.** Every jump of more than 12 issues is found once, with the earliest first, and nothing else is called a jump.
 - **Ignored columns.** A column is named as ignored exactly if it has something in it and an unknown heading. That every known heading really is read is only tested.
 - **Gaps.** Each subject has one history, with all of its uses and no others. A use is too soon exactly if its gap from an earlier use, by anyone, is shorter than the subject's rest.
-- **Rests.** Each subject's rest follows rule 4 and the house rules, and none is under two issues.
+- **Rests.** Each subject's rest follows rule 4 and the house rules, and none is under two issues. A word of 8 letters or more is measured against all the others of 8 or more, and never against itself or a shorter word.
 - **Filters.** A filter counts just the repeats that it chose, whoever had the earlier use, in whichever puzzle or issue. The timeline has one line for each subject with such a repeat, with its whole history, and the most repeated first.
 - **The verdict** follows rule 5 on all of a subject's repeats. It never names a setter who has none, or blames the team for what one setter did alone. The summary adds up the timeline's repeats by that verdict.
-- **Charts.** Each bar counts its own printed uses and repeats, under the other charts' filters, and splits the repeats by whether the same setter had the use just before. Its percent is rounded to the nearest. A word's gap chart counts its own printed gaps, and those of the other words of its length. A clue or a picture is set against all the others.
+- **Charts.** Each bar counts its own printed uses and repeats, under the other charts' filters, and splits the repeats by whether the same setter had the use just before. Its percent is rounded to the nearest. A word's gap chart counts its own printed gaps, and those of the words that rule 4 measures it against. A clue or a picture is set against all the others.
 - **The lookup** finds a subject only by the very letters that were typed, by a listed form, by its meaning, or for a picture by an emoji alone. It reports an exact match just when the archive has one. Matching a meaning or an emoji is only tested.
 
 **Coming issues**

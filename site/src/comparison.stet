@@ -1,5 +1,6 @@
 // Sets one subject's printed gaps beside those of its peers.
 import ./history { History, is_measured_against }
+import ./peers { length_of }
 
 // The chart goes at least this far, and a little beyond the rest and the usual gap.
 const least_reach = 24
@@ -8,7 +9,8 @@ const least_reach = 24
 // ones.
 pub data Comparison { own: List<Int>, peers: List<Int> }
 
-// A word's peers are the other words of its length. A clue's or a picture's are all the others.
+// A word's peers are the words that it's measured against. A clue's or a picture's are all the
+// others.
 pub fn compare(history: History, among: [History]) -> Comparison {
   claim is_histogram(result.own, [history])
   claim is_histogram(result.peers, among.filter(other => is_peer(other, history)))
@@ -17,12 +19,12 @@ pub fn compare(history: History, among: [History]) -> Comparison {
   claim result.own.size == result.peers.size and history.rest < result.own.size
 
   reach = max(least_reach, max(history.rest, history.usual else 0) + 4)
-  peers = among.filter(other => {
+  others = among.filter(other => {
     other.subject != history.subject
-      and (history.kind != :answer or other.subject.char_count() == history.subject.char_count())
+      and (history.kind != :answer or length_of(other.subject) == length_of(history.subject))
   })
 
-  Comparison { own: count_gaps([history], reach), peers: count_gaps(peers, reach) }
+  Comparison { own: count_gaps([history], reach), peers: count_gaps(others, reach) }
 }
 
 fn count_gaps(histories: [History], reach: Int) -> List<Int> {

@@ -1,10 +1,8 @@
 // Chooses which repeats are counted and listed. A filter looks only at the later use of a pair, and
 // never takes a use out of a history, so the earlier one stays in view whoever set it.
 import ./history { History, Use }
+import ./peers { longest_band }
 import ./spelling
-
-// Words of this many letters or more share one bar of the length chart.
-pub const longest_band = 8
 
 pub data Span { first: Int, last: Int }
 

@@ -1,7 +1,7 @@
 // Measures the gaps between the uses of each answer, clue and picture subject. This always sees the
 // whole magazine. Filters come later, and can only choose among the uses that are measured here.
 import ./archive { Archive, Entry, Kind }
-import ./peers { is_median, printed_within }
+import ./peers { is_median, length_of, printed_within }
 import ./rest { Gap, HouseRules }
 
 // The use just before another, by any setter and in any puzzle.
@@ -131,7 +131,7 @@ spec fn others_within(limit: Int, word: History, words: [History]) -> Int {
 }
 
 spec fn all_within(limit: Int, length: Int, words: [History]) -> Int {
-  words.sum(word => if word.subject.char_count() == length { own_within(limit, word) } else { 0 })
+  words.sum(word => if length_of(word.subject) == length { own_within(limit, word) } else { 0 })
 }
 
 spec fn own_within(limit: Int, word: History) -> Int {
@@ -139,7 +139,7 @@ spec fn own_within(limit: Int, word: History) -> Int {
 }
 
 spec fn has_usual_from(gathered: Map<Int, List<Gap>>, word: History) -> Bool {
-  length = word.subject.char_count()
+  length = length_of(word.subject)
   is_median(
     word.usual,
     limit => peers.gathered_within(limit, length, gathered) - own_within(limit, word),
@@ -167,7 +167,7 @@ proof fn usual_is_of_the_others(words: [History], gathered: Map<Int, List<Gap>>)
   prove every at, word in words {
     is_median(word.usual, limit => others_within(limit, word, words))
   } by {
-    prove word.subject.char_count() > 0
+    prove length_of(word.subject) > 0
     others_are_all_but_one(words, at, archive.max_issues)
     if word.usual is some(gap) {
       // A median is also settled by the gaps that are within it, and those that are below it.
@@ -180,7 +180,7 @@ proof fn usual_is_of_the_others(words: [History], gathered: Map<Int, List<Gap>>)
 proof fn others_are_all_but_one(words: [History], at: Int, limit: Int) {
   require words.all_distinct(word => word.subject) and 0 <= at < words.size
   claim others_within(limit, words[at], words)
-    == all_within(limit, words[at].subject.char_count(), words) - own_within(limit, words[at])
+    == all_within(limit, length_of(words[at].subject), words) - own_within(limit, words[at])
 }
 
 // "Får" is never counted as a use of "Far", whether they're answers, clues or pictures.

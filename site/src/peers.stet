@@ -3,6 +3,12 @@
 import ./archive { Entry, max_issues }
 import ./rest { Gap }
 
+// Words of this many letters or more are too few to tell apart, so they count as one length. They
+// share one bar of the length chart too.
+pub const longest_band = 8
+
+pub fn length_of(word: Str) -> Int { min(word.char_count(), longest_band) }
+
 // Returns the sorted gaps of all the words of each length.
 pub fn gaps_by_length(words: Map<Text, List<Entry>>) -> Map<Int, List<Gap>> {
   claim every _, of_one_length in result { of_one_length.is_sorted() }
@@ -21,7 +27,7 @@ pub fn gaps_by_length(words: Map<Text, List<Entry>>) -> Map<Int, List<Gap>> {
       }
     }
 
-    gaps.get_or_insert(word.char_count(), []).append(published_gaps(entries))
+    gaps.get_or_insert(length_of(word), []).append(published_gaps(entries))
   }
 
   spec unsorted = gaps
@@ -40,13 +46,13 @@ pub fn gaps_by_length(words: Map<Text, List<Entry>>) -> Map<Int, List<Gap>> {
 
 pub fn usual_for(word: Str, entries: [Entry], gathered: Map<Int, List<Gap>>) -> Gap? {
   proved require every _, gaps in gathered { gaps.is_sorted() }
-  claim gathered.has(word.char_count()) or result is none
+  claim gathered.has(length_of(word)) or result is none
   claim is_median(
     result,
-    limit => gathered_within(limit, word.char_count(), gathered) - printed_within(limit, entries),
+    limit => gathered_within(limit, length_of(word), gathered) - printed_within(limit, entries),
   )
 
-  rest.usual_gap(try gathered.get(word.char_count()), published_gaps(entries))
+  rest.usual_gap(try gathered.get(length_of(word)), published_gaps(entries))
 }
 
 // Drafts are left out of what's usual, since they're about to be judged by it.
@@ -75,7 +81,7 @@ pub spec fn printed_within(limit: Int, entries: [Entry]) -> Int {
 }
 
 pub spec fn of_length_within(limit: Int, length: Int, words: [MapEntry<Text, List<Entry>>]) -> Int {
-  words.sum(it => if it.key.char_count() == length { printed_within(limit, it.value) } else { 0 })
+  words.sum(it => if length_of(it.key) == length { printed_within(limit, it.value) } else { 0 })
 }
 
 pub spec fn gathered_within(limit: Int, length: Int, gathered: Map<Int, List<Gap>>) -> Int {

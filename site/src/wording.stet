@@ -1,7 +1,8 @@
 // Phrases that several parts of the page share.
 import ./blame { blame }
-import ./filter { Filter, longest_band }
+import ./filter { Filter }
 import ./history { History, Use }
+import ./peers { longest_band }
 import ./tally { Bar }
 
 pub fn issues(count: Int) -> Text { count.with_noun("issue", "issues") }

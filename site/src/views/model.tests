@@ -11,8 +11,8 @@ pub const puzzles: List<Text> = ["Maxi", "Mini"]
 
 // Each pair is a text as it's typed, and the subject that it counts as, in Swedish order.
 const words: List<(Text, Text)> = [
-  ("Ar", "AR"), ("Ost", "OST"), ("Smultron", "SMULTRON"), ("Sommarnatt", "SOMMARNATT"), ("År", "ÅR"), ("Året", "ÅR"),
-  ("Är", "ÄR"), ("Öst", "ÖST"),
+  ("Ar", "AR"), ("Ost", "OST"), ("Smultron", "SMULTRON"), ("Sommarnatt", "SOMMARNATT"),
+  ("År", "ÅR"), ("Året", "ÅR"), ("Är", "ÄR"), ("Öst", "ÖST"),
 ]
 
 const phrases: List<(Text, Text)> = [

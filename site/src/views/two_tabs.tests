@@ -1,5 +1,6 @@
 // A tab whose work isn't saved has another archive open than the one that's stored.
-import test_tabs { BrowserTab, css, open_tab }
+import random
+import test_tabs { BrowserTab, css, open_tab, wait }
 import ./editor { cover, paste, short }
 import ./fixture { open_file, open_with, small_archive }
 
@@ -39,4 +40,48 @@ test "it doesn't ask if the other tab has downloaded them" {
   second.click("Download my changes")
   leave(first, each(false, true))
   expect first.count(css("dialog")) == 0 and not second.has_text(css("hgroup"), "small.csv")
+}
+
+// Whether an answer is in the stored archive, or in a file that either tab has downloaded.
+fn is_kept(answer: Str, tabs: [BrowserTab]) -> Bool {
+  (tabs[0].stored(:local, "archive") else "").contains(answer)
+    or tabs.any(tab => tab.downloads().any(file => file.text().contains(answer)))
+}
+
+// The editor never agrees to drop anything. They cancel, or download first and then go on.
+fn answer_question(tab: BrowserTab, downloads: Bool) {
+  if not tab.is_visible(css(".question")) { return }
+  if downloads { tab.click("Download first") }
+  if tab.is_visible("Go on") { return tab.click("Go on") }
+  tab.click("Cancel")
+  tab.click("Close")
+}
+
+test "whatever two tabs do, a saved paste is kept unless the editor agrees to drop it" {
+  set_time_limit(3m)
+  var rng = random.new(each(0..24))
+  tabs = [open_with(short), open_tab("/")]
+  for tab in tabs { tab.click("Coming issues") }
+  var saved = List<Text>()
+  for step in 0..8 {
+    // A toast may cover the work bar.
+    wait(10s)
+    tab = tabs[rng.below(2)]
+    tab.set_storage_full(rng.below(3) == 0)
+    is_made_up = tab.has_text(css("hgroup"), "Krysslyktan")
+    match rng.below(8) {
+      0..=2 => {
+        leave(tab, is_made_up or rng.below(3) > 0)
+        answer_question(tab, rng.below(2) == 0)
+      }
+      3 => if tab.is_visible("Changes not downloaded") { tab.click("Download my changes") }
+      else => {
+        paste(tab, if is_made_up { 152 } else { 2 }, "Maja", "Mini", "PASTE{step}")
+        if not tab.is_visible("Not saved on this device") { saved.push("PASTE{step}") }
+      }
+    }
+
+    tab.set_storage_full(false)
+    expect saved.filter(answer => not is_kept(answer, tabs)) == []
+  }
 }

@@ -49,8 +49,8 @@ The work goes like this, in the made-up archive too. Any change that would give 
 - **Only the earliest issue that has a draft can be marked printed.** The page asks first, and says how many entries are still to change. Printing, or undoing it, resets the dashboard's range of issues. Its other filters outlast a change.
 - **Undo** takes back each change in turn, until you reload or switch archives. It stops at a change that another tab made. Neither a change nor Undo brings back a notice that you put away.
 - **A change or an opened file outlasts a crash once five seconds have passed,** unless the page has said that it isn't saved. So do the house rules and the stars. Each save has a spare copy on disk, which is put back before the page is drawn. If that can't be written or read, or takes over four seconds, the page says that a crash could lose your work, until one is written.
-- **Changes are saved at once.** If they can't be, the page says so for as long as that's true, and the last saved copy is kept. If another tab then saves, its copy replaces the unsaved one. While a saved file can't be read, the made-up archive can't be changed, since that would take the file's place.
-- **Until you download your changes,** the page says so, and asks before it opens a file or goes back to the made-up archive. Undoing a change that you've downloaded is such a change too.
+- **Changes are saved at once.** If they can't be, the page says so for as long as that's true, and the last saved copy is kept. If another tab then saves, this one keeps its unsaved file or changes, and doesn't save them over the other's. While a saved file can't be read, the made-up archive can't be changed, since that would take the file's place.
+- **Until you download your changes,** the page says so, and asks before it opens a file or goes back to the made-up archive. Undoing a change that you've downloaded is such a change too. It asks whichever tab made them, so a tab whose own work isn't saved also asks about the saved copy. "Download first" then downloads each archive that has such changes. The other tab isn't told of that download.
 - **The download** has your file's name, separator, columns and rows, in their order. Pasted rows come last, and so does a column that a change needed and the file didn't have. Empty lines are left out. The made-up archive is downloaded as archive.csv.
 
 **The column `let_stand`** has what you let stand in that row. `clue:2:LITENFLOD` says that the clue "Liten flod" may stand at a gap of 2 or more. The first part is `answer`, `clue` or `picture`, and the last is the subject as it's compared: in capitals, without spaces or punctuation, and for an answer the word that it's listed under. Several are separated by spaces. Anything else in the cell, or a subject that the row no longer has, lets nothing stand.
@@ -134,6 +134,7 @@ The page is tested in site/src/views:
 - notices.tests reads the notices back, puts them away, and checks that the figures stay the same.
 - filler.tests reads back the counts, lists, notes and draft under each filler rule, and house_rules.tests that rules saved before there was one keep their values.
 - unsaved.tests fills and empties the storage during drawn runs of steps, and then checks what the page said against a reload.
+- two_tabs.tests does that with two tabs, and checks that no saved paste is dropped without the question.
 - crash.tests sets the browser's texts back during drawn runs of steps, as a crash does, and checks that the page is the same. test/crash.py kills a real Chromium five seconds after three pastes, in a file of 2 rows and one of 40,002.
 - month.tests takes 18 drawn archives through drawn runs of pasting, changing, letting stand, printing and undoing, and in 6 of them the filler rule changes too. It compares each step with the slow count, checks that letting stand alters no other figure, and ends by comparing every screen and note with a page that has opened the download.
 

@@ -38,6 +38,8 @@ data OwnFile {
 
 OwnFile is Json
 
+fn OwnFile.has_changes_to_download(self) -> Bool { @version != @downloaded }
+
 data Favorites { words: List<Text> = [] }
 Favorites is Json
 
@@ -86,7 +88,21 @@ live contents = if @saved is :readable(own) { own } else { made_up_contents() }
 pub live archive = @contents.archive
 pub live stands = @contents.stands
 
-pub live has_changes_to_download = @own_file.value.version != @own_file.value.downloaded
+pub live has_changes_to_download = @own_file.value.has_changes_to_download()
+
+// A saved text that this tab's work is built on, or that it has downloaded for another tab.
+var held_text: Text? = none
+
+// After a failed save, the stored archive is no longer the open one, and may have changes of its own.
+live has_other_changes = @stored_file.value.has_changes_to_download()
+  and @stored_file.value.text != @own_text
+  and @held_text != @stored_file.value.text
+
+// Names the archives whose changes would be lost by opening a file or going back.
+pub live at_stake: List<Text> = [
+  if @has_changes_to_download { some(@name) } else { none },
+  if @has_other_changes { some("the saved copy of {@stored_file.value.name}") } else { none },
+].filter_map(it => it)
 
 // Whether this is the made-up archive as everyone first sees it.
 pub live is_example = @saved is not :readable(_) and not @has_changes_to_download
@@ -189,16 +205,22 @@ pub fn toggle_favorite(word: Text) {
   }
 }
 
+// A tab that was frozen may not have heard of another's latest save.
+pub fn catch_up() {
+  @own_file.read_again()
+  @stored_file.read_again()
+}
+
 // Fails, and leaves the open archive alone, if the text can't be read.
 pub fn open_file(file_name: Str, text: Str) {
   _ = sheet.parse(text)
-  (@latest, @steps) = (none, [])
+  (@latest, @steps, @held_text) = (none, [], none)
   @own_file.set(OwnFile { name: file_name, text })
   report_failed_save()
 }
 
 pub fn close_file() {
-  (@latest, @steps) = (none, [])
+  (@latest, @steps, @held_text) = (none, [], none)
   @own_file.set(OwnFile {})
   report_failed_save()
 }
@@ -232,6 +254,7 @@ pub fn undo() {
 
 fn save_work(take work: Work, version: Text) {
   (seen, text, was_made_up) = (@own_text, work.text, @is_made_up)
+  if not @is_unsaved { @held_text = seen }
   is_current = @own_file.change(it => {
     if it.text != seen { return false }
     (it.text, it.version) = (text, version)
@@ -247,12 +270,28 @@ fn save_work(take work: Work, version: Text) {
 }
 
 pub fn download() {
-  file_name = if @is_made_up { "archive.csv" } else { @name }
-  Files.download(File([@contents.grid.download()], file_name))
+  Files.download(File([@contents.grid.download()], download_name(@is_made_up, @name)))
   if not @has_changes_to_download { return }
   version = @own_file.value.version
   @own_file.change(it => if it.version == version { it.downloaded = version })
 }
+
+// Downloads each archive that's at stake, or else the open one.
+pub fn download_at_stake() {
+  if @has_changes_to_download or not @has_other_changes { download() }
+  if not @has_other_changes { return }
+  other = copy @stored_file.value
+  text = match read_saved(other.text) {
+    :nothing => made_up_contents().grid.download()
+    :readable(it) => it.grid.download()
+    :unreadable(_) => other.text
+  }
+
+  Files.download(File([text], download_name(other.is_made_up, other.name)))
+  @held_text = other.text
+}
+
+fn download_name(is_made_up: Bool, name: Str) -> Text { if is_made_up { "archive.csv" } else { name } }
 
 pub fn put_away(notice: Notice) {
   // Another tab may have saved a file whose notices haven't been seen.

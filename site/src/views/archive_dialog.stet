@@ -36,9 +36,11 @@ pub view ArchiveDialog(on.close) {
     await leave_for(:file(name, text))
   }
 
-  // A file that can't be opened drops nothing, so it's refused without the question.
-  fn leave_for(next: Next) {
-    if not desk.has_changes_to_download {
+  // `agreed` has the archives whose changes may be dropped. A file that can't be opened drops
+  // nothing, so it's refused without the question.
+  fn leave_for(next: Next, take agreed: List<Text> = []) {
+    desk.catch_up()
+    if desk.at_stake.all(it => agreed.has(it)) {
       await switch_to(next)
       return
     }
@@ -101,13 +103,18 @@ pub view ArchiveDialog(on.close) {
     </footer>
   </dialog.Dialog>
   if @asked_about is some(next) {
-    <Question next={next} on.accept={await switch_to(next)} on.cancel={@asked_about = none}/>
+    <Question
+      next={next}
+      on.accept={await leave_for(next, agreed: desk.at_stake)}
+      on.cancel={@asked_about = none}
+    />
   }
 }
 
 // It stays open after a download, so that nothing is dropped before the editor has seen the file
 // arrive.
 view Question(next: Next, on.accept, on.cancel) {
+  live drops_changes = not desk.at_stake.is_empty()
   live step: Text = if next is :file(name, _) {
     "open {name}"
   } else if desk.is_made_up {
@@ -117,23 +124,22 @@ view Question(next: Next, on.accept, on.cancel) {
   }
 
   <dialog.AlertDialog class="panel question" aria-label="Drop your changes?" on.close={on.cancel()}>
-    if desk.has_changes_to_download {
+    if @drops_changes {
       <h2>"Drop your changes?"</h2>
-      <p>"You haven't downloaded your changes to {desk.name}. They'll be lost if you {@step}."</p>
+      <p>
+        "You haven't downloaded your changes to {desk.at_stake.join(", or to ")}. They'll be lost if you {@step}."
+      </p>
     } else {
       <h2>"Your changes are downloaded"</h2>
       <p>"Check that the file has arrived before you {@step}."</p>
     }
     <footer>
       <button on.click={on.cancel()}>"Cancel"</button>
-      <button class.primary={desk.has_changes_to_download} on.click={desk.download()}>
+      <button class.primary={@drops_changes} on.click={desk.download_at_stake()}>
         <Icon name={icons.download}/>"Download first"
       </button>
-      <button
-        class={if desk.has_changes_to_download { "danger" } else { "primary" }}
-        on.click={on.accept()}
-      >
-        if desk.has_changes_to_download { "Drop my changes" } else { "Go on" }
+      <button class={if @drops_changes { "danger" } else { "primary" }} on.click={on.accept()}>
+        if @drops_changes { "Drop my changes" } else { "Go on" }
       </button>
     </footer>
   </dialog.AlertDialog>

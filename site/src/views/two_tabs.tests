@@ -1,4 +1,5 @@
 // A tab whose work isn't saved has another archive open than the one that's stored.
+import json
 import random
 import test_tabs { BrowserTab, css, open_tab, wait }
 import ./editor { cover, paste, short }
@@ -40,6 +41,74 @@ test "it doesn't ask if the other tab has downloaded them" {
   second.click("Download my changes")
   leave(first, each(false, true))
   expect first.count(css("dialog")) == 0 and not second.has_text(css("hgroup"), "small.csv")
+}
+
+test "the question downloads the changes of both tabs, and drops them only if that's agreed" {
+  (first, second) = open_apart()
+  first.click("Coming issues")
+  paste(first, 13, "Siv", "Mini", "TRANA")
+  leave(first, false)
+  expect first.texts(css(".question p")) == [
+    "You haven't downloaded your changes to huge.csv, or to the saved copy of small.csv. "
+      + "They'll be lost if you go back to the made-up archive.",
+  ]
+
+  if each(false, true) {
+    first.click("Drop my changes")
+  } else {
+    first.click("Download first")
+    expect first.downloads()
+        .map(it => (it.name, it.text().contains("TRANA"), it.text().contains("2;Maja;Mini;ORRE")))
+      == [("huge.csv", true, false), ("small.csv", false, true)]
+    first.click("Go on")
+  }
+
+  expect [first, second].all(tab => tab.has_text(css("hgroup"), "Krysslyktan"))
+}
+
+test "a download of unsaved work also has the saved changes before it, so nothing is asked" {
+  tab = open_with(short)
+  tab.click("Coming issues")
+  paste(tab, 2, "Maja", "Mini", "ORRE")
+  tab.set_storage_full(true)
+  for answer in ["TRANA", "KORP"] { paste(tab, 2, "Maja", "Mini", answer) }
+  tab.click("Download my changes")
+  leave(tab, each(false, true))
+  expect tab.count(css("dialog")) == 0
+}
+
+test "a tab keeps a paste that it couldn't save, and never saves it over another tab's" {
+  (first, second) = (open_with(short), open_tab("/"))
+  for tab in [first, second] { tab.click("Coming issues") }
+  first.set_storage_full(true)
+  paste(first, 2, "Maja", "Mini", "TRANA")
+  first.set_storage_full(false)
+  paste(second, 2, "Maja", "Mini", "ORRE")
+  paste(first, 2, "Maja", "Mini", "KORP")
+  expect cover(first, 2) == "2 answers drafted · 0 to change"
+  expect first.is_visible("Not saved on this device")
+  expect cover(second, 2) == "1 answer drafted · 0 to change"
+}
+
+test "a change that the tab hasn't heard of is asked about, even after the question is up" {
+  tab = open_with(short)
+  is_asked_already = each(false, true)
+  if is_asked_already {
+    tab.click("Coming issues")
+    paste(tab, 2, "Maja", "Mini", "TRANA")
+    leave(tab, false)
+    tab.click("Download first")
+  }
+
+  text = json.encode("{short}\n2;Maja;Mini;ORRE;;;yes")
+  tab.store(
+    :local,
+    "archive",
+    `{"name":"small.csv","version":"1","text":` + text + "}",
+    is_heard: false,
+  )
+  if is_asked_already { tab.click("Go on") } else { leave(tab, false) }
+  expect tab.texts(css(".question h2")) == ["Drop your changes?"]
 }
 
 // Whether an answer is in the stored archive, or in a file that either tab has downloaded.

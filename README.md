@@ -135,7 +135,7 @@ The page is tested in site/src/views:
 - filler.tests reads back the counts, lists, notes and draft under each filler rule, and house_rules.tests that rules saved before there was one keep their values.
 - unsaved.tests fills and empties the storage during drawn runs of steps, and then checks what the page said against a reload.
 - two_tabs.tests does that with two tabs, and checks that no saved paste is dropped without the question.
-- crash.tests sets the browser's texts back during drawn runs of steps, as a crash does, and checks that the page is the same. test/crash.py kills a real Chromium five seconds after three pastes, in a file of 2 rows and one of 40,002.
+- crash.tests sets the browser's texts back during drawn runs of steps, as a crash does, and checks that the page is the same. test/crash.py kills a real Chromium five seconds after three pastes, in a file of 2 rows and one of 40,002, and checks that the page says when there's no room for the spare copy. That it says when a copy is late isn't tested.
 - month.tests takes 18 drawn archives through drawn runs of pasting, changing, letting stand, printing and undoing, and in 6 of them the filler rule changes too. It compares each step with the slow count, checks that letting stand alters no other figure, and ends by comparing every screen and note with a page that has opened the download.
 
 app.tests checks that the dashboard is inside the window at widths from 320 to 1280 and that the work on a draft fits a phone, and test/background.py that the background fills it.

@@ -33,7 +33,20 @@ def open_coming_issues(tab, address):
     tab.run("press('Coming issues')")
 
 
+def check_full_disk(tab, address):
+    """The browser still takes a text, which it holds in memory, but no file."""
+    origin = address.rstrip("/")
+    tab.call("Storage.overrideQuotaForOrigin", origin=origin, quotaSize=100_000)
+    open_coming_issues(tab, address)
+    tab.open_file("large.csv", LARGE)
+    time.sleep(5)
+    if "isn't saved" not in tab.run("document.body.innerText"):
+        sys.exit("The file couldn't be put on disk, and the page didn't say so.")
+    tab.call("Storage.overrideQuotaForOrigin", origin=origin)
+
+
 def check(tab, address):
+    check_full_disk(tab, address)
     bad = []
     for name, text in [("large.csv", LARGE), ("short.csv", SHORT)]:
         tab.forget(address)

@@ -21,9 +21,13 @@ pub helper keep(key: Str) {
   live _heard = storage.slot(key, Text(""), from_text: as_found, on.outside_change: write_copy())
 
   task load {
-    is_current = await put_back(key)
+    found = await put_back(key)
     @is_loading = false
-    if is_current { write_copy() } else { @has_failed = true }
+    match found {
+      :current => {}
+      :behind => write_copy()
+      :unread => @has_failed = true
+    }
   }
 
   action write_copy() {
@@ -56,18 +60,23 @@ fn write(key: Str) -> Bool {
   Storage.set(:local, number_key(key), number) and await Storage.set_file(key, File([text], number))
 }
 
-// Returns false if the copy may have something that the slot still lacks.
-fn put_back(key: Str) -> Bool {
+// A copy that's `unread` may have something that the slot still lacks.
+type Found = current | behind | unread
+
+fn put_back(key: Str) -> Found {
   file = match await Storage.get_file(key) {
     :found(it) => it
-    :missing => return true
-    :failed(_) => return false
+    :missing => return :behind
+    :failed(_) => return :unread
   }
 
-  number = Files.name(file).to_int() else return false
-  if number <= stored_number(key) { return true }
-  text = await Files.read_text(file) else return false
+  number = Files.name(file).to_int() else return :unread
+  if number > stored_number(key) {
+    text = await Files.read_text(file) else return :unread
 
-  // Another tab may have put it back meanwhile, and gone on from there.
-  number <= stored_number(key) or Storage.set(:local, key, text)
+    // Another tab may have put it back meanwhile, and gone on from there.
+    if number > stored_number(key) and not Storage.set(:local, key, text) { return :unread }
+  }
+
+  if number == stored_number(key) { :current } else { :behind }
 }

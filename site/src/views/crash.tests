@@ -126,10 +126,10 @@ test "a spare copy that can't be read is reported, and isn't replaced just by op
 }
 
 test "the page says so for as long as there's no spare copy of the latest save" {
-  tab = open_ours()
-  expect tab.count(css(".no-spare")) == 0
+  tab = open_blank_tab()
+  tab.store(:local, "archive", with_one_paste())
   tab.set_storage_full(true)
-  tab.reload()
+  tab.visit("/")
   expect tab.has_text(css(".no-spare"), "a crash could lose it")
 
   tab.set_storage_full(false)

@@ -1,7 +1,8 @@
+import csv
 import test_tabs { BrowserTab, css, open_tab, role }
 import ../sample/magazine
 import ../sheet
-import ./editor { cover, download, mark_printed, open_drafted, repeats }
+import ./editor { cover, download, drafted, mark_printed, open_drafted, repeats }
 import ./fixture { open_file, open_small, open_with, save_archive, small_archive }
 
 with test_tabs
@@ -178,4 +179,25 @@ test "going back resets a changed made-up archive, and asks unless that's downlo
 
   expect repeats(tab) == ["154 repeats", "120 repeats", "16 repeats"]
   expect tab.count(css(".work-bar")) == 0
+}
+
+const quotes = """
+  issue;setter;puzzle;answer;clue;draft;Notes
+  1;Maja;Mini;REVOLT;'68 i Paris;;'0701234567
+  1;Maja;Mini;ROMAN;'1984' är en;;'tis
+  2;Siv;Mini;AGENT;'007';yes;
+  2;Siv;Mini;ARE;'-ändelse;yes;
+  """
+
+test "the editor's apostrophes stay, on the page and in one download after another" {
+  tab = open_tab("/")
+  tab.click("Coming issues")
+  tab.click("Draft")
+  var file = Text(quotes)
+  for _ in 0..2 {
+    open_file(tab, "quotes.csv", file)
+    expect drafted(tab) == ["AGENT '007'", "ARE -ändelse"]
+    file = download(tab)
+    expect csv.rows(file, ';') == csv.rows(quotes, ';')
+  }
 }

@@ -267,3 +267,73 @@ test "any archive that's downloaded reads back the same" (rows: List<DrawnRow>) 
   expect opened.archive.entries.size == rows.size + 1
   expect read_contents(download(text)) == opened
 }
+
+// Whether `after` is `before`, but for a ' put before a formula's sign where there was none.
+fn is_only_guarded(before: [u8], after: [u8]) -> Bool {
+  var matched = 0
+  for at, byte in after {
+    if before.get(matched) == byte {
+      matched += 1
+      continue
+    }
+
+    is_before_sign = after[at + 1..].trim().first() is some('=' | '@' | '+' | '-')
+    if byte != '\'' or not is_before_sign or after.get(at - 1) == '\'' { return false }
+  }
+
+  matched == before.size
+}
+
+// Downloads a file of these rows, and then that download.
+fn expect_cells_kept(rows: [List<Text>], separator: csv.Separator) {
+  var out = csv.Writer.for_programs(separator)
+  for row in rows { out.write_row(row) }
+  first = download(out.take_text())
+  downloaded = csv.rows(first, separator)
+  expect downloaded.map(it => it.size) == rows.map(it => it.size)
+  for at, row in rows {
+    for column, cell in row {
+      expect is_only_guarded(cell.bytes, downloaded[at][column].bytes)
+
+      // Nothing runs, even in a spreadsheet that's set to another separator.
+      for part in downloaded[at][column]
+          .replace(";", ",")
+          .replace("\t", ",")
+          .replace("\n", ",")
+          .split(',') {
+        expect not ["=", "@", "-A", "+A"].any(start => part.starts_with(start))
+      }
+    }
+  }
+
+  expect download(first) == first
+}
+
+test "a download changes no cell of up to four signs, but to put a ' before a formula" {
+  var cells: List<Text> = [""]
+  for _ in 0..4 {
+    cells = cells.flat_map(
+      cell => ["", "'", "-", "=", "1", "A", ",", "\"", "\t", " "].map(it => "{cell}{it}")
+    )
+  }
+
+  rows: List<List<Text>> = cells.map(cell => ["1", "Siv", "Mini", "OS", cell])
+  expect_cells_kept([required + ["clue"]] + rows, separators[each(0..4)])
+}
+
+test "nor does it change a heading, an ignored cell or a blank row" (
+  heading: Cell,
+  notes: List<(Cell, Cell)>,
+) {
+  space = each("", " ", "\t", "\r\n")
+  var rows: List<List<Text>> = [
+    required.map(it => "{space}{it}") + ["{text_of(heading)}x", "sep=;"],
+  ]
+  rows.push(["1", "Siv", "Mini", "OS", "'true", "'+46 70 123"])
+  rows.push(List.filled(6, Text(space)))
+  for (one, other) in notes {
+    rows.push(["1", "Siv", "Mini", "OS", text_of(one), text_of(other)])
+  }
+
+  expect_cells_kept(rows, ';')
+}

@@ -30,7 +30,7 @@ It's a web page with no server, written in Stet. Stet's pages are experimental, 
 
 The brief left some things open, and these were decided. Rules 4 and 5 have numbers of our own choosing. A clue is recycled if its wording returns, even for another answer. An archive may span 600 issues. A star stays with its word when a newer file lists that under another. A starred word that the open archive doesn't have is listed apart, since nothing says how long it has rested.
 
-A file's separator is the comma, semicolon, tab or bar that its first row uses. A row with no issue, setter or puzzle only adds to the word list, so it's refused if it has no form_of or meaning, or has a clue, a picture or a draft's yes. Setters' names are compared by rule 1, and so are puzzle types, except that their signs count, as in "Kryss **". A form's meaning goes to its word, and the last one in the file is kept. A download has a ' before anything that a spreadsheet would run as a formula, such as the clue "-ändelse", and opening a file takes that off again.
+A file's separator is the comma, semicolon, tab or bar that its first row uses. A row with no issue, setter or puzzle only adds to the word list, so it's refused if it has no form_of or meaning, or has a clue, a picture or a draft's yes. Setters' names are compared by rule 1, and so are puzzle types, except that their signs count, as in "Kryss **". A form's meaning goes to its word, and the last one in the file is kept. A download has a ' before anything that a spreadsheet would run as a formula, such as the clue "-ändelse", and opening a file takes off only such a ', so `'007'` and `'0701234567` keep theirs. Apart from that, opening a file and downloading it changes no cell.
 
 ### From draft to print
 
@@ -144,11 +144,11 @@ test/large_archive.py opens 48,000 rows in the built page, and checks that no pr
 
 test/long_draft.py works on an issue of 800 answers in an archive of 40,000, on a wide screen and a phone's, and checks that the list keeps its place. It prints the times, but doesn't judge them. Here a change takes 0.5 to 0.8 s, and opening that file 0.75 to 1.1 s. Timed by hand on that file, changing the filler rule takes about 0.2 s.
 
-That a downloaded archive reads back the same is tested on generated archives and changes, and that a row is either refused or kept whole is tested for every choice of blank cells. Every change checks that its cells still make an archive, and is refused if they don't. That the file written from those cells opens is only tested. The ranges of a file's issue numbers and of saved house rules are checked as they're read. The proofs are about calls that end without a panic, and indexes and sums that aren't proved safe are checked at run time.
+That a download keeps a file's cells is tested on every cell of up to four of nine signs, and on generated headings and notes. That a downloaded archive reads back the same is tested on generated archives and changes, and that a row is either refused or kept whole is tested for every choice of blank cells. Every change checks that its cells still make an archive, and is refused if they don't. That the file written from those cells opens is only tested. The ranges of a file's issue numbers and of saved house rules are checked as they're read. The proofs are about calls that end without a panic, and indexes and sums that aren't proved safe are checked at run time.
 
 ## The code
 
-In site/src, the rules build on each other in this order: spelling, lexicon, archive, rest, peers, history, and then blame, filter, tally, comparison, stars and plan. sheet reads a file into a grid of cells and an archive, and drafting changes the cells and has them read again, with paste, standing and patch. The page's state is in desk, dashboard and navigation, and spare keeps what's saved through a crash. views/ draws it, and sample/ makes up the magazine.
+In site/src, the rules build on each other in this order: spelling, lexicon, archive, rest, peers, history, and then blame, filter, tally, comparison, stars and plan. sheet reads a file into a grid of cells and an archive, formulas puts on and takes off a download's apostrophes, and drafting changes the cells and has them read again, with paste, standing and patch. The page's state is in desk, dashboard and navigation, and spare keeps what's saved through a crash. views/ draws it, and sample/ makes up the magazine.
 
 It uses Stet's look, tabs, dialogs, toasts, tooltips, combobox, range slider, file picker, icons and data table. These parts were left:
 

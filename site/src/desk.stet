@@ -34,9 +34,18 @@ data OwnFile {
   is_made_up: Bool = false,
   version: Text = "",
   downloaded: Text = "",
+  keeps_apostrophes: Bool = false,
 }
 
 OwnFile is Json
+
+// A change that was saved without `keeps_apostrophes` has ''007' for the cell '007', so it's
+// written afresh.
+fn read_own_file(stored: Str) -> OwnFile? {
+  file = try json.try_decode<OwnFile>(stored)
+  if file.keeps_apostrophes or file.version.is_empty() { return file }
+  OwnFile { ..file, text: sheet.with_own_apostrophes(file.text), keeps_apostrophes: true }
+}
 
 fn OwnFile.has_changes_to_download(self) -> Bool { @version != @downloaded }
 
@@ -48,8 +57,8 @@ type Saved = nothing | readable(Contents) | unreadable(reason: Text)
 
 // A slot keeps a value that it couldn't save. `stored_file` is never set, so it has just what's on
 // the device, whichever tab put it there.
-live own_file = storage.slot("archive", OwnFile {}, shows_notice: false)
-live stored_file = storage.slot("archive", OwnFile {})
+live own_file = storage.slot("archive", OwnFile {}, from_text: read_own_file, shows_notice: false)
+live stored_file = storage.slot("archive", OwnFile {}, from_text: read_own_file)
 
 data Work { text: Text, saved: Saved }
 
@@ -257,7 +266,7 @@ fn save_work(take work: Work, version: Text) {
   if not @is_unsaved { @held_text = seen }
   is_current = @own_file.change(it => {
     if it.text != seen { return false }
-    (it.text, it.version) = (text, version)
+    (it.text, it.version, it.keeps_apostrophes) = (text, version, true)
     if was_made_up { (it.name, it.is_made_up) = (magazine.name, true) }
     true
   })

@@ -1,6 +1,7 @@
 // The cells of the editor's spreadsheet, whether or not the page reads them. A change is made here,
 // so that the download can take the spreadsheet's place.
 import csv
+import ./formulas
 
 // A row may stop short of the last column, and the cells that it lacks are empty.
 pub type Row = List<Text>
@@ -54,18 +55,27 @@ spec fn in_place_of(at: Int, rows: [Row], replaced: Map<Int, List<Row>>) -> [Row
 pub data Grid { separator: csv.Separator, columns: Columns, rows: List<Row> = [] }
 
 pub fn Grid.write(self) -> Text {
-  var out = csv.Writer.for_people(@separator)
-  out.write_row(@columns.headings)
+  var out = csv.Writer.for_people(@separator), text = ""
+  @write_row(@columns.headings, edit out, edit text)
   for row in @rows {
     missing = @columns.headings.size - row.size
     if missing == 0 {
-      out.write_row(row)
+      @write_row(row, edit out, edit text)
     } else {
-      out.write_row(row + List.filled(missing, Text("")))
+      @write_row(row + List.filled(missing, Text("")), edit out, edit text)
     }
   }
 
-  out.take_text()
+  text + out.take_text()
+}
+
+// The file so far is `text`, and then what's in `out`.
+fn Grid.write_row(self, row: Row, edit out: csv.Writer, edit text: Text) {
+  if not row.any(it => formulas.has_odd_start(it)) { return out.write_row(row) }
+
+  // Each cell is quoted, as the library would have it, so that none can start a formula in the next.
+  cells = row.map(it => "\"{formulas.guarded(it).replace("\"", "\"\"")}\"")
+  text += "{out.take_text()}{cells.join("{Char(@separator)}")}\r\n"
 }
 
 // Without the mark at its start, Excel takes the file for another encoding and garbles å, ä and ö.

@@ -3,6 +3,7 @@
 import csv
 import unicode
 import ./archive { Archive, Entry, Issue }
+import ./formulas { unguarded }
 import ./grid { Columns, Grid, Row }
 import ./lexicon { Lexicon }
 import ./spelling { signs, spell, spell_phrase }
@@ -100,11 +101,11 @@ fn read_rows(text: Str) -> Reading {
     fail Unreadable { reason: "The first row has to name a column “{missing}”." }
   }
 
-  headings = csv.named_reader(text, separator).names.map(it => kept_heading(it))
+  headings = csv.named_reader(text, separator).names.map(it => unguarded(it))
   names = headings.map(it => unicode.name_key(it))
   var reading = Reading { grid: Grid { separator, columns: Columns { headings, names } } }
   while rows.next() {
-    reading.add_row(rows.row.map(it => unescaped(it)), rows.row_number)
+    reading.add_row(rows.row.map(it => unguarded(it)), rows.row_number)
   }
 
   reading
@@ -112,18 +113,11 @@ fn read_rows(text: Str) -> Reading {
 
 // `number` is what a spreadsheet shows beside the row.
 fn Reading.add_row(edit self, take row: Row, number: Int) {
-  if row.all(it => it.is_blank()) {
-    @grid.rows.push([])
-    return
+  if not row.all(it => it.is_blank()) {
+    @add(row) catch problem { fail Unreadable { reason: "Row {number}: {problem.reason}" } }
   }
 
-  @add(row) catch problem { fail Unreadable { reason: "Row {number}: {problem.reason}" } }
   @grid.rows.push(row)
-}
-
-// A heading that began with a tab or a line break would be written with a ', and no longer be read.
-fn kept_heading(heading: Str) -> Text {
-  if is_read(heading) { unicode.trim(heading) } else { unescaped(heading) }
 }
 
 fn reader(text: Str, separator: csv.Separator) -> csv.Reader {
@@ -143,12 +137,17 @@ fn separator_of(text: Str) -> csv.Separator {
 }
 
 fn Reading.cell(self, row: Row, column: Str) -> Text {
-  unicode.trim(@grid.columns.get(row, column))
+  text = @grid.columns.get(row, column)
+
+  // An earlier version's download has a ' before a tab or a line break, which isn't part of the
+  // text.
+  unicode.trim(if text.bytes is ['\'', '\t' | '\r' | '\n', ..] { text[1..] } else { text })
 }
 
-// A download has a ' before whatever a spreadsheet would run as a formula, such as "-ändelse".
-fn unescaped(text: Str) -> Text {
-  if text.has('\'') { csv.unescape_formula(text) } else { text }
+// A spreadsheet may have a ' before a number, to keep it as text. That stays in the cell.
+fn Reading.number(self, row: Row, column: Str) -> Int? {
+  text = @cell(row, column)
+  unicode.trim(text.strip_prefix("'") else text).to_int()
 }
 
 fn Reading.add(edit self, row: Row) {
@@ -162,7 +161,7 @@ fn Reading.add(edit self, row: Row) {
     }
   }
 
-  issue = Issue.of(@cell(row, "issue").to_int() else 0)
+  issue = Issue.of(@number(row, "issue") else 0)
     else fail Unreadable { reason: "its issue has to be a running number, such as 148." }
   is_draft = read_draft(unicode.name_key(@cell(row, "draft")))
     else fail Unreadable { reason: "its draft has to be yes, no or blank." }
@@ -270,4 +269,14 @@ pub fn write(source: Archive) -> Text {
   }
 
   out.take_text()
+}
+
+// Rewrites a text that has all of the CSV library's marks, so that it has only a download's.
+pub fn with_own_apostrophes(text: Str) -> Text {
+  if not text.has('\'') { return text }
+  separator = separator_of(text)
+  marked = csv.rows(text, separator) catch _ { return text }
+  rows: List<Row> = marked.map(row => row.map(it => csv.unescape_formula(it)))
+  columns = Columns { headings: rows[0], names: [] }
+  Grid { separator, columns, rows: rows[1..] }.write()
 }

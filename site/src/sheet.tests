@@ -208,8 +208,22 @@ test "a clue that starts with a dash or an equals sign reads back as it was" {
     == [("@siv", "-ändelse", "=")]
 }
 
-test "a name is trimmed after its ' is taken off" {
-  expect parse("{header}1,' 1x,Mini,OS,,").entries[0].setter == "1x"
+test "a ' is taken off only where a download would have put it" {
+  cells: List<Text> = ["' 1x", "'-5", "'+46 70 123", "'true", "'-a", "''=a", "a;'@b", "'＝a"]
+  opened =
+    parse("issue,setter,puzzle,answer,clue\n" + cells.map(it => "1,Siv,Mini,OS,{it}").join("\n"))
+  expect opened.entries.map(it => it.clue) == cells[..4].list() + ["-a", "'=a", "a;@b", "＝a"]
+}
+
+test "an earlier version's download still opens, with its ' before a tab" {
+  expect parse("{header}1,Siv,Mini,OS,,\n2,'\tBo,Mini,EK,'\tyes,").entries
+      .map(it => (it.setter, it.is_draft))
+    == [("Siv", false), ("Bo", true)]
+}
+
+test "an issue's number may have a ' before it" {
+  text = "{header}'12,Siv,Mini,OS,,"
+  expect parse(text).entries[0].issue == 12 and download(text).contains("\"'12\"")
 }
 
 test "the first row decides the separator, whatever is in the clues" {

@@ -1,8 +1,9 @@
 import csv
-import test_tabs { BrowserTab, css, open_tab, role }
+import json
+import test_tabs { BrowserTab, css, open_blank_tab, open_tab, role }
 import ../sample/magazine
 import ../sheet
-import ./editor { cover, download, drafted, mark_printed, open_drafted, repeats }
+import ./editor { cover, download, drafted, mark_printed, open_drafted, paste, repeats }
 import ./fixture { open_file, open_small, open_with, save_archive, small_archive }
 
 with test_tabs
@@ -200,4 +201,22 @@ test "the editor's apostrophes stay, on the page and in one download after anoth
     file = download(tab)
     expect csv.rows(file, ';') == csv.rows(quotes, ';')
   }
+}
+
+test "a pasted apostrophe that an earlier version saved as two is still one" {
+  tab = open_blank_tab()
+  text = "issue;setter;puzzle;answer;clue;draft\r\n1;Siv;Mini;OS;;\r\n2;Siv;Mini;AGENT;\"''007'\";yes\r\n"
+  tab.store(
+    :local,
+    "archive",
+    `{"name":"ours.csv","version":"1","text":` + json.encode(Text(text)) + "}",
+  )
+  tab.visit("/")
+  tab.click("Coming issues")
+  paste(tab, 2, "Siv", "Mini", "PARIS;'68")
+  tab.reload()
+  tab.click("Coming issues")
+  tab.click("Draft")
+  expect drafted(tab) == ["AGENT '007'", "PARIS '68"]
+  expect csv.rows(download(tab), ';')[2..].map(row => row[4]) == ["'007'", "'68"]
 }

@@ -102,7 +102,8 @@ pub live has_changes_to_download = @own_file.value.has_changes_to_download()
 // A saved text that this tab's work is built on, or that it has downloaded for another tab.
 var held_text: Text? = none
 
-// After a failed save, the stored archive is no longer the open one, and may have changes of its own.
+// After a failed save, the stored archive is no longer the open one, and may have changes of its
+// own.
 live has_other_changes = @stored_file.value.has_changes_to_download()
   and @stored_file.value.text != @own_text
   and @held_text != @stored_file.value.text
@@ -300,7 +301,9 @@ pub fn download_at_stake() {
   @held_text = other.text
 }
 
-fn download_name(is_made_up: Bool, name: Str) -> Text { if is_made_up { "archive.csv" } else { name } }
+fn download_name(is_made_up: Bool, name: Str) -> Text {
+  if is_made_up { "archive.csv" } else { name }
+}
 
 pub fn put_away(notice: Notice) {
   // Another tab may have saved a file whose notices haven't been seen.

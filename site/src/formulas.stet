@@ -34,7 +34,8 @@ fn leading_apostrophes(cell: Str) -> (Int, Str) {
   (count, cell[count..])
 }
 
-// Asking the library is slow, and no formula lacks one of these. 0xef begins their full-width forms.
+// Asking the library is slow, and no formula lacks one of these. 0xef begins their full-width
+// forms.
 fn has_sign(cell: Str) -> Bool { cell.bytes.any(it => it is '=' | '@' | '+' | '-' | 0xef) }
 
 fn marked_by_library(cell: Str) -> Text {

@@ -73,7 +73,8 @@ pub fn Grid.write(self) -> Text {
 fn Grid.write_row(self, row: Row, edit out: csv.Writer, edit text: Text) {
   if not row.any(it => formulas.has_odd_start(it)) { return out.write_row(row) }
 
-  // Each cell is quoted, as the library would have it, so that none can start a formula in the next.
+  // Each cell is quoted, as the library would have it, so that none can start a formula in the
+  // next.
   cells = row.map(it => "\"{formulas.guarded(it).replace("\"", "\"\"")}\"")
   text += "{out.take_text()}{cells.join("{Char(@separator)}")}\r\n"
 }

@@ -142,7 +142,7 @@ app.tests checks that the dashboard is inside the window at widths from 320 to 1
 
 test/large_archive.py opens 48,000 rows in the built page, and checks that no press starts an animation for each dot. It times nothing. Timed by hand in Chromium, that file opens in under a second, and a filter takes about a quarter of one.
 
-test/long_draft.py works on an issue of 800 answers in an archive of 40,000, on a wide screen and a phone's, and checks that the list keeps its place. It prints the times, but doesn't judge them. Here a change takes 0.5 to 0.8 s, and opening that file 0.75 to 1.1 s. Timed by hand on that file, changing the filler rule takes about 0.2 s.
+test/long_draft.py works on an issue of 800 answers in an archive of 40,000, on a wide screen and a phone's, and checks that the list keeps its place. It prints the times, but doesn't judge them. Here a change takes 0.55 to 0.95 s, of which the spare copy is about a tenth, and opening that file 0.9 to 1.2 s. Timed by hand on that file, changing the filler rule takes about 0.2 s.
 
 That a download keeps a file's cells is tested on every cell of up to four of nine signs, and on generated headings and notes. That a downloaded archive reads back the same is tested on generated archives and changes, and that a row is either refused or kept whole is tested for every choice of blank cells. Every change checks that its cells still make an archive, and is refused if they don't. That the file written from those cells opens is only tested. The ranges of a file's issue numbers and of saved house rules are checked as they're read. The proofs are about calls that end without a panic, and indexes and sums that aren't proved safe are checked at run time.
 

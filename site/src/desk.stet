@@ -39,12 +39,9 @@ data OwnFile {
 
 OwnFile is Json
 
-// A change that was saved without `keeps_apostrophes` has ''007' for the cell '007', so it's
-// written afresh.
-fn read_own_file(stored: Str) -> OwnFile? {
-  file = try json.try_decode<OwnFile>(stored)
-  if file.keeps_apostrophes or file.version.is_empty() { return file }
-  OwnFile { ..file, text: sheet.with_own_apostrophes(file.text), keeps_apostrophes: true }
+// A change that was saved without `keeps_apostrophes` has ''007' for the cell '007'.
+fn OwnFile.text_to_read(self) -> Text {
+  if @keeps_apostrophes or @version.is_empty() { @text } else { sheet.with_own_apostrophes(@text) }
 }
 
 fn OwnFile.has_changes_to_download(self) -> Bool { @version != @downloaded }
@@ -57,8 +54,8 @@ type Saved = nothing | readable(Contents) | unreadable(reason: Text)
 
 // A slot keeps a value that it couldn't save. `stored_file` is never set, so it has just what's on
 // the device, whichever tab put it there.
-live own_file = storage.slot("archive", OwnFile {}, from_text: read_own_file, shows_notice: false)
-live stored_file = storage.slot("archive", OwnFile {}, from_text: read_own_file)
+live own_file = storage.slot("archive", OwnFile {}, shows_notice: false)
+live stored_file = storage.slot("archive", OwnFile {})
 
 data Work { text: Text, saved: Saved }
 
@@ -81,11 +78,12 @@ pub live last_change: Text? = @last_step?.summary
 
 // The text has a value of its own, so that putting a notice away doesn't read the file again.
 live own_text = @own_file.value.text
+live text_to_read = @own_file.value.text_to_read()
 
 live saved: Saved = if @latest is some(it) and it.text == @own_text {
   it.saved
 } else {
-  read_saved(@own_text)
+  read_saved(@text_to_read)
 }
 
 // Whether this tab has changed the archive, and not opened it or had it from another tab.
@@ -246,7 +244,7 @@ pub fn change(chosen: Change) {
   text = revised.grid.write()
   step = Step {
     summary: chosen.summary(),
-    back: patch.between(text, @own_text),
+    back: patch.between(text, @text_to_read),
     before: @own_file.value.version,
     after: page.uuid(),
   }
@@ -291,7 +289,7 @@ pub fn download_at_stake() {
   if @has_changes_to_download or not @has_other_changes { download() }
   if not @has_other_changes { return }
   other = copy @stored_file.value
-  text = match read_saved(other.text) {
+  text = match read_saved(other.text_to_read()) {
     :nothing => made_up_contents().grid.download()
     :readable(it) => it.grid.download()
     :unreadable(_) => other.text

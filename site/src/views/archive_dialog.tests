@@ -206,17 +206,19 @@ test "the editor's apostrophes stay, on the page and in one download after anoth
 test "a pasted apostrophe that an earlier version saved as two is still one" {
   tab = open_blank_tab()
   text = "issue;setter;puzzle;answer;clue;draft\r\n1;Siv;Mini;OS;;\r\n2;Siv;Mini;AGENT;\"''007'\";yes\r\n"
-  tab.store(
-    :local,
-    "archive",
-    `{"name":"ours.csv","version":"1","text":` + json.encode(Text(text)) + "}",
-  )
+  fields = `,"put_away":[],"is_made_up":false,"version":"1","downloaded":""}`
+  tab.store(:local, "archive", `{"name":"ours.csv","text":` + json.encode(Text(text)) + fields)
   tab.visit("/")
   tab.click("Coming issues")
+  paste(tab, 2, "Siv", "Mini", "EK")
+  tab.click("Undo")
   paste(tab, 2, "Siv", "Mini", "PARIS;'68")
   tab.reload()
   tab.click("Coming issues")
   tab.click("Draft")
   expect drafted(tab) == ["AGENT '007'", "PARIS '68"]
   expect csv.rows(download(tab), ';')[2..].map(row => row[4]) == ["'007'", "'68"]
+
+  // A second copy of the old text would take up room that a larger file needs.
+  expect tab.stored_keys(:local) == ["archive", "archive number"]
 }

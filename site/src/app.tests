@@ -1,6 +1,7 @@
 import test_tabs { css, open_tab }
 import ./views/editor { paste }
-import ./views/fixture { drawn_size, open_small, open_with }
+import ./views/fixture { open_small, open_with }
+import ./views/screen { drawn_size }
 
 with test_tabs
 

@@ -3,8 +3,9 @@ import json
 import test_tabs { BrowserTab, css, open_blank_tab, open_tab, role }
 import ../sample/magazine
 import ../sheet
-import ./editor { cover, download, drafted, mark_printed, open_drafted, paste, repeats }
-import ./fixture { open_file, open_small, open_with, save_archive, small_archive }
+import ./editor { download, go_back, mark_printed, open_file, paste, press_bar }
+import ./fixture { open_drafted, open_small, open_with, save_archive, small_archive }
+import ./screen { cover, drafted, is_made_up, repeats, standing }
 
 with test_tabs
 
@@ -15,7 +16,7 @@ fn drop(tab: BrowserTab, name: Str, bytes: [u8]) {
 
 test "an archive of one's own replaces the made-up one, and outlasts a reload" {
   tab = open_tab("/")
-  tab.click(css(".bar .label", text: "Bengt"))
+  press_bar(tab, "Bengt")
   tab.click("Archive")
   drop(tab, "ours.csv", small_archive)
   expect tab.is_visible("Opened ours.csv, with 27 answers.") and tab.count(css("dialog")) == 0
@@ -25,9 +26,8 @@ test "an archive of one's own replaces the made-up one, and outlasts a reload" {
   tab.reload()
   expect tab.is_visible("ours.csv · issues 1–12")
 
-  tab.click("Archive")
-  tab.click("Back to the made-up archive")
-  expect tab.has_text(css("hgroup"), "Krysslyktan") and not tab.is_visible("Clear filters")
+  go_back(tab)
+  expect is_made_up(tab) and not tab.is_visible("Clear filters")
 }
 
 test "a bad file is explained and changes nothing, and the mended one then opens" {
@@ -61,8 +61,7 @@ test "another tab follows, and lets go of an issue and a word that have gone" {
   expect second.texts(css("[aria-selected=true] .number")) == ["Issue 13"]
   expect second.count(css("dialog")) == 0
 
-  first.click("Archive")
-  first.click("Back to the made-up archive")
+  go_back(first)
   expect second.count(css("dialog")) == 0
 }
 
@@ -78,7 +77,7 @@ test "a saved file that can't be read is explained, and kept until it's forgotte
   tab = open_with("issue,setter,puzzle,answer\n1,,Mini,OS")
   expect tab.texts(css(".unreadable p"))
     == ["small.csv can't be read, so this is the made-up archive. Row 2: it has no setter."]
-  expect tab.has_text(css("hgroup"), "Krysslyktan")
+  expect is_made_up(tab)
   expect (tab.stored(:local, "archive") else "").contains("Mini")
 
   tab.click("Forget this file")
@@ -148,7 +147,7 @@ test "changes outlast a reload and a canceled opening, and their download opens 
 
   open_file(tab, "ours.csv", file)
   expect tab.count(css("dialog")) == 0 and cover(tab, 3) == "4 answers drafted · 1 to change"
-  expect tab.texts(css(".standing .subject")) == ["Liten flod"]
+  expect standing(tab) == ["Liten flod"]
   expect tab.texts(css("[aria-label='Tired answers'] .subject")) == ["ÅR"]
 }
 
@@ -171,8 +170,7 @@ test "going back resets a changed made-up archive, and asks unless that's downlo
   mark_printed(tab, 149)
   is_downloaded = each(false, true)
   if is_downloaded { tab.click("Download my changes") }
-  tab.click("Archive")
-  tab.click("Back to the made-up archive")
+  go_back(tab)
   if not is_downloaded {
     expect tab.has_text(css("hgroup"), "issues 101–149")
     tab.click("Drop my changes")

@@ -1,6 +1,7 @@
 import test_tabs { BrowserTab, css }
 import ./editor { choose }
-import ./fixture { drawn_size, open_small, open_with }
+import ./fixture { open_small, open_with }
+import ./screen { drawn_size, notes }
 
 with test_tabs
 
@@ -96,7 +97,7 @@ test "the issue chart leads to a coming issue" {
 test "a setter's note has their own warnings, including those that a colleague's use causes" {
   tab = open_small()
   tab.click("Coming issues")
-  expect tab.texts(css(".notes button")) == ["Maja", "Siv"]
+  expect notes(tab) == ["Maja", "Siv"]
   tab.click("Copy a note for Maja")
   expect tab.copied() == """
     Maja, could you change these in issue 13?

@@ -3,8 +3,9 @@
 import json
 import random
 import test_tabs { BrowserTab, css, open_blank_tab, open_tab, wait }
-import ./editor { cover, open_ours, ours, paste, set_filler }
-import ./fixture { open_file }
+import ./editor { download_changes, go_back, open_file, paste, press_star, set_filler }
+import ./fixture { open_ours, ours }
+import ./screen { cover, is_made_up }
 
 with test_tabs
 
@@ -26,11 +27,7 @@ fn shown(tab: BrowserTab) -> List<Text> {
 }
 
 fn next_issue(tab: BrowserTab) -> Int {
-  if tab.has_text(css("hgroup"), "Krysslyktan") { 149 } else { 3 }
-}
-
-fn download_changes(tab: BrowserTab) {
-  if tab.is_visible("Changes not downloaded") { tab.click("Download my changes") }
+  if is_made_up(tab) { 149 } else { 3 }
 }
 
 fn take_step(tab: BrowserTab, edit rng: random.Rng) {
@@ -43,17 +40,11 @@ fn take_step(tab: BrowserTab, edit rng: random.Rng) {
     }
     1 => if next_issue(tab) == 3 {
       download_changes(tab)
-      tab.click("Archive")
-      tab.click("Back to the made-up archive")
+      go_back(tab)
     }
     2 => if tab.is_visible("Undo") { tab.click("Undo") } else { download_changes(tab) }
     3 => if tab.is_visible(css(".ignored_columns")) { tab.click(css(".ignored_columns button")) }
-    4 => {
-      tab.type("Look up", "älg")
-      tab.press("enter")
-      tab.click("Favorite")
-      tab.click("Close")
-    }
+    4 => press_star(tab, "älg")
     5 => set_filler(tab, 2 + rng.below(3))
     else => paste(tab, next_issue(tab), "Siv", "Mini", "ÅR\nÄLG\nEMÅN")
   }

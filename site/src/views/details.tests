@@ -1,5 +1,7 @@
 import test_tabs { BrowserTab, css, open_tab }
-import ./fixture { drawn_size, open_small, open_with }
+import ./editor { go_back, press_bar }
+import ./fixture { open_small, open_with }
+import ./screen { drawn_size }
 
 with test_tabs
 
@@ -9,7 +11,7 @@ fn open_details(tab: BrowserTab, title: Str) {
 
 test "a word's sheet lists every use by everyone, even under a filter" {
   tab = open_small()
-  tab.click(css(".bar .label", text: "Maja"))
+  press_bar(tab, "Maja")
   open_details(tab, "EMÅN")
   expect tab.texts(css("dialog tbody tr")) == [
     "13 draft Maja Picture Emån Liten flod 1 issue too soon",
@@ -95,8 +97,7 @@ test "a star in one's own archive isn't carried to the made-up one" {
   open_details(tab, "EMÅN")
   tab.click("Favorite")
   tab.click("Close")
-  tab.click("Archive")
-  tab.click("Back to the made-up archive")
+  go_back(tab)
   open_details(tab, "EMÅN")
   expect tab.attribute("Favorite", "aria-pressed") == "false"
 }

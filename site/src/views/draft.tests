@@ -1,5 +1,7 @@
 import test_tabs { css }
-import ./editor { choose, drafted, open_drafted, paste }
+import ./editor { choose, paste }
+import ./fixture { open_drafted }
+import ./screen { drafted }
 
 with test_tabs
 

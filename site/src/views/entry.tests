@@ -1,5 +1,7 @@
 import test_tabs { css, open_tab }
-import ./editor { choose, cover, drafted, open_drafted, paste, rewrite, warned }
+import ./editor { choose, paste, press_bar, rewrite }
+import ./fixture { open_drafted }
+import ./screen { cover, drafted, warned }
 
 with test_tabs
 
@@ -69,7 +71,7 @@ test "the dashboard stops filtering by a setter whose last entry is removed" {
   tab = open_drafted()
   paste(tab, 4, "Siv", "Maxi", "ÅR")
   tab.click("Repeats so far")
-  for label in ["Siv", "Olle", "Maxi"] { tab.click(css(".bar .label", text: label)) }
+  for label in ["Siv", "Olle", "Maxi"] { press_bar(tab, label) }
   tab.click("Coming issues")
   tab.click("Remove Siv's ÅR")
   expect warned(tab) == []

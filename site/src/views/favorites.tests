@@ -1,21 +1,11 @@
 // Stars outlast the file that they were given in, since an editor opens a newer one for each issue.
 import test_tabs { BrowserTab, css }
+import ./editor { press_star }
 import ./fixture { open_with, save_archive }
 
 with test_tabs
 
 const header = "issue,setter,puzzle,answer,form_of\n9,Siv,Mini,EK,\n"
-
-fn open_sheet(tab: BrowserTab, word: Str) {
-  tab.type("Look up", word)
-  tab.press("enter")
-}
-
-fn press_star(tab: BrowserTab, word: Str) {
-  open_sheet(tab, word)
-  tab.click("Favorite")
-  tab.click("Close")
-}
 
 fn listed(tab: BrowserTab) -> List<Text> { tab.texts(css("[aria-label='Rested favorites'] li")) }
 

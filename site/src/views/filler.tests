@@ -1,9 +1,7 @@
 import test_tabs { BrowserTab, css, open_tab }
 import ../archive { Kind }
-import ./editor {
-  choose, cover, download, drafted, filler, paste, repeats, rewrite, set_filler, warned,
-}
-import ./fixture { open_file }
+import ./editor { choose, download, open_file, paste, rewrite, set_filler }
+import ./screen { cover, drafted, filler, notes, repeats, standing, warned }
 
 with test_tabs
 
@@ -25,10 +23,6 @@ fn open_short_words() -> BrowserTab {
   tab.click("Coming issues")
   tab
 }
-
-fn notes(tab: BrowserTab) -> List<Text> { tab.texts(css(".notes button")) }
-
-fn standing(tab: BrowserTab) -> List<Text> { tab.texts(css(".standing .subject")) }
 
 test "filler is drafted, but is neither to change nor to keep out" {
   tab = open_short_words()

@@ -1,4 +1,10 @@
-// A small archive for the page tests, whose figures are worked out by hand.
+// What the page tests start from: a few files, and the browser's storage.
+import json
+import test_tabs { BrowserTab, open_blank_tab, open_tab }
+import ./editor { open_file, paste }
+import ./model { Model }
+
+// A small archive whose figures are worked out by hand.
 //
 // Its four-letter words have these published gaps: EMÅN 1, 2, 1 and 7, ORRE 1 and 2, FIKA, TORG and
 // RUNA 8, and SAGA and KUST 10. So the usual gap is 8 for EMÅN and ORRE, which have to rest for 4
@@ -8,9 +14,6 @@
 //     ORRE  in 4 and in 6, both by Olle after his own use
 //     ÅR    in 7 by Maja, as ÅRET
 //     ÖL    in 8 by Siv, in the same issue as Olle's
-import json
-import test_tabs { BrowserTab, css, open_blank_tab }
-
 pub const small_archive = """
   issue,setter,puzzle,answer,clue,picture,draft,form_of,meaning
   1,Maja,Picture,Emån,Liten flod,,,,a small river
@@ -42,6 +45,20 @@ pub const small_archive = """
   14,Olle,Classic,Torg,,,yes,,
   """
 
+pub const ours = """
+  issue;setter;puzzle;answer;clue;picture;draft;form_of;Notes
+  1;Maja;Mini;EMÅN;Liten flod;;;;page 4
+  2;Olle;Classic;ÅR;Tolv månader;;;;
+  2;Olle;Classic;ÄLG;;Älg;;;
+  ;;;ÅRET;;;;ÅR;
+  """
+
+pub const short = """
+  issue;setter;puzzle;answer;clue;picture;draft
+  1;Maja;Mini;EMÅN;Liten flod;;
+  1;Maja;Mini;ÄLG;;Älg;
+  """
+
 pub fn open_with(text: Str) -> BrowserTab {
   tab = open_blank_tab()
   save_archive(tab, text)
@@ -56,15 +73,29 @@ pub fn save_archive(tab: BrowserTab, text: Str) {
 
 pub fn open_small() -> BrowserTab { open_with(small_archive) }
 
-pub fn open_file(tab: BrowserTab, name: Str, text: Str) {
-  tab.click("Archive")
-  tab.add_file(name, "text/csv", text)
-  tab.type(css("input[type=file]"), name)
+pub fn open_ours() -> BrowserTab {
+  tab = open_tab("/")
+  open_file(tab, "ours.csv", ours)
+  tab.click("Coming issues")
+  tab
 }
 
-// Returns the one number in an element's style, such as a bar's height in percent, rounded down.
-pub fn drawn_size(tab: BrowserTab, selector: Str) -> Int {
-  style = tab.attribute(css(selector), "style") else panic("{selector} has no style")
-  number = (style.cut(':').1 else "").replace("%", "").replace(";", "")
-  number.cut('.').0.trim().to_int() else panic("{style} has no number")
+// Issue 3 has four answers. ÅRET's answer and clue come too soon, and so does the clue of OS.
+pub fn open_drafted() -> BrowserTab {
+  tab = open_ours()
+  paste(
+    tab,
+    3,
+    "maja",
+    "mini",
+    "året;Tolv månader\nEMÅN;Rinner i Småland\n\nALG;;Alg\nOS;Liten flod",
+  )
+  tab
+}
+
+pub fn open_model(slow: Model) -> BrowserTab {
+  tab = open_with(slow.csv())
+  rests = `"clue_rest":` + "{slow.clue_rest}" + `,"picture_rest":` + "{slow.picture_rest}"
+  tab.store(:local, "rules", `{"answer_percent":` + "{slow.answer_percent},{rests}" + "}")
+  tab
 }

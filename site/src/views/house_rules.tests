@@ -1,5 +1,5 @@
 import test_tabs { css, open_tab }
-import ./editor { filler_rule, set_filler }
+import ./editor { filler_rule, press_bar, set_filler }
 import ./fixture { open_small }
 
 with test_tabs
@@ -31,7 +31,7 @@ test "stricter rules find more repeats, are saved, and can be put back" {
 test "two tabs that change the rules keep each other's changes, and their filters" {
   first = open_small()
   second = open_tab("/")
-  second.click(css(".bar .label", text: "Olle"))
+  press_bar(second, "Olle")
   for tab in [first, second] { tab.click("House rules") }
   first.type("Answer rest", "100")
   second.type("Clue rest", "4")

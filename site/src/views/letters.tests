@@ -1,5 +1,6 @@
 // Rule 1 on the page itself, where a view could merge two letters that the rules keep apart.
 import test_tabs { BrowserTab, css }
+import ./editor { choose }
 import ./fixture { open_with }
 
 with test_tabs
@@ -65,7 +66,7 @@ test "five such setters and puzzle types each have their own bar, color and note
 test "what to keep out is in Swedish order, and each opens its own sheet" {
   tab = open_five()
   tab.click("Coming issues")
-  tab.click(css(".cover .number", text: "Issue 4"))
+  choose(tab, 4)
   for noun in ["answer", "clue", "picture"] {
     toggle = "Keep out: 5 {noun}s used in nearby issues"
     titles = if noun == "answer" { capitals } else { names }

@@ -1,14 +1,10 @@
 // Words of 8 letters or more are measured together.
 import test_tabs { BrowserTab, css, open_tab }
-import ./editor { cover, paste, repeats }
+import ./editor { open_sheet, paste }
 import ./fixture { open_with }
+import ./screen { cover, repeats }
 
 with test_tabs
-
-fn open_sheet(tab: BrowserTab, word: Str) {
-  tab.type("Look up", word)
-  tab.press("enter")
-}
 
 // Returns the rest that a word's sheet gives.
 fn rest_of(tab: BrowserTab, word: Str) -> Int? {

@@ -4,10 +4,10 @@ import random { Rng }
 import test_tabs { BrowserTab, css, open_blank_tab }
 import ../archive { Kind }
 import ../sheet
-import ./editor { choose, cover, download, filler, mark_printed, paste, set_filler }
-import ./fixture { save_archive }
+import ./editor { choose, download, mark_printed, paste, set_filler }
+import ./fixture { open_model, save_archive }
 import ./model { Model, Row, last_issue }
-import ./whole_page { list_of, open }
+import ./screen { cover, filler, list_of, notes }
 
 with test_tabs
 
@@ -96,8 +96,7 @@ fn expect_figures(tab: BrowserTab, slow: Model, issue: Int) {
   count = filler(tab).map(it => it.cut(' ').0.to_int() else panic("it starts with a number"))
   expect count == if slow.filler(issue) == 0 { none } else { some(slow.filler(issue)) }
   open_rows = Kind.all.flat_map(kind => slow.warnings(kind, issue)).filter(it => not it.is_standing)
-  expect Set.of(tab.texts(css(".notes button")))
-    == Set.of(open_rows.map(it => slow.rows[it.at].setter))
+  expect Set.of(notes(tab)) == Set.of(open_rows.map(it => slow.rows[it.at].setter))
   for kind in Kind.all {
     kept_out = slow.keep_out(kind, issue).size
     label = "Keep out: {kept_out.with_noun(kind.noun, "{kind.noun}s")} used in nearby issues"
@@ -130,7 +129,7 @@ fn everything(tab: BrowserTab, issues: [Int]) -> List<Text> {
       seen += tab.texts(css("main"))
     }
 
-    for setter in tab.texts(css(".notes button")) {
+    for setter in notes(tab) {
       tab.click("Copy a note for {setter}")
       seen.push(tab.copied() else panic("nothing was copied"))
     }
@@ -143,7 +142,7 @@ test "after any work, the page has the slow count's figures, and those of its ow
   set_time_limit(5m)
   seed = u64(each(0..runs + runs_with_filler))
   var slow = Model.drawn(seed), rng = random.new(seed), earlier = List<Model>()
-  tab = open(slow)
+  tab = open_model(slow)
   tab.store(:local, "favorites", `{"words":["ÅR","OST"]}`)
   tab.click("Coming issues")
   for _ in 0..steps_in_a_run {

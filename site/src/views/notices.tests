@@ -1,6 +1,7 @@
 import json
 import test_tabs { BrowserTab, css, open_tab, role }
-import ./fixture { open_file, open_with, small_archive }
+import ./editor { open_file, press_bar }
+import ./fixture { open_with, small_archive }
 
 with test_tabs
 
@@ -109,13 +110,13 @@ fn both_screens(tab: BrowserTab) -> List<Text> {
 test "a notice changes no figure and no filter, whether it's shown or put away" {
   text = "{small_archive}\n27,Siv,Mini,Öl,,,yes,,"
   plain = open_with(text)
-  plain.click(css(".bar .label", text: "Olle"))
+  press_bar(plain, "Olle")
   expect shown(plain) == ["jumps"]
   figures = both_screens(plain)
   plain.close()
 
   tab = open_with(text.replace("\n", ",x\n") + ",x")
-  tab.click(css(".bar .label", text: "Olle"))
+  press_bar(tab, "Olle")
   for topic in ["columns", "issue numbers"] {
     expect both_screens(tab) == figures
     tab.click("Put away the notice about {topic}")

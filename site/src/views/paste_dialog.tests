@@ -1,8 +1,9 @@
 import csv
 import json
 import test_tabs { css, open_tab, role }
-import ./editor { choose, cover, download, open_drafted, open_ours, ours, paste, short, warned }
-import ./fixture { open_with }
+import ./editor { download, paste, press_bar }
+import ./fixture { open_drafted, open_ours, open_with, ours, short }
+import ./screen { cover, notes, warned }
 
 with test_tabs
 
@@ -13,7 +14,7 @@ test "a pasted puzzle is checked at once, and outlasts a reload" {
     expect warned(tab) == ["ÅR", "Tolv månader", "Liten flod"]
     expect tab.texts(css(".checklist .count")) == ["1", "2", "0", "0"]
     expect tab.texts(css(".to-change .top small")) == ["året in Mini", "året in Mini", "OS in Mini"]
-    expect tab.texts(css(".notes button")) == ["Maja"]
+    expect notes(tab) == ["Maja"]
     tab.reload()
     tab.click("Coming issues")
   }
@@ -82,7 +83,7 @@ test "two tabs add to each other's work, even if one hasn't heard of the other's
 test "a change leaves the dashboard's filter as it was" {
   tab = open_ours()
   tab.click("Repeats so far")
-  tab.click(css(".bar .label", text: "Olle"))
+  press_bar(tab, "Olle")
   tab.type("Last issue", "1")
   tab.click("Coming issues")
   paste(tab, 3, "Siv", "Mini", "EK")

@@ -1,5 +1,7 @@
 import test_tabs { css, open_tab }
-import ./editor { choose, cover, mark_printed, open_drafted, open_ours, paste, repeats }
+import ./editor { choose, mark_printed, paste }
+import ./fixture { open_drafted, open_ours }
+import ./screen { cover, repeats }
 
 with test_tabs
 

@@ -1,11 +1,11 @@
 import test_tabs { BrowserTab, css }
-import ./fixture { drawn_size, open_small }
+import ./editor { press_bar }
+import ./fixture { open_small }
+import ./screen { drawn_size }
 
 with test_tabs
 
 fn bars(tab: BrowserTab, chart: Str) -> List<Text> { tab.texts(css("[aria-label='{chart}'] .bar")) }
-
-fn press_bar(tab: BrowserTab, label: Str) { tab.click(css(".bar .label", text: label)) }
 
 fn counts(tab: BrowserTab) -> List<Text> {
   tab.texts(css(".timeline li")).map(line => Text(line.cut_text("×").0))

@@ -1,10 +1,9 @@
 import test_tabs { BrowserTab, css }
-import ./editor { choose, cover, download, drafted, open_drafted, paste, rewrite, warned }
-import ./fixture { open_with }
+import ./editor { choose, download, paste, rewrite }
+import ./fixture { open_drafted, open_with }
+import ./screen { cover, drafted, standing, warned }
 
 with test_tabs
-
-fn standing(tab: BrowserTab) -> List<Text> { tab.texts(css(".standing .subject")) }
 
 test "a warning that stands is listed apart, and left out of the count and the note" {
   tab = open_drafted()

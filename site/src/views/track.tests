@@ -1,5 +1,6 @@
 import test_tabs { BrowserTab, css }
-import ./fixture { open_small }
+import ./editor { press_bar }
+import ./fixture { open_small, open_with }
 
 with test_tabs
 
@@ -45,8 +46,6 @@ fn expect_river(tab: BrowserTab, dots: [Int], arcs: [Int]) {
   tab.click("Close")
 }
 
-fn press_bar(tab: BrowserTab, label: Str) { tab.click(css(".bar .label", text: label)) }
-
 test "a filter of setter keeps every dot, and the use that each repeat follows stays in focus" {
   tab = open_small()
   press_bar(tab, "Siv")
@@ -83,7 +82,7 @@ test "a filter of length keeps every dot, and so do all four filters together" {
 
 // A clue's uses can differ in length, since it may lead to another answer.
 test "a clue's and a picture's earlier use stays, though the filter admits nothing about it" {
-  tab = fixture.open_with(
+  tab = open_with(
     "issue,setter,puzzle,answer,clue,picture\n1,Bo,Mini,Ob,Flod,Älv\n3,Siv,Maxi,Emån,Flod,Älv"
   )
   for label in ["4 letters", "Siv", "Maxi"] {

@@ -2,8 +2,9 @@
 import json
 import random
 import test_tabs { BrowserTab, css, open_tab, wait }
-import ./editor { cover, paste, short }
-import ./fixture { open_file, open_with, small_archive }
+import ./editor { download_changes, go_back, open_file, paste }
+import ./fixture { open_with, short, small_archive }
+import ./screen { cover, is_made_up }
 
 with test_tabs
 
@@ -19,9 +20,7 @@ fn open_apart() -> (BrowserTab, BrowserTab) {
 }
 
 fn leave(tab: BrowserTab, opens_file: Bool) {
-  if opens_file { return open_file(tab, "quotes.csv", short) }
-  tab.click("Archive")
-  tab.click("Back to the made-up archive")
+  if opens_file { open_file(tab, "quotes.csv", short) } else { go_back(tab) }
 }
 
 test "leaving an unsaved file asks before it drops another tab's changes" {
@@ -63,7 +62,7 @@ test "the question downloads the changes of both tabs, and drops them only if th
     first.click("Go on")
   }
 
-  expect [first, second].all(tab => tab.has_text(css("hgroup"), "Krysslyktan"))
+  expect [first, second].all(tab => is_made_up(tab))
 }
 
 test "a download of unsaved work also has the saved changes before it, so nothing is asked" {
@@ -137,15 +136,15 @@ test "whatever two tabs do, a saved paste is kept unless the editor agrees to dr
     wait(10s)
     tab = tabs[rng.below(2)]
     tab.set_storage_full(rng.below(3) == 0)
-    is_made_up = tab.has_text(css("hgroup"), "Krysslyktan")
+    was_made_up = is_made_up(tab)
     match rng.below(8) {
       0..=2 => {
-        leave(tab, is_made_up or rng.below(3) > 0)
+        leave(tab, was_made_up or rng.below(3) > 0)
         answer_question(tab, rng.below(2) == 0)
       }
-      3 => if tab.is_visible("Changes not downloaded") { tab.click("Download my changes") }
+      3 => download_changes(tab)
       else => {
-        paste(tab, if is_made_up { 152 } else { 2 }, "Maja", "Mini", "PASTE{step}")
+        paste(tab, if was_made_up { 152 } else { 2 }, "Maja", "Mini", "PASTE{step}")
         if not tab.is_visible("Not saved on this device") { saved.push("PASTE{step}") }
       }
     }

@@ -1,8 +1,9 @@
 // What the page says about a file or a change that it couldn't save.
 import random
 import test_tabs { BrowserTab, css, open_tab, role, wait }
-import ./editor { cover, download, open_drafted, paste }
-import ./fixture { open_file, open_with, save_archive }
+import ./editor { download, go_back, open_file, paste }
+import ./fixture { open_drafted, open_with, save_archive }
+import ./screen { cover }
 
 with test_tabs
 
@@ -46,8 +47,7 @@ test "another change that can't be saved is still reported, and doesn't call the
   if each(false, true) {
     tab.click("Put away the notice about issue numbers")
   } else {
-    tab.click("Archive")
-    tab.click("Back to the made-up archive")
+    go_back(tab)
   }
 
   expect tab.screen().contains("Your changes couldn't be saved on this device.")
@@ -84,10 +84,7 @@ test "a file that a reload takes away has said so, and named what comes back, an
     match rng.below(6) {
       0 => save_archive(tab, text)
       1 => if tab.is_visible(css(".jumps")) { tab.click(css(".jumps button")) }
-      2 => if open_archive(tab) != "the made-up archive" {
-        tab.click("Archive")
-        tab.click("Back to the made-up archive")
-      }
+      2 => if open_archive(tab) != "the made-up archive" { go_back(tab) }
       else => open_file(tab, if rng.below(3) == 0 { "theirs.csv" } else { "ours.csv" }, text)
     }
   }

@@ -4,20 +4,15 @@ import json
 import random
 import test_tabs { BrowserTab, css }
 import ../archive { Kind }
-import ./fixture { open_with }
+import ./editor { choose, press_bar }
+import ./fixture { open_model }
 import ./model { Model, Row, last_issue, last_published }
+import ./screen { list_of }
 
 with test_tabs
 
 // Each takes about half a second.
 const archives = 20
-
-pub fn open(slow: Model) -> BrowserTab {
-  tab = open_with(slow.csv())
-  rests = `"clue_rest":` + "{slow.clue_rest}" + `,"picture_rest":` + "{slow.picture_rest}"
-  tab.store(:local, "rules", `{"answer_percent":` + "{slow.answer_percent},{rests}" + "}")
-  tab
-}
 
 // `bars` has the labels of the bars that are pressed in each of the three charts.
 data Choice { bars: List<List<Text>> = [[], [], []], first: Int = 1, last: Int = last_published }
@@ -85,7 +80,7 @@ test "under any filter, the timeline and charts have the slow count's repeats an
   set_time_limit(2m)
   seed = u64(each(0..archives))
   slow = Model.drawn(seed)
-  tab = open(slow)
+  tab = open_model(slow)
   var rng = random.new(seed), choice = Choice {}
   for _ in 0..4 {
     for kind in Kind.all {
@@ -105,17 +100,11 @@ test "under any filter, the timeline and charts have the slow count's repeats an
       tab.type("Last issue", "{choice.last}")
     } else {
       label = labels(slow.rows[rng.below(slow.rows.size)])[chart]
-      tab.click(css(".bar .label", text: label))
+      press_bar(tab, label)
       edit pressed = choice.bars[chart]
       if pressed.has(label) { pressed.retain(it => it != label) } else { pressed.push(label) }
     }
   }
-}
-
-pub table list_of(kind: Kind) -> Str {
-  :answer  => "[aria-label='Tired answers']"
-  :clue    => "[aria-label='Recycled clues']"
-  :picture => "[aria-label='Returning pictures']"
 }
 
 fn expect_warnings(tab: BrowserTab, slow: Model, kind: Kind, issue: Int) {
@@ -154,14 +143,14 @@ test "a coming issue has the slow count's warnings and favorites, whatever the f
   seed = u64(each(0..archives))
   slow = Model.drawn(seed)
   starred = slow.subjects(:answer).filter(word => word != "AR")
-  tab = open(slow)
+  tab = open_model(slow)
   tab.store(:local, "favorites", `{"words":` + json.encode(starred) + "}")
-  tab.click(css(".bar .label", text: slow.rows[0].setter))
-  tab.click(css(".bar .label", text: slow.rows[0].puzzle))
+  press_bar(tab, slow.rows[0].setter)
+  press_bar(tab, slow.rows[0].puzzle)
   tab.type("Last issue", "3")
   tab.click("Coming issues")
   for issue in last_published + 1..=last_issue {
-    tab.click(css(".cover .number", text: "Issue {issue}"))
+    choose(tab, issue)
     for kind in Kind.all { expect_warnings(tab, slow, kind, issue) }
 
     ready = starred.filter(word => {

@@ -1,6 +1,7 @@
 import test_tabs { BrowserTab, css, open_tab }
-import ./editor { cover, download, mark_printed, open_drafted, ours, paste, rewrite }
-import ./fixture { open_file }
+import ./editor { download, mark_printed, open_file, paste, rewrite }
+import ./fixture { open_drafted, ours }
+import ./screen { cover }
 
 with test_tabs
 

@@ -1,5 +1,4 @@
 import csv
-import json
 import test_tabs { BrowserTab, css, open_blank_tab, open_tab, role }
 import ../sample/magazine
 import ../sheet
@@ -74,9 +73,9 @@ test "the example that's downloaded is the made-up archive" {
 
 // A later version of the page may refuse a file that an earlier one saved.
 test "a saved file that can't be read is explained, and kept until it's forgotten" {
-  tab = open_with("issue,setter,puzzle,answer\n1,,Mini,OS")
+  tab = open_with("issue,setter,puzzle,answer\n1,,Mini,OS", name: "bad.csv")
   expect tab.texts(css(".unreadable p"))
-    == ["small.csv can't be read, so this is the made-up archive. Row 2: it has no setter."]
+    == ["bad.csv can't be read, so this is the made-up archive. Row 2: it has no setter."]
   expect is_made_up(tab)
   expect (tab.stored(:local, "archive") else "").contains("Mini")
 
@@ -91,7 +90,7 @@ test "whatever is wrong with a saved file, the page gives the reason" {
     each("", "1,\"", "1,A,A,OS,yes,\n2,A,A,OS,,", "1,A,A,OS,,\n700,A,A,OS,,", ",,,A,,B\n,,,A,,C")
   tab = open_small()
   expect tab.count(css(".unreadable")) == 0
-  save_archive(tab, header + rows)
+  save_archive(tab, "bad.csv", header + rows)
   _ = sheet.parse(header + rows) catch refusal {
     expect tab.texts(css(".unreadable p")).any(it => it.ends_with(refusal.reason))
     return
@@ -204,8 +203,7 @@ test "the editor's apostrophes stay, on the page and in one download after anoth
 test "a pasted apostrophe that an earlier version saved as two is still one" {
   tab = open_blank_tab()
   text = "issue;setter;puzzle;answer;clue;draft\r\n1;Siv;Mini;OS;;\r\n2;Siv;Mini;AGENT;\"''007'\";yes\r\n"
-  fields = `,"put_away":[],"is_made_up":false,"version":"1","downloaded":""}`
-  tab.store(:local, "archive", `{"name":"ours.csv","text":` + json.encode(Text(text)) + fields)
+  save_archive(tab, "ours.csv", text, version: "1")
   tab.visit("/")
   tab.click("Coming issues")
   paste(tab, 2, "Siv", "Mini", "EK")

@@ -1,6 +1,6 @@
 import test_tabs { BrowserTab, css }
 import ./editor { choose }
-import ./fixture { open_small, open_with }
+import ./fixture { open_small, open_with, save_stars }
 import ./screen { drawn_size, notes }
 
 with test_tabs
@@ -53,7 +53,7 @@ test "an issue with no draft says what to keep out of it" {
 
 test "favorites are offered once they've rested, and not just before another draft has them" {
   tab = open_small()
-  tab.store(:local, "favorites", `{"words":["SAGA","FIKA","TORG","EMÅN","KUST"]}`)
+  save_stars(tab, ["SAGA", "FIKA", "TORG", "EMÅN", "KUST"])
   tab.click("Coming issues")
   expect tab.texts(css(".ready li"))
     == ["FIKA Rested 4 issues since 9, and needs 2", "KUST Rested 2 issues since 11, and needs 2"]
@@ -71,18 +71,18 @@ test "a favorite that's only in a distant draft comes first, and a resting one i
   tab = open_with(
     "issue,setter,puzzle,answer,draft\n1,Siv,Mini,OS,\n9,Siv,Mini,EK,\n13,Siv,Mini,ÖL,yes"
   )
-  tab.store(:local, "favorites", `{"words":["OS","ÖL"]}`)
+  save_stars(tab, ["OS", "ÖL"])
   tab.click("Coming issues")
   expect tab.texts(css(".ready li"))
     == ["ÖL Not used before", "OS Rested 9 issues since 1, and needs 2"]
 
-  tab.store(:local, "favorites", `{"words":["EK"]}`)
+  save_stars(tab, ["EK"])
   expect tab.is_visible("None of your favorites has rested long enough.")
 }
 
 test "a favorite that isn't ready names the draft that keeps it waiting longer" {
   tab = open_with("issue,setter,puzzle,answer,draft\n9,Siv,Mini,OS,\n12,Siv,Mini,OS,yes")
-  tab.store(:local, "favorites", `{"words":["OS"]}`)
+  save_stars(tab, ["OS"])
   tab.click("Coming issues")
   expect tab.texts(css(".resting li")) == ["OS Used in 9 and drafted for 12, so it's free from 14"]
 }

@@ -1,10 +1,9 @@
 // What outlasts a killed browser. It may come back with the texts that it had stored at any earlier
 // time, but with its latest files. test/crash.py kills a real one.
-import json
 import random
 import test_tabs { BrowserTab, css, open_blank_tab, open_tab, wait }
 import ./editor { download_changes, go_back, open_file, paste, press_star, set_filler }
-import ./fixture { open_ours, ours }
+import ./fixture { open_ours, ours, save_archive }
 import ./screen { cover, is_made_up }
 
 with test_tabs
@@ -68,13 +67,11 @@ test "whatever was done, the page is the same after a crash five seconds later" 
   }
 }
 
-fn with_one_paste() -> Text {
-  `{"name":"ours.csv","version":"1","text":` + json.encode("{ours}\n3;Maja;Mini;ORRE;;;yes;;") + "}"
-}
+const with_one_paste = "{ours}\n3;Maja;Mini;ORRE;;;yes;;"
 
 test "work that was saved before there were spare copies still opens, and then has one" {
   tab = open_blank_tab()
-  tab.store(:local, "archive", with_one_paste())
+  save_archive(tab, "ours.csv", with_one_paste, version: "1")
   tab.visit("/")
   tab.click("Coming issues")
   for _ in 0..2 {
@@ -87,7 +84,7 @@ test "work that was saved before there were spare copies still opens, and then h
 // The tab closed before it had written a copy, or was one of an earlier version, which writes none.
 test "a spare copy that has fallen behind never takes a later save's place" {
   tab = open_ours()
-  tab.store(:local, "archive", with_one_paste(), is_heard: false)
+  save_archive(tab, "ours.csv", with_one_paste, version: "1", is_heard: false)
   if each(false, true) {
     tab.store(:local, "archive number", "9000000000000", is_heard: false)
   }
@@ -118,7 +115,7 @@ test "a spare copy that can't be read is reported, and isn't replaced just by op
 
 test "the page says so for as long as there's no spare copy of the latest save" {
   tab = open_blank_tab()
-  tab.store(:local, "archive", with_one_paste())
+  save_archive(tab, "ours.csv", with_one_paste, version: "1")
   tab.set_storage_full(true)
   tab.visit("/")
   expect tab.has_text(css(".no-spare"), "a crash could lose it")

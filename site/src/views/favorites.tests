@@ -1,7 +1,7 @@
 // Stars outlast the file that they were given in, since an editor opens a newer one for each issue.
 import test_tabs { BrowserTab, css }
 import ./editor { press_star }
-import ./fixture { open_with, save_archive }
+import ./fixture { open_with, save_archive, save_stars }
 
 with test_tabs
 
@@ -13,7 +13,7 @@ test "a star follows its word when a newer file lists that as a form of another"
   tab = open_with("{header}1,Siv,Mini,ÅRET,")
   tab.click("Coming issues")
   press_star(tab, "året")
-  save_archive(tab, "{header}1,Siv,Mini,ÅRET,ÅR")
+  save_archive(tab, "newer.csv", "{header}1,Siv,Mini,ÅRET,ÅR")
   expect listed(tab) == ["ÅR Rested 9 issues since 1, and needs 2"]
 
   press_star(tab, "år")
@@ -24,7 +24,7 @@ test "a favorite that a newer file doesn't have is still listed, and its star ca
   tab = open_with("{header}1,Siv,Mini,SMULTRON,")
   tab.click("Coming issues")
   press_star(tab, "smultron")
-  save_archive(tab, header)
+  save_archive(tab, "newer.csv", header)
   expect listed(tab) == ["SMULTRON Remove star"]
   expect tab.texts(css("[aria-label='Rested favorites'] > :is(p, h3)")) == ["Not in this archive"]
 
@@ -68,13 +68,13 @@ test "whatever files are opened, each starred word is listed once until it's uns
   var rows: List<Row> = [:unlisted, :unlisted, :unlisted]
   var stars: List<Text> = ["ÅRET", "ÅREN"]
   tab = open_with(file_of(rows))
-  tab.store(:local, "favorites", `{"words":["ÅRET","ÅREN"]}`)
+  save_stars(tab, ["ÅRET", "ÅREN"])
   tab.click("Coming issues")
   for step in steps {
     match step {
       :open(first, second, has_year) => {
         rows = [first, second, if has_year { :unlisted } else { :absent }]
-        save_archive(tab, file_of(rows))
+        save_archive(tab, "newer.csv", file_of(rows))
       }
       :press(at) => if rows[at] != :absent {
         press_star(tab, words[at])

@@ -1,6 +1,7 @@
 import test_tabs { BrowserTab, css, open_tab }
 import ../archive { Kind }
 import ./editor { choose, download, open_file, paste, rewrite, set_filler }
+import ./fixture { save_stars }
 import ./screen { cover, drafted, filler, notes, repeats, standing, warned }
 
 with test_tabs
@@ -169,7 +170,7 @@ fn outside_the_check(tab: BrowserTab) -> List<Text> {
 
 test "the rule changes neither Repeats so far, a word's sheet nor the favorites" {
   tab = open_short_words()
-  tab.store(:local, "favorites", `{"words":["ÅR","OS"]}`)
+  save_stars(tab, ["ÅR", "OS"])
   set_filler(tab, 4)
   with_filler = outside_the_check(tab)
   expect with_filler.has("Plan issue 2: 3 too soon in its draft")

@@ -59,19 +59,40 @@ pub const short = """
   1;Maja;Mini;ÄLG;;Älg;
   """
 
-pub fn open_with(text: Str) -> BrowserTab {
+// Stores an archive, which an open page takes as another tab's save. The record is spelled out, so
+// that it stays as earlier versions of the page wrote it. The first had only a name and a text.
+// Later ones had a `version` too, which is empty until the file is changed.
+pub fn save_archive(
+  tab: BrowserTab,
+  name: Text,
+  text: Text,
+  version: Text? = none,
+  is_heard: Bool = true,
+) {
+  var fields = `"name":` + json.encode(name) + `,"text":` + json.encode(text)
+  if version is some(it) {
+    fields += `,"put_away":[],"is_made_up":false,"version":` + json.encode(it) + `,"downloaded":""`
+  }
+
+  tab.store(:local, "archive", `{` + fields + `}`, is_heard: is_heard)
+}
+
+// Stores the stars of the editor's own archive.
+pub fn save_stars(tab: BrowserTab, words: List<Text>) {
+  tab.store(:local, "favorites", `{"words":` + json.encode(words) + `}`)
+}
+
+// Opens the page with this file already saved.
+pub fn open_with(text: Str, name: Str = "unnamed.csv") -> BrowserTab {
   tab = open_blank_tab()
-  save_archive(tab, text)
+  save_archive(tab, name, text)
   tab.visit("/")
   tab
 }
 
-// A page that's open takes this as a file that was opened in another tab.
-pub fn save_archive(tab: BrowserTab, text: Str) {
-  tab.store(:local, "archive", `{"name":"small.csv","text":` + json.encode(Text(text)) + "}")
-}
+pub fn open_small() -> BrowserTab { open_with(small_archive, name: "small.csv") }
 
-pub fn open_small() -> BrowserTab { open_with(small_archive) }
+pub fn open_short() -> BrowserTab { open_with(short, name: "short.csv") }
 
 pub fn open_ours() -> BrowserTab {
   tab = open_tab("/")

@@ -5,7 +5,7 @@ import test_tabs { BrowserTab, css, open_blank_tab }
 import ../archive { Kind }
 import ../sheet
 import ./editor { choose, download, mark_printed, paste, set_filler }
-import ./fixture { open_model, save_archive }
+import ./fixture { open_model, save_archive, save_stars }
 import ./model { Model, Row, last_issue }
 import ./screen { cover, filler, list_of, notes }
 
@@ -143,7 +143,7 @@ test "after any work, the page has the slow count's figures, and those of its ow
   seed = u64(each(0..runs + runs_with_filler))
   var slow = Model.drawn(seed), rng = random.new(seed), earlier = List<Model>()
   tab = open_model(slow)
-  tab.store(:local, "favorites", `{"words":["ÅR","OST"]}`)
+  save_stars(tab, ["ÅR", "OST"])
   tab.click("Coming issues")
   for _ in 0..steps_in_a_run {
     if seed >= runs and rng.below(3) == 0 {
@@ -176,7 +176,7 @@ test "after any work, the page has the slow count's figures, and those of its ow
   }
 
   other = open_blank_tab(browser: "another")
-  save_archive(other, download(tab))
+  save_archive(other, "download.csv", download(tab))
   for key in ["rules", "favorites"] { other.store(:local, key, tab.stored(:local, key) else "") }
   other.visit("/")
   issues = List.filled_by(3, ahead => first_coming(slow) + ahead)

@@ -1,7 +1,6 @@
-import json
 import test_tabs { BrowserTab, css, open_tab, role }
 import ./editor { open_file, press_bar }
-import ./fixture { open_with, small_archive }
+import ./fixture { open_with, save_archive, small_archive }
 
 with test_tabs
 
@@ -41,8 +40,8 @@ test "the made-up archive gets no notice, and nor does its download" {
   expect tab.count(role(:alert)) == 0
   tab.click("Archive")
   tab.click("Download the example")
-  opened = open_with(tab.downloads()[0].text())
-  expect opened.is_visible("small.csv · issues 101–148") and opened.count(role(:alert)) == 0
+  opened = open_with(tab.downloads()[0].text(), name: "archive.csv")
+  expect opened.is_visible("archive.csv · issues 101–148") and opened.count(role(:alert)) == 0
 }
 
 fn misheaded(last_issue: Int) -> Text {
@@ -54,8 +53,8 @@ fn misheaded(last_issue: Int) -> Text {
 }
 
 test "the ignored columns that have anything in them are named on both screens, and not guessed" {
-  tab = open_with(misheaded(2))
-  expect tab.is_visible("small.csv · issues 1–2") and tab.is_visible("Who is behind 0 repeats")
+  tab = open_with(misheaded(2), name: "ours.csv")
+  expect tab.is_visible("ours.csv · issues 1–2") and tab.is_visible("Who is behind 0 repeats")
   for screen in ["Coming issues", "Repeats so far"] {
     tab.click(screen)
     expect tab.texts(css("[role=alert] p")) == [
@@ -93,8 +92,7 @@ test "each notice stays away through a reload and in other tabs, until a file is
 
 test "putting a notice away doesn't undo another tab's file, or hide what's wrong with that" {
   tab = open_with(misheaded(20))
-  newer = `{"name":"newer.csv","text":` + json.encode(misheaded(30)) + "}"
-  tab.store(:local, "archive", newer, is_heard: false)
+  save_archive(tab, "newer.csv", misheaded(30), is_heard: false)
   tab.click("Put away the notice about columns")
   tab.reload()
   expect tab.is_visible("newer.csv · issues 1–30") and shown(tab) == ["jumps", "ignored_columns"]

@@ -1,8 +1,7 @@
 import csv
-import json
 import test_tabs { css, open_tab, role }
 import ./editor { download, paste, press_bar }
-import ./fixture { open_drafted, open_ours, open_with, ours, short }
+import ./fixture { open_drafted, open_ours, open_short, open_with, ours, save_archive }
 import ./screen { cover, notes, warned }
 
 with test_tabs
@@ -59,11 +58,11 @@ test "the made-up archive can be changed, and keeps its name and its stars" {
 }
 
 test "a change doesn't overwrite a saved file that can't be read" {
-  tab = open_with("x")
+  tab = open_with("x", name: "bad.csv")
   tab.click("Coming issues")
   paste(tab, 152, "Siv", "Mini", "OS")
   expect tab.has_text(css("dialog .alert"), "Forget that file first.")
-  expect (tab.stored(:local, "archive") else "").contains("small.csv")
+  expect (tab.stored(:local, "archive") else "").contains("bad.csv")
 }
 
 test "two tabs add to each other's work, even if one hasn't heard of the other's yet" {
@@ -72,8 +71,7 @@ test "two tabs add to each other's work, even if one hasn't heard of the other's
   paste(second, 3, "Siv", "Mini", "EK")
   expect cover(first, 3) == "5 answers drafted · 2 to change"
 
-  newer = `{"name":"ours.csv","text":` + json.encode("{ours}\n4;Bo;Mini;AL;;;ja;;") + "}"
-  first.store(:local, "archive", newer, is_heard: false)
+  save_archive(first, "ours.csv", "{ours}\n4;Bo;Mini;AL;;;ja;;", is_heard: false)
   paste(first, 4, "Siv", "Mini", "YR")
   expect first.has_text(css("dialog .alert"), "Another tab has just changed the archive.")
   first.click("Add to the draft")
@@ -98,7 +96,7 @@ test "a stray tab doesn't hide a paste's repeats" {
     ("EMÅN\t\t\nÄLG\t\t", ""),
     ("EMÅN\tFlod; liten\nÄLG\t\tÄlg", "Flod; liten"),
   )
-  tab = open_with(short)
+  tab = open_short()
   tab.click("Coming issues")
   paste(tab, 2, "Maja", "Mini", text)
   expect cover(tab, 2) == "2 answers drafted · 2 to change"
@@ -106,7 +104,7 @@ test "a stray tab doesn't hide a paste's repeats" {
 }
 
 test "a paste that mixes tabs and semicolons is refused" {
-  tab = open_with(short)
+  tab = open_short()
   tab.click("Coming issues")
   paste(tab, 2, "Maja", "Mini", "EMÅN\tLiten flod\nÄLG;;Älg")
   expect tab.texts(css("dialog .alert")) == [

@@ -1,16 +1,15 @@
 // A tab whose work isn't saved has another archive open than the one that's stored.
-import json
 import random
 import test_tabs { BrowserTab, css, open_tab, wait }
 import ./editor { download_changes, go_back, open_file, paste }
-import ./fixture { open_with, short, small_archive }
+import ./fixture { open_short, save_archive, short, small_archive }
 import ./screen { cover, is_made_up }
 
 with test_tabs
 
-// The first tab has huge.csv, which isn't saved. The second has saved ORRE in small.csv.
+// The first tab has huge.csv, which isn't saved. The second has saved ORRE in short.csv.
 fn open_apart() -> (BrowserTab, BrowserTab) {
-  (first, second) = (open_with(short), open_tab("/"))
+  (first, second) = (open_short(), open_tab("/"))
   first.set_storage_full(true)
   open_file(first, "huge.csv", small_archive)
   first.set_storage_full(false)
@@ -20,14 +19,14 @@ fn open_apart() -> (BrowserTab, BrowserTab) {
 }
 
 fn leave(tab: BrowserTab, opens_file: Bool) {
-  if opens_file { open_file(tab, "quotes.csv", short) } else { go_back(tab) }
+  if opens_file { open_file(tab, "next.csv", short) } else { go_back(tab) }
 }
 
 test "leaving an unsaved file asks before it drops another tab's changes" {
   (first, second) = open_apart()
   leave(first, each(false, true))
   expect first.texts(css(".question h2")) == ["Drop your changes?"]
-  expect first.has_text(css(".question"), "small.csv")
+  expect first.has_text(css(".question"), "short.csv")
   first.click("Cancel")
   expect first.is_visible("huge.csv · issues 1–12")
   second.reload()
@@ -39,7 +38,7 @@ test "it doesn't ask if the other tab has downloaded them" {
   (first, second) = open_apart()
   second.click("Download my changes")
   leave(first, each(false, true))
-  expect first.count(css("dialog")) == 0 and not second.has_text(css("hgroup"), "small.csv")
+  expect first.count(css("dialog")) == 0 and not second.has_text(css("hgroup"), "short.csv")
 }
 
 test "the question downloads the changes of both tabs, and drops them only if that's agreed" {
@@ -48,7 +47,7 @@ test "the question downloads the changes of both tabs, and drops them only if th
   paste(first, 13, "Siv", "Mini", "TRANA")
   leave(first, false)
   expect first.texts(css(".question p")) == [
-    "You haven't downloaded your changes to huge.csv, or to the saved copy of small.csv. "
+    "You haven't downloaded your changes to huge.csv, or to the saved copy of short.csv. "
       + "They'll be lost if you go back to the made-up archive.",
   ]
 
@@ -58,7 +57,7 @@ test "the question downloads the changes of both tabs, and drops them only if th
     first.click("Download first")
     expect first.downloads()
         .map(it => (it.name, it.text().contains("TRANA"), it.text().contains("2;Maja;Mini;ORRE")))
-      == [("huge.csv", true, false), ("small.csv", false, true)]
+      == [("huge.csv", true, false), ("short.csv", false, true)]
     first.click("Go on")
   }
 
@@ -66,7 +65,7 @@ test "the question downloads the changes of both tabs, and drops them only if th
 }
 
 test "a download of unsaved work also has the saved changes before it, so nothing is asked" {
-  tab = open_with(short)
+  tab = open_short()
   tab.click("Coming issues")
   paste(tab, 2, "Maja", "Mini", "ORRE")
   tab.set_storage_full(true)
@@ -77,7 +76,7 @@ test "a download of unsaved work also has the saved changes before it, so nothin
 }
 
 test "a tab keeps a paste that it couldn't save, and never saves it over another tab's" {
-  (first, second) = (open_with(short), open_tab("/"))
+  (first, second) = (open_short(), open_tab("/"))
   for tab in [first, second] { tab.click("Coming issues") }
   first.set_storage_full(true)
   paste(first, 2, "Maja", "Mini", "TRANA")
@@ -90,7 +89,7 @@ test "a tab keeps a paste that it couldn't save, and never saves it over another
 }
 
 test "a change that the tab hasn't heard of is asked about, even after the question is up" {
-  tab = open_with(short)
+  tab = open_short()
   is_asked_already = each(false, true)
   if is_asked_already {
     tab.click("Coming issues")
@@ -99,13 +98,7 @@ test "a change that the tab hasn't heard of is asked about, even after the quest
     tab.click("Download first")
   }
 
-  text = json.encode("{short}\n2;Maja;Mini;ORRE;;;yes")
-  tab.store(
-    :local,
-    "archive",
-    `{"name":"small.csv","version":"1","text":` + text + "}",
-    is_heard: false,
-  )
+  save_archive(tab, "short.csv", "{short}\n2;Maja;Mini;ORRE;;;yes", version: "1", is_heard: false)
   if is_asked_already { tab.click("Go on") } else { leave(tab, false) }
   expect tab.texts(css(".question h2")) == ["Drop your changes?"]
 }
@@ -128,7 +121,7 @@ fn answer_question(tab: BrowserTab, downloads: Bool) {
 test "whatever two tabs do, a saved paste is kept unless the editor agrees to drop it" {
   set_time_limit(3m)
   var rng = random.new(each(0..24))
-  tabs = [open_with(short), open_tab("/")]
+  tabs = [open_short(), open_tab("/")]
   for tab in tabs { tab.click("Coming issues") }
   var saved = List<Text>()
   for step in 0..8 {

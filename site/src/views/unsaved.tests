@@ -31,9 +31,7 @@ test "a file that isn't saved says which older one a reload brings back, until i
 
 test "with no older file that can be read, a reload brings back the made-up archive" {
   tab = open_tab("/")
-  if each(false, true) {
-    tab.store(:local, "archive", `{"name":"bad.csv","text":"x"}`)
-  }
+  if each(false, true) { save_archive(tab, "bad.csv", "x") }
 
   tab.set_storage_full(true)
   open_file(tab, "ours.csv", issues_to(13))
@@ -82,7 +80,7 @@ test "a file that a reload takes away has said so, and named what comes back, an
     tab.set_storage_full(rng.below(2) == 0)
     text = issues_to(20 + rng.below(3))
     match rng.below(6) {
-      0 => save_archive(tab, text)
+      0 => save_archive(tab, "elsewhere.csv", text)
       1 => if tab.is_visible(css(".jumps")) { tab.click(css(".jumps button")) }
       2 => if open_archive(tab) != "the made-up archive" { go_back(tab) }
       else => open_file(tab, if rng.below(3) == 0 { "theirs.csv" } else { "ours.csv" }, text)

@@ -1,11 +1,10 @@
 // Opens drawn archives in the page, and compares what it shows with the slow count in model.tests.
 // This covers the wiring between the proved rules and the views, which no claim reaches.
-import json
 import random
 import test_tabs { BrowserTab, css }
 import ../archive { Kind }
 import ./editor { choose, press_bar }
-import ./fixture { open_model }
+import ./fixture { open_model, save_stars }
 import ./model { Model, Row, last_issue, last_published }
 import ./screen { list_of }
 
@@ -144,7 +143,7 @@ test "a coming issue has the slow count's warnings and favorites, whatever the f
   slow = Model.drawn(seed)
   starred = slow.subjects(:answer).filter(word => word != "AR")
   tab = open_model(slow)
-  tab.store(:local, "favorites", `{"words":` + json.encode(starred) + "}")
+  save_stars(tab, starred)
   press_bar(tab, slow.rows[0].setter)
   press_bar(tab, slow.rows[0].puzzle)
   tab.type("Last issue", "3")

@@ -3,11 +3,11 @@
 
 A page test can't see a pixel's color, so this has Chromium take pictures of single pixels.
 """
-import itertools, json, sys
+import itertools, sys
 
 import chromium
 
-SHORT = {"name": "short.csv", "text": "issue,setter,puzzle,answer\n1,Siv,Mini,OS"}
+SHORT = "issue,setter,puzzle,answer\n1,Siv,Mini,OS"
 WINDOWS = [(390, 2400), (1280, 1600), (2560, 1440)]
 
 
@@ -18,7 +18,7 @@ def pixel(tab, x, y):
 
 def check(tab, address):
     tab.visit(address, "Krysslyktan")
-    tab.run(f"localStorage.setItem('archive', {json.dumps(json.dumps(SHORT))})")
+    tab.save_archive("short.csv", SHORT)
     tab.visit(address, "short.csv")
     papers, bad = set(), []
     for scheme, screen, (width, height) in itertools.product(["light", "dark"], [0, 1], WINDOWS):

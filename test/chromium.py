@@ -80,6 +80,11 @@ class Tab:
         """Returns how many milliseconds it took. It needs HELPERS."""
         return self.run(f"openFile({json.dumps(name)}, {json.dumps(text)})")
 
+    def save_archive(self, name, text):
+        """Stores a file, which the page opens at the next visit."""
+        record = json.dumps({"name": name, "text": text}, ensure_ascii=False)
+        self.run(f"localStorage.setItem('archive', {json.dumps(record)})")
+
     def forget(self, address):
         """Leaves the page, and erases all that it has stored."""
         self.visit("data:text/plain,Elsewhere", "Elsewhere")

@@ -4,9 +4,9 @@
 It prints how long each step takes beside opening the file, but no time fails it, since a busy
 machine can make any step slow.
 """
-import json, random, sys
+import json, sys
 
-import chromium
+import archives, chromium
 
 ISSUES, ROWS_PER_ISSUE = 50, 800
 WINDOWS = [(1280, 800), (390, 800)]
@@ -44,21 +44,8 @@ LISTS = [
 ]
 
 
-def archive():
-    rng = random.Random(1)
-    words = ["".join(rng.choices("AEGIKLNORSTÅÄÖ", k=rng.randint(2, 10))) for _ in range(15000)]
-    weights = [1 / (rank + 10) for rank in range(len(words))]
-    rows = ["issue;setter;puzzle;answer;clue;draft;Notes"]
-    for issue in range(1, ISSUES + 1):
-        for at, word in enumerate(rng.choices(words, weights, k=ROWS_PER_ISSUE)):
-            setter, puzzle = ["Maja", "Olle", "Siv", "Bo"][at // 200], ["Mini", "Maxi"][at // 100 % 2]
-            clue, draft = f"Om {word} {rng.randint(1, 9)}", "yes" * (issue == ISSUES)
-            rows.append(f"{issue};{setter};{puzzle};{word};{clue};{draft};{'p. 4' * (at == 0)}")
-    return "\n".join(rows)
-
-
 def check(tab, address):
-    bad = []
+    text, bad = archives.large(ISSUES, ROWS_PER_ISSUE, clues_per_word=9), []
     for width, height in WINDOWS:
         tab.call("Emulation.setDeviceMetricsOverride", width=width, height=height, deviceScaleFactor=1,
                  mobile=width < 640)
@@ -66,7 +53,7 @@ def check(tab, address):
         tab.visit(address, "Krysslyktan")
         tab.run(HELPERS)
         tab.run("press('Coming issues')")
-        print(f"{width} wide: opening took {tab.open_file('long.csv', archive())} ms")
+        print(f"{width} wide: opening took {tab.open_file('long.csv', text)} ms")
         for part, selector, labels in LISTS:
             tab.run(f"press('{part}')")
             for label in labels:

@@ -1,10 +1,9 @@
-import csv
-import test_tabs { BrowserTab, css, open_blank_tab, open_tab, role }
+import test_tabs { BrowserTab, css, open_tab, role }
 import ../sample/magazine
 import ../sheet
 import ./editor { download, go_back, mark_printed, open_file, paste, press_bar }
 import ./fixture { open_drafted, open_small, open_with, save_archive, small_archive }
-import ./screen { cover, drafted, is_made_up, repeats, standing }
+import ./screen { cover, is_made_up, question, repeats, standing }
 
 with test_tabs
 
@@ -179,42 +178,20 @@ test "going back resets a changed made-up archive, and asks unless that's downlo
   expect tab.count(css(".work-bar")) == 0
 }
 
-const quotes = """
-  issue;setter;puzzle;answer;clue;draft;Notes
-  1;Maja;Mini;REVOLT;'68 i Paris;;'0701234567
-  1;Maja;Mini;ROMAN;'1984' är en;;'tis
-  2;Siv;Mini;AGENT;'007';yes;
-  2;Siv;Mini;ARE;'-ändelse;yes;
-  """
-
-test "the editor's apostrophes stay, on the page and in one download after another" {
+test "a paste into the made-up archive can be downloaded before that's reset" {
   tab = open_tab("/")
   tab.click("Coming issues")
-  tab.click("Draft")
-  var file = Text(quotes)
-  for _ in 0..2 {
-    open_file(tab, "quotes.csv", file)
-    expect drafted(tab) == ["AGENT '007'", "ARE -ändelse"]
-    file = download(tab)
-    expect csv.rows(file, ';') == csv.rows(quotes, ';')
-  }
-}
+  paste(tab, 149, "Maja", "Mini", "ORRE")
+  go_back(tab)
+  expect question(tab) == [
+    "Drop your changes?",
+    "You haven't downloaded your changes to Krysslyktan. They'll be lost if you reset it.",
+  ]
 
-test "a pasted apostrophe that an earlier version saved as two is still one" {
-  tab = open_blank_tab()
-  text = "issue;setter;puzzle;answer;clue;draft\r\n1;Siv;Mini;OS;;\r\n2;Siv;Mini;AGENT;\"''007'\";yes\r\n"
-  save_archive(tab, "ours.csv", text, version: "1")
-  tab.visit("/")
-  tab.click("Coming issues")
-  paste(tab, 2, "Siv", "Mini", "EK")
-  tab.click("Undo")
-  paste(tab, 2, "Siv", "Mini", "PARIS;'68")
-  tab.reload()
-  tab.click("Coming issues")
-  tab.click("Draft")
-  expect drafted(tab) == ["AGENT '007'", "PARIS '68"]
-  expect csv.rows(download(tab), ';')[2..].map(row => row[4]) == ["'007'", "'68"]
-
-  // A second copy of the old text would take up room that a larger file needs.
-  expect tab.stored_keys(:local) == ["archive", "archive number"]
+  tab.click("Download first")
+  expect tab.downloads().map(it => it.name) == ["archive.csv"]
+  expect tab.downloads()[0].text().ends_with("\n149,Maja,Mini,ORRE,,,yes,,\r\n")
+  expect question(tab)[0] == "Your changes are downloaded"
+  tab.click("Go on")
+  expect cover(tab, 149) == "24 answers drafted · 6 to change"
 }

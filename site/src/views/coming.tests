@@ -1,7 +1,7 @@
-import test_tabs { BrowserTab, css }
-import ./editor { choose }
-import ./fixture { open_small, open_with, save_stars }
-import ./screen { drawn_size, notes }
+import test_tabs { BrowserTab, css, open_tab }
+import ./editor { choose, open_file }
+import ./fixture { little_river, open_small, open_with, save_stars }
+import ./screen { cover, drawn_size, notes }
 
 with test_tabs
 
@@ -152,4 +152,19 @@ test "a clue that isn't written yet is never recycled, and its setter isn't aske
     "- Mini: the clue “&” for SAMT. It's in this issue too, and has to rest for 12 issues.",
     "- Mini: the clue “Får?” for BAGGE. It's in issue 1, and has to rest for 12 issues.",
   ]
+}
+
+test "the README's file gives the headline, the count and the note that it shows" {
+  tab = open_tab("/")
+  open_file(tab, "ours.csv", little_river)
+  expect tab.texts(css(".headline > *"))[1..]
+    == ["EMÅN came back too soon twice", "It's the team's habit: 2 setters share its 2 repeats."]
+
+  tab.click("Coming issues")
+  expect cover(tab, 4) == "2 answers drafted · 1 to change" and notes(tab) == ["Maja"]
+  tab.click("Copy a note for Maja")
+  expect tab.copied() == """
+    Maja, could you change these in issue 4?
+    - Mini: the answer EMÅN. It's in issue 3, and has to rest for 2 issues.
+    """
 }

@@ -59,6 +59,16 @@ pub const short = """
   1;Maja;Mini;ÄLG;;Älg;
   """
 
+// This is the file that README.md shows.
+pub const little_river = """
+  issue,setter,puzzle,answer,clue,draft
+  1,Maja,Mini,EMÅN,Liten flod,
+  2,Olle,Mini,EMÅN,Å i Småland,
+  3,Siv,Mini,EMÅN,Liten flod,
+  4,Maja,Mini,EMÅN,Rinner österut,yes
+  4,Maja,Mini,EK,Träd,yes
+  """
+
 // Stores an archive, which an open page takes as another tab's save. The record is spelled out, so
 // that it stays as earlier versions of the page wrote it. The first had only a name and a text.
 // Later ones had a `version` too, which is empty until the file is changed.

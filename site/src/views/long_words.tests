@@ -2,7 +2,7 @@
 import test_tabs { BrowserTab, css, open_tab }
 import ./editor { open_sheet, paste }
 import ./fixture { open_with }
-import ./screen { cover, repeats }
+import ./screen { bars, cover, repeats }
 
 with test_tabs
 
@@ -66,4 +66,22 @@ test "the sheet says when no other long word has come back" {
   open_sheet(tab, "PEPPARKAKA")
   expect tab.texts(css(".rule"))
     == ["No other word of 8 letters or more has come back, so it only has to rest for 2 issues."]
+}
+
+test "a long form has its shorter word's length, on the sheet and in the chart" {
+  tab = open_with("""
+    issue,setter,puzzle,answer,form_of
+    15,Siv,Mini,BLÅBÄREN,BLÅBÄR
+    13,Siv,Mini,LINGON,
+    1,Siv,Mini,DRAGSPEL,
+    12,Siv,Mini,PEPPARKAKA,
+    21,Siv,Mini,BLÅBÄREN,
+    21,Siv,Mini,LINGON,
+    21,Siv,Mini,DRAGSPEL,
+    21,Siv,Mini,PEPPARKAKA,
+    """)
+  expect bars(tab, "Word length") == ["6 letters 0 0%", "8+ letters 1 25%"]
+  expect (rest_of(tab, "BLÅBÄR"), rest_of(tab, "DRAGSPEL")) == (some(4), some(5))
+  open_sheet(tab, "BLÅBÄR")
+  expect tab.texts(css(".peers small")) == ["Other words of 6 letters · 1 gap"]
 }

@@ -1,11 +1,9 @@
 import test_tabs { BrowserTab, css }
 import ./editor { press_bar }
 import ./fixture { open_small }
-import ./screen { drawn_size }
+import ./screen { bars, drawn_size }
 
 with test_tabs
-
-fn bars(tab: BrowserTab, chart: Str) -> List<Text> { tab.texts(css("[aria-label='{chart}'] .bar")) }
 
 fn counts(tab: BrowserTab) -> List<Text> {
   tab.texts(css(".timeline li")).map(line => Text(line.cut_text("×").0))

@@ -32,6 +32,19 @@ pub fn filler(tab: BrowserTab) -> Text? { tab.texts(css(".filler")).first() }
 
 pub fn drafted(tab: BrowserTab) -> List<Text> { tab.texts(css(".puzzle tbody tr")) }
 
+// Returns what the work bar says that Undo would take back.
+pub fn last_change(tab: BrowserTab) -> Text? {
+  Text(try (try tab.texts(css(".last")).first()).strip_prefix("Last change: "))
+}
+
+// Returns the heading and the sentence of the question about dropping changes.
+pub fn question(tab: BrowserTab) -> List<Text> { tab.texts(css(".question :is(h2, p)")) }
+
+// Returns each bar of a chart, as its label, its repeats and their share of its uses.
+pub fn bars(tab: BrowserTab, chart: Str) -> List<Text> {
+  tab.texts(css("[aria-label='{chart}'] .bar"))
+}
+
 // Returns the selector of one of the three lists.
 pub table list_of(kind: Kind) -> Str {
   :answer  => "[aria-label='Tired answers']"

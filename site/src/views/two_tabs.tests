@@ -2,8 +2,8 @@
 import random
 import test_tabs { BrowserTab, css, open_tab, wait }
 import ./editor { download_changes, go_back, open_file, paste }
-import ./fixture { open_short, save_archive, short, small_archive }
-import ./screen { cover, is_made_up }
+import ./fixture { little_river, open_short, save_archive, short, small_archive }
+import ./screen { cover, is_made_up, question }
 
 with test_tabs
 
@@ -145,4 +145,23 @@ test "whatever two tabs do, a saved paste is kept unless the editor agrees to dr
     tab.set_storage_full(false)
     expect saved.filter(answer => not is_kept(answer, tabs)) == []
   }
+}
+
+test "another tab's changes to the made-up archive are asked about, and downloaded alone" {
+  (first, second) = (open_tab("/"), open_tab("/"))
+  first.set_storage_full(true)
+  open_file(first, "huge.csv", small_archive)
+  first.set_storage_full(false)
+  second.click("Coming issues")
+  paste(second, 149, "Maja", "Mini", "XYZ")
+
+  open_file(first, "ours.csv", little_river)
+  expect question(first)[1]
+    == "You haven't downloaded your changes to the saved copy of Krysslyktan. "
+      + "They'll be lost if you open ours.csv."
+  first.click("Download first")
+  expect first.downloads().map(it => (it.name, it.text().contains("XYZ")))
+    == [("archive.csv", true)]
+  first.click("Go on")
+  expect [first, second].all(tab => tab.is_visible("ours.csv · issues 1–3"))
 }

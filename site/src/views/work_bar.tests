@@ -1,7 +1,7 @@
 import test_tabs { BrowserTab, css, open_tab }
 import ./editor { download, mark_printed, open_file, paste, rewrite }
-import ./fixture { open_drafted, ours }
-import ./screen { cover }
+import ./fixture { little_river, open_drafted, open_with, ours }
+import ./screen { cover, last_change }
 
 with test_tabs
 
@@ -17,7 +17,7 @@ test "Undo takes back the changes one by one, and a paste is one" {
   tab.click("Draft")
   tab.click("Remove Maja's OS")
   tab.click("Warnings")
-  expect tab.texts(css(".last")) == ["Last change: removed OS from issue 3"]
+  expect last_change(tab) == "removed OS from issue 3"
   undo(tab, 3)
   expect (tab.texts(css("main")), download(tab)) == (screen, file)
 
@@ -40,7 +40,7 @@ test "printing can be undone, and what stood then stands again" {
 test "saving an entry as it was is no change" {
   tab = open_drafted()
   rewrite(tab, "Maja's OS", "Clue", " Liten flod ")
-  expect tab.texts(css(".last")) == ["Last change: pasted a puzzle into issue 3"]
+  expect last_change(tab) == "pasted a puzzle into issue 3"
 }
 
 test "Undo ends at a reload, and when a file is opened, even the same one" {
@@ -94,4 +94,24 @@ test "there are changes to download just while the archive isn't the one last op
   undo(tab, 1)
   tab.reload()
   expect tab.is_visible(said)
+}
+
+test "the bar names each kind of change, and after Undo the one before" {
+  tab = open_with(little_river)
+  tab.click("Coming issues")
+  tab.click("Let stand: the answer of Maja's EMÅN")
+  expect last_change(tab) == "let the answer of EMÅN stand"
+  tab.click("Take back: the answer of Maja's EMÅN")
+  expect last_change(tab) == "stopped letting the answer of EMÅN stand"
+  rewrite(tab, "Maja's EMÅN", "Answer", "LAGAN")
+  expect last_change(tab) == "changed EMÅN in issue 4"
+
+  paste(tab, 4, "Bo", "Mini", "OS")
+  tab.click("Draft")
+  tab.click("Remove all of Bo's Mini")
+  expect last_change(tab) == "removed Bo's Mini from issue 4"
+  mark_printed(tab, 4)
+  expect last_change(tab) == "marked issue 4 printed"
+  undo(tab, 1)
+  expect last_change(tab) == "removed Bo's Mini from issue 4"
 }

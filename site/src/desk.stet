@@ -9,6 +9,8 @@ import ./axis { Axis }
 import ./drafting { Change, Refused }
 import ./filter { length_band }
 import ./history { History }
+import ./old_files
+import ./own_file { Notice, OwnFile }
 import ./patch { Patch }
 import ./plan { Warning }
 import ./rest { HouseRules }
@@ -17,34 +19,6 @@ import ./sheet { Contents }
 import ./spare
 import ./spelling
 import ./stars
-
-// The notices that can be put away.
-pub type Notice = jumps | ignored_columns
-pub Notice is Json
-
-// The editor's own file is kept as its text, so that a later version of the page reads it afresh.
-// What's put away is saved with it, so that it can never hide a notice about another file.
-// The made-up archive is kept here too, once it has been changed. Each change gives the text a new
-// `version`, which is empty for a file as it was opened. `downloaded` is the version that the
-// editor has.
-data OwnFile {
-  name: Text = "",
-  text: Text = "",
-  put_away: List<Notice> = [],
-  is_made_up: Bool = false,
-  version: Text = "",
-  downloaded: Text = "",
-  keeps_apostrophes: Bool = false,
-}
-
-OwnFile is Json
-
-// A change that was saved without `keeps_apostrophes` has ''007' for the cell '007'.
-fn OwnFile.text_to_read(self) -> Text {
-  if @keeps_apostrophes or @version.is_empty() { @text } else { sheet.with_own_apostrophes(@text) }
-}
-
-fn OwnFile.has_changes_to_download(self) -> Bool { @version != @downloaded }
 
 data Favorites { words: List<Text> = [] }
 Favorites is Json
@@ -78,7 +52,7 @@ pub live last_change: Text? = @last_step?.summary
 
 // The text has a value of its own, so that putting a notice away doesn't read the file again.
 live own_text = @own_file.value.text
-live text_to_read = @own_file.value.text_to_read()
+live text_to_read = old_files.text_of(@own_file.value)
 
 live saved: Saved = if @latest is some(it) and it.text == @own_text {
   it.saved
@@ -289,7 +263,7 @@ pub fn download_at_stake() {
   if @has_changes_to_download or not @has_other_changes { download() }
   if not @has_other_changes { return }
   other = copy @stored_file.value
-  text = match read_saved(other.text_to_read()) {
+  text = match read_saved(old_files.text_of(other)) {
     :nothing => made_up_contents().grid.download()
     :readable(it) => it.grid.download()
     :unreadable(_) => other.text
@@ -317,6 +291,8 @@ fn report_failed_save() {
   }
 }
 
+// An old text's apostrophes change none of its issues, so this spares the time that
+// `old_files.text_of` takes to rewrite it.
 fn describe(file: OwnFile) -> Text {
   if file.is_made_up { return "the made-up archive" }
   :readable(it) = read_saved(file.text) else return "the made-up archive"

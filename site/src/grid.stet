@@ -55,28 +55,17 @@ spec fn in_place_of(at: Int, rows: [Row], replaced: Map<Int, List<Row>>) -> [Row
 pub data Grid { separator: csv.Separator, columns: Columns, rows: List<Row> = [] }
 
 pub fn Grid.write(self) -> Text {
-  var out = csv.Writer.for_people(@separator), text = ""
-  @write_row(@columns.headings, edit out, edit text)
+  var text = formulas.write_row(@columns.headings, @separator)
   for row in @rows {
     missing = @columns.headings.size - row.size
     if missing == 0 {
-      @write_row(row, edit out, edit text)
+      text += formulas.write_row(row, @separator)
     } else {
-      @write_row(row + List.filled(missing, Text("")), edit out, edit text)
+      text += formulas.write_row(row + List.filled(missing, Text("")), @separator)
     }
   }
 
-  text + out.take_text()
-}
-
-// The file so far is `text`, and then what's in `out`.
-fn Grid.write_row(self, row: Row, edit out: csv.Writer, edit text: Text) {
-  if not row.any(it => formulas.has_odd_start(it)) { return out.write_row(row) }
-
-  // Each cell is quoted, as the library would have it, so that none can start a formula in the
-  // next.
-  cells = row.map(it => "\"{formulas.guarded(it).replace("\"", "\"\"")}\"")
-  text += "{out.take_text()}{cells.join("{Char(@separator)}")}\r\n"
+  text
 }
 
 // Without the mark at its start, Excel takes the file for another encoding and garbles å, ä and ö.

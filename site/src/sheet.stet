@@ -3,16 +3,16 @@
 import csv
 import unicode
 import ./archive { Archive, Entry, Issue }
+import ./first_row { required }
 import ./formulas { unguarded }
 import ./grid { Columns, Grid, Row }
 import ./lexicon { Lexicon }
+import ./old_files
 import ./spelling { signs, spell, spell_phrase }
 import ./standing { Stands }
 
-const required: List<Text> = ["issue", "setter", "puzzle", "answer"]
 const optional: List<Text> = ["clue", "picture", "draft", "form_of", "meaning"]
 pub const known_headings: List<Text> = required + optional + [standing.column]
-const separators: List<csv.Separator> = [',', ';', '\t', '|']
 
 // What's wrong with a file, as a sentence for the person who chose it.
 pub data Unreadable { reason: Text }
@@ -95,8 +95,8 @@ fn is_filled(row: [Text], at: Int) -> Bool {
 }
 
 fn read_rows(text: Str) -> Reading {
-  separator = separator_of(text)
-  var rows = reader(text, separator)
+  separator = first_row.separator_of(text)
+  var rows = first_row.reader(text, separator)
   if required.first_where(name => not rows.names.has(name)) is some(missing) {
     fail Unreadable { reason: "The first row has to name a column “{missing}”." }
   }
@@ -120,34 +120,8 @@ fn Reading.add_row(edit self, take row: Row, number: Int) {
   @grid.rows.push(row)
 }
 
-fn reader(text: Str, separator: csv.Separator) -> csv.Reader {
-  var rows = csv.named_reader(text, separator)
-  rows.rename_columns(name => unicode.name_key(name))
-  rows
-}
-
-// The first row decides if it can, since a guess from the others is misled by what's in the clues.
-fn separator_of(text: Str) -> csv.Separator {
-  for separator in separators {
-    rows = reader(text, separator) catch _ { continue }
-    if required.all(name => rows.names.has(name)) { return separator }
-  }
-
-  csv.guess_separator(text)
-}
-
 fn Reading.cell(self, row: Row, column: Str) -> Text {
-  text = @grid.columns.get(row, column)
-
-  // An earlier version's download has a ' before a tab or a line break, which isn't part of the
-  // text.
-  unicode.trim(if text.bytes is ['\'', '\t' | '\r' | '\n', ..] { text[1..] } else { text })
-}
-
-// A spreadsheet may have a ' before a number, to keep it as text. That stays in the cell.
-fn Reading.number(self, row: Row, column: Str) -> Int? {
-  text = @cell(row, column)
-  unicode.trim(text.strip_prefix("'") else text).to_int()
+  unicode.trim(old_files.without_old_mark(@grid.columns.get(row, column)))
 }
 
 fn Reading.add(edit self, row: Row) {
@@ -161,7 +135,7 @@ fn Reading.add(edit self, row: Row) {
     }
   }
 
-  issue = Issue.of(@number(row, "issue") else 0)
+  issue = Issue.of(formulas.read_number(@cell(row, "issue")) else 0)
     else fail Unreadable { reason: "its issue has to be a running number, such as 148." }
   is_draft = read_draft(unicode.name_key(@cell(row, "draft")))
     else fail Unreadable { reason: "its draft has to be yes, no or blank." }
@@ -269,14 +243,4 @@ pub fn write(source: Archive) -> Text {
   }
 
   out.take_text()
-}
-
-// Rewrites a text that has all of the CSV library's marks, so that it has only a download's.
-pub fn with_own_apostrophes(text: Str) -> Text {
-  if not text.has('\'') { return text }
-  separator = separator_of(text)
-  marked = csv.rows(text, separator) catch _ { return text }
-  rows: List<Row> = marked.map(row => row.map(it => csv.unescape_formula(it)))
-  columns = Columns { headings: rows[0], names: [] }
-  Grid { separator, columns, rows: rows[1..] }.write()
 }

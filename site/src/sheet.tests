@@ -1,3 +1,4 @@
+import ./first_row { separators }
 import ./helpers
 import ./sample/magazine
 

@@ -1,7 +1,8 @@
 // What the editor has to know about their file before trusting its figures.
 import unicode
 import ../archive { Jump, longest_step }
-import ../desk { Notice }
+import ../desk
+import ../own_file { Notice }
 import ../sheet { Column }
 import ../wording
 

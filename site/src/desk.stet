@@ -15,6 +15,7 @@ import ./patch { Patch }
 import ./plan { Warning }
 import ./rest { HouseRules }
 import ./sample/magazine
+import ./sample/spreadsheet
 import ./sheet { Contents }
 import ./spare
 import ./spelling
@@ -65,7 +66,7 @@ pub live is_worked_on = @latest is some(it) and it.text == @own_text
 
 pub live is_made_up = @saved is not :readable(_) or @own_file.value.is_made_up
 pub live name: Text = if @is_made_up { magazine.name } else { @own_file.value.name }
-live contents = if @saved is :readable(own) { own } else { made_up_contents() }
+live contents = if @saved is :readable(own) { own } else { spreadsheet.contents() }
 pub live archive = @contents.archive
 pub live stands = @contents.stands
 
@@ -264,7 +265,7 @@ pub fn download_at_stake() {
   if not @has_other_changes { return }
   other = copy @stored_file.value
   text = match read_saved(old_files.text_of(other)) {
-    :nothing => made_up_contents().grid.download()
+    :nothing => spreadsheet.contents().grid.download()
     :readable(it) => it.grid.download()
     :unreadable(_) => other.text
   }
@@ -302,8 +303,4 @@ fn describe(file: OwnFile) -> Text {
 fn read_saved(text: Str) -> Saved {
   if text.is_empty() { return :nothing }
   :readable(sheet.read_contents(text) catch refusal { return :unreadable(refusal.reason) })
-}
-
-fn made_up_contents() -> Contents {
-  sheet.read_contents(sheet.write(magazine.archive())) catch _ { panic("it's a valid archive") }
 }

@@ -5,7 +5,7 @@ import ./archive { Archive, Entry, Kind }
 import ./grid { Columns, Grid, Row }
 import ./paste { Texts }
 import ./sheet { Contents }
-import ./spelling { spell }
+import ./spelling { puzzle_key, setter_key, spell }
 import ./standing { Stand }
 
 pub type Change =
@@ -192,8 +192,8 @@ fn pasted_rows(
 ) -> List<Row> fails Refused {
   if issue <= file.archive.last_published { fail Refused { reason: "Issue {issue} is printed." } }
   entries = file.archive.entries
-  setter_name = known_name("setter", setter, entries.map(it => it.setter), sheet.setter_key)
-  puzzle_name = known_name("puzzle type", puzzle, entries.map(it => it.puzzle), sheet.puzzle_key)
+  setter_name = known_name("setter", setter, entries.map(it => it.setter), setter_key)
+  puzzle_name = known_name("puzzle type", puzzle, entries.map(it => it.puzzle), puzzle_key)
   lines = paste.read_lines(text) catch problem { fail Refused { reason: explain(problem) } }
   if lines.is_empty() { fail Refused { reason: "There are no lines to add." } }
 

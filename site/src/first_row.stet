@@ -3,6 +3,7 @@ import csv
 import unicode
 
 pub const required: List<Text> = ["issue", "setter", "puzzle", "answer"]
+pub const optional: List<Text> = ["clue", "picture", "draft", "form_of", "meaning"]
 pub const separators: List<csv.Separator> = [',', ';', '\t', '|']
 
 // Returns a reader of the other rows, whose columns are named as they're looked up.

@@ -1,17 +1,16 @@
-// Reads and writes an archive as a spreadsheet's CSV, with a row for each entry. A row that has no
+// Reads an archive from a spreadsheet's CSV, with a row for each entry. A row that has no
 // issue, setter or puzzle only adds to the word list.
 import csv
 import unicode
 import ./archive { Archive, Entry, Issue }
-import ./first_row { required }
+import ./first_row { optional, required }
 import ./formulas { unguarded }
 import ./grid { Columns, Grid, Row }
 import ./lexicon { Lexicon }
 import ./old_files
-import ./spelling { signs, spell, spell_phrase }
+import ./spelling { puzzle_key, setter_key, spell, spell_phrase }
 import ./standing { Stands }
 
-const optional: List<Text> = ["clue", "picture", "draft", "form_of", "meaning"]
 pub const known_headings: List<Text> = required + optional + [standing.column]
 
 // What's wrong with a file, as a sentence for the person who chose it.
@@ -158,14 +157,6 @@ fn Reading.add(edit self, row: Row) {
   })
 }
 
-// A type's signs count, since "Kryss *" and "Kryss **" may be two levels.
-pub fn puzzle_key(name: Str) -> Text { spell(name) + signs(name) }
-
-pub fn setter_key(name: Str) -> Text {
-  letters = spell(name)
-  if letters.is_empty() { signs(name) } else { letters }
-}
-
 // Whether a row says something about a word, and nothing that only a use has.
 fn Reading.only_lists_a_word(self, row: Row) -> Bool {
   is_listing(@cell(row, "form_of"), @cell(row, "meaning"))
@@ -211,36 +202,4 @@ fn explain(problem: archive.Problem) -> Text {
     :early_draft(draft, published) => "Issue {draft} has a draft, but issue {published} is published. Drafts have to come after that."
     :too_long => "It spans more than {archive.max_issues} issues. Number them 1, 2, 3 and so on, and not by date."
   }
-}
-
-// Makes a file for an archive that has none, as the made-up one hasn't.
-pub fn write(source: Archive) -> Text {
-  var out = csv.Writer.for_people(',')
-  out.write_row(required + optional)
-  for it in source.entries {
-    draft = if it.is_draft { "yes" } else { "" }
-    out.write_row([
-      "{it.issue}",
-      it.setter,
-      it.puzzle,
-      it.answer,
-      it.clue,
-      it.picture,
-      draft,
-      "",
-      "",
-    ])
-  }
-
-  for form, word in source.lexicon.words {
-    out.write_row(["", "", "", form, "", "", "", word, source.lexicon.meaning_of(form)])
-  }
-
-  for word, meaning in source.lexicon.meanings {
-    if not source.lexicon.words.has(word) {
-      out.write_row(["", "", "", word, "", "", "", "", meaning])
-    }
-  }
-
-  out.take_text()
 }

@@ -1,6 +1,6 @@
 import ./first_row { separators }
 import ./helpers
-import ./sample/magazine
+import ./sample/spreadsheet
 
 const header = "issue,setter,puzzle,answer,draft,form_of\n"
 
@@ -12,16 +12,6 @@ fn refusal(text: Str) -> Text {
 fn download(text: Str) -> Text { read_contents(text).grid.download() }
 
 fn ignored_columns(text: Str) -> List<Column> { read_contents(text).ignored_columns() }
-
-test "the made-up archive reads back as it was written" {
-  made = magazine.archive()
-  expect parse(write(made)) == made
-}
-
-test "the meaning of a word that has no listed forms is written too" {
-  opened = parse("issue,setter,puzzle,answer,meaning\n1,Siv,Mini,Emån,a small river")
-  expect parse(write(opened)).lexicon.meaning_of("EMÅN") == "a small river"
-}
 
 test "a form's meaning goes to its word, even if the form is only listed in a later row" {
   rows: List<Text> = ["1,Siv,Mini,Året,,year", "2,Siv,Mini,Året,År,"]
@@ -151,7 +141,7 @@ test "whichever cells of a row are blank, it's refused or all the rest is kept" 
     return
   }
 
-  written = write(parse(text))
+  written = spreadsheet.grid_of(parse(text)).write()
   expect row.filter(cell => not written.contains(cell)) == []
 }
 

@@ -83,6 +83,15 @@ pub fn signs(text: Str) -> Text {
   }))
 }
 
+// A type's signs count, since "Kryss *" and "Kryss **" may be two levels.
+pub fn puzzle_key(name: Str) -> Text { spell(name) + signs(name) }
+
+// A setter's name is compared by its signs only if it has nothing else.
+pub fn setter_key(name: Str) -> Text {
+  letters = spell(name)
+  if letters.is_empty() { signs(name) } else { letters }
+}
+
 fn squares(typed: [Char]) -> List<Char> {
   claim result == spelled(typed)
 

@@ -2,8 +2,8 @@ import site
 import widgets/tabs
 import widgets/toasts
 import widgets/tooltips
-import ./desk
 import ./navigation { Screen }
+import ./spare
 import ./views/coming { Coming }
 import ./views/details { Details }
 import ./views/masthead { Masthead }
@@ -13,7 +13,8 @@ import ./views/work_bar { WorkBar }
 const config = site.Config { base: "./" }
 
 view Page() {
-  if not desk.is_loading { <Screens/> }
+  <spare.Copies/>
+  if not spare.is_loading { <Screens/> }
 }
 
 view Screens() {

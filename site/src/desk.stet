@@ -17,7 +17,7 @@ import ./rest { HouseRules }
 import ./sample/magazine
 import ./sample/spreadsheet
 import ./sheet { Contents }
-import ./spare
+import ./slots
 import ./spelling
 import ./stars
 
@@ -29,8 +29,8 @@ type Saved = nothing | readable(Contents) | unreadable(reason: Text)
 
 // A slot keeps a value that it couldn't save. `stored_file` is never set, so it has just what's on
 // the device, whichever tab put it there.
-live own_file = storage.slot("archive", OwnFile {}, shows_notice: false)
-live stored_file = storage.slot("archive", OwnFile {})
+live own_file = storage.slot(slots.archive, OwnFile {}, shows_notice: false)
+live stored_file = storage.slot(slots.archive, OwnFile {})
 
 data Work { text: Text, saved: Saved }
 
@@ -125,7 +125,7 @@ pub live setters = spelling.sorted_names(@archive.entries.map(entry => entry.set
 pub live puzzles = spelling.sorted_names(@archive.entries.map(entry => entry.puzzle))
 pub live lengths = Set.of(@answers.map(word => length_band(word.uses[0]))).keys().sorted()
 
-live saved_rules = storage.slot("rules", HouseRules {})
+live saved_rules = storage.slot(slots.rules, HouseRules {})
 pub live rules = @saved_rules.value
 
 pub live answers = history.measure(@archive, :answer, @rules)
@@ -133,26 +133,10 @@ pub live clues = history.measure(@archive, :clue, @rules)
 pub live pictures = history.measure(@archive, :picture, @rules)
 
 // The made-up editor's favorites don't follow anyone into their own archive.
-live made_up_stars = storage.slot("made-up favorites", Favorites { words: magazine.favorites })
-live own_stars = storage.slot("favorites", Favorites {})
+live made_up_stars = storage.slot(slots.made_up_stars, Favorites { words: magazine.favorites })
+live own_stars = storage.slot(slots.own_stars, Favorites {})
 live saved_stars = if @is_made_up { @made_up_stars.value } else { @own_stars.value }
 pub live favorites = stars.favorites(@saved_stars.words, @archive.lexicon)
-
-live spare_file = spare.keep("archive")
-live spare_rules = spare.keep("rules")
-live spare_made_up_stars = spare.keep("made-up favorites")
-live spare_own_stars = spare.keep("favorites")
-
-// Until this is false, what a crash took may not be back, and a change would be made without it.
-pub live is_loading = @spare_file.is_loading
-  or @spare_rules.is_loading
-  or @spare_made_up_stars.is_loading
-  or @spare_own_stars.is_loading
-
-pub live is_lost_in_a_crash = @spare_file.has_failed
-  or @spare_rules.has_failed
-  or @spare_made_up_stars.has_failed
-  or @spare_own_stars.has_failed
 
 pub fn histories(kind: Kind) -> List<History> {
   match kind {

@@ -1,46 +1,56 @@
-// Keeps a spare copy of a slot's text, and puts it back after a crash. A browser may hold a slot's
-// saves in memory for minutes, but has a stored file on disk at once.
+// Keeps a spare copy of each slot's text, and puts it back after a crash. A browser may hold a
+// slot's saves in memory for minutes, but has a stored file on disk at once.
 //
 // A slot in the area :unsent has such a copy too, but doesn't say when that couldn't be written,
 // and doesn't see what was saved in :local.
 import browser
 import page
 import storage
+import ./slots
 
 // This leaves time to say so, within the five seconds that a crash may take.
 const longest_wait = 4s
 
-// `key` is that of a slot in :local. Nothing may change the slot while `is_loading`.
-pub helper keep(key: Str) {
-  pub var is_loading = true
+// The keys of the slots that are still being put back, and of those whose copy has failed.
+var loading = Set.of(slots.all)
+var without_copy = Set<Text>()
 
-  // Whether a crash could lose the slot's text.
-  pub var has_failed = false
+// Until this is false, what a crash took may not be back, so nothing may change a slot.
+pub live is_loading = not @loading.is_empty()
 
-  // This slot never saves, so it hears every save, from this tab or another.
-  live _heard = storage.slot(key, Text(""), from_text: as_found, on.outside_change: write_copy())
+// Whether a crash could lose what some slot has saved.
+pub live is_copy_missing = not @without_copy.is_empty()
+
+// This draws nothing. It keeps the copies for as long as it's on the page.
+pub view Copies() {
+  for slot in slots.all { <Copy slot={slot}/> }
+}
+
+view Copy(slot: Text) {
+  // This never saves, so it hears every save, from this tab or another.
+  live _heard = storage.slot(slot, Text(""), from_text: as_found, on.outside_change: write_copy())
 
   task load {
-    found = await put_back(key)
-    @is_loading = false
+    found = await put_back(slot)
+    _ = @loading.swap_remove(slot)
     match found {
       :current => {}
       :behind => write_copy()
-      :unread => @has_failed = true
+      :unread => @without_copy.add(slot)
     }
   }
 
   action write_copy() {
     restart if running
 
-    @has_failed = not await write(key)
+    if await write(slot) { _ = @without_copy.swap_remove(slot) } else { @without_copy.add(slot) }
   }
 
   task report_delay {
     run while write_copy.running
 
     await sleep(longest_wait)
-    @has_failed = true
+    @without_copy.add(slot)
   }
 }
 

@@ -2,6 +2,7 @@
 // time, but with its latest files. test/crash.py kills a real one.
 import random
 import test_tabs { BrowserTab, css, open_blank_tab, open_tab, wait }
+import ../slots
 import ./editor { download_changes, go_back, open_file, paste, press_star, set_filler }
 import ./fixture { open_ours, ours, save_archive }
 import ./screen { cover, is_made_up }
@@ -64,6 +65,20 @@ test "whatever was done, the page is the same after a crash five seconds later" 
     before = shown(tab)
     crash(tab, on_disk)
     expect shown(tab) == before
+  }
+}
+
+test "everything that the page stores has a spare copy" {
+  tab = open_tab("/")
+  press_star(tab, "älg")
+  set_filler(tab, 2)
+  open_file(tab, "ours.csv", ours)
+  press_star(tab, "älg")
+  wait(5s)
+  keys = tab.stored_keys(:local).filter(key => not key.ends_with(" number"))
+  expect Set.of(keys) == Set.of(slots.all)
+  for key in keys {
+    expect tab.stored_file(key)?.text() == tab.stored(:local, key)
   }
 }
 

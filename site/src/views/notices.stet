@@ -4,6 +4,7 @@ import ../archive { Jump, longest_step }
 import ../desk
 import ../own_file { Notice }
 import ../sheet { Column }
+import ../spare
 import ../wording
 
 pub view Notices() {
@@ -17,7 +18,7 @@ pub view Notices() {
     if desk.unsaved_file_problem is some(message) {
       <div class="unsaved alert danger" role="alert"><p>{message}</p></div>
     }
-    if desk.is_lost_in_a_crash {
+    if spare.is_copy_missing {
       <div class="no-spare alert danger" role="alert">
         <p>
           "Your work isn't saved safely on this device, and a crash could lose it. Download the archive to keep it."

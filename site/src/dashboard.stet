@@ -1,6 +1,7 @@
 // What the dashboard is showing: which kind of repeat, and through which filter.
 import widgets/range_slider { Range }
 import ./archive { Kind }
+import ./current
 import ./desk
 import ./filter { Filter, Span, toggle }
 import ./tally
@@ -52,7 +53,7 @@ pub fn clear_filter() {
 task follow_archive {
   restart on desk.archive
 
-  if desk.is_worked_on {
+  if current.is_worked_on {
     // A choice that has lost its last entry has no bar left to take it back with.
     @setters.retain(it => desk.setters.has(it))
     @puzzles.retain(it => desk.puzzles.has(it))

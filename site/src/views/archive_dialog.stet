@@ -3,8 +3,12 @@ import icons { Icon }
 import uploads
 import widgets/dialog
 import widgets/toasts
+import ../current
 import ../desk
+import ../downloads
+import ../safety
 import ../sheet { Unreadable }
+import ../work
 
 const columns: List<(Text, Text)> = [
   ("issue", "The running number, such as 148"),
@@ -18,6 +22,12 @@ const columns: List<(Text, Text)> = [
 
 // The archive that's to take the open one's place.
 type Next = file(name: Text, text: Text) | made_up
+
+// Names the archives whose changes would be lost by opening a file or going back.
+live at_stake: List<Text> = [
+  if current.has_changes_to_download { some(current.name) } else { none },
+  if safety.has_other_changes { some("the saved copy of {safety.stored.name}") } else { none },
+].filter_map(it => it)
 
 pub view ArchiveDialog(on.close) {
   var problem: Text? = none
@@ -39,8 +49,8 @@ pub view ArchiveDialog(on.close) {
   // `agreed` has the archives whose changes may be dropped. A file that can't be opened drops
   // nothing, so it's refused without the question.
   fn leave_for(next: Next, take agreed: List<Text> = []) {
-    desk.catch_up()
-    if desk.at_stake.all(it => agreed.has(it)) {
+    safety.catch_up()
+    if @at_stake.all(it => agreed.has(it)) {
       await switch_to(next)
       return
     }
@@ -55,9 +65,9 @@ pub view ArchiveDialog(on.close) {
   fn switch_to(next: Next) {
     @asked_about = none
     match next {
-      :made_up => desk.close_file()
+      :made_up => work.close_file()
       :file(name, text) => {
-        desk.open_file(name, text) catch refusal { return refuse(name, refusal) }
+        work.open_file(name, text) catch refusal { return refuse(name, refusal) }
         toasts.show(
           "Opened {name}, with {desk.archive.entries.size.with_noun("answer", "answers")}."
         )
@@ -90,11 +100,11 @@ pub view ArchiveDialog(on.close) {
     </uploads.DropZone>
     if @problem is some(message) { <p class="alert danger" role="alert">{message}</p> }
     <footer>
-      <button class="ghost" on.click={desk.download()}>
+      <button class="ghost" on.click={downloads.download_open_file()}>
         <Icon name={icons.download}/>
-        if desk.is_example { "Download the example" } else { "Download" }
+        if current.is_example { "Download the example" } else { "Download" }
       </button>
-      if not desk.is_example {
+      if not current.is_example {
         <button class="ghost" on.click={await leave_for(:made_up)}>
           "Back to the made-up archive"
         </button>
@@ -105,7 +115,7 @@ pub view ArchiveDialog(on.close) {
   if @asked_about is some(next) {
     <Question
       next={next}
-      on.accept={await leave_for(next, agreed: desk.at_stake)}
+      on.accept={await leave_for(next, agreed: @at_stake)}
       on.cancel={@asked_about = none}
     />
   }
@@ -114,10 +124,10 @@ pub view ArchiveDialog(on.close) {
 // It stays open after a download, so that nothing is dropped before the editor has seen the file
 // arrive.
 view Question(next: Next, on.accept, on.cancel) {
-  live drops_changes = not desk.at_stake.is_empty()
+  live drops_changes = not @at_stake.is_empty()
   live step: Text = if next is :file(name, _) {
     "open {name}"
-  } else if desk.is_made_up {
+  } else if current.is_made_up {
     "reset it"
   } else {
     "go back to the made-up archive"
@@ -127,7 +137,7 @@ view Question(next: Next, on.accept, on.cancel) {
     if @drops_changes {
       <h2>"Drop your changes?"</h2>
       <p>
-        "You haven't downloaded your changes to {desk.at_stake.join(", or to ")}. They'll be lost if you {@step}."
+        "You haven't downloaded your changes to {@at_stake.join(", or to ")}. They'll be lost if you {@step}."
       </p>
     } else {
       <h2>"Your changes are downloaded"</h2>
@@ -135,7 +145,7 @@ view Question(next: Next, on.accept, on.cancel) {
     }
     <footer>
       <button on.click={on.cancel()}>"Cancel"</button>
-      <button class.primary={@drops_changes} on.click={desk.download_at_stake()}>
+      <button class.primary={@drops_changes} on.click={downloads.download_at_stake()}>
         <Icon name={icons.download}/>"Download first"
       </button>
       <button class={if @drops_changes { "danger" } else { "primary" }} on.click={on.accept()}>

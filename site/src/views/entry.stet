@@ -3,14 +3,14 @@ import icons { Icon }
 import widgets/dialog
 import widgets/toasts
 import ../archive { Entry }
-import ../desk
 import ../drafting { Change }
 import ../paste { Texts }
+import ../work
 
 var editing: Entry? = none
 
 pub fn change_or_explain(change: Change) {
-  desk.change(change) catch refusal { toasts.show(refusal.reason, kind: :error) }
+  work.change(change) catch refusal { toasts.show(refusal.reason, kind: :error) }
 }
 
 // A button that makes its change at once. That brings the next row's button under the pointer, so
@@ -49,7 +49,7 @@ view Editor(entry: Entry) {
   var problem: Text? = none
 
   fn save() {
-    desk.change(:rewrite(entry, @typed)) catch refusal {
+    work.change(:rewrite(entry, @typed)) catch refusal {
       @problem = refusal.reason
       return
     }

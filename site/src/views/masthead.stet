@@ -1,4 +1,5 @@
 import icons { Icon }
+import ../current
 import ../desk
 import ./archive_dialog { ArchiveDialog }
 import ./house_rules { HouseRulesDialog }
@@ -13,10 +14,10 @@ pub view Masthead() {
     <hgroup>
       <h1>"Words We Keep Reusing"</h1>
       <p>
-        if desk.is_made_up {
-          "{desk.name}, a made-up Swedish crossword magazine"
+        if current.is_made_up {
+          "{current.name}, a made-up Swedish crossword magazine"
         } else {
-          {desk.name}
+          {current.name}
         }
         " · issues {desk.archive.first_issue}–{desk.archive.last_published}"
       </p>

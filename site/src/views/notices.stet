@@ -1,23 +1,27 @@
 // What the editor has to know about their file before trusting its figures.
 import unicode
 import ../archive { Jump, longest_step }
+import ../current
 import ../desk
-import ../own_file { Notice }
+import ../own_file { Notice, OwnFile }
+import ../safety
 import ../sheet { Column }
 import ../spare
 import ../wording
+import ../work
 
 pub view Notices() {
+  live jumps = desk.archive.jumps()
+  live ignored_columns = current.contents.ignored_columns()
+
   <div class="notices" tabindex="-1">
-    if desk.saved_file_problem is some(message) {
+    if current.why_unreadable is some(reason) {
       <div class="unreadable alert warning" role="alert">
-        <p>{message}</p>
-        <button class="small" on.click={desk.close_file()}>"Forget this file"</button>
+        <p>"{current.file.name} can't be read, so this is the made-up archive. {reason}"</p>
+        <button class="small" on.click={work.close_file()}>"Forget this file"</button>
       </div>
     }
-    if desk.unsaved_file_problem is some(message) {
-      <div class="unsaved alert danger" role="alert"><p>{message}</p></div>
-    }
+    if safety.is_unsaved { <Unsaved/> }
     if spare.is_copy_missing {
       <div class="no-spare alert danger" role="alert">
         <p>
@@ -25,23 +29,48 @@ pub view Notices() {
         </p>
       </div>
     }
-    if desk.jumps.first() is some(first) {
-      <Doubt notice={:jumps} topic="issue numbers" text={about_jumps(first, desk.jumps.size)}/>
+    if @jumps.first() is some(first) {
+      <Doubt notice={:jumps} topic="issue numbers" text={about_jumps(first, @jumps.size)}/>
     }
-    if not desk.ignored_columns.is_empty() {
-      <Doubt notice={:ignored_columns} topic="columns" text={about_columns(desk.ignored_columns)}/>
+    if not @ignored_columns.is_empty() {
+      <Doubt notice={:ignored_columns} topic="columns" text={about_columns(@ignored_columns)}/>
     }
   </div>
 }
 
+view Unsaved() {
+  // This reads the stored file, so it's kept apart from what each change alters.
+  live older = describe(safety.stored)
+
+  <div class="unsaved alert danger" role="alert">
+    <p>
+      if current.is_worked_on {
+        "Your latest work on {current.name} isn't saved on this device, so download it to keep it. "
+        "A reload brings back {@older}, as it was last saved."
+      } else {
+        "{current.name} isn't saved on this device. A reload brings back {@older}."
+      }
+    </p>
+  </div>
+}
+
+fn describe(file: OwnFile) -> Text {
+  if file.is_made_up { return "the made-up archive" }
+
+  // An old text's apostrophes change none of its issues, so this spares the time that
+  // `old_files.text_of` takes to rewrite it.
+  :readable(it) = current.read(file.text) else return "the made-up archive"
+  "{file.name}, with issues {it.archive.first_issue}–{it.archive.last_published}"
+}
+
 view Doubt(notice: Notice, topic: Str, text: Str) {
-  if not desk.notices_put_away.has(notice) {
+  if not current.file.put_away.has(notice) {
     <div class="{notice.name} alert warning" role="alert">
       <p>{text}</p>
       <button
         class="small"
         aria-label="Put away the notice about {topic}"
-        on.click={desk.put_away(notice)}
+        on.click={work.put_away(notice)}
       >
         "Put away"
       </button>

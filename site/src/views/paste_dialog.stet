@@ -3,6 +3,7 @@ import widgets/combobox
 import widgets/dialog
 import ../desk
 import ../spelling { spell }
+import ../work
 
 pub view PasteDialog(issue: Int, on.close) {
   var setter = ""
@@ -11,7 +12,7 @@ pub view PasteDialog(issue: Int, on.close) {
   var problem: Text? = none
 
   fn add() {
-    desk.change(:paste(issue, @setter, @puzzle, @text)) catch refusal {
+    work.change(:paste(issue, @setter, @puzzle, @text)) catch refusal {
       @problem = "Nothing was added. {refusal.reason}"
       return
     }

@@ -1,6 +1,6 @@
 // Sets one subject's printed gaps beside those of its peers.
 import ./history { History, is_measured_against }
-import ./peers { length_of }
+import ./length_band { band_of }
 
 // The chart goes at least this far, and a little beyond the rest and the usual gap.
 const least_reach = 24
@@ -19,9 +19,9 @@ pub fn compare(history: History, among: [History]) -> Comparison {
   claim result.own.size == result.peers.size and history.rest < result.own.size
 
   reach = max(least_reach, max(history.rest, history.usual else 0) + 4)
+  band = band_of(history.subject)
   others = among.filter(other => {
-    other.subject != history.subject
-      and (history.kind != :answer or length_of(other.subject) == length_of(history.subject))
+    other.subject != history.subject and (history.kind != :answer or band_of(other.subject) == band)
   })
 
   Comparison { own: count_gaps([history], reach), peers: count_gaps(others, reach) }

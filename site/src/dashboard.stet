@@ -12,13 +12,13 @@ pub var kind = Kind.answer
 
 var setters = List<Text>()
 var puzzles = List<Text>()
-var lengths = List<Int>()
+var bands = List<Int>()
 var issues = @all_issues
 
 pub live filter = Filter {
   setters: @setters,
   puzzles: @puzzles,
-  lengths: @lengths,
+  bands: @bands,
   issues: if @issues != @all_issues {
     Span { first: @issues.low, last: @issues.high }
   } else {
@@ -38,7 +38,7 @@ pub fn toggle_setter(setter: Text) { toggle(edit @setters, setter) }
 
 pub fn toggle_puzzle(puzzle: Text) { toggle(edit @puzzles, puzzle) }
 
-pub fn toggle_length(length: Int) { toggle(edit @lengths, length) }
+pub fn toggle_band(band: Int) { toggle(edit @bands, band) }
 
 pub fn toggle_issue(issue: Int) {
   alone = Range { low: issue, high: issue }
@@ -46,7 +46,7 @@ pub fn toggle_issue(issue: Int) {
 }
 
 pub fn clear_filter() {
-  (@setters, @puzzles, @lengths, @issues) = ([], [], [], @all_issues)
+  (@setters, @puzzles, @bands, @issues) = ([], [], [], @all_issues)
 }
 
 // Another archive has other setters and issues. It may have been opened in another tab.
@@ -57,7 +57,7 @@ task follow_archive {
     // A choice that has lost its last entry has no bar left to take it back with.
     @setters.retain(it => desk.setters.has(it))
     @puzzles.retain(it => desk.puzzles.has(it))
-    @lengths.retain(it => desk.lengths.has(it))
+    @bands.retain(it => desk.bands.has(it))
   } else {
     clear_filter()
   }

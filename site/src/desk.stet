@@ -4,8 +4,8 @@ import storage
 import ./archive { Kind }
 import ./axis { Axis }
 import ./current
-import ./filter { length_band }
 import ./history { History }
+import ./length_band { band_of }
 import ./plan { Warning }
 import ./rest { HouseRules }
 import ./sample/magazine
@@ -20,7 +20,7 @@ pub live axis = Axis.of(@archive)
 pub live coming_issues = @archive.coming_issues()
 pub live setters = spelling.sorted_names(@archive.entries.map(entry => entry.setter))
 pub live puzzles = spelling.sorted_names(@archive.entries.map(entry => entry.puzzle))
-pub live lengths = Set.of(@answers.map(word => length_band(word.uses[0]))).keys().sorted()
+pub live bands = Set.of(@answers.map(word => band_of(word.subject))).keys().sorted()
 
 live saved_rules = storage.slot(slots.rules, HouseRules {})
 pub live rules = @saved_rules.value

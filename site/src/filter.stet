@@ -1,7 +1,6 @@
 // Chooses which repeats are counted and listed. A filter looks only at the later use of a pair, and
 // never takes a use out of a history, so the earlier one stays in view whoever set it.
 import ./history { History, Use }
-import ./peers { longest_band }
 import ./spelling
 
 pub data Span { first: Int, last: Int }
@@ -10,18 +9,16 @@ pub data Span { first: Int, last: Int }
 pub data Filter {
   setters: List<Text> = [],
   puzzles: List<Text> = [],
-  lengths: List<Int> = [],
+  bands: List<Int> = [],
   issues: Span? = none,
 }
-
-pub fn length_band(use: Use) -> Int { min(use.word_length, longest_band) }
 
 pub fn Filter.admits(self, use: Use) -> Bool {
   claim result == is_chosen(use, self)
 
   (@setters.is_empty() or @setters.has(use.entry.setter))
     and (@puzzles.is_empty() or @puzzles.has(use.entry.puzzle))
-    and (@lengths.is_empty() or @lengths.has(length_band(use)))
+    and (@bands.is_empty() or @bands.has(use.band()))
     and (@issues is not some(span) or span.first <= use.entry.issue <= span.last)
 }
 
@@ -78,7 +75,7 @@ pub proof fn another_setter_is_never_hidden(history: History, earlier: Size, lat
   claim every filter: Filter {
     if filter.setters == [history.uses[later].entry.setter]
         and filter.puzzles.is_empty()
-        and filter.lengths.is_empty()
+        and filter.bands.is_empty()
         and filter.issues is none {
       filter.counts(history.uses[later])
     }
@@ -106,7 +103,7 @@ spec fn is_chosen(use: Use, filter: Filter) -> Bool {
 
   allows(filter.setters, use.entry.setter)
     and allows(filter.puzzles, use.entry.puzzle)
-    and allows(filter.lengths, if use.word_length >= 8 { 8 } else { use.word_length })
+    and allows(filter.bands, if use.word_length >= 8 { 8 } else { use.word_length })
 }
 
 spec fn allows<T: Exact>(chosen: [T], value: T) -> Bool {

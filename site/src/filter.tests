@@ -31,8 +31,8 @@ test "an issue's repeats include those that follow an issue outside the span" {
 }
 
 test "a form has its word's length, and long words share a band" {
-  expect lines(Filter { lengths: [2] }) == [("ÅR", 1), ("ÖL", 1)]
-  expect lines(Filter { lengths: [4, 8] }) == [("EMÅN", 2), ("SOMMARNATT", 1)]
+  expect lines(Filter { bands: [2] }) == [("ÅR", 1), ("ÖL", 1)]
+  expect lines(Filter { bands: [4, 8] }) == [("EMÅN", 2), ("SOMMARNATT", 1)]
 }
 
 test "a repeat has to pass every part of the filter" {

@@ -30,10 +30,13 @@ pub fn find(histories: [History], subject: Str) -> History {
   histories.first_where(it => it.subject == subject) else panic("{subject} has no history")
 }
 
-// These are few, so that generated archives are full of repeats and ties.
-const words: List<Text> = ["år", "året", "ar", "är", "os", "ost", "öst", "eka"]
+// These are few, so that generated archives are full of repeats and ties. The last three have 7, 8
+// and 10 letters.
+const words: List<Text> = [
+  "år", "året", "ar", "är", "os", "ost", "öst", "eka", "trumpet", "smultron", "sommarnatt",
+]
 
-pub type Word = Int where 0 <= it < 8
+pub type Word = Int where 0 <= it < 11
 pub type Setter = maja | olle | siv
 pub data Drawn { word: Word, issue: SmallIssue, setter: Setter, is_mini: Bool }
 pub type SmallIssue = Int where 1 <= it <= 24

@@ -1,7 +1,8 @@
 // Measures the gaps between the uses of each answer, clue and picture subject. This always sees the
 // whole magazine. Filters come later, and can only choose among the uses that are measured here.
 import ./archive { Archive, Entry, Kind }
-import ./peers { is_median, length_of, printed_within }
+import ./length_band { band_of, band_of_length }
+import ./peers { is_median, printed_within }
 import ./rest { Gap, HouseRules }
 
 // The use just before another, by any setter and in any puzzle.
@@ -16,13 +17,16 @@ pub fn Use.gap(self) -> Int? {
   @entry.issue - (try @previous).issue
 }
 
+// A clue's or a picture's use has the band of its answer.
+pub fn Use.band(self) -> Int { band_of_length(@word_length) }
+
 // A repeat is a use that came too soon, and was printed.
 pub fn Use.is_repeat(self) -> Bool { @is_too_soon and not @entry.is_draft }
 
 pub fn Use.follows_own(self) -> Bool { @previous is some(it) and it.setter == @entry.setter }
 
-// Every use of one subject, drafts included, with the oldest first. `usual` is the gap that other
-// words of its length have, and is only known for an answer.
+// Every use of one subject, drafts included, with the oldest first. `usual` is the gap that the
+// other words in its length band have, and is only known for an answer.
 pub type History {
   pub readonly kind: Kind,
   pub readonly subject: Text,
@@ -74,7 +78,7 @@ pub fn measure(archive: Archive, kind: Kind, rules: HouseRules) -> List<History>
   }
 
   groups = archive.entries.group_by(entry => archive.subject(kind, entry))
-  gathered = if kind == :answer { peers.gaps_by_length(groups) } else { Map() }
+  gathered = if kind == :answer { peers.gaps_by_band(groups) } else { Map() }
   var histories = List<History>()
   for subject, entries in groups {
     invariant every done, _ in groups {
@@ -86,13 +90,13 @@ pub fn measure(archive: Archive, kind: Kind, rules: HouseRules) -> List<History>
     invariant every history in histories { kind == :answer or history.usual is none }
     invariant every history in histories { has_usual_from(gathered, history) }
 
-    // The words that are done and those that are left have all the gaps of each length.
-    invariant every length: Int {
+    // The words that are done and those that are left have all the gaps of each band.
+    invariant every band: Int {
       every limit: Int {
-        length == 0
-          or all_within(limit, length, histories)
-              + peers.of_length_within(limit, length, _rest.entry_list())
-            == peers.of_length_within(limit, length, groups.entry_list())
+        band == 0
+          or all_within(limit, band, histories)
+              + peers.in_band_within(limit, band, _rest.entry_list())
+            == peers.in_band_within(limit, band, groups.entry_list())
       }
     }
 
@@ -130,8 +134,8 @@ spec fn others_within(limit: Int, word: History, words: [History]) -> Int {
   })
 }
 
-spec fn all_within(limit: Int, length: Int, words: [History]) -> Int {
-  words.sum(word => if length_of(word.subject) == length { own_within(limit, word) } else { 0 })
+spec fn all_within(limit: Int, band: Int, words: [History]) -> Int {
+  words.sum(word => if band_of(word.subject) == band { own_within(limit, word) } else { 0 })
 }
 
 spec fn own_within(limit: Int, word: History) -> Int {
@@ -139,24 +143,23 @@ spec fn own_within(limit: Int, word: History) -> Int {
 }
 
 spec fn has_usual_from(gathered: Map<Int, List<Gap>>, word: History) -> Bool {
-  length = length_of(word.subject)
+  band = band_of(word.subject)
   is_median(
     word.usual,
-    limit => peers.gathered_within(limit, length, gathered) - own_within(limit, word),
+    limit => peers.gathered_within(limit, band, gathered) - own_within(limit, word),
   )
 }
 
-// Taking a word's own gaps from all those of its length leaves the other words' gaps.
+// Taking a word's own gaps from all those of its band leaves the other words' gaps.
 proof fn usual_is_of_the_others(words: [History], gathered: Map<Int, List<Gap>>) {
   require words.all_distinct(word => word.subject)
   require every word in words {
     not word.subject.is_empty() and has_usual_from(gathered, word)
   }
 
-  require every length: Int {
+  require every band: Int {
     every limit: Int {
-      length == 0
-        or peers.gathered_within(limit, length, gathered) == all_within(limit, length, words)
+      band == 0 or peers.gathered_within(limit, band, gathered) == all_within(limit, band, words)
     }
   }
 
@@ -167,7 +170,7 @@ proof fn usual_is_of_the_others(words: [History], gathered: Map<Int, List<Gap>>)
   prove every at, word in words {
     is_median(word.usual, limit => others_within(limit, word, words))
   } by {
-    prove length_of(word.subject) > 0
+    prove band_of(word.subject) > 0
     others_are_all_but_one(words, at, archive.max_issues)
     if word.usual is some(gap) {
       // A median is also settled by the gaps that are within it, and those that are below it.
@@ -180,7 +183,7 @@ proof fn usual_is_of_the_others(words: [History], gathered: Map<Int, List<Gap>>)
 proof fn others_are_all_but_one(words: [History], at: Int, limit: Int) {
   require words.all_distinct(word => word.subject) and 0 <= at < words.size
   claim others_within(limit, words[at], words)
-    == all_within(limit, length_of(words[at].subject), words) - own_within(limit, words[at])
+    == all_within(limit, band_of(words[at].subject), words) - own_within(limit, words[at])
 }
 
 // "Får" is never counted as a use of "Far", whether they're answers, clues or pictures.

@@ -64,7 +64,8 @@ test "answers are judged as a slow count would judge them" (drawn: List<Drawn>, 
     var peer_gaps = List<Int>()
     for other in histories {
       if other.subject == history.subject { continue }
-      if other.subject.char_count() != history.subject.char_count() { continue }
+      (own, theirs) = (history.subject.char_count(), other.subject.char_count())
+      if own != theirs and (own < 8 or theirs < 8) { continue }
       issues = other.uses.map(use => use.entry.issue).filter(issue => issue <= 20)
       for at in 1..issues.size { peer_gaps.push(issues[at] - issues[at - 1]) }
     }

@@ -1,44 +1,39 @@
-// Gathers the gaps of the words of each length, to find what's usual for one of them. The claims
+// Gathers the gaps of the words in each band, to find what's usual for one of them. The claims
 // describe a collection of gaps by how many of them are within each limit.
 import ./archive { Entry, max_issues }
+import ./length_band { band_of }
 import ./rest { Gap }
 
-// Words of this many letters or more are too few to tell apart, so they count as one length. They
-// share one bar of the length chart too.
-pub const longest_band = 8
-
-pub fn length_of(word: Str) -> Int { min(word.char_count(), longest_band) }
-
-// Returns the sorted gaps of all the words of each length.
-pub fn gaps_by_length(words: Map<Text, List<Entry>>) -> Map<Int, List<Gap>> {
-  claim every _, of_one_length in result { of_one_length.is_sorted() }
-  claim every length: Int {
+// Returns the sorted gaps of all the words in each band.
+pub fn gaps_by_band(words: Map<Text, List<Entry>>) -> Map<Int, List<Gap>> {
+  claim every _, of_one_band in result { of_one_band.is_sorted() }
+  claim every band: Int {
     every limit: Int {
-      gathered_within(limit, length, result) == of_length_within(limit, length, words.entry_list())
+      gathered_within(limit, band, result) == in_band_within(limit, band, words.entry_list())
     }
   }
 
   var gaps = Map<Int, List<Gap>>()
   for word, entries in words {
-    invariant every length: Int {
+    invariant every band: Int {
       every limit: Int {
-        gathered_within(limit, length, gaps) + of_length_within(limit, length, _rest.entry_list())
-          == of_length_within(limit, length, words.entry_list())
+        gathered_within(limit, band, gaps) + in_band_within(limit, band, _rest.entry_list())
+          == in_band_within(limit, band, words.entry_list())
       }
     }
 
-    gaps.get_or_insert(length_of(word), []).append(published_gaps(entries))
+    gaps.get_or_insert(band_of(word), []).append(published_gaps(entries))
   }
 
   spec unsorted = gaps
-  for _, edit of_one_length in gaps {
-    invariant every length: Int {
+  for _, edit of_one_band in gaps {
+    invariant every band: Int {
       every limit: Int {
-        gathered_within(limit, length, gaps) == gathered_within(limit, length, unsorted)
+        gathered_within(limit, band, gaps) == gathered_within(limit, band, unsorted)
       }
     }
 
-    of_one_length.sort()
+    of_one_band.sort()
   }
 
   gaps
@@ -46,13 +41,13 @@ pub fn gaps_by_length(words: Map<Text, List<Entry>>) -> Map<Int, List<Gap>> {
 
 pub fn usual_for(word: Str, entries: [Entry], gathered: Map<Int, List<Gap>>) -> Gap? {
   proved require every _, gaps in gathered { gaps.is_sorted() }
-  claim gathered.has(length_of(word)) or result is none
+  claim gathered.has(band_of(word)) or result is none
   claim is_median(
     result,
-    limit => gathered_within(limit, length_of(word), gathered) - printed_within(limit, entries),
+    limit => gathered_within(limit, band_of(word), gathered) - printed_within(limit, entries),
   )
 
-  rest.usual_gap(try gathered.get(length_of(word)), published_gaps(entries))
+  rest.usual_gap(try gathered.get(band_of(word)), published_gaps(entries))
 }
 
 // Drafts are left out of what's usual, since they're about to be judged by it.
@@ -80,10 +75,10 @@ pub spec fn printed_within(limit: Int, entries: [Entry]) -> Int {
   range_list(1, printed.size).count(at => printed[at].issue - printed[at - 1].issue <= limit)
 }
 
-pub spec fn of_length_within(limit: Int, length: Int, words: [MapEntry<Text, List<Entry>>]) -> Int {
-  words.sum(it => if length_of(it.key) == length { printed_within(limit, it.value) } else { 0 })
+pub spec fn in_band_within(limit: Int, band: Int, words: [MapEntry<Text, List<Entry>>]) -> Int {
+  words.sum(it => if band_of(it.key) == band { printed_within(limit, it.value) } else { 0 })
 }
 
-pub spec fn gathered_within(limit: Int, length: Int, gathered: Map<Int, List<Gap>>) -> Int {
-  (gathered.get(length) else []).count(gap => gap <= limit)
+pub spec fn gathered_within(limit: Int, band: Int, gathered: Map<Int, List<Gap>>) -> Int {
+  (gathered.get(band) else []).count(gap => gap <= limit)
 }

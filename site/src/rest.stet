@@ -12,7 +12,7 @@ pub type FixedRest = Int where least_rest <= it <= 36
 pub type FillerLength = Int where 2 <= it <= 4
 
 // Short words fit everywhere, and come back more often than long ones. So an answer has to rest for
-// a share of the gap that's usual for its length, where clues and pictures have a fixed rest.
+// a share of the gap that's usual for its length band, where clues and pictures have a fixed rest.
 pub data HouseRules {
   answer_percent: Percent = 50,
   clue_rest: FixedRest = 12,
@@ -45,7 +45,7 @@ pub spec fn HouseRules.requires(self, kind: Kind, usual: Gap?, needed: Int) -> B
   }
 }
 
-// `usual` is none if no other word of the answer's length has ever come back.
+// `usual` is none if no other word in the answer's length band has ever come back.
 fn HouseRules.answer_rest(self, usual: Gap?) -> Int {
   claim every gap: Int {
     (gap < result) == (gap < 2 or gap * 100 < (usual else 0) * @answer_percent)
@@ -54,8 +54,8 @@ fn HouseRules.answer_rest(self, usual: Gap?) -> Int {
   max(least_rest, ((usual else 0) * @answer_percent).ceil_div(100))
 }
 
-// Returns the median gap of the other words of a word's length, or the lower of the two middle
-// ones. `all` has the gaps of every word of that length, and `own` has this word's. Those are left
+// Returns the median gap of the other words in a word's length band, or the lower of the two middle
+// ones. `all` has the gaps of every word in that band, and `own` has this word's. Those are left
 // out, so that an overused word can't make itself look normal.
 pub fn usual_gap(all: [Gap], own: [Gap]) -> Gap? {
   proved require all.is_sorted()

@@ -1,6 +1,6 @@
 // Adds up repeats for the summary and the charts.
 import ./blame { blame }
-import ./filter { Filter, Line, length_band }
+import ./filter { Filter, Line }
 import ./history { History, Use }
 
 // The repeats in a timeline, by who is behind each one's subject.
@@ -44,7 +44,7 @@ pub fn Bar.percent(self) -> Int {
 pub data Charts {
   setters: Map<Text, Bar>,
   puzzles: Map<Text, Bar>,
-  lengths: Map<Int, Bar>,
+  bands: Map<Int, Bar>,
   issues: Map<Int, Bar>,
 }
 
@@ -53,7 +53,7 @@ pub fn charts(histories: [History], filter: Filter) -> Charts {
   spec printed = histories.flat_map(history => history.uses.filter(use => not use.entry.is_draft))
   claim is_chart(result.setters, printed, Filter { ..filter, setters: [] }, use => use.entry.setter)
   claim is_chart(result.puzzles, printed, Filter { ..filter, puzzles: [] }, use => use.entry.puzzle)
-  claim is_chart(result.lengths, printed, Filter { ..filter, lengths: [] }, use => length_band(use))
+  claim is_chart(result.bands, printed, Filter { ..filter, bands: [] }, use => use.band())
   claim is_chart(
     result.issues,
     printed,
@@ -66,7 +66,7 @@ pub fn charts(histories: [History], filter: Filter) -> Charts {
   Charts {
     setters: bars(uses, Filter { ..filter, setters: [] }, use => use.entry.setter),
     puzzles: bars(uses, Filter { ..filter, puzzles: [] }, use => use.entry.puzzle),
-    lengths: bars(uses, Filter { ..filter, lengths: [] }, use => length_band(use)),
+    bands: bars(uses, Filter { ..filter, bands: [] }, use => use.band()),
     issues: bars(uses, Filter { ..filter, issues: none }, use => Int(use.entry.issue)),
   }
 }

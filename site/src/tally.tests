@@ -18,7 +18,7 @@ test "choosing a bar gives a timeline with just as many repeats" (
     Filter {
       setters: ["maja", "siv"],
       puzzles: ["Mini"],
-      lengths: [2],
+      bands: [2],
       issues: Span { first: 3, last: 17 },
     }
   } else {
@@ -34,8 +34,8 @@ test "choosing a bar gives a timeline with just as many repeats" (
     expect bar.repeats() == total(histories, Filter { ..base, puzzles: [puzzle] })
   }
 
-  for length, bar in drawn_charts.lengths {
-    expect bar.repeats() == total(histories, Filter { ..base, lengths: [length] })
+  for band, bar in drawn_charts.bands {
+    expect bar.repeats() == total(histories, Filter { ..base, bands: [band] })
   }
 
   for issue, bar in drawn_charts.issues {

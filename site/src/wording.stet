@@ -2,7 +2,7 @@
 import ./blame { blame }
 import ./filter { Filter }
 import ./history { History, Use }
-import ./peers { longest_band }
+import ./length_band { longest_band }
 import ./tally { Bar }
 
 pub fn issues(count: Int) -> Text { count.with_noun("issue", "issues") }
@@ -52,8 +52,13 @@ pub fn gap_column(gap: Int, is_last: Bool) -> Text {
   if is_last { "{issues(gap)} or more" } else { issues(gap) }
 }
 
-pub fn length_band(band: Int) -> Text {
+pub fn band_label(band: Int) -> Text {
   if band == longest_band { "{band}+ letters" } else { band.with_noun("letter", "letters") }
+}
+
+// Names a band within a sentence, as in "other words of 8 letters or more".
+pub fn band_phrase(band: Int) -> Text {
+  if band == longest_band { "{band} letters or more" } else { "{band} letters" }
 }
 
 pub fn bar(it: Bar) -> Text {
@@ -68,7 +73,7 @@ pub fn filter(it: Filter) -> Text {
     some(several) => "issues {several.first}–{several.last}"
   }
 
-  lengths = it.lengths.sorted().map(band => length_band(band))
-  parts: List<Text> = [it.setters.join(" or "), lengths.join(" or "), it.puzzles.join(" or "), span]
+  bands = it.bands.sorted().map(band => band_label(band))
+  parts: List<Text> = [it.setters.join(" or "), bands.join(" or "), it.puzzles.join(" or "), span]
   parts.filter(part => not part.is_empty()).join(" · ")
 }

@@ -22,14 +22,14 @@ pub view Facets() {
         />
       }
     </Chart>
-    <Chart title="Word length" has_choice={not @filter.lengths.is_empty()}>
-      for length in desk.lengths {
+    <Chart title="Word length" has_choice={not @filter.bands.is_empty()}>
+      for band in desk.bands {
         <BarButton
-          label={wording.length_band(length)}
-          bar={@charts.lengths.get(length) else Bar {}}
-          among={@charts.lengths.values()}
-          aria-pressed={@filter.lengths.has(length)}
-          on.click={dashboard.toggle_length(length)}
+          label={wording.band_label(band)}
+          bar={@charts.bands.get(band) else Bar {}}
+          among={@charts.bands.values()}
+          aria-pressed={@filter.bands.has(band)}
+          on.click={dashboard.toggle_band(band)}
         />
       }
     </Chart>

@@ -2,14 +2,14 @@
 import ../comparison
 import ../desk
 import ../history { History }
-import ../peers { length_of, longest_band }
+import ../length_band { band_of, longest_band }
 import ../wording
 import ./gap_table { GapTable }
 
 pub view GapChart(history: History) {
   live gaps = comparison.compare(history, desk.histories(history.kind))
   live peers = if history.kind == :answer {
-    "Other words of {long_or(history, "{history.subject.char_count()} letters")}"
+    "Other words of {wording.band_phrase(band_of(history.subject))}"
   } else {
     "Other {history.kind.noun}s"
   }
@@ -55,7 +55,8 @@ fn rule(history: History, peers: Str, percent: Int) -> Text {
     return "By the house rules, a {history.kind.noun} rests for {rest}."
   }
 
-  length = long_or(history, "its length")
+  band = band_of(history.subject)
+  length: Text = if band == longest_band { wording.band_phrase(band) } else { "its length" }
   usual = history.usual
     else return "No other word of {length} has come back, so it only has to rest for {rest}."
   share = if (usual * percent).ceil_div(100) < history.rest {
@@ -65,11 +66,6 @@ fn rule(history: History, peers: Str, percent: Int) -> Text {
   }
 
   "{peers} usually come back after {wording.issues(usual)}. This one has to rest for {history.rest}, which is {share}."
-}
-
-// Names the length that the long words share, if this is one of them.
-fn long_or(word: History, otherwise: Str) -> Text {
-  if length_of(word.subject) == longest_band { "{longest_band} letters or more" } else { otherwise }
 }
 
 fn scale_label(gap: Int, last: Int, is_usual: Bool) -> Text {

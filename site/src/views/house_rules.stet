@@ -2,7 +2,7 @@
 import widgets/dialog
 import ../desk
 import ../history { History }
-import ../peers { longest_band }
+import ../length_band { longest_band }
 import ../rest { FillerLength, FixedRest, HouseRules, Percent }
 import ../wording
 
@@ -29,7 +29,7 @@ pub view HouseRulesDialog(on.close) {
         on.input={set_answer_percent(value)}
       />
       <small>
-        "The usual gap is the median for the other words of its length, so a short word may return sooner than a long one. Words of {longest_band} letters or more count as one length."
+        "The usual gap is the median for the other words of its length, so a short word may return sooner than a long one. Words of {wording.band_phrase(longest_band)} count as one length."
       </small>
     </Rule>
     <Rule title="A clue rests for {wording.issues(@rules.clue_rest)}" histories={desk.clues}>

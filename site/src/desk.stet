@@ -6,7 +6,7 @@ import ./axis { Axis }
 import ./current
 import ./history { History }
 import ./length_band { band_of }
-import ./plan { Warning }
+import ./plan { Check }
 import ./rest { HouseRules }
 import ./sample/magazine
 import ./slots
@@ -14,7 +14,6 @@ import ./spelling
 import ./stars
 
 pub live archive = current.contents.archive
-pub live stands = current.contents.stands
 
 pub live axis = Axis.of(@archive)
 pub live coming_issues = @archive.coming_issues()
@@ -46,20 +45,13 @@ pub fn histories(kind: Kind) -> List<History> {
   }
 }
 
-// Returns an issue's warnings of all three kinds.
-pub fn warnings(issue: Int) -> List<Warning> {
-  up_to = @rules.filler_up_to
-  plan.warnings(@answers, issue, up_to)
-    + plan.warnings(@clues, issue, up_to)
-    + plan.warnings(@pictures, issue, up_to)
+// Gathers an issue's warnings of all three kinds. Every list, note, mark and count comes from this.
+pub fn check(issue: Int) -> Check {
+  found = Kind.all.flat_map(kind => plan.warnings(histories(kind), issue, @rules.filler_up_to))
+  plan.sort_out(found, current.contents.stands)
 }
 
-// Returns those that don't stand.
-pub fn open_warnings(issue: Int) -> List<Warning> {
-  warnings(issue).filter(it => not it.is_standing(@stands))
-}
-
-pub fn to_change(issue: Int) -> Int { plan.entries_warned(open_warnings(issue)) }
+pub fn to_change(issue: Int) -> Int { plan.entries_warned(check(issue).open) }
 
 pub fn set_rules(chosen: HouseRules) { @saved_rules.set(chosen) }
 

@@ -122,7 +122,7 @@ pub proof fn none_leaves_nothing_out(histories: [History], issue: Int) {
   }
 }
 
-pub fn Warning.is_standing(self, stands: Stands) -> Bool {
+fn Warning.is_standing(self, stands: Stands) -> Bool {
   spec own_row = stands.get(@use.entry.row) else []
   claim result == any stand in own_row {
     stand.kind == @history.kind
@@ -135,6 +135,16 @@ pub fn Warning.is_standing(self, stands: Stands) -> Bool {
     and own.any(
       it => it.kind == @history.kind and it.subject == @history.subject and it.gap <= @gap()
     )
+}
+
+// A draft's warnings. The `open` ones ask for a change, and the editor has let the others stand.
+pub data Check { open: List<Warning>, standing: List<Warning> }
+
+pub fn sort_out(found: [Warning], stands: Stands) -> Check {
+  Check {
+    open: found.filter(it => not it.is_standing(stands)),
+    standing: found.filter(it => it.is_standing(stands)),
+  }
 }
 
 // Counts the entries that these warnings are about, since one change may settle several.

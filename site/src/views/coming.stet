@@ -3,7 +3,7 @@ import icons { Icon }
 import widgets/tabs
 import ../desk
 import ../navigation { Part }
-import ../plan
+import ../plan { Check }
 import ./draft { Draft }
 import ./entry { EntryDialog }
 import ./favorites { Favorites }
@@ -14,6 +14,7 @@ import ./warnings { Warnings }
 
 pub view Coming() {
   live issue = navigation.coming_issue
+  live check = desk.check(@issue)
 
   <tabs.Tabs
     id="issues"
@@ -41,15 +42,15 @@ pub view Coming() {
     </div>
     <tabs.Panel id="parts">
       match navigation.part {
-        :warnings => <Lists issue={@issue}/>
-        :draft => <Draft issue={@issue}/>
+        :warnings => <Lists issue={@issue} check={@check}/>
+        :draft => <Draft issue={@issue} check={@check}/>
       }
     </tabs.Panel>
   </tabs.Panel>
   <EntryDialog/>
 }
 
-view Lists(issue: Int) {
+view Lists(issue: Int, check: Check) {
   live filler = plan.filler_entries(desk.archive, issue, desk.rules.filler_up_to)
   live has_filler = @filler > 0
 
@@ -59,14 +60,14 @@ view Lists(issue: Int) {
       if @filler == 1 { "isn't checked." } else { "aren't checked." }
     </p>
   }
-  <Notes issue={issue}/>
+  <Notes issue={issue} warnings={check.open}/>
   <div class="lists">
     <div class="pile">
-      <Warnings kind={:answer} histories={desk.answers} issue={issue} has_filler={@has_filler}/>
+      <Warnings kind={:answer} issue={issue} check={check} has_filler={@has_filler}/>
     </div>
     <div class="pile">
-      <Warnings kind={:clue} histories={desk.clues} issue={issue} has_filler={@has_filler}/>
-      <Warnings kind={:picture} histories={desk.pictures} issue={issue} has_filler={@has_filler}/>
+      <Warnings kind={:clue} issue={issue} check={check} has_filler={@has_filler}/>
+      <Warnings kind={:picture} issue={issue} check={check} has_filler={@has_filler}/>
     </div>
     <div class="pile"><Favorites issue={issue}/></div>
   </div>

@@ -3,8 +3,7 @@ import fields
 import extra/data_table
 import ../archive { Entry, Kind }
 import ../desk
-import ../plan { Puzzle, Warning }
-import ../standing { Stands }
+import ../plan { Check, Puzzle }
 import ./entry { ChangeButton, EntryButtons }
 import ./setter { Setter }
 
@@ -28,30 +27,30 @@ table adjective(kind: Kind) -> Str {
   :picture => "Returning"
 }
 
-pub view Draft(issue: Int) {
+pub view Draft(issue: Int, check: Check) {
   live puzzles = plan.puzzles(desk.archive.entries, issue)
-  live warnings = desk.warnings(issue)
 
   <div class="draft" class.long={@puzzles.sum(it => it.entries.size) > 100} tabindex="-1">
     if @puzzles.is_empty() {
       <p class="empty">"Nothing is drafted yet. Paste a puzzle to begin."</p>
     }
     for puzzle in @puzzles key (puzzle.setter, puzzle.name) {
-      <PuzzleTable issue={issue} puzzle={puzzle} marks={marks_of(puzzle, @warnings, desk.stands)}/>
+      <PuzzleTable issue={issue} puzzle={puzzle} marks={marks_of(puzzle, check)}/>
     }
   </div>
 }
 
 // Returns what to write beside each text that has a warning, by its entry's row and its kind.
-fn marks_of(puzzle: Puzzle, warnings: [Warning], stands: Stands) -> Map<(Int, Kind), Mark> {
+fn marks_of(puzzle: Puzzle, check: Check) -> Map<(Int, Kind), Mark> {
   var marks = Map<(Int, Kind), Mark>()
-  for warning in warnings {
-    (entry, kind) = (warning.use.entry, warning.history.kind)
-    if entry.setter != puzzle.setter or entry.puzzle != puzzle.name { continue }
-    is_standing = warning.is_standing(stands)
-    label = if is_standing { "Let stand" } else { adjective(kind) }
-    text = "{label}, rested {warning.gap()} of {warning.history.rest}"
-    marks[(entry.row, kind)] = Mark { text, is_standing }
+  for (warnings, is_standing) in [(check.open[..], false), (check.standing[..], true)] {
+    for warning in warnings {
+      (entry, kind) = (warning.use.entry, warning.history.kind)
+      if entry.setter != puzzle.setter or entry.puzzle != puzzle.name { continue }
+      label = if is_standing { "Let stand" } else { adjective(kind) }
+      text = "{label}, rested {warning.gap()} of {warning.history.rest}"
+      marks[(entry.row, kind)] = Mark { text, is_standing }
+    }
   }
 
   marks

@@ -6,9 +6,8 @@ import ../plan { Warning }
 import ../wording
 import ./setter { Setter }
 
-pub view Notes(issue: Int) {
-  live warnings = desk.open_warnings(issue)
-  live setters = desk.setters.filter(name => @warnings.any(it => it.use.entry.setter == name))
+pub view Notes(issue: Int, warnings: List<Warning>) {
+  live setters = desk.setters.filter(name => warnings.any(it => it.use.entry.setter == name))
 
   if not @setters.is_empty() {
     <div class="notes">
@@ -17,7 +16,7 @@ pub view Notes(issue: Int) {
         <button
           class="small"
           aria-label="Copy a note for {name}"
-          on.click={copy_note(name, note(name, issue, @warnings))}
+          on.click={copy_note(name, note(name, issue, warnings))}
         >
           <Setter name={name}/>
           <Icon name={icons.clipboard}/>

@@ -3,7 +3,7 @@ import ../archive { Kind }
 import ../desk
 import ../history { History }
 import ../navigation
-import ../plan { Warning }
+import ../plan { Check, Warning }
 import ../wording
 import ./checklist { Checklist, Item }
 import ./entry { ChangeButton, EntryButtons }
@@ -15,10 +15,10 @@ table title(kind: Kind) -> Str {
   :picture => "Returning pictures"
 }
 
-pub view Warnings(kind: Kind, histories: List<History>, issue: Int, has_filler: Bool) {
-  live warnings = plan.warnings(histories, issue, desk.rules.filler_up_to)
-  live open = @warnings.filter(it => not it.is_standing(desk.stands))
-  live standing = @warnings.filter(it => it.is_standing(desk.stands))
+pub view Warnings(kind: Kind, issue: Int, check: Check, has_filler: Bool) {
+  live open = check.open.filter(it => it.history.kind == kind)
+  live standing = check.standing.filter(it => it.history.kind == kind)
+  live keep_out = plan.keep_out(desk.histories(kind), issue, desk.rules.filler_up_to)
 
   <Checklist title={title(kind)} count={@open.size} is_good={@open.is_empty()}>
     if @open.is_empty() {
@@ -36,7 +36,7 @@ pub view Warnings(kind: Kind, histories: List<History>, issue: Int, has_filler: 
         for at, warning in @standing key at { <Row warning={warning} is_standing={true}/> }
       </ul>
     }
-    <KeepOut kind={kind} histories={plan.keep_out(histories, issue, desk.rules.filler_up_to)}/>
+    <KeepOut kind={kind} histories={@keep_out}/>
   </Checklist>
 }
 

@@ -6,7 +6,7 @@ import ./axis { Axis }
 import ./current
 import ./history { History }
 import ./length_band { band_of }
-import ./plan { Check }
+import ./plan/too_soon { Check, entries_warned, sort_out, warnings }
 import ./rest { HouseRules }
 import ./sample/magazine
 import ./slots
@@ -47,11 +47,11 @@ pub fn histories(kind: Kind) -> List<History> {
 
 // Gathers an issue's warnings of all three kinds. Every list, note, mark and count comes from this.
 pub fn check(issue: Int) -> Check {
-  found = Kind.all.flat_map(kind => plan.warnings(histories(kind), issue, @rules.filler_up_to))
-  plan.sort_out(found, current.contents.stands)
+  found = Kind.all.flat_map(kind => warnings(histories(kind), issue, @rules.filler_up_to))
+  sort_out(found, current.contents.stands)
 }
 
-pub fn to_change(issue: Int) -> Int { plan.entries_warned(check(issue).open) }
+pub fn to_change(issue: Int) -> Int { entries_warned(check(issue).open) }
 
 pub fn set_rules(chosen: HouseRules) { @saved_rules.set(chosen) }
 

@@ -2,6 +2,7 @@
 import ./archive { Archive, Entry, Issue }
 import ./history { History }
 import ./lexicon { Lexicon }
+import ./rest { HouseRules }
 
 // Issues after this one are drafts.
 pub const last_published = 20
@@ -29,6 +30,15 @@ pub fn archive_of(entries: [Entry]) -> Archive {
 pub fn find(histories: [History], subject: Str) -> History {
   histories.first_where(it => it.subject == subject) else panic("{subject} has no history")
 }
+
+// Pictures rest for 6 issues, which makes them easy to count by hand.
+pub fn pictures(entries: [Entry]) -> List<History> {
+  history.measure(archive_of(entries), :picture, HouseRules {})
+}
+
+pub fn drawing(subject: Str, issue: Issue) -> Entry { used("X", issue, picture: subject) }
+
+pub fn subjects(histories: [History]) -> List<Text> { histories.map(it => it.subject) }
 
 // These are few, so that generated archives are full of repeats and ties. The last three have 7, 8
 // and 10 letters.

@@ -3,7 +3,8 @@ import icons { Icon }
 import widgets/tabs
 import ../desk
 import ../navigation { Part }
-import ../plan { Check }
+import ../plan/filler { filler_entries }
+import ../plan/too_soon { Check }
 import ./draft { Draft }
 import ./entry { EntryDialog }
 import ./favorites { Favorites }
@@ -51,7 +52,7 @@ pub view Coming() {
 }
 
 view Lists(issue: Int, check: Check) {
-  live filler = plan.filler_entries(desk.archive, issue, desk.rules.filler_up_to)
+  live filler = filler_entries(desk.archive, issue, desk.rules.filler_up_to)
   live has_filler = @filler > 0
 
   if @has_filler and desk.rules.filler_up_to is some(letters) {

@@ -6,7 +6,7 @@ import ../desk
 import ../filter { Filter }
 import ../history { History }
 import ../navigation
-import ../plan
+import ../plan/room { next_free_issue }
 import ../spelling
 import ../wording
 import ./gap_chart { GapChart }
@@ -102,6 +102,6 @@ view Setters(history: History) {
 
 fn outlook(history: History, next_issue: Int) -> Text {
   drafts = Set.of(history.uses.filter(use => use.entry.is_draft).map(use => "{use.entry.issue}"))
-  free = "The first issue that it can be added to is {plan.next_free_issue(history, next_issue)}."
+  free = "The first issue that it can be added to is {next_free_issue(history, next_issue)}."
   if drafts.is_empty() { free } else { "It's drafted for {drafts.keys().join(", ")}. {free}" }
 }

@@ -3,7 +3,8 @@ import fields
 import extra/data_table
 import ../archive { Entry, Kind }
 import ../desk
-import ../plan { Check, Puzzle }
+import ../plan/puzzles { Puzzle, puzzles }
+import ../plan/too_soon { Check }
 import ./entry { ChangeButton, EntryButtons }
 import ./setter { Setter }
 
@@ -28,13 +29,13 @@ table adjective(kind: Kind) -> Str {
 }
 
 pub view Draft(issue: Int, check: Check) {
-  live puzzles = plan.puzzles(desk.archive.entries, issue)
+  live drafted = puzzles(desk.archive.entries, issue)
 
-  <div class="draft" class.long={@puzzles.sum(it => it.entries.size) > 100} tabindex="-1">
-    if @puzzles.is_empty() {
+  <div class="draft" class.long={@drafted.sum(it => it.entries.size) > 100} tabindex="-1">
+    if @drafted.is_empty() {
       <p class="empty">"Nothing is drafted yet. Paste a puzzle to begin."</p>
     }
-    for puzzle in @puzzles key (puzzle.setter, puzzle.name) {
+    for puzzle in @drafted key (puzzle.setter, puzzle.name) {
       <PuzzleTable issue={issue} puzzle={puzzle} marks={marks_of(puzzle, check)}/>
     }
   </div>

@@ -2,15 +2,16 @@
 // the archive doesn't have.
 import ../desk
 import ../history { History }
-import ../plan
+import ../plan/favorites { absent_favorites, rested_favorites, resting_favorites }
+import ../plan/room { is_in_issue, last_use_before, next_free_issue, uses_in_the_way }
 import ../wording
 import ./checklist { Checklist, Item, ShortItem }
 import ./subject { Squares }
 
 pub view Favorites(issue: Int) {
-  live rested = plan.rested_favorites(desk.answers, desk.favorites, issue)
-  live resting = plan.resting_favorites(desk.answers, desk.favorites, issue)
-  live absent = plan.absent_favorites(desk.answers, desk.favorites)
+  live rested = rested_favorites(desk.answers, desk.favorites, issue)
+  live resting = resting_favorites(desk.answers, desk.favorites, issue)
+  live absent = absent_favorites(desk.answers, desk.favorites)
 
   <Checklist title="Rested favorites" count={@rested.size} is_good={true}>
     if not @rested.is_empty() {
@@ -58,13 +59,13 @@ view Favorite(word: History, note: Str) {
 }
 
 fn away(word: History, issue: Int) -> Text {
-  last = plan.last_use_before(word, issue) else return "Not used before"
+  last = last_use_before(word, issue) else return "Not used before"
   "Rested {wording.issues(issue - last.entry.issue)} since {last.entry.issue}, and needs {word.rest}"
 }
 
 fn obstacle(word: History, issue: Int) -> Text {
-  if plan.is_in_issue(word, issue) { return "Already in this draft" }
-  entries = plan.uses_in_the_way(word, issue).map(use => use.entry)
+  if is_in_issue(word, issue) { return "Already in this draft" }
+  entries = uses_in_the_way(word, issue).map(use => use.entry)
   drafts = Set.of(entries.filter(it => it.is_draft).map(it => "{it.issue}")).keys().join(", ")
   reason = match entries.last_where(it => not it.is_draft) {
     none => "Drafted for {drafts}"
@@ -72,5 +73,5 @@ fn obstacle(word: History, issue: Int) -> Text {
     some(printed) => "Used in {printed.issue} and drafted for {drafts}"
   }
 
-  "{reason}, so it's free from {plan.next_free_issue(word, issue)}"
+  "{reason}, so it's free from {next_free_issue(word, issue)}"
 }

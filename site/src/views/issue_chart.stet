@@ -4,7 +4,7 @@ import ../desk
 import ../filter { Filter }
 import ../history { History }
 import ../navigation
-import ../plan
+import ../plan/too_soon { warnings }
 import ../tally { Bar }
 import ../wording
 
@@ -80,5 +80,5 @@ view ComingColumn(issue: Int, count: Int, tallest: Int) {
 // This counts filler too, since that's a repeat once it's printed.
 fn too_soon_in(issue: Int, histories: [History], filter: Filter) -> Int {
   any_issue = Filter { ..filter, issues: none }
-  plan.warnings(histories, issue, none).count(warning => any_issue.admits(warning.use))
+  warnings(histories, issue, none).count(warning => any_issue.admits(warning.use))
 }

@@ -2,7 +2,7 @@
 import icons { Icon }
 import widgets/toasts
 import ../desk
-import ../plan { Warning }
+import ../plan/too_soon { Warning }
 import ../wording
 import ./setter { Setter }
 

@@ -3,7 +3,8 @@ import ../archive { Kind }
 import ../desk
 import ../history { History }
 import ../navigation
-import ../plan { Check, Warning }
+import ../plan/room { keep_out }
+import ../plan/too_soon { Check, Warning }
 import ../wording
 import ./checklist { Checklist, Item }
 import ./entry { ChangeButton, EntryButtons }
@@ -18,7 +19,7 @@ table title(kind: Kind) -> Str {
 pub view Warnings(kind: Kind, issue: Int, check: Check, has_filler: Bool) {
   live open = check.open.filter(it => it.history.kind == kind)
   live standing = check.standing.filter(it => it.history.kind == kind)
-  live keep_out = plan.keep_out(desk.histories(kind), issue, desk.rules.filler_up_to)
+  live kept_out = keep_out(desk.histories(kind), issue, desk.rules.filler_up_to)
 
   <Checklist title={title(kind)} count={@open.size} is_good={@open.is_empty()}>
     if @open.is_empty() {
@@ -36,7 +37,7 @@ pub view Warnings(kind: Kind, issue: Int, check: Check, has_filler: Bool) {
         for at, warning in @standing key at { <Row warning={warning} is_standing={true}/> }
       </ul>
     }
-    <KeepOut kind={kind} histories={@keep_out}/>
+    <KeepOut kind={kind} histories={@kept_out}/>
   </Checklist>
 }
 

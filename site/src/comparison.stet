@@ -1,6 +1,7 @@
 // Sets one subject's printed gaps beside those of its peers.
-import ./history { History, is_measured_against }
+import ./history { History }
 import ./length_band { band_of }
+import ./peers { is_measured_against }
 
 // The chart goes at least this far, and a little beyond the rest and the usual gap.
 const least_reach = 24

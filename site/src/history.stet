@@ -1,8 +1,9 @@
 // Measures the gaps between the uses of each answer, clue and picture subject. This always sees the
 // whole magazine. Filters come later, and can only choose among the uses that are measured here.
 import ./archive { Archive, Entry, Kind }
-import ./length_band { band_of, band_of_length }
-import ./peers { is_median, printed_within }
+import ./length_band { band_of_length }
+import ./median_proof { all_within, has_usual_from, others_within, usual_is_of_the_others }
+import ./peers { is_median }
 import ./rest { Gap, HouseRules }
 
 // The use just before another, by any setter and in any puzzle.
@@ -45,6 +46,48 @@ pub type History {
   claim every at, use in @uses {
     use.is_too_soon == any earlier in 0..at { use.entry.issue - @uses[earlier].entry.issue < @rest }
   }
+
+// The subject as people read it. A clue or a picture is shown as it was first written.
+pub fn History.title(self) -> Str {
+  match @kind {
+    :answer => @subject
+    :clue => @uses[0].entry.clue
+    :picture => @uses[0].entry.picture
+  }
+}
+
+pub fn History.published(self) -> List<Use> { @uses.filter(use => not use.entry.is_draft) }
+
+pub fn History.published_gaps(self) -> List<Int> {
+  claim result == printed_gaps_before(@uses.size, self)
+
+  proof gaps_are_of_neighbors(self, @uses.size)
+  @published().filter_map(use => use.gap())
+}
+
+// How long after the use before it each printed use came, among the first `end` uses.
+spec fn printed_gaps_before(end: Int, history: History) -> [Int] {
+  require 1 <= end <= history.uses.size
+
+  range_list(1, end)
+    .filter(at => not history.uses[at].entry.is_draft)
+    .map(at => history.uses[at].entry.issue - history.uses[at - 1].entry.issue)
+}
+
+proof fn gaps_are_of_neighbors(history: History, end: Int) {
+  require 1 <= end <= history.uses.size
+  claim history.uses[..end].filter(use => not use.entry.is_draft).filter_map(use => use.gap())
+    == printed_gaps_before(end, history)
+
+  if end > 1 { gaps_are_of_neighbors(history, end - 1) }
+}
+
+// The charts' "after their own use" means that the same setter had the use just before.
+pub proof fn own_use_is_the_one_before(history: History, at: Size) {
+  require at < history.uses.size
+  claim history.uses[at].follows_own()
+    == (at > 0 and history.uses[at - 1].entry.setter == history.uses[at].entry.setter)
+}
 
 // Returns a history for each subject of this kind that the archive has.
 pub fn measure(archive: Archive, kind: Kind, rules: HouseRules) -> List<History> {
@@ -116,99 +159,6 @@ pub fn measure(archive: Archive, kind: Kind, rules: HouseRules) -> List<History>
   histories
 }
 
-// Rule 4: a word of 8 letters or more is measured against all the others of 8 or more, and a
-// shorter one against the others of its length.
-pub spec fn is_measured_against(word: Str, other: Str) -> Bool {
-  other != word
-    and if word.char_count() >= 8 {
-      other.char_count() >= 8
-    } else {
-      other.char_count() == word.char_count()
-    }
-}
-
-// How many printed gaps of at most `limit` the words that this one is measured against have.
-spec fn others_within(limit: Int, word: History, words: [History]) -> Int {
-  words.sum(other => {
-    if is_measured_against(word.subject, other.subject) { own_within(limit, other) } else { 0 }
-  })
-}
-
-spec fn all_within(limit: Int, band: Int, words: [History]) -> Int {
-  words.sum(word => if band_of(word.subject) == band { own_within(limit, word) } else { 0 })
-}
-
-spec fn own_within(limit: Int, word: History) -> Int {
-  printed_within(limit, word.uses.map(use => use.entry))
-}
-
-spec fn has_usual_from(gathered: Map<Int, List<Gap>>, word: History) -> Bool {
-  band = band_of(word.subject)
-  is_median(
-    word.usual,
-    limit => peers.gathered_within(limit, band, gathered) - own_within(limit, word),
-  )
-}
-
-// Taking a word's own gaps from all those of its band leaves the other words' gaps.
-proof fn usual_is_of_the_others(words: [History], gathered: Map<Int, List<Gap>>) {
-  require words.all_distinct(word => word.subject)
-  require every word in words {
-    not word.subject.is_empty() and has_usual_from(gathered, word)
-  }
-
-  require every band: Int {
-    every limit: Int {
-      band == 0 or peers.gathered_within(limit, band, gathered) == all_within(limit, band, words)
-    }
-  }
-
-  claim every word in words {
-    is_median(word.usual, limit => others_within(limit, word, words))
-  }
-
-  prove every at, word in words {
-    is_median(word.usual, limit => others_within(limit, word, words))
-  } by {
-    prove band_of(word.subject) > 0
-    others_are_all_but_one(words, at, archive.max_issues)
-    if word.usual is some(gap) {
-      // A median is also settled by the gaps that are within it, and those that are below it.
-      others_are_all_but_one(words, at, gap)
-      others_are_all_but_one(words, at, gap - 1)
-    }
-  }
-}
-
-proof fn others_are_all_but_one(words: [History], at: Int, limit: Int) {
-  require words.all_distinct(word => word.subject) and 0 <= at < words.size
-  claim others_within(limit, words[at], words)
-    == all_within(limit, band_of(words[at].subject), words) - own_within(limit, words[at])
-}
-
-// "Får" is never counted as a use of "Far", whether they're answers, clues or pictures.
-pub proof fn no_history_mixes_swedish_letters(
-  source: Archive,
-  kind: Kind,
-  history: History,
-  one: Size,
-  other: Size,
-) {
-  require is_complete(history, source, kind)
-  require every entry in source.entries { source.subject(kind, entry) returns _ }
-  require one < history.uses.size and other < history.uses.size
-  claim not source.must_keep_apart(kind, history.uses[one].entry, history.uses[other].entry)
-
-  (this, that) = (history.uses[one].entry, history.uses[other].entry)
-  prove history.uses.map(use => use.entry)[one] == this
-  prove history.uses.map(use => use.entry)[other] == that
-  prove source.subject(kind, this) == history.subject
-  prove source.subject(kind, that) == history.subject
-  if source.must_keep_apart(kind, this, that) {
-    archive.subjects_stay_apart(source, kind, this, that)
-  }
-}
-
 // Whether a history has all of its subject's entries, and no others.
 spec fn is_complete(history: History, archive: Archive, kind: Kind) -> Bool {
   history.uses.map(use => use.entry)
@@ -241,44 +191,25 @@ fn History.new(
   History { kind, subject, uses, usual, rest: needed }
 }
 
-pub fn History.published(self) -> List<Use> { @uses.filter(use => not use.entry.is_draft) }
+// "Får" is never counted as a use of "Far", whether they're answers, clues or pictures.
+pub proof fn no_history_mixes_swedish_letters(
+  source: Archive,
+  kind: Kind,
+  history: History,
+  one: Size,
+  other: Size,
+) {
+  require is_complete(history, source, kind)
+  require every entry in source.entries { source.subject(kind, entry) returns _ }
+  require one < history.uses.size and other < history.uses.size
+  claim not source.must_keep_apart(kind, history.uses[one].entry, history.uses[other].entry)
 
-pub fn History.published_gaps(self) -> List<Int> {
-  claim result == printed_gaps_before(@uses.size, self)
-
-  proof gaps_are_of_neighbors(self, @uses.size)
-  @published().filter_map(use => use.gap())
-}
-
-// How long after the use before it each printed use came, among the first `end` uses.
-spec fn printed_gaps_before(end: Int, history: History) -> [Int] {
-  require 1 <= end <= history.uses.size
-
-  range_list(1, end)
-    .filter(at => not history.uses[at].entry.is_draft)
-    .map(at => history.uses[at].entry.issue - history.uses[at - 1].entry.issue)
-}
-
-proof fn gaps_are_of_neighbors(history: History, end: Int) {
-  require 1 <= end <= history.uses.size
-  claim history.uses[..end].filter(use => not use.entry.is_draft).filter_map(use => use.gap())
-    == printed_gaps_before(end, history)
-
-  if end > 1 { gaps_are_of_neighbors(history, end - 1) }
-}
-
-// The charts' "after their own use" means that the same setter had the use just before.
-pub proof fn own_use_is_the_one_before(history: History, at: Size) {
-  require at < history.uses.size
-  claim history.uses[at].follows_own()
-    == (at > 0 and history.uses[at - 1].entry.setter == history.uses[at].entry.setter)
-}
-
-// The subject as people read it. A clue or a picture is shown as it was first written.
-pub fn History.title(self) -> Str {
-  match @kind {
-    :answer => @subject
-    :clue => @uses[0].entry.clue
-    :picture => @uses[0].entry.picture
+  (this, that) = (history.uses[one].entry, history.uses[other].entry)
+  prove history.uses.map(use => use.entry)[one] == this
+  prove history.uses.map(use => use.entry)[other] == that
+  prove source.subject(kind, this) == history.subject
+  prove source.subject(kind, that) == history.subject
+  if source.must_keep_apart(kind, this, that) {
+    archive.subjects_stay_apart(source, kind, this, that)
   }
 }

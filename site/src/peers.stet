@@ -4,6 +4,17 @@ import ./archive { Entry, max_issues }
 import ./length_band { band_of }
 import ./rest { Gap }
 
+// Rule 4: a word of 8 letters or more is measured against all the others of 8 or more, and a
+// shorter one against the others of its length.
+pub spec fn is_measured_against(word: Str, other: Str) -> Bool {
+  other != word
+    and if word.char_count() >= 8 {
+      other.char_count() >= 8
+    } else {
+      other.char_count() == word.char_count()
+    }
+}
+
 // Returns the sorted gaps of all the words in each band.
 pub fn gaps_by_band(words: Map<Text, List<Entry>>) -> Map<Int, List<Gap>> {
   claim every _, of_one_band in result { of_one_band.is_sorted() }

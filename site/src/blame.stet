@@ -18,7 +18,8 @@ pub fn blame(history: History) -> Blame {
     if result is :one_off(setter) | :one_setter(setter) { a_repeat_follows_a_use(setter, history) }
   }
 
-  // The team never takes the blame for what one setter did alone.
+  // The team never takes the blame for what one setter did alone. That follows from the first
+  // claim, and is kept because README.md promises it, whatever share makes a habit.
   claim if result is :team {
     every setter: Text { repeats_by(setter, history) < all }
   }
@@ -63,11 +64,6 @@ fn decide(setters: [Text]) -> Blame {
       setters.size >= 2 and 3 * setters.count(it => it == setter) >= 2 * setters.size
     :team => setters.size >= 2
       and every setter in setters { 3 * setters.count(it => it == setter) < 2 * setters.size }
-  }
-
-  // The team never takes the blame for what one setter did alone.
-  claim if result is :team {
-    any setter in setters { setter != setters[0] }
   }
 
   if setters.is_empty() { return :nobody }

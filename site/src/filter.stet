@@ -45,15 +45,13 @@ pub fn Filter.timeline(self, histories: [History]) -> List<Line> {
       and line.repeats == line.history.uses.count(use => @counts(use))
   }
 
-  claim every history in histories {
-    if history.uses.any(use => @counts(use)) { result.any(line => line.history == history) }
-  }
-
-  // No line is listed twice, and the headline names the first as the worst.
+  // Each history that has such a repeat is listed once, and no other is.
   claim is_permutation(
     result.map(line => line.history),
     histories.filter(history => history.uses.any(use => @counts(use))),
   )
+
+  // The headline names the first as the worst.
   claim every at in 1..result.size { result[at - 1].repeats >= result[at].repeats }
 
   var lines = List<Line>()

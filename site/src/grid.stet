@@ -36,7 +36,6 @@ pub fn Columns.put(edit self, edit row: Row, name: Str, value: Str) {
 // Puts any number of rows in the place of each row that `replaced` has the position of.
 pub fn replace_rows(rows: [Row], replaced: Map<Int, List<Row>>) -> List<Row> {
   claim result == range_list(0, rows.size).flat_map(at => in_place_of(at, rows, replaced))
-  claim every at, row in rows { replaced.has(at) or result.has(row) }
 
   var kept = List<Row>()
   for at, row in rows {

@@ -13,24 +13,19 @@ pub fn Warning.gap(self) -> Int { @use.gap() else panic("a first use is never to
 
 // Returns the warnings for one issue, with the shortest gap first.
 pub fn warnings(histories: [History], issue: Int, filler_up_to: FillerLength?) -> List<Warning> {
-  claim every it in result { it.use.entry.issue == issue and it.use.is_too_soon }
-  claim every it in result { is_checked(it.use.word_length, filler_up_to) }
-  claim every it in result { histories.has(it.history) and it.history.uses.has(it.use) }
-  claim every history in histories {
-    every use in history.uses {
-      if use.entry.issue == issue
-          and use.is_too_soon
-          and is_checked(use.word_length, filler_up_to) {
-        result.any(it => it.use == use)
-      }
-    }
-  }
-
-  // Each is listed once, with the history that it's from.
+  // Each use that's too soon and isn't filler is listed once, with its history, and nothing else
+  // is.
   claim is_permutation(
     result,
     histories.flat_map(history => too_soon_in(history, issue, filler_up_to)),
   )
+
+  // This follows from the claim above, and is kept because `filler_is_never_warned` leans on it.
+  claim every it in result {
+    is_checked(it.use.word_length, filler_up_to)
+      and histories.has(it.history)
+      and it.history.uses.has(it.use)
+  }
 
   var found = List<Warning>()
   for at, history in histories {
@@ -75,6 +70,12 @@ pub proof fn none_leaves_nothing_out(histories: [History], issue: Int) {
       every use in history.uses {
         if use.entry.issue == issue and use.is_too_soon { found.any(it => it.use == use) }
       }
+    }
+  }
+
+  if warnings(histories, issue, none) returns found {
+    prove every history in histories {
+      every warning in too_soon_in(history, issue, none) { found.has(warning) }
     }
   }
 }

@@ -153,7 +153,7 @@ These only get in the way:
 - Emptying a draft that's more than four issues ahead can take its issue off the list, and the page then moves to the next issue to print.
 - An answer of over about 20 letters is hard to read on the timeline.
 - The "Opened" toast can cover Undo until it goes.
-- With 40,000 rows, opening the file or making a change takes about a second. With 600 issues of 800 answers, those took 11 and 5 seconds.
+- With 40,000 rows, opening the file or making a change takes about a second. With 600 issues of 800 answers, those take about 11 and 6 seconds.
 
 ## The code
 
